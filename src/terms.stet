@@ -1,0 +1,27 @@
+// The terms that all nodes share.
+
+// A number from the oracle. These order transactions, and have nothing to do with any clock.
+pub type Timestamp = Int
+
+pub type ClientId = Size
+
+pub data RowId { shard: Text, name: Text }
+
+RowId is Shown {
+  fn text(self) -> Text { "{@shard}/{@name}" }
+}
+
+// Names a transaction. Each provisional write carries this, so that anyone can find its deciding
+// row.
+pub data Transaction { client: ClientId, start: Timestamp, deciding_row: RowId }
+
+pub type Change = put(Text) | delete
+
+pub type Outcome = committed(Timestamp) | rolled_back
+
+// A change that has been committed.
+pub data Version { writer: Transaction, committed_at: Timestamp, change: Change }
+
+// Marks a row as having a provisional write. `since` is a clock's time, which no safety rule
+// trusts.
+pub data Lock { holder: Transaction, since: Duration }
