@@ -23,6 +23,8 @@ pub fn outcome_of(record: Record?) -> Outcome? {
   }
 }
 
+pub fn Row.new() -> Row { Row {} }
+
 pub fn Row.record(self, transaction: Transaction) -> Record? { @records.get(transaction) }
 
 // Finds the last version that was committed before `at`. A provisional write that began earlier

@@ -15,7 +15,7 @@ fn Row.change_at(self, at: Timestamp) -> Change? {
 }
 
 test "a read finds the last version before its timestamp" {
-  var row = Row {}
+  var row = Row.new()
   row.commit(1, 3, "red")
   row.commit(5, 7, "blue")
   expect row.change_at(2) is none
@@ -25,7 +25,7 @@ test "a read finds the last version before its timestamp" {
 }
 
 test "a provisional write blocks later readers and all other writers" {
-  var row = Row {}
+  var row = Row.new()
   expect row.write(began_at(5), :put("red"), 9ms) == :written
   lock = Lock { holder: began_at(5), since: 9ms }
   expect row.read(4) == :found(none)
@@ -34,14 +34,14 @@ test "a provisional write blocks later readers and all other writers" {
 }
 
 test "a write is refused if the row was committed after the writer began" {
-  var row = Row {}
+  var row = Row.new()
   row.commit(2, 4, "red")
   expect row.write(began_at(each(1, 3)), :delete, 0ms) == :refused(:newer_commit)
   expect row.write(began_at(5), :delete, 0ms) == :written
 }
 
 test "late messages don't revive a transaction that was rolled back" {
-  var row = Row {}
+  var row = Row.new()
   if each(true, false) { expect row.write(began_at(1), :put("red"), 0ms) == :written }
   expect row.resolve(began_at(1), :rolled_back) == :rolled_back
   expect row.write(began_at(1), :put("red"), 0ms) == :refused(:already_rolled_back)
@@ -50,7 +50,7 @@ test "late messages don't revive a transaction that was rolled back" {
 }
 
 test "late messages don't undo a commit, or lock the row again" {
-  var row = Row {}
+  var row = Row.new()
   row.commit(1, 2, "red")
   expect row.resolve(began_at(1), :rolled_back) == :committed(2)
   expect row.write(began_at(1), :put("red"), 0ms) == :written
@@ -58,7 +58,7 @@ test "late messages don't undo a commit, or lock the row again" {
 }
 
 test "ending one transaction leaves another's lock alone" {
-  var row = Row {}
+  var row = Row.new()
   expect row.write(began_at(2), :put("red"), 0ms) == :written
   expect row.resolve(began_at(1), each(Outcome.rolled_back, :committed(3))) == :rolled_back
   expect row.lock?.holder == began_at(2)

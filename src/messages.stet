@@ -1,0 +1,26 @@
+// What the nodes say to each other. Any message may be lost, repeated or late, so each reply names
+// what it's about.
+import ./row { ReadAnswer, WriteAnswer }
+import ./terms { Change, ClientId, Outcome, RowId, Timestamp, Transaction }
+
+pub type OracleRequest = begin | stamp(Transaction)
+
+pub type RowRequest =
+  | read(Timestamp)
+  | write(Transaction, Change)
+  | consult(Transaction)          // Has it been decided?
+  | decide(Transaction, Outcome)  // Proposes an outcome to the deciding row.
+  | finish(Transaction, Outcome)  // Tells any other row what was decided.
+
+pub type Request = oracle(OracleRequest) | row(RowId, RowRequest)
+
+pub type Reply =
+  | began(Timestamp)
+  | stamped(Transaction, Timestamp)
+  | read(RowId, Timestamp, ReadAnswer)
+  | wrote(RowId, Transaction, WriteAnswer)
+  | verdict(Transaction, Outcome?)  // Answers `consult` and `decide`. It's none while undecided.
+  | finished(RowId, Transaction)
+
+// Only clients ask, and the oracle and the shards only answer.
+pub type Message = request(ClientId, Request) | reply(ClientId, Reply)
