@@ -1,0 +1,70 @@
+const document = RowId { shard: "docs", name: "1" }
+const entry = RowId { shard: "index", name: "red" }
+const mine = Transaction { client: 0, start: 5, deciding_row: document }
+const older = Transaction { client: 1, start: 3, deciding_row: entry }
+
+fn open_client() -> Client {
+  var client = Client.new(0)
+  client.exchange(:oracle(:begin), :began(5))
+  client
+}
+
+fn committing_client() -> Client {
+  var client = open_client()
+  client.commit([
+    Write { row: document, change: :put("red") },
+    Write { row: entry, change: :delete },
+  ])
+  client
+}
+
+// Checks what the client is asking for, and gives it the reply.
+fn Client.exchange(edit self, request: Request, reply: Reply) {
+  expect @request() == request
+  @receive(reply)
+}
+
+fn Client.write_both_rows(edit self) {
+  @exchange(:row(document, :write(mine, :put("red"))), :wrote(document, mine, :written))
+  @exchange(:row(entry, :write(mine, :delete)), :wrote(entry, mine, :written))
+}
+
+test "a client reads at its start timestamp" {
+  var client = open_client()
+  client.read(document)
+  client.receive(:read(entry, 5, :found(none)))
+  client.exchange(:row(document, :read(5)), :read(document, 5, :found(none)))
+  expect client.reads == [Read { row: document, at: 5, found: none }]
+  expect client.request() is none
+}
+
+test "a client writes every row, takes a timestamp, and follows the deciding row's verdict" {
+  var client = committing_client()
+  client.write_both_rows()
+  client.exchange(:oracle(:stamp(mine)), :stamped(mine, 8))
+  verdict = each(Outcome.committed(8), :rolled_back)
+  client.exchange(:row(document, :decide(mine, :committed(8))), :verdict(mine, verdict))
+  client.exchange(:row(entry, :finish(mine, verdict)), :finished(entry, mine))
+  expect client.phase == :committing(mine, :done(verdict))
+}
+
+test "a client that's refused rolls back through its deciding row" {
+  var client = committing_client()
+  client.receive(:wrote(document, mine, :written))
+  client.receive(:wrote(entry, mine, :refused(:newer_commit)))
+  expect client.request() == :row(document, :decide(mine, :rolled_back))
+  expect client.setback == :refused(entry, :newer_commit)
+}
+
+test "a repeated reply doesn't count for the next row" {
+  var client = committing_client()
+  for _ in 0..2 { client.receive(:wrote(document, mine, :written)) }
+  expect client.phase == :committing(mine, :writing(1))
+}
+
+test "a timestamp that was asked for earlier isn't used to commit" {
+  var client = committing_client()
+  client.write_both_rows()
+  client.receive(each(Reply.began(6), :stamped(older, 6)))
+  expect client.phase == :committing(mine, :stamping)
+}
