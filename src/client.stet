@@ -24,17 +24,26 @@ pub type Stage =
   | done(Outcome)
 
 // Why a client asked for its own transaction to be rolled back.
-pub type Setback = refused(RowId, Refusal) | blocked(RowId, Transaction)
+pub type Setback = refused(RowId, Refusal) | gave_way(RowId, Transaction)
+
+// Someone else's provisional write, which is in the client's way.
+pub data Obstacle {
+  row: RowId,
+  lock: Lock,
+  outcome: Outcome? = none,  // What the holder's deciding row has said.
+}
 
 pub type Client {
   pub readonly id: ClientId,
+  lease: Duration,
   pub readonly phase: Phase = :starting,
   pub readonly reads: List<Read> = [],
   pub readonly writes: List<Write> = [],
+  pub readonly obstacle: Obstacle? = none,
   pub readonly setback: Setback? = none,
 }
 
-pub fn Client.new(id: ClientId) -> Client { Client { id } }
+pub fn Client.new(id: ClientId, lease: Duration) -> Client { Client { id, lease } }
 
 // Returns none until the client starts to commit.
 pub fn Client.transaction(self) -> Transaction? {
@@ -60,7 +69,8 @@ pub fn Client.commit(edit self, take writes: List<Write>) {
 }
 
 // Returns none if the client isn't waiting for anything.
-pub fn Client.request(self) -> Request? {
+pub fn Client.request(self, now: Duration) -> Request? {
+  if @obstacle is some(obstacle) { return obstacle.request(now, @lease) }
   match @phase {
     :starting => :oracle(:begin)
     :open(_) => none
@@ -75,43 +85,85 @@ pub fn Client.request(self) -> Request? {
   }
 }
 
+// The holder has until its lease runs out. After that, anyone may propose to roll it back.
+fn Obstacle.request(self, now: Duration, lease: Duration) -> Request {
+  holder = @lock.holder
+  if @outcome is some(outcome) { return :row(@row, :finish(holder, outcome)) }
+  if now - @lock.since < lease { return :row(holder.deciding_row, :consult(holder)) }
+  :row(holder.deciding_row, :decide(holder, :rolled_back))
+}
+
 pub fn Client.receive(edit self, reply: Reply) {
+  if @obstacle is some(obstacle) { return @clear_obstacle(obstacle, reply) }
   match copy @phase {
     :starting => if reply is :began(start) { @phase = :open(start) }
     :open(_) => {}
-    :reading(start, row) => if reply is :read(id, at, :found(found)) and id == row and at == start {
-      @reads.push(Read { row, at, found })
-      @phase = :open(start)
+    :reading(start, row) => if reply is :read(id, at, answer) and id == row and at == start {
+      match answer {
+        :found(found) => {
+          @reads.push(Read { row, at, found })
+          @phase = :open(start)
+        }
+        :blocked(lock) => @obstacle = Obstacle { row, lock }
+      }
     }
-    :committing(mine, stage) => {
-      next = @next_stage(mine, stage, reply)
-      @phase = :committing(mine, next)
-    }
+    :committing(mine, stage) => @continue_commit(mine, stage, reply)
   }
 }
 
-fn Client.next_stage(edit self, mine: Transaction, stage: Stage, reply: Reply) -> Stage {
+fn Client.continue_commit(edit self, mine: Transaction, stage: Stage, reply: Reply) {
   match (stage, reply) {
-    (:writing(position), :wrote(row, about, answer))
-      if about == mine and row == @writes[position].row => match answer {
+    (:writing(position), :wrote(row, about, answer)) if about == mine => {
+      if row != @writes[position].row { return }
+      match answer {
         // The commit timestamp is only taken once every row is locked. So a reader with a later
         // timestamp is sure to meet each write.
-        :written => if position + 1 < @writes.size { :writing(position + 1) } else { :stamping }
-        :refused(refusal) => @give_up(:refused(row, refusal))
-        :blocked(lock) => @give_up(:blocked(row, lock.holder))
+        :written => {
+          next: Stage = if position + 1 < @writes.size { :writing(position + 1) } else { :stamping }
+          @phase = :committing(mine, next)
+        }
+        :refused(refusal) => @give_up(mine, :refused(row, refusal))
+        :blocked(lock) => @obstacle = Obstacle { row, lock }
       }
-    (:stamping, :stamped(about, at)) if about == mine => :deciding(:committed(at))
+    }
+    (:stamping, :stamped(about, at)) if about == mine => {
+      @phase = :committing(mine, :deciding(:committed(at)))
+    }
     // This may not be what the client proposed, since someone else may have got there first.
-    (:deciding(_), :verdict(about, some(outcome))) if about == mine => @finish_from(1, outcome)
-    (:finishing(outcome, position), :finished(row, about))
-      if about == mine and row == @writes[position].row => @finish_from(position + 1, outcome)
-    else => stage
+    (:deciding(_), :verdict(about, some(outcome))) if about == mine => {
+      @phase = :committing(mine, @finish_from(1, outcome))
+    }
+    (:finishing(outcome, position), :finished(row, about)) if about == mine => {
+      if row != @writes[position].row { return }
+      @phase = :committing(mine, @finish_from(position + 1, outcome))
+    }
+    else => {}
   }
 }
 
-fn Client.give_up(edit self, setback: Setback) -> Stage {
+// Once the obstacle is gone, `request` goes back to the read or the write that met it.
+fn Client.clear_obstacle(edit self, obstacle: Obstacle, reply: Reply) {
+  holder = obstacle.lock.holder
+  match reply {
+    :verdict(about, some(outcome)) if about == holder => {
+      is_cleared = obstacle.row == holder.deciding_row
+      @obstacle = if is_cleared { none } else { Obstacle { ..obstacle, outcome } }
+    }
+    // A writer only waits for one that began later, so two can't wait for each other.
+    :verdict(about, none) if about == holder and obstacle.outcome is none => {
+      if @transaction() is some(mine) and holder.start < mine.start {
+        @give_up(mine, :gave_way(obstacle.row, holder))
+      }
+    }
+    :finished(row, about) if about == holder and row == obstacle.row => @obstacle = none
+    else => {}
+  }
+}
+
+fn Client.give_up(edit self, mine: Transaction, setback: Setback) {
+  @obstacle = none
   @setback = setback
-  :deciding(:rolled_back)
+  @phase = :committing(mine, :deciding(:rolled_back))
 }
 
 fn Client.finish_from(self, position: Size, outcome: Outcome) -> Stage {

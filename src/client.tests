@@ -2,9 +2,10 @@ const document = RowId { shard: "docs", name: "1" }
 const entry = RowId { shard: "index", name: "red" }
 const mine = Transaction { client: 0, start: 5, deciding_row: document }
 const older = Transaction { client: 1, start: 3, deciding_row: entry }
+const newer = Transaction { client: 2, start: 7, deciding_row: entry }
 
 fn open_client() -> Client {
-  var client = Client.new(0)
+  var client = Client.new(0, 100ms)
   client.exchange(:oracle(:begin), :began(5))
   client
 }
@@ -20,7 +21,7 @@ fn committing_client() -> Client {
 
 // Checks what the client is asking for, and gives it the reply.
 fn Client.exchange(edit self, request: Request, reply: Reply) {
-  expect @request() == request
+  expect @request(0ms) == request
   @receive(reply)
 }
 
@@ -35,7 +36,7 @@ test "a client reads at its start timestamp" {
   client.receive(:read(entry, 5, :found(none)))
   client.exchange(:row(document, :read(5)), :read(document, 5, :found(none)))
   expect client.reads == [Read { row: document, at: 5, found: none }]
-  expect client.request() is none
+  expect client.request(0ms) is none
 }
 
 test "a client writes every row, takes a timestamp, and follows the deciding row's verdict" {
@@ -52,7 +53,7 @@ test "a client that's refused rolls back through its deciding row" {
   var client = committing_client()
   client.receive(:wrote(document, mine, :written))
   client.receive(:wrote(entry, mine, :refused(:newer_commit)))
-  expect client.request() == :row(document, :decide(mine, :rolled_back))
+  expect client.request(0ms) == :row(document, :decide(mine, :rolled_back))
   expect client.setback == :refused(entry, :newer_commit)
 }
 
@@ -67,4 +68,46 @@ test "a timestamp that was asked for earlier isn't used to commit" {
   client.write_both_rows()
   client.receive(each(Reply.began(6), :stamped(older, 6)))
   expect client.phase == :committing(mine, :stamping)
+}
+
+fn reader_blocked_on(row: RowId) -> Client {
+  var client = open_client()
+  client.read(row)
+  client.receive(:read(row, 5, :blocked(Lock { holder: older, since: 20ms })))
+  client
+}
+
+test "a reader finishes a leftover as its deciding row says, and then reads again" {
+  var client = reader_blocked_on(document)
+  verdict = each(Outcome.committed(4), :rolled_back)
+  client.exchange(:row(entry, :consult(older)), :verdict(older, verdict))
+  client.exchange(:row(document, :finish(older, verdict)), :finished(document, older))
+  expect client.request(0ms) == :row(document, :read(5))
+}
+
+test "a leftover on the deciding row is gone once there's a verdict" {
+  var client = reader_blocked_on(entry)
+  client.receive(:verdict(older, :rolled_back))
+  expect client.request(0ms) == :row(entry, :read(5))
+}
+
+test "a reader waits until the lease runs out, and then proposes a rollback" {
+  var client = reader_blocked_on(document)
+  client.receive(:verdict(older, none))
+  client.receive(:verdict(newer, :rolled_back))
+  expect client.request(119ms) == :row(entry, :consult(older))
+  expect client.request(120ms) == :row(entry, :decide(older, :rolled_back))
+}
+
+test "a writer gives way to an older writer, and waits for a newer one" {
+  var client = committing_client()
+  holder = each(older, newer)
+  client.receive(:wrote(document, mine, :blocked(Lock { holder, since: 0ms })))
+  client.exchange(:row(entry, :consult(holder)), :verdict(holder, none))
+  if holder == older {
+    expect client.request(0ms) == :row(document, :decide(mine, :rolled_back))
+    expect client.setback == :gave_way(document, older)
+  } else {
+    expect client.request(0ms) == :row(entry, :consult(newer))
+  }
 }
