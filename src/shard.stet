@@ -1,11 +1,16 @@
 // A node that holds some of the rows. It never talks to another shard.
 import ./messages { Reply, RowRequest }
-import ./row { Row, outcome_of }
-import ./terms { RowId }
+import ./row { Record, Row, outcome_of }
+import ./terms { RowId, Transaction }
 
 pub type Shard { pub readonly rows: Map<Text, Row> = Map() }
 
 pub fn Shard.new() -> Shard { Shard {} }
+
+pub fn Shard.record(self, name: Str, transaction: Transaction) -> Record? {
+  row = try @rows.get(name)
+  row.record(transaction)
+}
 
 pub fn Shard.answer(edit self, id: RowId, request: RowRequest, now: Duration) -> Reply {
   edit row = @rows.get_or_insert(id.name, Row.new())

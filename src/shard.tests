@@ -1,4 +1,4 @@
-import ./terms { Transaction, Version }
+import ./terms { Version }
 
 const first = RowId { shard: "docs", name: "1" }
 const second = RowId { shard: "docs", name: "2" }

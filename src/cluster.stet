@@ -1,0 +1,84 @@
+// All of the nodes, and the messages that are on their way between them.
+//
+// The caller plays the network. It can deliver, lose or repeat any message, in any order, and say
+// that it's any time. A node has crashed if the caller stops calling on it.
+import ./client { Client, Write }
+import ./messages { Message, Reply, Request }
+import ./oracle { Oracle }
+import ./row { Record, outcome_of }
+import ./shard { Shard }
+import ./terms { ClientId, Outcome, RowId, Transaction }
+
+pub type MessageId = Int
+
+pub type Cluster {
+  oracle: Oracle = Oracle.new(),
+  pub readonly shards: Map<Text, Shard> = Map(),
+  pub readonly clients: List<Client> = [],
+  pub readonly in_flight: Map<MessageId, Message> = Map(),
+  next_message: MessageId = 0,
+}
+
+pub fn Cluster.new() -> Cluster { Cluster {} }
+
+pub fn Cluster.record(self, id: RowId, transaction: Transaction) -> Record? {
+  shard = try @shards.get(id.shard)
+  shard.record(id.name, transaction)
+}
+
+// A transaction's outcome is whatever its deciding row says.
+pub fn Cluster.outcome(self, transaction: Transaction) -> Outcome? {
+  outcome_of(@record(transaction.deciding_row, transaction))
+}
+
+pub fn Cluster.add_client(edit self, lease: Duration) -> ClientId {
+  id = @clients.size
+  @clients.push(Client.new(id, lease))
+  id
+}
+
+pub fn Cluster.read(edit self, client: ClientId, row: RowId) { @clients[client].read(row) }
+
+pub fn Cluster.commit(edit self, client: ClientId, take writes: List<Write>) {
+  @clients[client].commit(writes)
+}
+
+// Has a client send its request, whether or not it has before. Returns none if it has no request.
+pub fn Cluster.send(edit self, client: ClientId, now: Duration) -> MessageId? {
+  request = try @clients[client].request(now)
+  @post(:request(client, request))
+}
+
+pub fn Cluster.lose(edit self, message: MessageId) { @in_flight.swap_remove(message) }
+
+// Returns a second copy of the message.
+pub fn Cluster.repeat(edit self, message: MessageId) -> MessageId { @post(@in_flight[message]) }
+
+// Hands a message to the node that it's for, and returns that node's reply if it makes one.
+pub fn Cluster.deliver(edit self, message: MessageId, now: Duration) -> MessageId? {
+  arrived = @in_flight.swap_remove(message) else panic("the message isn't in flight")
+  match arrived {
+    :request(client, request) => {
+      reply = @answer(request, now)
+      @post(:reply(client, reply))
+    }
+    :reply(client, reply) => {
+      @clients[client].receive(reply)
+      none
+    }
+  }
+}
+
+fn Cluster.answer(edit self, request: Request, now: Duration) -> Reply {
+  match request {
+    :oracle(question) => @oracle.answer(question)
+    :row(id, question) => @shards.get_or_insert(id.shard, Shard.new()).answer(id, question, now)
+  }
+}
+
+fn Cluster.post(edit self, take message: Message) -> MessageId {
+  id = @next_message
+  @next_message += 1
+  @in_flight[id] = message
+  id
+}

@@ -1,0 +1,59 @@
+import random
+import ./model
+
+const rows = [
+  RowId { shard: "a", name: "1" },
+  RowId { shard: "a", name: "2" },
+  RowId { shard: "b", name: "1" },
+]
+
+// Has an open client read a row, or commit to a few.
+fn Cluster.act_at_random(edit self, client: ClientId, edit rng: random.Rng) {
+  if @clients[client].phase is not :open(_) { return }
+  if rng.chance(0.7) { return @read(client, rows[rng.below(rows.size)]) }
+  chosen = rng.sample(rows, 1 + rng.below(rows.size))
+  @commit(client, chosen.map(row => Write { row, change: :put("{client} {row}") }))
+}
+
+// Sends a client's request, and usually delivers it and its reply. Copies of both stay in flight.
+fn Cluster.exchange(edit self, client: ClientId, edit rng: random.Rng) {
+  now = Duration.from_ms(rng.below(110))  // The clocks are all wrong.
+  var next = @send(client, now)
+  while next is some(message) and rng.chance(0.9) { next = @deliver(@repeat(message), now) }
+}
+
+// The three newest clients take turns at random, so the others have as good as crashed. Any message
+// that was ever sent may turn up in between.
+fn run_at_random(seed: Int) -> Cluster {
+  var rng = random.new(seed), cluster = Cluster.new(), decided = Map<Transaction, Outcome>()
+  for step in 0..240 {
+    if step % 12 == 0 { _ = cluster.add_client(30ms) }
+    client = cluster.clients.size - 1 - rng.below(min(cluster.clients.size, 3))
+    cluster.act_at_random(client, edit rng)
+    cluster.exchange(client, edit rng)
+    if rng.choice(cluster.in_flight.keys()) is some(late) { _ = cluster.deliver(late, 0ms) }
+
+    for transaction in cluster.clients.filter_map(each_one => each_one.transaction()) {
+      outcome = cluster.outcome(transaction)
+      if decided.get(transaction) is some(earlier) { expect outcome == earlier }
+      if outcome is some(latest) { decided[transaction] = latest }
+    }
+  }
+
+  cluster
+}
+
+test "the rules hold in any order of delivery" (seed: Int) {
+  model.expect_rules_hold(run_at_random(seed))
+}
+
+test "those random runs reach commits, rollbacks by others and reads of committed rows" {
+  clients = [1, 2, 3, 4, 5, 6, 7, 8].flat_map(seed => run_at_random(seed).clients)
+  expect clients.any(client => client.phase is :committing(_, :done(:committed(_))))
+  expect clients.any(client => client.setback is some(:refused(_, :newer_commit)))
+  expect clients.any(client => client.setback is some(:gave_way(_, _)))
+  expect clients.any(
+    client => client.phase is :committing(_, :done(:rolled_back)) and client.setback is none
+  )
+  expect clients.any(client => client.reads.any(read => read.found is not none))
+}

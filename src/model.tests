@@ -1,0 +1,55 @@
+// The spec's rules, checked in the slow and obvious way. This looks only at what the clients asked
+// for and were told, and at each row's records.
+import ./client { Write }
+import ./cluster { Cluster }
+import ./terms { Outcome, RowId, Timestamp, Transaction, Version }
+
+data Commit { writer: Transaction, at: Timestamp, writes: List<Write> }
+
+fn commits(cluster: Cluster) -> List<Commit> {
+  cluster.clients.filter_map(client => {
+    writer = try client.transaction()
+    some(:committed(at, _)) = cluster.record(writer.deciding_row, writer) else return none
+    Commit { writer, at, writes: client.writes }
+  })
+}
+
+// Replays the transactions that committed before `at`, in order.
+fn snapshot(all: [Commit], at: Timestamp) -> Map<RowId, Version> {
+  var rows = Map<RowId, Version>()
+  for commit in all.filter(each_one => each_one.at < at).sorted_by(each_one => each_one.at) {
+    for write in commit.writes {
+      rows[write.row] = Version {
+        writer: commit.writer,
+        committed_at: commit.at,
+        change: write.change,
+      }
+    }
+  }
+
+  rows
+}
+
+pub fn expect_rules_hold(cluster: Cluster) {
+  all = commits(cluster)
+  for client in cluster.clients {
+    for read in client.reads { expect read.found == snapshot(all, read.at).get(read.row) }
+    if client.phase is :committing(mine, :done(told)) {
+      commit = all.first_where(each_one => each_one.writer == mine)
+      expect told == if commit is some(found) { Outcome.committed(found.at) } else { :rolled_back }
+    }
+  }
+
+  for index, first in all {
+    for second in all[..index] {
+      if first.writes.any(a => second.writes.any(b => a.row == b.row)) {
+        expect first.at < second.writer.start or second.at < first.writer.start
+      }
+    }
+
+    for write in first.writes {
+      record = cluster.record(write.row, first.writer)
+      expect record == :provisional(write.change) or record == :committed(first.at, write.change)
+    }
+  }
+}
