@@ -1,0 +1,92 @@
+// Reads a scenario from its text. README.md describes the format.
+import ./scenario { Latency, Scenario, Script, Start }
+import ./session { Step }
+import ./terms { ClientId, RowId }
+
+pub table Problem | message: Str {
+  unknown_line    | "expected client, seed, lease or latency"
+  bad_client      | "expected `client NAME at TIME: STEPS` or `client NAME afterward: STEPS`"
+  repeated_client | "there's already a client with this name"
+  bad_step        | "expected `get ROW`, `put ROW VALUE`, `delete ROW` or `tag ROW TAG`"
+  bad_row         | "expected a row as SHARD/NAME"
+  bad_tag         | "a tag can't contain a slash"
+  bad_time        | "expected a time in milliseconds, from 0 to 4294967295"
+  bad_seed        | "expected `seed NUMBER`"
+  bad_lease       | "expected `lease TIME`"
+  bad_latency     | "expected `latency LEAST to MOST`, with the smaller time first"
+  unprintable     | "the line has a control character"
+}
+
+pub data BadLine { number: Int, problem: Problem }
+
+type Parser { scenario: Scenario = Scenario {}, ids: Map<Text, ClientId> = Map() }
+
+pub fn parse(text: Str) -> Scenario {
+  var parser = Parser {}
+  for index, line in text.lines() {
+    parser.add_line(line.cut('#').0) catch problem { fail BadLine { number: index + 1, problem } }
+  }
+
+  take parser.scenario
+}
+
+fn Parser.add_line(edit self, line: Str) {
+  // Names and values end up in the report.
+  if line.chars.any(c => c != '\t' and c.is_unsafe_to_print()) { fail Problem.unprintable }
+
+  match line.words().list() {
+    [] => {}
+    ["client", ..] => @add_client(line)
+    ["seed", word] => @scenario.seed = word.to_int() else fail Problem.bad_seed
+    ["seed", ..] => fail Problem.bad_seed
+    ["lease", word] => @scenario.lease = parse_time(word)
+    ["lease", ..] => fail Problem.bad_lease
+    ["latency", least, "to", most] => @scenario.latency = parse_latency(least, most)
+    ["latency", ..] => fail Problem.bad_latency
+    else => fail Problem.unknown_line
+  }
+}
+
+fn Parser.add_client(edit self, line: Str) {
+  (head, some(body)) = line.cut(':') else fail Problem.bad_client
+  (name, start) = match head.words().list() {
+    [_, word, "at", time] => (word, Start.at(parse_time(time)))
+    [_, word, "afterward"] => (word, Start.afterward)
+    else => fail Problem.bad_client
+  }
+
+  if @ids.has(name) { fail Problem.repeated_client }
+  @ids[name] = @scenario.scripts.size
+  @scenario.scripts.push(Script { name, start, steps: body.split(';').map(parse_step) })
+}
+
+fn parse_step(text: Str) -> Step {
+  match text.words().list() {
+    ["get", row] => :get(parse_row(row))
+    ["put", row, value] => :put(parse_row(row), value)
+    ["delete", row] => :delete(parse_row(row))
+    // With a slash, two different pairs of a tag and a document could share an index entry.
+    ["tag", _, tag] if tag.has('/') => fail Problem.bad_tag
+    ["tag", row, tag] => :tag(parse_row(row), tag)
+    else => fail Problem.bad_step
+  }
+}
+
+fn parse_row(word: Str) -> RowId {
+  (shard, some(name)) = word.cut('/') else fail Problem.bad_row
+  if shard.is_empty() or name.is_empty() { fail Problem.bad_row }
+  RowId { shard, name }
+}
+
+fn parse_latency(first: Str, second: Str) -> Latency {
+  (least, most) = (parse_milliseconds(first), parse_milliseconds(second))
+  if least > most { fail Problem.bad_latency }
+  Latency { least, most }
+}
+
+fn parse_time(word: Str) -> Duration { Duration.from_ms(parse_milliseconds(word)) }
+
+fn parse_milliseconds(word: Str) -> u32 {
+  number = word.to_int() else fail Problem.bad_time
+  u32.of(number) else fail Problem.bad_time
+}

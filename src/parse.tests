@@ -1,0 +1,55 @@
+const document = RowId { shard: "docs", name: "a/b" }
+
+fn problem_in(line: Str) -> Problem? {
+  _ = parse("client ann at 0: get a/1\n{line}") catch bad {
+    expect bad.number == 2
+    return bad.problem
+  }
+
+  none
+}
+
+test "settings and clients" {
+  text = """
+    # A comment.
+    seed -3
+    lease 40  # Another.
+    latency 2 to 2
+
+    client ann at 7: put docs/a/b x:y;delete docs/a/b
+    client bob afterward: get docs/a/b ; tag docs/a/b red
+    """
+  expect parse(text) == Scenario {
+    seed: -3,
+    lease: 40ms,
+    latency: Latency { least: 2, most: 2 },
+    scripts: [
+      Script { name: "ann", start: :at(7ms), steps: [:put(document, "x:y"), :delete(document)] },
+      Script { name: "bob", start: :afterward, steps: [:get(document), :tag(document, "red")] },
+    ],
+  }
+}
+
+expect parse("") == Scenario {}
+
+test problem_in {
+  "hello"                              => :unknown_line
+  "client bob at 0"                    => :bad_client
+  "client bob: get a/1"                => :bad_client
+  "client ann at 0: get a/1"           => :repeated_client
+  "client bob at 0:"                   => :bad_step
+  "client bob at 0: put a/1"           => :bad_step
+  "client bob at 0: get a"             => :bad_row
+  "client bob at 0: get /1"            => :bad_row
+  "client bob at 0: get a/"            => :bad_row
+  "client bob at 0: tag a/1 x/y"       => :bad_tag
+  "client bob at -1: get a/1"          => :bad_time
+  "client bob at 0: put a/1 \u{1b}[2J" => :unprintable
+  "lease\t4294967295"                  => none
+  "lease 4294967296"                   => :bad_time
+  "lease"                              => :bad_lease
+  "seed x"                             => :bad_seed
+  "seed"                               => :bad_seed
+  "latency 3 to 2"                     => :bad_latency
+  "latency 3"                          => :bad_latency
+}
