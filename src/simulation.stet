@@ -1,0 +1,128 @@
+// Runs a scenario on a cluster, in simulated time, until nothing more can happen.
+import random
+import ./cluster { Cluster, MessageId }
+import ./messages { Request }
+import ./row { outcome_of }
+import ./scenario { Scenario }
+import ./session { Session }
+import ./terms { ClientId, RowId, Transaction }
+
+// The moment that a transaction ended on one row, and whose message ended it.
+pub data Resolution { row: RowId, by: ClientId, time: Duration, had_write: Bool }
+
+// The machine that a client runs on.
+pub type Host {
+  pub readonly session: Session,
+  pub readonly resolutions: List<Resolution> = [],  // Of this client's transaction, in order.
+  awaited: Request? = none,
+  attempts: Int = 0,  // How often `awaited` has been sent.
+  timer: Int = 0,     // Only the latest retry timer counts.
+}
+
+type Event = start(ClientId) | arrive(MessageId) | retry(ClientId, timer: Int)
+
+// `order` breaks ties, so that a run depends only on its scenario.
+data Scheduled { time: Duration, order: Int, event: Event }
+
+pub type Simulation {
+  pub readonly scenario: Scenario,
+  pub readonly cluster: Cluster = Cluster.new(),
+  pub readonly hosts: List<Host> = [],
+  rng: random.Rng,
+  now: Duration = 0ms,
+  agenda: Heap<Scheduled> = Heap(),
+  scheduled_count: Int = 0,
+}
+
+pub fn run(scenario: Scenario) -> Simulation {
+  var simulation = Simulation { scenario, rng: random.new(scenario.seed) }
+  for script in scenario.scripts {
+    client = simulation.cluster.add_client(scenario.lease)
+    simulation.hosts.push(Host { session: Session.new(client, script.steps) })
+    if script.start is :at(time) { simulation.schedule(time, :start(client)) }
+  }
+
+  simulation.run_until_quiet()
+  for client, script in scenario.scripts {
+    if script.start is :afterward {
+      simulation.schedule(0ms, :start(client))
+      simulation.run_until_quiet()
+    }
+  }
+
+  simulation
+}
+
+fn is_earlier(a: Scheduled, b: Scheduled) -> Bool { (a.time, a.order) < (b.time, b.order) }
+
+fn Simulation.schedule(edit self, delay: Duration, event: Event) {
+  @agenda.push(Scheduled { time: @now + delay, order: @scheduled_count, event }, is_earlier)
+  @scheduled_count += 1
+}
+
+fn Simulation.run_until_quiet(edit self) {
+  while @agenda.pop(is_earlier) is some(next) {
+    @now = next.time
+    match next.event {
+      :start(client) => @send(client)
+      :arrive(message) => @arrive(message)
+      :retry(client, timer) => if timer == @hosts[client].timer { @send(client) }
+    }
+  }
+}
+
+fn Simulation.arrive(edit self, message: MessageId) {
+  match copy @cluster.in_flight[message] {
+    :request(client, request) => {
+      @note_resolution(client, request)
+      if @cluster.deliver(message, @now) is some(reply) { @transmit(reply) }
+    }
+    :reply(client, _) => {
+      _ = @cluster.deliver(message, @now)
+      @run_application(client)
+      if @cluster.clients[client].request(@now) != @hosts[client].awaited { @send(client) }
+    }
+  }
+}
+
+// Gives the credit to a request that's about to end a transaction on its row.
+fn Simulation.note_resolution(edit self, by: ClientId, request: Request) {
+  if request is :row(row, :decide(transaction, _) | :finish(transaction, _)) {
+    record = @cluster.record(row, transaction)
+    if outcome_of(record) is not none { return }
+    resolution = Resolution { row, by, time: @now, had_write: record is not none }
+    @hosts[transaction.client].resolutions.push(resolution)
+  }
+}
+
+fn Simulation.run_application(edit self, client: ClientId) {
+  if @cluster.clients[client].phase is not :open(_) { return }
+  edit session = @hosts[client].session
+  if @cluster.clients[client].reads.last() is some(read) { session.learn(read) }
+  match session.advance() {
+    :read(row) => @cluster.read(client, row)
+    :commit(writes) => @cluster.commit(client, writes)
+    :stop => {}
+  }
+}
+
+// Sends the client's request, if it has one, and sets a timer to send it again.
+fn Simulation.send(edit self, client: ClientId) {
+  request = @cluster.clients[client].request(@now)
+  edit host = @hosts[client]
+  host.attempts = if request == host.awaited { host.attempts + 1 } else { 1 }
+  host.awaited = request
+  host.timer += 1
+  timer = host.timer
+
+  // Each wait is longer than the last by a round trip, so a long outage takes few messages.
+  patience = Duration.from_ms(2 * Int(@scenario.latency.most) + 1) * host.attempts
+  message = @cluster.send(client, @now) else return
+  @transmit(message)
+  @schedule(patience, :retry(client, timer))
+}
+
+fn Simulation.transmit(edit self, message: MessageId) {
+  latency = @rng.between(@scenario.latency.least, @scenario.latency.most)
+  @schedule(Duration.from_ms(latency), :arrive(message))
+}
