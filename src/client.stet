@@ -45,6 +45,15 @@ pub type Client {
 
 pub fn Client.new(id: ClientId, lease: Duration) -> Client { Client { id, lease } }
 
+// Returns none until the oracle has answered.
+pub fn Client.start(self) -> Timestamp? {
+  match @phase {
+    :starting => none
+    :open(start) | :reading(start, _) => start
+    :committing(mine, _) => mine.start
+  }
+}
+
 // Returns none until the client starts to commit.
 pub fn Client.transaction(self) -> Transaction? {
   if @phase is :committing(transaction, _) { transaction } else { none }
