@@ -46,7 +46,52 @@ test "the report of a commit, a conflict and a read" with scenarios {
       docs/1 = green
       index/green/docs/1 = listed
 
-    2 committed, 1 rolled back, 0 undecided, 1 read only
+    2 committed, 1 rolled back, 0 undecided, 0 crashed early, 1 read only
+    """)
+}
+
+test "the report of crashes, with leftovers that are finished and others that nobody meets"
+    with scenarios {
+  scenario = """
+    client ann at 0: put a/1 x; put b/1 y
+    client bob at 0: put a/2 x; put b/2 y
+    client cy at 0: put a/3 x; put b/3 y
+    client di at 0: get a/4
+    client ed at 50: get b/1
+    crash ann after commit
+    crash bob before finish
+    crash cy before write b/3
+    crash di before begin
+    """
+  expect_report(scenario, """
+    ann: committed, completed by ed
+      began at t1
+      crashed at 8ms
+      a/1 decided by ann at 9ms: committed at t4
+      b/1 finished by ed at 57ms
+    bob: committed, with 1 leftover
+      began at t2
+      crashed at 10ms
+      a/2 decided by bob at 9ms: committed at t5
+      b/2 still has its provisional write
+    cy: undecided, with 1 leftover
+      began at t3
+      crashed at 4ms
+      a/3 still has its provisional write
+    di: crashed early
+      crashed at 0ms
+    ed: read only
+      began at t6
+      read b/1 = y, from ann
+
+    Rows at the end:
+      a/1 = x
+      a/2 = x
+      a/3: empty, under a leftover from cy
+      b/1 = y
+      b/2: empty, under a leftover from bob
+
+    2 committed, 0 rolled back, 1 undecided, 1 crashed early, 1 read only
     """)
 }
 

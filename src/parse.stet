@@ -1,15 +1,21 @@
 // Reads a scenario from its text. README.md describes the format.
+import ./faults { Effect, Fault, Kind }
 import ./scenario { Latency, Scenario, Script, Start }
 import ./session { Step }
 import ./terms { ClientId, RowId }
 
 pub table Problem | message: Str {
-  unknown_line    | "expected client, seed, lease or latency"
+  unknown_line    | "expected client, crash, delay, repeat, seed, lease or latency"
   bad_client      | "expected `client NAME at TIME: STEPS` or `client NAME afterward: STEPS`"
   repeated_client | "there's already a client with this name"
   bad_step        | "expected `get ROW`, `put ROW VALUE`, `delete ROW` or `tag ROW TAG`"
   bad_row         | "expected a row as SHARD/NAME"
   bad_tag         | "a tag can't contain a slash"
+  unknown_client  | "no earlier line has a client with this name"
+  bad_crash       | "expected `crash CLIENT before REQUEST` or `crash CLIENT after REQUEST`"
+  bad_delay       | "expected `delay CLIENT REQUEST by TIME`"
+  bad_repeat      | "expected `repeat CLIENT REQUEST after TIME`"
+  bad_request     | "expected begin or stamp, or else read, write, consult, commit, rollback or finish, and perhaps a row"
   bad_time        | "expected a time in milliseconds, from 0 to 4294967295"
   bad_seed        | "expected `seed NUMBER`"
   bad_lease       | "expected `lease TIME`"
@@ -34,9 +40,19 @@ fn Parser.add_line(edit self, line: Str) {
   // Names and values end up in the report.
   if line.chars.any(c => c != '\t' and c.is_unsafe_to_print()) { fail Problem.unprintable }
 
-  match line.words().list() {
+  words = line.words().list()
+  match words {
     [] => {}
     ["client", ..] => @add_client(line)
+    ["crash", name, "before", ..] => @add_fault(name, :crash_before, words[3..])
+    ["crash", name, "after", ..] => @add_fault(name, :crash_after, words[3..])
+    ["crash", ..] => fail Problem.bad_crash
+    ["delay", name, .., "by", time] =>
+      @add_fault(name, :delay(parse_time(time)), words[2..words.size - 2])
+    ["delay", ..] => fail Problem.bad_delay
+    ["repeat", name, .., "after", time] =>
+      @add_fault(name, :repeat(parse_time(time)), words[2..words.size - 2])
+    ["repeat", ..] => fail Problem.bad_repeat
     ["seed", word] => @scenario.seed = word.to_int() else fail Problem.bad_seed
     ["seed", ..] => fail Problem.bad_seed
     ["lease", word] => @scenario.lease = parse_time(word)
@@ -58,6 +74,19 @@ fn Parser.add_client(edit self, line: Str) {
   if @ids.has(name) { fail Problem.repeated_client }
   @ids[name] = @scenario.scripts.size
   @scenario.scripts.push(Script { name, start, steps: body.split(';').map(parse_step) })
+}
+
+fn Parser.add_fault(edit self, name: Str, effect: Effect, request: [Str]) {
+  client = @ids.get(name) else fail Problem.unknown_client
+  [word, ..] = request else fail Problem.bad_request
+  kind = Kind.from_name(word) else fail Problem.bad_request
+  fault = match request {
+    [_] => Fault { effect, kind }
+    [_, row] if kind is not :begin | :stamp => Fault { effect, kind, row: parse_row(row) }
+    else => fail Problem.bad_request
+  }
+
+  @scenario.scripts[client].faults.push(fault)
 }
 
 fn parse_step(text: Str) -> Step {

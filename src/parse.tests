@@ -30,6 +30,22 @@ test "settings and clients" {
   }
 }
 
+test "faults" {
+  text = """
+    client ann at 0: get a/1
+    crash ann before finish docs/a/b
+    crash ann after stamp
+    delay ann commit by 30
+    repeat ann write docs/a/b after 40
+    """
+  expect parse(text).scripts[0].faults == [
+    Fault { effect: :crash_before, kind: :finish, row: document },
+    Fault { effect: :crash_after, kind: :stamp },
+    Fault { effect: :delay(30ms), kind: :commit },
+    Fault { effect: :repeat(40ms), kind: :write, row: document },
+  ]
+}
+
 expect parse("") == Scenario {}
 
 test problem_in {
@@ -48,6 +64,14 @@ test problem_in {
   "lease\t4294967295"                  => none
   "lease 4294967296"                   => :bad_time
   "lease"                              => :bad_lease
+  "crash bob before write"             => :unknown_client
+  "crash ann"                          => :bad_crash
+  "crash ann before"                   => :bad_request
+  "crash ann before lunch"             => :bad_request
+  "crash ann before stamp a/1"         => :bad_request
+  "delay ann commit"                   => :bad_delay
+  "delay ann by 5"                     => :bad_request
+  "repeat ann write by 5"              => :bad_repeat
   "seed x"                             => :bad_seed
   "seed"                               => :bad_seed
   "latency 3 to 2"                     => :bad_latency

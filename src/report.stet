@@ -9,6 +9,7 @@ table Ending  | label: Str {
   committed   | "committed"
   rolled_back | "rolled back"
   undecided   | "undecided"
+  cut_short   | "crashed early"  // It hadn't started to commit.
   read_only   | "read only"
 }
 
@@ -29,7 +30,10 @@ pub fn describe(run: Simulation) -> Text {
 fn name(run: Simulation, client: ClientId) -> Str { run.scenario.scripts[client].name }
 
 fn ending(run: Simulation, client: ClientId) -> Ending {
-  transaction = run.cluster.clients[client].transaction() else return :read_only
+  transaction = run.cluster.clients[client].transaction() else {
+    return if run.hosts[client].crashed_at is none { :read_only } else { :cut_short }
+  }
+
   match run.cluster.outcome(transaction) {
     some(:committed(_)) => :committed
     some(:rolled_back) => :rolled_back
@@ -63,6 +67,7 @@ fn details(run: Simulation, client: ClientId) -> List<Text> {
   if node.start() is some(start) { lines.push("began at t{start}") }
   for sighting in run.hosts[client].session.sightings { lines.push(sighting_line(run, sighting)) }
   if node.setback is some(setback) { lines.push("gave up: {reason(run, setback)}") }
+  if run.hosts[client].crashed_at is some(time) { lines.push("crashed at {time.ms()}ms") }
   if node.transaction() is some(transaction) { lines.append(resolution_lines(run, transaction)) }
   lines
 }

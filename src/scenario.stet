@@ -1,4 +1,5 @@
 // Describes one run of the simulation.
+import ./faults { Fault }
 import ./session { Step }
 
 pub type Start =
@@ -6,7 +7,7 @@ pub type Start =
   | afterward  // Once everything else has come to rest.
 
 // One client, which runs its steps as one transaction.
-pub data Script { name: Text, start: Start, steps: List<Step> }
+pub data Script { name: Text, start: Start, steps: List<Step>, faults: List<Fault> = [] }
 
 // A message takes a random time in this range, in milliseconds.
 pub data Latency { least: u32, most: u32 } where least <= most

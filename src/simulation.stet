@@ -1,6 +1,7 @@
 // Runs a scenario on a cluster, in simulated time, until nothing more can happen.
 import random
 import ./cluster { Cluster, MessageId }
+import ./faults { Effect, effects_on }
 import ./messages { Request }
 import ./row { outcome_of }
 import ./scenario { Scenario }
@@ -14,6 +15,7 @@ pub data Resolution { row: RowId, by: ClientId, time: Duration, had_write: Bool 
 pub type Host {
   pub readonly session: Session,
   pub readonly resolutions: List<Resolution> = [],  // Of this client's transaction, in order.
+  pub readonly crashed_at: Duration? = none,
   awaited: Request? = none,
   attempts: Int = 0,  // How often `awaited` has been sent.
   timer: Int = 0,     // Only the latest retry timer counts.
@@ -75,9 +77,10 @@ fn Simulation.arrive(edit self, message: MessageId) {
   match copy @cluster.in_flight[message] {
     :request(client, request) => {
       @note_resolution(client, request)
-      if @cluster.deliver(message, @now) is some(reply) { @transmit(reply) }
+      if @cluster.deliver(message, @now) is some(reply) { @transmit(reply, []) }
     }
     :reply(client, _) => {
+      if @hosts[client].crashed_at is not none { return @cluster.lose(message) }
       _ = @cluster.deliver(message, @now)
       @run_application(client)
       if @cluster.clients[client].request(@now) != @hosts[client].awaited { @send(client) }
@@ -113,16 +116,31 @@ fn Simulation.send(edit self, client: ClientId) {
   host.attempts = if request == host.awaited { host.attempts + 1 } else { 1 }
   host.awaited = request
   host.timer += 1
-  timer = host.timer
+  effects = effects_on(request else return, @scenario.scripts[client].faults)
+  if effects.has(:crash_before) or effects.has(:crash_after) {
+    host.crashed_at = @now
+  } else {
+    // Each wait is longer than the last by a round trip, so a long outage takes few messages.
+    patience = Duration.from_ms(2 * Int(@scenario.latency.most) + 1) * host.attempts
+    timer = host.timer
+    @schedule(patience, :retry(client, timer))
+  }
 
-  // Each wait is longer than the last by a round trip, so a long outage takes few messages.
-  patience = Duration.from_ms(2 * Int(@scenario.latency.most) + 1) * host.attempts
-  message = @cluster.send(client, @now) else return
-  @transmit(message)
-  @schedule(patience, :retry(client, timer))
+  if effects.has(:crash_before) { return }
+  if @cluster.send(client, @now) is some(message) { @transmit(message, effects) }
 }
 
-fn Simulation.transmit(edit self, message: MessageId) {
-  latency = @rng.between(@scenario.latency.least, @scenario.latency.most)
-  @schedule(Duration.from_ms(latency), :arrive(message))
+fn Simulation.transmit(edit self, message: MessageId, effects: [Effect]) {
+  var delay = Duration.from_ms(@rng.between(@scenario.latency.least, @scenario.latency.most))
+  for effect in effects {
+    if effect is :delay(extra) { delay += extra }
+  }
+
+  @schedule(delay, :arrive(message))
+  for effect in effects {
+    if effect is :repeat(later) {
+      second = @cluster.repeat(message)
+      @schedule(delay + later, :arrive(second))
+    }
+  }
 }

@@ -61,3 +61,85 @@ test "overlapping writers of different rows both commit, even if each read the o
     """)
   expect simulation.seen_by(2) == "x y"
 }
+
+// Every point at which a client that writes three rows can crash, and what a reader then sees.
+table CrashPoint | words: Str         | seen: Str {
+  first_write    | "after write a/1"  | "- - -"
+  second_write   | "after write b/1"  | "- - -"
+  third_write    | "after write c/1"  | "- - -"
+  stamp          | "after stamp"      | "- - -"
+  before_commit  | "before commit"    | "- - -"
+  commit         | "after commit"     | "x y z"
+  first_finish   | "after finish b/1" | "x y z"
+  second_finish  | "after finish c/1" | "x y z"
+}
+
+test "wherever a client crashes, a reader sees all of its writes or none" {
+  point = each(CrashPoint.all)
+  simulation = run_text("""
+    client ann at 0: put a/1 x; put b/1 y; put c/1 z
+    client bob at 30: get {each("a/1", "b/1", "c/1")}; get a/1; get b/1; get c/1
+    crash ann {point.words}
+    """)
+  expect simulation.seen_by(1)[2..] == point.seen
+  expect simulation.cluster.shards.all((_, shard) => shard.rows.all((_, row) => row.lock is none))
+}
+
+test "a reader that crashes while it cleans up leaves the rest to the next one" {
+  simulation = run_text("""
+    client ann at 0: put a/1 x; put b/1 y
+    client bob at 30: get b/1
+    client cy afterward: get b/1
+    crash ann before commit
+    crash bob before finish
+    """)
+  expect simulation.resolvers(0) == "a/1:bob b/1:cy"
+  expect simulation.seen_by(2) == "-"
+}
+
+test "a writer clears an abandoned write too" {
+  simulation = run_text("""
+    client ann at 0: put a/1 x; put b/1 y
+    client bob at 200: put b/1 z
+    client cy afterward: get a/1; get b/1
+    crash ann before commit
+    """)
+  expect simulation.resolvers(0) == "a/1:bob b/1:bob"
+  expect simulation.seen_by(2) == "- z"
+}
+
+test "a slow commit is waited for within its lease, and can't revive the transaction after it" {
+  (delay, outcome, seen) = each((50, Outcome.committed(2), "y"), (300, Outcome.rolled_back, "-"))
+  simulation = run_text("""
+    client ann at 0: put a/1 x; put b/1 y
+    client bob at 20: get b/1
+    delay ann commit by {delay}
+    """)
+  expect simulation.cluster.clients[0].phase is :committing(_, :done(told)) and told == outcome
+  expect simulation.seen_by(1) == seen
+}
+
+test "late copies of its writes can't revive a transaction, or lock its rows again" {
+  simulation = run_text("""
+    client ann at 0: put a/1 x; put b/1 y
+    client bob at 20: get b/1
+    client cy afterward: get a/1; get b/1
+    crash ann after commit
+    delay ann commit by 600
+    repeat ann write after 500
+    """)
+  expect simulation.resolvers(0) == "a/1:bob b/1:bob"
+  expect simulation.seen_by(2) == "- -"
+}
+
+test "a write that first arrives after the rollback is a leftover like any other" {
+  simulation = run_text("""
+    client ann at 0: put a/1 x; put b/1 y
+    client bob at 20: get a/1
+    client cy afterward: get b/1
+    delay ann write b/1 by 500
+    crash ann after write b/1
+    """)
+  expect simulation.resolvers(0) == "a/1:bob b/1:cy"
+  expect simulation.seen_by(2) == "-"
+}

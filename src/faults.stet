@@ -1,0 +1,36 @@
+// Mishaps that a scenario aims at one client.
+import ./messages { Request }
+import ./terms { RowId }
+
+// A request's kind, as a scenario names it.
+pub type Kind = begin | read | write | stamp | consult | commit | rollback | finish
+
+pub type Effect =
+  | crash_before
+  | crash_after  // The request is sent, but the client never hears the reply.
+  | delay(Duration)
+  | repeat(Duration)  // A second copy arrives this much later.
+
+// Applies to each request of this kind, including retries, and only to this row if one is named.
+pub data Fault { effect: Effect, kind: Kind, row: RowId? = none }
+
+pub table kind_of(request: Request) -> Kind {
+  :oracle(:begin)                    => :begin
+  :oracle(:stamp(_))                 => :stamp
+  :row(_, :read(_))                  => :read
+  :row(_, :write(_, _))              => :write
+  :row(_, :consult(_))               => :consult
+  :row(_, :decide(_, :committed(_))) => :commit
+  :row(_, :decide(_, :rolled_back))  => :rollback
+  :row(_, :finish(_, _))             => :finish
+}
+
+pub fn effects_on(request: Request, faults: [Fault]) -> List<Effect> {
+  faults.filter(fault => fault.applies_to(request)).map(fault => fault.effect)
+}
+
+fn Fault.applies_to(self, request: Request) -> Bool {
+  if @kind != kind_of(request) { return false }
+  wanted = @row else return true
+  request is :row(row, _) and row == wanted
+}
