@@ -1,11 +1,12 @@
 // Reads a scenario from its text. README.md describes the format.
 import ./faults { Effect, Fault, Kind }
-import ./scenario { Latency, Scenario, Script, Start }
+import ./network { Latency, Loss, Outage, Percent, Server }
+import ./scenario { Scenario, Script, Start }
 import ./session { Step }
 import ./terms { ClientId, RowId }
 
 pub table Problem | message: Str {
-  unknown_line    | "expected client, crash, delay, repeat, seed, lease or latency"
+  unknown_line    | "expected client, crash, delay, repeat, seed, lease, latency, lose, duplicate, stall or down"
   bad_client      | "expected `client NAME at TIME: STEPS` or `client NAME afterward: STEPS`"
   repeated_client | "there's already a client with this name"
   bad_step        | "expected `get ROW`, `put ROW VALUE`, `delete ROW` or `tag ROW TAG`"
@@ -20,6 +21,11 @@ pub table Problem | message: Str {
   bad_seed        | "expected `seed NUMBER`"
   bad_lease       | "expected `lease TIME`"
   bad_latency     | "expected `latency LEAST to MOST`, with the smaller time first"
+  bad_loss        | "expected `lose N%`, from 0 to 99"
+  bad_duplicate   | "expected `duplicate N%`"
+  bad_stall       | "expected `stall N% up to TIME`"
+  bad_percent     | "expected a percentage, from 0% to 100%"
+  bad_outage      | "expected `down oracle` or `down shard NAME`, and then `from TIME to LATER`"
   unprintable     | "the line has a control character"
 }
 
@@ -57,8 +63,21 @@ fn Parser.add_line(edit self, line: Str) {
     ["seed", ..] => fail Problem.bad_seed
     ["lease", word] => @scenario.lease = parse_time(word)
     ["lease", ..] => fail Problem.bad_lease
-    ["latency", least, "to", most] => @scenario.latency = parse_latency(least, most)
+    ["latency", least, "to", most] => @scenario.network.latency = parse_latency(least, most)
     ["latency", ..] => fail Problem.bad_latency
+    ["lose", share] =>
+      @scenario.network.loss = Loss.of(parse_percent(share)) else fail Problem.bad_loss
+    ["lose", ..] => fail Problem.bad_loss
+    ["duplicate", share] => @scenario.network.duplicates = parse_percent(share)
+    ["duplicate", ..] => fail Problem.bad_duplicate
+    ["stall", share, "up", "to", time] => {
+      @scenario.network.stalls = parse_percent(share)
+      @scenario.network.longest_stall = parse_milliseconds(time)
+    }
+    ["stall", ..] => fail Problem.bad_stall
+    ["down", "oracle", "from", first, "to", last] => @add_outage(:oracle, first, last)
+    ["down", "shard", name, "from", first, "to", last] => @add_outage(:shard(name), first, last)
+    ["down", ..] => fail Problem.bad_outage
     else => fail Problem.unknown_line
   }
 }
@@ -89,6 +108,12 @@ fn Parser.add_fault(edit self, name: Str, effect: Effect, request: [Str]) {
   @scenario.scripts[client].faults.push(fault)
 }
 
+fn Parser.add_outage(edit self, server: Server, first: Str, last: Str) {
+  outage = Outage { server, from: parse_time(first), until: parse_time(last) }
+  if outage.from > outage.until { fail Problem.bad_outage }
+  @scenario.network.outages.push(outage)
+}
+
 fn parse_step(text: Str) -> Step {
   match text.words().list() {
     ["get", row] => :get(parse_row(row))
@@ -111,6 +136,12 @@ fn parse_latency(first: Str, second: Str) -> Latency {
   (least, most) = (parse_milliseconds(first), parse_milliseconds(second))
   if least > most { fail Problem.bad_latency }
   Latency { least, most }
+}
+
+fn parse_percent(word: Str) -> Percent {
+  digits = word.strip_suffix("%") else fail Problem.bad_percent
+  number = digits.to_int() else fail Problem.bad_percent
+  Percent.of(number) else fail Problem.bad_percent
 }
 
 fn parse_time(word: Str) -> Duration { Duration.from_ms(parse_milliseconds(word)) }

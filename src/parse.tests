@@ -1,3 +1,5 @@
+import ./network { Network }
+
 const document = RowId { shard: "docs", name: "a/b" }
 
 fn problem_in(line: Str) -> Problem? {
@@ -22,7 +24,7 @@ test "settings and clients" {
   expect parse(text) == Scenario {
     seed: -3,
     lease: 40ms,
-    latency: Latency { least: 2, most: 2 },
+    network: Network { latency: Latency { least: 2, most: 2 } },
     scripts: [
       Script { name: "ann", start: :at(7ms), steps: [:put(document, "x:y"), :delete(document)] },
       Script { name: "bob", start: :afterward, steps: [:get(document), :tag(document, "red")] },
@@ -44,6 +46,26 @@ test "faults" {
     Fault { effect: :delay(30ms), kind: :commit },
     Fault { effect: :repeat(40ms), kind: :write, row: document },
   ]
+}
+
+test "the network" {
+  text = """
+    lose 99%
+    duplicate 100%
+    stall 5% up to 400
+    down oracle from 1 to 2
+    down shard oracle from 3 to 4
+    """
+  expect parse(text).network == Network {
+    loss: 99,
+    duplicates: 100,
+    stalls: 5,
+    longest_stall: 400,
+    outages: [
+      Outage { server: :oracle, from: 1ms, until: 2ms },
+      Outage { server: :shard("oracle"), from: 3ms, until: 4ms },
+    ],
+  }
 }
 
 expect parse("") == Scenario {}
@@ -72,6 +94,14 @@ test problem_in {
   "delay ann commit"                   => :bad_delay
   "delay ann by 5"                     => :bad_request
   "repeat ann write by 5"              => :bad_repeat
+  "lose 100%"                          => :bad_loss
+  "lose"                               => :bad_loss
+  "lose 5"                             => :bad_percent
+  "duplicate 101%"                     => :bad_percent
+  "duplicate"                          => :bad_duplicate
+  "stall 5%"                           => :bad_stall
+  "down a from 1 to 2"                 => :bad_outage
+  "down oracle from 2 to 1"            => :bad_outage
   "seed x"                             => :bad_seed
   "seed"                               => :bad_seed
   "latency 3 to 2"                     => :bad_latency

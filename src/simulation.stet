@@ -76,6 +76,7 @@ fn Simulation.run_until_quiet(edit self) {
 fn Simulation.arrive(edit self, message: MessageId) {
   match copy @cluster.in_flight[message] {
     :request(client, request) => {
+      if @scenario.network.is_server_down(request, @now) { return @cluster.lose(message) }
       @note_resolution(client, request)
       if @cluster.deliver(message, @now) is some(reply) { @transmit(reply, []) }
     }
@@ -121,7 +122,7 @@ fn Simulation.send(edit self, client: ClientId) {
     host.crashed_at = @now
   } else {
     // Each wait is longer than the last by a round trip, so a long outage takes few messages.
-    patience = Duration.from_ms(2 * Int(@scenario.latency.most) + 1) * host.attempts
+    patience = @scenario.network.round_trip() * host.attempts
     timer = host.timer
     @schedule(patience, :retry(client, timer))
   }
@@ -131,16 +132,10 @@ fn Simulation.send(edit self, client: ClientId) {
 }
 
 fn Simulation.transmit(edit self, message: MessageId, effects: [Effect]) {
-  var delay = Duration.from_ms(@rng.between(@scenario.latency.least, @scenario.latency.most))
-  for effect in effects {
-    if effect is :delay(extra) { delay += extra }
-  }
-
-  @schedule(delay, :arrive(message))
-  for effect in effects {
-    if effect is :repeat(later) {
-      second = @cluster.repeat(message)
-      @schedule(delay + later, :arrive(second))
-    }
+  times = @scenario.network.travel_times(effects, edit @rng)
+  if times.is_empty() { return @cluster.lose(message) }
+  for index, time in times {
+    arriving = if index == 0 { message } else { @cluster.repeat(message) }
+    @schedule(time, :arrive(arriving))
   }
 }

@@ -143,3 +143,32 @@ test "a write that first arrives after the rollback is a leftover like any other
   expect simulation.resolvers(0) == "a/1:bob b/1:cy"
   expect simulation.seen_by(2) == "-"
 }
+
+test "a lone writer commits through any weather" {
+  weather = each(
+    "lose 90%",
+    "duplicate 100%",
+    "stall 100% up to 5000",
+    "latency 0 to 0",
+    "down oracle from 3 to 900",
+    "down shard b from 0 to 10000000",
+  )
+  simulation = run_text("""
+    client ann at 0: put a/1 x; put b/1 y
+    client bob afterward: get a/1; get b/1
+    {weather}
+    """)
+  expect simulation.resolvers(0) == "a/1:ann b/1:ann"
+  expect simulation.seen_by(1) == "x y"
+}
+
+test "a reader doesn't guess while the deciding row's shard is down" {
+  simulation = run_text("""
+    client ann at 0: put a/1 x; put b/1 y
+    client bob at 20: get b/1
+    crash ann before finish
+    down shard a from 15 to 1000
+    """)
+  expect simulation.seen_by(1) == "y"
+  expect simulation.hosts[0].resolutions[1].time > 1000ms
+}
