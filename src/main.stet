@@ -2,17 +2,29 @@
 import cli
 import io
 import system
+import ./network { Percent }
 import ./parse { parse }
 import ./report
 import ./simulation
+import ./workload { Count, Workload }
 
 // Simulates transactions that anyone can finish, and lists each outcome and who completed it.
 type Command =
-  | run(Run)  // simulate a scenario from a file, or from standard input
+  | run(Run)           // simulate a scenario from a file, or from standard input
+  | random(RandomRun)  // simulate a scenario that's made up from a seed
 
 data Run { file: cli.File? }
 
+data RandomRun {
+  seed: Int = 1,          // the same seed gives the same run
+  clients: Count = 8,     // how many clients there are, besides the sweeper
+  documents: Count = 3,   // how many documents they share
+  crashes: Percent = 30,  // the percentage of clients that are set to crash
+  print_scenario: Bool,   // print the scenario, and don't simulate it
+}
+
 Command is cli.Cli
+RandomRun is cli.Cli
 Run is cli.Cli { file as "FILE" }
 
 table Trouble  | exit_code: u8 {
@@ -49,6 +61,10 @@ fn print(text: Str) {
 fn perform(command: Command) {
   match command {
     :run(options) => simulate_text(read_scenario(options.file))
+    :random(RandomRun { seed, clients, documents, crashes, print_scenario }) => {
+      text = workload.scenario_text(Workload { seed, clients, documents, crashes })
+      if print_scenario { print(text) } else { simulate_text(text) }
+    }
   }
 }
 

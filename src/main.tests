@@ -105,3 +105,20 @@ test "files, and each kind of bad input" with scenarios {
     expect run_command("--help").stdout.contains("usage")
   })
 }
+
+test "a random run is the same as running the scenario that it prints" with scenarios {
+  with_tool(() => {
+    scenario = run_command("random --seed 7 --print-scenario").stdout
+    report = run_command("random --seed 7")
+    expect report.stdout.contains("sweeper: read only")
+    expect run_command("run", input: scenario) == report
+    expect run_command("random --seed 8") != report
+  })
+}
+
+test "a random run's options are checked" with scenarios {
+  with_tool(() => {
+    expect run_command("random {each("--clients 0", "--documents 0", "--crashes 101")}").exit_code
+      == 2
+  })
+}

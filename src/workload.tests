@@ -1,0 +1,58 @@
+import ./model
+import ./parse { parse }
+import ./simulation { Simulation }
+
+fn run_workload(workload: Workload, more: Str) -> Simulation {
+  simulation.run(parse(scenario_text(workload) + more))
+}
+
+// In a snapshot, a document is listed under its own tag and no other.
+fn expect_index_agrees(run: Simulation) {
+  for host in run.hosts {
+    seen = Map.of(host.session.sightings, sighting => (sighting.row, sighting.value))
+    for row, value in seen {
+      for tag in tags {
+        if seen.get(index_entry(tag, row)) is some(entry) {
+          expect (entry is not none) == (value == tag)
+        }
+      }
+    }
+  }
+}
+
+// Each client that's alive gets to its end, and the sweeper leaves no leftovers.
+fn expect_nothing_is_stuck(run: Simulation) {
+  for client in run.cluster.clients {
+    if run.hosts[client.id].crashed_at is none {
+      expect client.phase is :open(_) | :committing(_, :done(_))
+    }
+  }
+
+  expect run.cluster.shards.all((_, shard) => shard.rows.all((_, row) => row.lock is none))
+}
+
+table Weather | lines: Str {
+  usual       | ""
+  no_lease    | "lease 0"
+  slow        | "latency 20 to 90\nlease 2000"
+  stormy      | "lose 40%\nduplicate 60%\nstall 30% up to 900"
+  outages     | "down shard index from 150 to 600\ndown oracle from 700 to 900"
+}
+
+test "the rules hold in a random run" (seed: Int, crashes: Percent, weather: Weather) {
+  run = run_workload(Workload { seed, clients: 14, documents: 3, crashes }, weather.lines)
+  model.expect_rules_hold(run.cluster)
+  expect_index_agrees(run)
+  expect_nothing_is_stuck(run)
+}
+
+test "a random run has commits and rollbacks that others complete" {
+  run = run_workload(Workload { seed: 1, clients: 60, documents: 3, crashes: 30 }, "")
+  outcomes = run.cluster.clients.filter_map(client => {
+    last = try run.hosts[client.id].resolutions.last()
+    if last.by == client.id { none } else { run.cluster.outcome(try client.transaction()) }
+  })
+
+  expect outcomes.any(outcome => outcome is :committed(_))
+  expect outcomes.has(:rolled_back)
+}
