@@ -49,7 +49,14 @@ fn simulate_text(text: Str) {
     fail Failure { trouble: :bad_scenario, message: "line {bad.number}: {bad.problem.message}" }
   }
 
-  print(report.describe(simulation.run(scenario)))
+  run = simulation.run(scenario) catch _ {
+    fail Failure {
+      trouble: :bad_scenario,
+      message: "the simulated clock ran out after 36,000 years",
+    }
+  }
+
+  print(report.describe(run))
 }
 
 fn print(text: Str) {

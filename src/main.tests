@@ -122,3 +122,17 @@ test "a random run's options are checked" with scenarios {
       == 2
   })
 }
+
+test "a run that would outlast the simulated clock is stopped" with scenarios {
+  scenario = """
+    latency 4294967295 to 4294967295
+    lose 99%
+    client ann at 0: put a/1 x; put b/1 y
+    client bob afterward: get b/1
+    crash ann before commit
+    """
+  message = "txsim: the simulated clock ran out after 36,000 years\n"
+  with_tool(() => {
+    expect run_command("run", input: scenario) == CommandResult { exit_code: 1, stderr: message }
+  })
+}

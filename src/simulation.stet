@@ -36,6 +36,11 @@ pub type Simulation {
   scheduled_count: Int = 0,
 }
 
+// A Duration stops growing at about 36,000 years, and from then on no lease would run out.
+const end_of_time = Duration.from_ms(Int.max_value())
+
+pub data OutOfTime {}
+
 pub fn run(scenario: Scenario) -> Simulation {
   var simulation = Simulation { scenario, rng: random.new(scenario.seed) }
   for script in scenario.scripts {
@@ -64,6 +69,7 @@ fn Simulation.schedule(edit self, delay: Duration, event: Event) {
 
 fn Simulation.run_until_quiet(edit self) {
   while @agenda.pop(is_earlier) is some(next) {
+    if next.time == end_of_time { fail OutOfTime {} }
     @now = next.time
     match next.event {
       :start(client) => @send(client)
