@@ -6,6 +6,7 @@ import ./network { Percent }
 import ./parse { parse }
 import ./report
 import ./simulation
+import ./trace
 import ./workload { Count, Workload }
 
 // Simulates transactions that anyone can finish, and lists each outcome and who completed it.
@@ -13,13 +14,17 @@ type Command =
   | run(Run)           // simulate a scenario from a file, or from standard input
   | random(RandomRun)  // simulate a scenario that's made up from a seed
 
-data Run { file: cli.File? }
+data Run {
+  file: cli.File?,
+  trace: Bool,  // list every message before the report
+}
 
 data RandomRun {
   seed: Int = 1,          // the same seed gives the same run
   clients: Count = 8,     // how many clients there are, besides the sweeper
   documents: Count = 3,   // how many documents they share
   crashes: Percent = 30,  // the percentage of clients that are set to crash
+  trace: Bool,            // list every message before the report
   print_scenario: Bool,   // print the scenario, and don't simulate it
 }
 
@@ -44,18 +49,19 @@ fn read_scenario(file: cli.File?) -> Text {
     else fail Failure { trouble: :bad_scenario, message: "the scenario isn't UTF-8" }
 }
 
-fn simulate_text(text: Str) {
+fn simulate_text(text: Str, is_traced: Bool) {
   scenario = parse(text) catch bad {
     fail Failure { trouble: :bad_scenario, message: "line {bad.number}: {bad.problem.message}" }
   }
 
-  run = simulation.run(scenario) catch _ {
+  run = simulation.run(scenario, is_traced) catch _ {
     fail Failure {
       trouble: :bad_scenario,
       message: "the simulated clock ran out after 36,000 years",
     }
   }
 
+  if is_traced { print("{trace.describe(run)}\n") }
   print(report.describe(run))
 }
 
@@ -67,10 +73,11 @@ fn print(text: Str) {
 
 fn perform(command: Command) {
   match command {
-    :run(options) => simulate_text(read_scenario(options.file))
-    :random(RandomRun { seed, clients, documents, crashes, print_scenario }) => {
+    :run(options) => simulate_text(read_scenario(options.file), options.trace)
+    :random(options) => {
+      RandomRun { seed, clients, documents, crashes, .. } = options
       text = workload.scenario_text(Workload { seed, clients, documents, crashes })
-      if print_scenario { print(text) } else { simulate_text(text) }
+      if options.print_scenario { print(text) } else { simulate_text(text, options.trace) }
     }
   }
 }

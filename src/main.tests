@@ -136,3 +136,41 @@ test "a run that would outlast the simulated clock is stopped" with scenarios {
     expect run_command("run", input: scenario) == CommandResult { exit_code: 1, stderr: message }
   })
 }
+
+test "the trace of a commit that comes too late" with scenarios {
+  scenario = """
+    latency 1 to 1
+    lease 10
+    client ann at 0: put a/1 x; delete b/1
+    client bob at 20: get b/1
+    delay ann commit by 50
+    crash ann after commit
+    """
+  expected = """
+    1ms  ann -> oracle: begin
+    2ms  ann <- oracle: t1
+    3ms  ann -> a/1: write x
+    4ms  ann <- a/1: written
+    5ms  ann -> b/1: write a deletion
+    6ms  ann <- b/1: written
+    7ms  ann -> oracle: stamp
+    8ms  ann <- oracle: t2
+    21ms  bob -> oracle: begin
+    22ms  bob <- oracle: t3
+    23ms  bob -> b/1: read at t3
+    24ms  bob <- b/1: locked by ann
+    25ms  bob -> a/1: rollback ann
+    26ms  bob <- a/1: ann is rolled back
+    27ms  bob -> b/1: finish ann as rolled back
+    28ms  bob <- b/1: ann is finished
+    29ms  bob -> b/1: read at t3
+    30ms  bob <- b/1: empty
+    59ms  ann -> a/1: commit ann at t2
+    60ms  ann <- a/1: ann is rolled back (the receiver is down)
+    """
+  with_tool(() => {
+    (messages, rest) = run_command("run --trace", input: scenario).stdout.cut_text("\n\n")
+    expect messages.lines().map(line => line.trim()) == expected.lines()
+    expect rest == run_command("run", input: scenario).stdout
+  })
+}

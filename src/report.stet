@@ -27,7 +27,7 @@ pub fn describe(run: Simulation) -> Text {
   text
 }
 
-fn name(run: Simulation, client: ClientId) -> Str { run.scenario.scripts[client].name }
+pub fn name(run: Simulation, client: ClientId) -> Str { run.scenario.scripts[client].name }
 
 fn ending(run: Simulation, client: ClientId) -> Ending {
   transaction = run.cluster.clients[client].transaction() else {
@@ -53,7 +53,11 @@ fn headline(run: Simulation, client: ClientId) -> Text {
   last = run.hosts[client].resolutions.last_where(
     entry => entry.had_write or entry.row == transaction.deciding_row
   )
-  if last is some(entry) { "{label}, completed by {name(run, entry.by)}" } else { label }
+  if last is some(entry) {
+    "{label}, completed by {name(run, entry.by)}"
+  } else {
+    "{label}, with nothing written"
+  }
 }
 
 fn leftovers(run: Simulation, transaction: Transaction) -> List<RowId> {
@@ -105,7 +109,7 @@ fn resolution_lines(run: Simulation, transaction: Transaction) -> List<Text> {
   lines
 }
 
-fn outcome_text(outcome: Outcome) -> Text {
+pub fn outcome_text(outcome: Outcome) -> Text {
   match outcome {
     :committed(at) => "committed at t{at}"
     :rolled_back => "rolled back"

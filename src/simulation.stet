@@ -2,7 +2,7 @@
 import random
 import ./cluster { Cluster, MessageId }
 import ./faults { Effect, effects_on }
-import ./messages { Request }
+import ./messages { Message, Request }
 import ./row { outcome_of }
 import ./scenario { Scenario }
 import ./session { Session }
@@ -10,6 +10,11 @@ import ./terms { ClientId, RowId, Transaction }
 
 // The moment that a transaction ended on one row, and whose message ended it.
 pub data Resolution { row: RowId, by: ClientId, time: Duration, had_write: Bool }
+
+pub type Fate = delivered | lost | receiver_down
+
+// The end of one message's journey.
+pub data Passage { time: Duration, message: Message, fate: Fate }
 
 // The machine that a client runs on.
 pub type Host {
@@ -30,6 +35,8 @@ pub type Simulation {
   pub readonly scenario: Scenario,
   pub readonly cluster: Cluster = Cluster.new(),
   pub readonly hosts: List<Host> = [],
+  pub readonly trace: List<Passage> = [],
+  is_traced: Bool,
   rng: random.Rng,
   now: Duration = 0ms,
   agenda: Heap<Scheduled> = Heap(),
@@ -41,8 +48,8 @@ const end_of_time = Duration.from_ms(Int.max_value())
 
 pub data OutOfTime {}
 
-pub fn run(scenario: Scenario) -> Simulation {
-  var simulation = Simulation { scenario, rng: random.new(scenario.seed) }
+pub fn run(scenario: Scenario, is_traced: Bool = false) -> Simulation {
+  var simulation = Simulation { scenario, is_traced, rng: random.new(scenario.seed) }
   for script in scenario.scripts {
     client = simulation.cluster.add_client(scenario.lease)
     simulation.hosts.push(Host { session: Session.new(client, script.steps) })
@@ -80,18 +87,36 @@ fn Simulation.run_until_quiet(edit self) {
 }
 
 fn Simulation.arrive(edit self, message: MessageId) {
+  if @is_receiver_down(@cluster.in_flight[message]) { return @lose(message, :receiver_down) }
+  @note_passage(message, :delivered)
   match copy @cluster.in_flight[message] {
     :request(client, request) => {
-      if @scenario.network.is_server_down(request, @now) { return @cluster.lose(message) }
       @note_resolution(client, request)
       if @cluster.deliver(message, @now) is some(reply) { @transmit(reply, []) }
     }
     :reply(client, _) => {
-      if @hosts[client].crashed_at is not none { return @cluster.lose(message) }
       _ = @cluster.deliver(message, @now)
       @run_application(client)
       if @cluster.clients[client].request(@now) != @hosts[client].awaited { @send(client) }
     }
+  }
+}
+
+fn Simulation.is_receiver_down(self, message: Message) -> Bool {
+  match message {
+    :request(_, request) => @scenario.network.is_server_down(request, @now)
+    :reply(client, _) => @hosts[client].crashed_at is not none
+  }
+}
+
+fn Simulation.lose(edit self, message: MessageId, fate: Fate) {
+  @note_passage(message, fate)
+  @cluster.lose(message)
+}
+
+fn Simulation.note_passage(edit self, message: MessageId, fate: Fate) {
+  if @is_traced {
+    @trace.push(Passage { time: @now, message: @cluster.in_flight[message], fate })
   }
 }
 
@@ -139,7 +164,7 @@ fn Simulation.send(edit self, client: ClientId) {
 
 fn Simulation.transmit(edit self, message: MessageId, effects: [Effect]) {
   times = @scenario.network.travel_times(effects, edit @rng)
-  if times.is_empty() { return @cluster.lose(message) }
+  if times.is_empty() { return @lose(message, :lost) }
   for index, time in times {
     arriving = if index == 0 { message } else { @cluster.repeat(message) }
     @schedule(time, :arrive(arriving))
