@@ -14,12 +14,65 @@ pub type Row {
   pub readonly lock: Lock? = none,
   pub readonly versions: List<Version> = [],  // The oldest comes first.
 }
+  // `lock` and `versions` only index the records.
+  claim every transaction: Transaction {
+    match @records.get(transaction) {
+      some(:provisional(_)) => @lock?.holder == transaction
+      some(:committed(at, change)) =>
+        @versions.has(Version { writer: transaction, committed_at: at, change })
+      some(:rolled_back) | none => true
+    }
+  }
+  claim if @lock is some(lock) { @records.get(lock.holder) is some(:provisional(_)) }
+  claim every version in @versions {
+    @records.get(version.writer) == :committed(version.committed_at, version.change)
+  }
+  // Versions are in order, and the lock's holder began after all of them.
+  claim every j in 0..@versions.size {
+    every i in 0..j { @versions[i].committed_at < @versions[j].committed_at }
+  }
+  claim if @lock is some(lock) {
+    every version in @versions { version.committed_at < lock.holder.start }
+  }
 
 pub fn outcome_of(record: Record?) -> Outcome? {
   match record {
     some(:committed(at, _)) => :committed(at)
     some(:rolled_back) => :rolled_back
     some(:provisional(_)) | none => none
+  }
+}
+
+// True if this record can't be part of the snapshot at `at`, or else is no newer than `found`.
+pub spec fn is_covered(
+  writer: Transaction,
+  record: Record?,
+  at: Timestamp,
+  found: Version?,
+) -> Bool {
+  match record {
+    some(:provisional(_)) => writer.start >= at
+    some(:committed(committed_at, _)) =>
+      committed_at >= at or (found is some(version) and committed_at <= version.committed_at)
+    some(:rolled_back) | none => true
+  }
+}
+
+// True if this record's transaction has no effect on the row, or committed before `start`.
+pub spec fn is_over_by(record: Record?, start: Timestamp) -> Bool {
+  match record {
+    some(:provisional(_)) => false
+    some(:committed(at, _)) => at < start
+    some(:rolled_back) | none => true
+  }
+}
+
+// What a record becomes when an outcome is proposed.
+pub spec fn resolved(record: Record?, proposal: Outcome) -> Record {
+  match (record, proposal) {
+    (some(:provisional(change)), :committed(at)) => :committed(at, change)
+    (some(:committed(at, change)), _) => :committed(at, change)
+    else => :rolled_back
   }
 }
 
@@ -30,12 +83,34 @@ pub fn Row.record(self, transaction: Transaction) -> Record? { @records.get(tran
 // Finds the last version that was committed before `at`. A provisional write that began earlier
 // blocks the read, since it may have a commit timestamp that this row hasn't heard of yet.
 pub fn Row.read(self, at: Timestamp) -> ReadAnswer {
+  claim match result {
+    :blocked(lock) => @record(lock.holder) is some(:provisional(_)) and lock.holder.start < at
+    :found(found) => every writer: Transaction { is_covered(writer, @record(writer), at, found) }
+  }
+
+  claim if result is :found(some(version)) {
+    version.committed_at < at
+      and @record(version.writer) == :committed(version.committed_at, version.change)
+  }
+
   if @lock is some(lock) and lock.holder.start < at { return :blocked(lock) }
   :found(@versions.last_where(version => version.committed_at < at))
 }
 
 // Leaves a provisional write. A repeated request changes nothing.
 pub fn Row.write(edit self, writer: Transaction, change: Change, now: Duration) -> WriteAnswer {
+  spec is_new = result is :written and (old self).record(writer) is none
+  claim @record(writer) == if is_new { :provisional(change) } else { (old self).record(writer) }
+  claim every other: Transaction {
+    other == writer or @record(other) == (old self).record(other)
+  }
+
+  claim if is_new {
+    every other: Transaction { is_over_by((old self).record(other), writer.start) }
+  }
+
+  claim if result is :blocked(lock) { @record(lock.holder) is some(:provisional(_)) }
+
   if @record(writer) is some(record) {
     return if record is :rolled_back { :refused(:already_rolled_back) } else { :written }
   }
@@ -53,6 +128,13 @@ pub fn Row.write(edit self, writer: Transaction, change: Change, now: Duration) 
 
 // Ends a transaction on this row, and returns how it ended. The first proposal to arrive wins.
 pub fn Row.resolve(edit self, transaction: Transaction, proposal: Outcome) -> Outcome {
+  require if proposal is :committed(at) { transaction.start < at }
+  claim @record(transaction) == resolved((old self).record(transaction), proposal)
+  claim result == outcome_of(@record(transaction))
+  claim every other: Transaction {
+    other == transaction or @record(other) == (old self).record(other)
+  }
+
   match @record(transaction) {
     some(:committed(at, _)) => :committed(at)
     some(:rolled_back) => :rolled_back
