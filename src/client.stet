@@ -4,10 +4,7 @@
 // any number of times. `receive` ignores any reply that the client isn't waiting for.
 import ./messages { Reply, Request }
 import ./row { Refusal }
-import ./terms { Change, ClientId, Lock, Outcome, RowId, Timestamp, Transaction, Version }
-
-pub data Write { row: RowId, change: Change }
-pub data Read { row: RowId, at: Timestamp, found: Version? }
+import ./terms { ClientId, Lock, Outcome, Read, RowId, Timestamp, Transaction, Write }
 
 pub type Phase =
   | starting

@@ -2,12 +2,12 @@
 //
 // The caller plays the network. It can deliver, lose or repeat any message, in any order, and say
 // that it's any time. A node has crashed if the caller stops calling on it.
-import ./client { Client, Write }
+import ./client { Client }
 import ./messages { Message, Reply, Request }
 import ./oracle { Oracle }
 import ./row { Record, outcome_of }
 import ./shard { Shard }
-import ./terms { ClientId, Outcome, RowId, Transaction }
+import ./terms { ClientId, Outcome, RowId, Transaction, Write }
 
 pub type MessageId = Int
 

@@ -1,8 +1,7 @@
 // The spec's rules, checked in the slow and obvious way. This looks only at what the clients asked
 // for and were told, and at each row's records.
-import ./client { Write }
 import ./cluster { Cluster }
-import ./terms { Outcome, RowId, Timestamp, Transaction, Version }
+import ./terms { Outcome, RowId, Timestamp, Transaction, Version, Write }
 
 data Commit { writer: Transaction, at: Timestamp, writes: List<Write> }
 

@@ -1,7 +1,6 @@
 // The application's side of a transaction. It runs a client's steps, and holds back their writes
 // until the commit.
-import ./client { Read, Write }
-import ./terms { Change, ClientId, RowId }
+import ./terms { Change, ClientId, Read, RowId, Write }
 
 pub type Step =
   | get(RowId)

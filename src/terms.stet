@@ -22,6 +22,9 @@ pub type Outcome = committed(Timestamp) | rolled_back
 // A change that has been committed.
 pub data Version { writer: Transaction, committed_at: Timestamp, change: Change }
 
+pub data Write { row: RowId, change: Change }
+pub data Read { row: RowId, at: Timestamp, found: Version? }
+
 // Marks a row as having a provisional write. `since` is a clock's time, which no safety rule
 // trusts.
 pub data Lock { holder: Transaction, since: Duration }

@@ -1,0 +1,207 @@
+// Why the protocol is safe. None of this is built into the program.
+//
+// A History holds all that has happened so far. It *backs* a message if what the message says or
+// assumes is true, and each such fact stays true for good. That's why a message does no harm by
+// being late or repeated.
+import ./messages { Reply, Request }
+import ./row { Record, is_covered, is_over_by, outcome_of, resolved }
+import ./terms { Outcome, Read, RowId, Timestamp, Transaction, Write }
+
+pub spec data History {
+  latest: Timestamp,                         // The last that the oracle gave out.
+  plans: SpecMap<Transaction, List<Write>>,  // What each transaction set out to write.
+  records: SpecMap<(RowId, Transaction), Record>,
+  stamps: SpecSet<(Transaction, Timestamp)>,  // Each commit timestamp, whether or not it was used.
+  reads: SpecSet<Read>,                       // Each read that a shard has answered.
+}
+
+pub spec fn History.empty() -> History {
+  History { latest: 0, plans: SpecMap(), records: SpecMap(), stamps: SpecSet(), reads: SpecSet() }
+}
+
+pub spec fn History.record(self, row: RowId, transaction: Transaction) -> Record? {
+  @records.get((row, transaction))
+}
+
+pub spec fn History.outcome(self, transaction: Transaction) -> Outcome? {
+  outcome_of(@record(transaction.deciding_row, transaction))
+}
+
+pub spec fn History.is_planned(self, transaction: Transaction, write: Write) -> Bool {
+  @plans.get(transaction) is some(writes) and writes.has(write)
+}
+
+// Every row that the transaction writes has heard of it.
+pub spec fn History.is_prepared(self, transaction: Transaction) -> Bool {
+  @plans.get(transaction) is some(writes)
+    and every write in writes { @record(write.row, transaction) is not none }
+}
+
+// The invariant.
+pub spec fn History.is_sound(self) -> Bool {
+  @records_agree() and @stamps_are_earned() and @reads_are_final() and @writers_take_turns()
+}
+
+// A record holds a planned change, and never has an outcome that the deciding row doesn't.
+pub spec fn History.records_agree(self) -> Bool {
+  every row: RowId, transaction: Transaction {
+    match @record(row, transaction) {
+      some(:provisional(change)) => @is_planned(transaction, Write { row, change })
+      some(:committed(at, change)) => @is_planned(transaction, Write { row, change })
+        and @stamps.has((transaction, at))
+        and @outcome(transaction) == :committed(at)
+      some(:rolled_back) => @outcome(transaction) == :rolled_back
+      none => true
+    }
+  }
+}
+
+pub spec fn History.stamps_are_earned(self) -> Bool {
+  every transaction: Transaction, at: Timestamp {
+    if @stamps.has((transaction, at)) { transaction.start < at and @is_prepared(transaction) }
+  }
+}
+
+pub spec fn History.reads_are_final(self) -> Bool {
+  every read: Read {
+    if @reads.has(read) { @is_final(read) }
+  }
+}
+
+// The read found the latest version before its timestamp, and no other can still appear there.
+pub spec fn History.is_final(self, read: Read) -> Bool {
+  read.at <= @latest
+    and (if read.found is some(version) {
+      version.committed_at < read.at
+        and @record(read.row, version.writer) == :committed(version.committed_at, version.change)
+    })
+    and every writer: Transaction, stamp: Timestamp {
+      if @stamps.has((writer, stamp)) and stamp < read.at {
+        is_covered(writer, @record(read.row, writer), read.at, read.found)
+      }
+    }
+}
+
+pub spec fn History.writers_take_turns(self) -> Bool {
+  every row: RowId, a: Transaction, b: Transaction {
+    a == b or is_over_by(@record(row, a), b.start) or is_over_by(@record(row, b), a.start)
+  }
+}
+
+// True if nothing that a message relies on has been taken back in `later`.
+pub spec fn History.leads_to(self, later: History) -> Bool {
+  @latest <= later.latest
+    and (every transaction: Transaction {
+      if @plans.has(transaction) { later.plans.get(transaction) == @plans.get(transaction) }
+    })
+    and (every row: RowId, transaction: Transaction {
+      match @record(row, transaction) {
+        some(:provisional(_)) => later.record(row, transaction) is not none
+        some(final) => later.record(row, transaction) == final
+        none => true
+      }
+    })
+    and (every transaction: Transaction, at: Timestamp {
+      if @stamps.has((transaction, at)) { later.stamps.has((transaction, at)) }
+    })
+    and every read: Read {
+      if @reads.has(read) { later.reads.has(read) }
+    }
+}
+
+// What a client has to know before it sends each request.
+pub spec fn History.backs_request(self, request: Request) -> Bool {
+  match request {
+    :oracle(:begin) => true
+    :oracle(:stamp(transaction)) => transaction.start <= @latest and @is_prepared(transaction)
+    :row(_, :read(at)) => at <= @latest
+    :row(row, :write(transaction, change)) => @is_planned(transaction, Write { row, change })
+    :row(row, :consult(transaction)) => row == transaction.deciding_row
+    :row(row, :decide(transaction, proposal)) => row == transaction.deciding_row
+      and if proposal is :committed(at) { @stamps.has((transaction, at)) }
+    :row(row, :finish(transaction, outcome)) => @outcome(transaction) == outcome
+      and if outcome is :committed(_) { @record(row, transaction) is not none }
+  }
+}
+
+// What a client learns from each reply.
+pub spec fn History.backs_reply(self, reply: Reply) -> Bool {
+  match reply {
+    :began(at) => at <= @latest
+    :stamped(transaction, at) => @stamps.has((transaction, at))
+    :read(row, at, :found(found)) => @reads.has(Read { row, at, found })
+    :read(row, _, :blocked(lock)) | :wrote(row, _, :blocked(lock)) =>
+      @record(row, lock.holder) is not none
+    :wrote(row, transaction, :written) => @record(row, transaction) is not none
+    :verdict(transaction, some(outcome)) => @outcome(transaction) == outcome
+    :wrote(_, _, :refused(_)) | :verdict(_, none) | :finished(_, _) => true
+  }
+}
+
+// Each of the steps below keeps the invariant, and takes nothing back.
+
+pub spec fn History.with_plan(self, transaction: Transaction, writes: List<Write>) -> History {
+  claim if @is_sound() and not @plans.has(transaction) { result.is_sound() and @leads_to(result) }
+
+  History { ..self, plans: @plans.with_entry(transaction, writes) }
+}
+
+pub spec fn History.with_start(self, at: Timestamp) -> History {
+  claim if @is_sound() and @latest < at { result.is_sound() and @leads_to(result) }
+
+  History { ..self, latest: at }
+}
+
+// The new timestamp is later than every read so far, so it can't spoil one.
+pub spec fn History.with_stamp(self, transaction: Transaction, at: Timestamp) -> History {
+  claim if @is_sound() and @latest < at and @backs_request(:oracle(:stamp(transaction))) {
+    result.is_sound() and @leads_to(result)
+  }
+
+  History { ..self, latest: at, stamps: @stamps.with_key((transaction, at)) }
+}
+
+pub spec fn History.with_read(self, read: Read) -> History {
+  claim if @is_sound() and @is_final(read) { result.is_sound() and @leads_to(result) }
+
+  History { ..self, reads: @reads.with_key(read) }
+}
+
+// The writer has no commit timestamp yet, since this row hadn't heard of it.
+pub spec fn History.with_write(self, writer: Transaction, write: Write) -> History {
+  claim if @is_sound()
+      and @is_planned(writer, write)
+      and @record(write.row, writer) is none
+      and every other: Transaction { is_over_by(@record(write.row, other), writer.start) } {
+    result.is_sound() and @leads_to(result)
+  }
+
+  History { ..self, records: @records.with_entry((write.row, writer), :provisional(write.change)) }
+}
+
+pub spec fn History.with_resolution(
+  self,
+  row: RowId,
+  transaction: Transaction,
+  proposal: Outcome,
+) -> History {
+  claim if @is_sound()
+      and (@backs_request(:row(row, :decide(transaction, proposal)))
+        or @backs_request(:row(row, :finish(transaction, proposal)))) {
+    result.is_sound() and @leads_to(result)
+  }
+
+  record = resolved(@record(row, transaction), proposal)
+  History { ..self, records: @records.with_entry((row, transaction), record) }
+}
+
+pub proof fn messages_stay_backed(earlier: History, later: History) {
+  require earlier.leads_to(later)
+  claim every request: Request {
+    if earlier.backs_request(request) { later.backs_request(request) }
+  }
+
+  claim every reply: Reply {
+    if earlier.backs_reply(reply) { later.backs_reply(reply) }
+  }
+}
