@@ -2,6 +2,7 @@
 //
 // A client waits for one reply at a time. `request` says what it's asking for, and is safe to send
 // any number of times. `receive` ignores any reply that the client isn't waiting for.
+import ./history { History }
 import ./messages { Reply, Request }
 import ./row { Refusal }
 import ./terms { ClientId, Lock, Outcome, Read, RowId, Timestamp, Transaction, Write }
@@ -40,6 +41,40 @@ pub type Client {
   pub readonly setback: Setback? = none,
 }
 
+// All that the client believes is true.
+pub spec fn Client.is_backed_by(self, history: History) -> Bool {
+  (if @start() is some(start) { start <= history.latest })
+    and (every read in @reads { read.at == @start() and history.reads.has(read) })
+    and (if @obstacle is some(obstacle) {
+      history.record(obstacle.row, obstacle.lock.holder) is not none
+        and (obstacle.outcome is none or obstacle.outcome == history.outcome(obstacle.lock.holder))
+    })
+    and if @phase is :committing(mine, stage) {
+      history.plans.get(mine) == @writes and is_stage_backed(mine, stage, @writes, history)
+    }
+}
+
+spec fn is_stage_backed(
+  mine: Transaction,
+  stage: Stage,
+  writes: [Write],
+  history: History,
+) -> Bool {
+  match stage {
+    :writing(position) => position < writes.size
+      and every i in 0..position { history.record(writes[i].row, mine) is not none }
+    :stamping => history.is_prepared(mine)
+    :deciding(proposal) => if proposal is :committed(at) { history.stamps.has((mine, at)) }
+    :finishing(outcome, position) => position < writes.size and history.outcome(mine) == outcome
+    :done(outcome) => history.outcome(mine) == outcome
+  }
+}
+
+pub proof fn stays_backed(client: Client, earlier: History, later: History) {
+  require client.is_backed_by(earlier), earlier.leads_to(later)
+  claim client.is_backed_by(later)
+}
+
 pub fn Client.new(id: ClientId, lease: Duration) -> Client { Client { id, lease } }
 
 // Returns none until the oracle has answered.
@@ -76,6 +111,12 @@ pub fn Client.commit(edit self, take writes: List<Write>) {
 
 // Returns none if the client isn't waiting for anything.
 pub fn Client.request(self, now: Duration) -> Request? {
+  claim every history: History {
+    if history.is_sound() and @is_backed_by(history) and result is some(request) {
+      history.backs_request(request)
+    }
+  }
+
   if @obstacle is some(obstacle) { return obstacle.request(now, @lease) }
   match @phase {
     :starting => :oracle(:begin)
@@ -100,6 +141,11 @@ fn Obstacle.request(self, now: Duration, lease: Duration) -> Request {
 }
 
 pub fn Client.receive(edit self, reply: Reply) {
+  claim @id == old @id and @writes == old @writes and @transaction() == (old self).transaction()
+  claim every history: History {
+    if (old self).is_backed_by(history) and history.backs_reply(reply) { @is_backed_by(history) }
+  }
+
   if @obstacle is some(obstacle) { return @clear_obstacle(obstacle, reply) }
   match copy @phase {
     :starting => if reply is :began(start) { @phase = :open(start) }
