@@ -2,7 +2,8 @@
 //
 // The caller plays the network. It can deliver, lose or repeat any message, in any order, and say
 // that it's any time. A node has crashed if the caller stops calling on it.
-import ./client { Client }
+import ./client { Client, stays_backed }
+import ./history { History, messages_stay_backed }
 import ./messages { Message, Reply, Request }
 import ./oracle { Oracle }
 import ./row { Record, outcome_of }
@@ -17,12 +18,29 @@ pub type Cluster {
   pub readonly clients: List<Client> = [],
   pub readonly in_flight: Map<MessageId, Message> = Map(),
   next_message: MessageId = 0,
+  history: ProofOnly<History> = proof_only(History.empty()),
 }
+  claim @history.is_sound()
+  claim @history.latest == @oracle.latest
+  claim every id: RowId, transaction: Transaction {
+    record_in(@shards, id, transaction) == @history.record(id, transaction)
+  }
+  claim every _, message in @in_flight { @history.backs(message) }
+  claim every id, client in @clients { client.id == id and client.is_backed_by(@history) }
+  claim every transaction: Transaction {
+    if @history.plans.has(transaction) {
+      @clients.get(transaction.client) is some(client) and client.transaction() == transaction
+    }
+  }
 
 pub fn Cluster.new() -> Cluster { Cluster {} }
 
 pub fn Cluster.record(self, id: RowId, transaction: Transaction) -> Record? {
-  shard = try @shards.get(id.shard)
+  record_in(@shards, id, transaction)
+}
+
+fn record_in(shards: Map<Text, Shard>, id: RowId, transaction: Transaction) -> Record? {
+  shard = try shards.get(id.shard)
   shard.record(id.name, transaction)
 }
 
@@ -40,7 +58,16 @@ pub fn Cluster.add_client(edit self, lease: Duration) -> ClientId {
 pub fn Cluster.read(edit self, client: ClientId, row: RowId) { @clients[client].read(row) }
 
 pub fn Cluster.commit(edit self, client: ClientId, take writes: List<Write>) {
+  spec earlier = @history
   @clients[client].commit(writes)
+  @history = proof_only(
+    if @clients[client].transaction() is some(transaction) {
+      earlier.with_plan(transaction, @clients[client].writes)
+    } else {
+      earlier
+    }
+  )
+  proof messages_stay_backed(earlier, @history)
 }
 
 // Has a client send its request, whether or not it has before. Returns none if it has no request.
@@ -70,13 +97,28 @@ pub fn Cluster.deliver(edit self, message: MessageId, now: Duration) -> MessageI
 }
 
 fn Cluster.answer(edit self, request: Request, now: Duration) -> Reply {
-  match request {
+  proved require @history.backs_request(request)
+  claim @history.backs_reply(result) and (old @history).leads_to(@history)
+
+  reply = match request {
     :oracle(question) => @oracle.answer(question)
     :row(id, question) => @shards.get_or_insert(id.shard, Shard.new()).answer(id, question, now)
   }
+
+  spec earlier = @history
+  @history = proof_only(earlier.with_exchange(request, reply))
+  prove @history.is_sound() and earlier.leads_to(@history)
+  proof messages_stay_backed(earlier, @history)
+  prove every client in @clients { client.is_backed_by(@history) } by {
+    stays_backed(client, earlier, @history)
+  }
+
+  reply
 }
 
 fn Cluster.post(edit self, take message: Message) -> MessageId {
+  proved require @history.backs(message)
+
   id = @next_message
   @next_message += 1
   @in_flight[id] = message

@@ -3,7 +3,7 @@
 // A History holds all that has happened so far. It *backs* a message if what the message says or
 // assumes is true, and each such fact stays true for good. That's why a message does no harm by
 // being late or repeated.
-import ./messages { Reply, Request }
+import ./messages { Message, Reply, Request }
 import ./row { Record, is_covered, is_over_by, outcome_of, resolved }
 import ./terms { Outcome, Read, RowId, Timestamp, Transaction, Write }
 
@@ -138,6 +138,13 @@ pub spec fn History.backs_reply(self, reply: Reply) -> Bool {
   }
 }
 
+pub spec fn History.backs(self, message: Message) -> Bool {
+  match message {
+    :request(_, request) => @backs_request(request)
+    :reply(_, reply) => @backs_reply(reply)
+  }
+}
+
 // Each of the steps below keeps the invariant, and takes nothing back.
 
 pub spec fn History.with_plan(self, transaction: Transaction, writes: List<Write>) -> History {
@@ -195,13 +202,23 @@ pub spec fn History.with_resolution(
   History { ..self, records: @records.with_entry((row, transaction), record) }
 }
 
+// The history once a server has given this reply to this request.
+pub spec fn History.with_exchange(self, request: Request, reply: Reply) -> History {
+  match (request, reply) {
+    (_, :began(at)) => @with_start(at)
+    (_, :stamped(transaction, at)) => @with_stamp(transaction, at)
+    (_, :read(row, at, :found(found))) => @with_read(Read { row, at, found })
+    (:row(row, :write(writer, change)), :wrote(_, _, :written)) if @record(row, writer) is none =>
+      @with_write(writer, Write { row, change })
+    (:row(row, :decide(transaction, outcome) | :finish(transaction, outcome)), _) =>
+      @with_resolution(row, transaction, outcome)
+    else => self
+  }
+}
+
 pub proof fn messages_stay_backed(earlier: History, later: History) {
   require earlier.leads_to(later)
-  claim every request: Request {
-    if earlier.backs_request(request) { later.backs_request(request) }
-  }
-
-  claim every reply: Reply {
-    if earlier.backs_reply(reply) { later.backs_reply(reply) }
+  claim every message: Message {
+    if earlier.backs(message) { later.backs(message) }
   }
 }
