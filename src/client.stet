@@ -50,7 +50,9 @@ pub spec fn Client.is_backed_by(self, history: History) -> Bool {
         and (obstacle.outcome is none or obstacle.outcome == history.outcome(obstacle.lock.holder))
     })
     and if @phase is :committing(mine, stage) {
-      history.plans.get(mine) == @writes and is_stage_backed(mine, stage, @writes, history)
+      mine.client == @id
+        and history.plans.get(mine) == @writes
+        and is_stage_backed(mine, stage, @writes, history)
     }
 }
 

@@ -2,13 +2,15 @@
 //
 // The caller plays the network. It can deliver, lose or repeat any message, in any order, and say
 // that it's any time. A node has crashed if the caller stops calling on it.
+part guarantees
+
 import ./client { Client, stays_backed }
 import ./history { History, messages_stay_backed }
 import ./messages { Message, Reply, Request }
 import ./oracle { Oracle }
-import ./row { Record, outcome_of }
+import ./row { Record, is_over_by, outcome_of }
 import ./shard { Shard }
-import ./terms { ClientId, Outcome, RowId, Transaction, Write }
+import ./terms { ClientId, Outcome, Read, RowId, Timestamp, Transaction, Write }
 
 pub type MessageId = Int
 
@@ -20,6 +22,13 @@ pub type Cluster {
   next_message: MessageId = 0,
   history: ProofOnly<History> = proof_only(History.empty()),
 }
+  // Once a transaction is committed or rolled back, nothing changes that.
+  claim every method {
+    every transaction: Transaction {
+      if (old self).outcome(transaction) is some(outcome) { @outcome(transaction) == outcome }
+    }
+  }
+  // The nodes and the messages agree with a sound history. The rules in guarantees.stet follow.
   claim @history.is_sound()
   claim @history.latest == @oracle.latest
   claim every id: RowId, transaction: Transaction {

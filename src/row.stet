@@ -128,7 +128,7 @@ pub fn Row.write(edit self, writer: Transaction, change: Change, now: Duration) 
 
 // Ends a transaction on this row, and returns how it ended. The first proposal to arrive wins.
 pub fn Row.resolve(edit self, transaction: Transaction, proposal: Outcome) -> Outcome {
-  require if proposal is :committed(at) { transaction.start < at }
+  proved require if proposal is :committed(at) { transaction.start < at }
   claim @record(transaction) == resolved((old self).record(transaction), proposal)
   claim result == outcome_of(@record(transaction))
   claim every other: Transaction {

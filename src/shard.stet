@@ -13,6 +13,10 @@ pub fn Shard.record(self, name: Str, transaction: Transaction) -> Record? {
 }
 
 pub fn Shard.answer(edit self, id: RowId, request: RowRequest, now: Duration) -> Reply {
+  proved require if request is :decide(about, :committed(at)) | :finish(about, :committed(at)) {
+    about.start < at
+  }
+
   edit row = @rows.get_or_insert(id.name, Row.new())
   match request {
     :read(at) => :read(id, at, row.read(at))

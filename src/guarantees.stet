@@ -1,0 +1,85 @@
+// The spec's rules. Each holds for every Cluster, and so after any sequence of calls to its
+// methods.
+part of cluster
+
+// Returns none unless the client's deciding row says that it committed.
+spec fn Cluster.commit_time(self, client: Client) -> Timestamp? {
+  if @outcome_for(client) is some(:committed(at)) { at } else { none }
+}
+
+spec fn Cluster.outcome_for(self, client: Client) -> Outcome? {
+  if client.transaction() is some(transaction) { @outcome(transaction) } else { none }
+}
+
+spec fn writes_to(client: Client, row: RowId) -> Bool {
+  any write in client.writes { write.row == row }
+}
+
+// A read is made at its client's start timestamp. What it found was written to that row by a
+// transaction that committed before then.
+pub proof fn reads_see_only_earlier_commits(cluster: Cluster, reader: Client, read: Read) {
+  require cluster.clients.has(reader), reader.reads.has(read)
+  claim read.at == reader.start()
+  claim if read.found is some(version) {
+    cluster.clients.get(version.writer.client) is some(writer)
+      and writer.writes.has(Write { row: read.row, change: version.change })
+      and cluster.commit_time(writer) == version.committed_at
+      and version.committed_at < read.at
+  }
+}
+
+// A read found each commit to its row from before its timestamp, or else a later one. That includes
+// a commit that was only decided after the read had been answered.
+pub proof fn reads_miss_no_commit(cluster: Cluster, reader: Client, read: Read, writer: Client) {
+  require cluster.clients.has(reader), reader.reads.has(read)
+  require cluster.clients.has(writer), writes_to(writer, read.row)
+  claim if cluster.commit_time(writer) is some(at) and at < read.at {
+    read.found is some(version) and at <= version.committed_at
+  }
+}
+
+// If two transactions write the same row and both commit, one committed before the other began.
+pub proof fn overlapping_writers_never_both_commit(
+  cluster: Cluster,
+  a: Client,
+  b: Client,
+  row: RowId,
+) {
+  require cluster.clients.has(a), cluster.clients.has(b), a.id != b.id
+  require writes_to(a, row), writes_to(b, row)
+  claim if cluster.commit_time(a) is some(a_end) and cluster.commit_time(b) is some(b_end) {
+    a.start() is some(a_start)
+      and b.start() is some(b_start)
+      and (a_start < a_end < b_start < b_end or b_start < b_end < a_start < a_end)
+  }
+
+  rows_follow_the_deciding_row(cluster, a, row)
+  rows_follow_the_deciding_row(cluster, b, row)
+  if a.transaction() is some(first) and b.transaction() is some(second) {
+    prove first != second
+    prove is_over_by(cluster.record(row, first), second.start)
+      or is_over_by(cluster.record(row, second), first.start)
+  }
+}
+
+// No row ends a transaction differently from its deciding row, and once that has committed, every
+// row that it writes holds its change.
+pub proof fn rows_follow_the_deciding_row(cluster: Cluster, client: Client, row: RowId) {
+  require cluster.clients.has(client)
+  claim if client.transaction() is some(transaction) {
+    match cluster.record(row, transaction) {
+      some(:provisional(change)) => client.writes.has(Write { row, change })
+      some(:committed(at, change)) =>
+        client.writes.has(Write { row, change }) and cluster.commit_time(client) == at
+      some(:rolled_back) => cluster.outcome(transaction) == :rolled_back
+      none => not writes_to(client, row) or cluster.commit_time(client) is none
+    }
+  }
+}
+
+pub proof fn clients_are_told_the_real_outcome(cluster: Cluster, client: Client) {
+  require cluster.clients.has(client)
+  claim if client.phase is :committing(transaction, :finishing(told, _) | :done(told)) {
+    cluster.outcome(transaction) == told
+  }
+}
