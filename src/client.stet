@@ -72,11 +72,6 @@ spec fn is_stage_backed(
   }
 }
 
-pub proof fn stays_backed(client: Client, earlier: History, later: History) {
-  require client.is_backed_by(earlier), earlier.leads_to(later)
-  claim client.is_backed_by(later)
-}
-
 pub fn Client.new(id: ClientId, lease: Duration) -> Client { Client { id, lease } }
 
 // Returns none until the oracle has answered.

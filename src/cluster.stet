@@ -4,7 +4,7 @@
 // that it's any time. A node has crashed if the caller stops calling on it.
 part guarantees
 
-import ./client { Client, stays_backed }
+import ./client { Client }
 import ./history { History, messages_stay_backed }
 import ./messages { Message, Reply, Request }
 import ./oracle { Oracle }
@@ -118,9 +118,7 @@ fn Cluster.answer(edit self, request: Request, now: Duration) -> Reply {
   @history = proof_only(earlier.with_exchange(request, reply))
   prove @history.is_sound() and earlier.leads_to(@history)
   proof messages_stay_backed(earlier, @history)
-  prove every client in @clients { client.is_backed_by(@history) } by {
-    stays_backed(client, earlier, @history)
-  }
+  prove every client in @clients { client.is_backed_by(@history) }
 
   reply
 }

@@ -53,10 +53,7 @@ pub proof fn overlapping_writers_never_both_commit(
       and (a_start < a_end < b_start < b_end or b_start < b_end < a_start < a_end)
   }
 
-  rows_follow_the_deciding_row(cluster, a, row)
-  rows_follow_the_deciding_row(cluster, b, row)
   if a.transaction() is some(first) and b.transaction() is some(second) {
-    prove first != second
     prove is_over_by(cluster.record(row, first), second.start)
       or is_over_by(cluster.record(row, second), first.start)
   }
