@@ -174,3 +174,30 @@ test "the trace of a commit that comes too late" with scenarios {
     expect rest == run_command("run", input: scenario).stdout
   })
 }
+
+const abandoned: [u8] = embed "../scenarios/abandoned.txt"
+const late_commit: [u8] = embed "../scenarios/late-commit.txt"
+const conflict: [u8] = embed "../scenarios/conflict.txt"
+
+// Returns the first line about each of the first two clients.
+fn headlines(scenario: [u8]) -> List<Text> {
+  lines = run_command("run", input: scenario).stdout.lines().map(line => "{line}")
+  lines.filter(line => line.starts_with("ann: ") or line.starts_with("bob: "))
+}
+
+test "the sample scenarios end as their comments say" with scenarios {
+  with_tool(() => {
+    expect headlines(abandoned)
+      == ["ann: committed, completed by cy", "bob: rolled back, completed by cy"]
+    expect headlines(late_commit) == ["ann: rolled back, completed by bob", "bob: read only"]
+    expect headlines(conflict)
+      == ["ann: rolled back, completed by ann", "bob: committed, completed by bob"]
+  })
+}
+
+test "a client that dies before any of its writes lands leaves nothing to decide" with scenarios {
+  with_tool(() => {
+    expect headlines("client ann at 0: put a/1 x\ncrash ann before write")
+      == ["ann: undecided, with nothing written"]
+  })
+}
