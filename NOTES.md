@@ -14,3 +14,23 @@
 4. A transaction takes effect on all of its rows or on none, so a document and its index agree.
 5. A client is never told an outcome other than the real one.
 6. A crashed client holds nobody up for good: whoever meets its leftovers can finish them.
+
+## Other rules
+- A transaction lasts from its start timestamp to its commit timestamp, and two overlap if those
+  spans do. Only writes conflict, so two that each read a row that the other writes can both commit.
+- A writer clears leftovers as a reader does. If the holder is undecided and within its lease, a
+  writer gives up when the holder began earlier, and otherwise waits.
+- A client that's rolled back doesn't try again, and one that crashes doesn't come back.
+- A client writes and finishes its rows one at a time, in the order that it first wrote them, and
+  its lease isn't renewed. So a wide transaction needs a long lease to survive readers.
+- A client resends a request until it's answered, and waits a round trip longer each time.
+- A transaction is "completed by" whoever removed its last provisional write, or by whoever decided
+  it if it left none.
+- A client that crashed before it started to commit is listed as "crashed early". One that started,
+  but got no write to a row, stays "undecided, with nothing written".
+- A random run ends with a client named sweeper, which reads every row that the others could write.
+- A fault has to come after its client's line, and does nothing if no request matches it. If a
+  setting is given twice, the later line wins.
+- `lose 100%` is refused, since the run would never end. A time is at most 4,294,967,295 ms, and a
+  run that passes about 36,000 simulated years stops with exit code 1.
+- A run stays in memory until its report is printed. A random one takes about 7 KB for each client.
