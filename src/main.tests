@@ -201,3 +201,19 @@ test "a client that dies before any of its writes lands leaves nothing to decide
       == ["ann: undecided, with nothing written"]
   })
 }
+
+test "the trace shows waiting, refusals, committed values and lost messages" with scenarios {
+  with_tool(() => {
+    late = run_command("run --trace", input: late_commit).stdout
+    expect late.contains("20ms  bob -> docs/1: consult about ann\n")
+    expect late.contains("21ms  bob <- docs/1: ann is undecided\n")
+    expect late.contains("206ms  ann <- docs/1: refused, since it was rolled back\n")
+
+    refused = run_command("run --trace", input: conflict).stdout
+    expect refused.contains("ann <- docs/1: refused, since it has a newer commit\n")
+    expect refused.contains("cy <- docs/1: blue, committed at t3\n")
+
+    lossy = run_command("run --trace", input: "lose 90%\nclient ann at 0: get a/1").stdout
+    expect lossy.contains("ann -> oracle: begin (lost)\n")
+  })
+}

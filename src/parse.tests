@@ -97,6 +97,8 @@ test problem_in {
   "lose 100%"                          => :bad_loss
   "lose"                               => :bad_loss
   "lose 5"                             => :bad_percent
+  "lose x%"                            => :bad_percent
+  "lease soon"                         => :bad_time
   "duplicate 101%"                     => :bad_percent
   "duplicate"                          => :bad_duplicate
   "stall 5%"                           => :bad_stall
