@@ -5,13 +5,18 @@
   a slow one. Here it's abandoned once the provisional write that someone meets is a lease old. So a
   slow client can be rolled back, which costs it the commit but breaks no rule.
 - **Who cleans up if nobody reads?** Nobody. The report lists what was left behind.
+- **Should `put` and `delete` keep the index?** Here they write just the row that they name, and read
+  nothing. So after `tag d/1 red` and `delete d/1`, `index/red/d/1` is still listed.
 
 ## Rules that must always hold
 1. Every read sees exactly the transactions that committed before its timestamp.
 2. Of two overlapping transactions that write the same row, at most one commits.
 3. A transaction that was rolled back stays rolled back, however late a message comes, and one that
    committed stays committed.
-4. A transaction takes effect on all of its rows or on none, so a document and its index agree.
+4. A transaction takes effect on all of its rows or on none. So in every snapshot, a document that
+   only `tag` writes is listed under its tag and no other, whatever is done to other documents.
+   That doesn't cover a document once `put` or `delete` writes it, or once any step but `get` names
+   one of its index entries.
 5. A client is never told an outcome other than the real one.
 6. A crashed client holds nobody up for good: whoever meets its leftovers can finish them.
 
@@ -20,6 +25,8 @@
   spans do. Only writes conflict, so two that each read a row that the other writes can both commit.
 - A writer clears leftovers as a reader does. If the holder is undecided and within its lease, a
   writer gives up when the holder began earlier, and otherwise waits.
+- `tag` removes the entry that the document's old value names. A value with a slash, which only `put`
+  can leave, isn't a tag and names none.
 - A client that's rolled back doesn't try again, and one that crashes doesn't come back.
 - A client writes and finishes its rows one at a time, in the order that it first wrote them, and
   its lease isn't renewed. So a wide transaction needs a long lease to survive readers.

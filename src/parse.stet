@@ -3,7 +3,7 @@ import ./faults { Effect, Fault, Kind }
 import ./network { Latency, Loss, Outage, Percent, Server }
 import ./scenario { Scenario, Script, Start }
 import ./session { Step }
-import ./terms { ClientId, RowId }
+import ./terms { ClientId, RowId, Segment }
 
 pub table Problem | message: Str {
   unknown_line    | "expected client, crash, delay, repeat, seed, lease, latency, lose, duplicate, stall or down"
@@ -119,9 +119,10 @@ fn parse_step(text: Str) -> Step {
     ["get", row] => :get(parse_row(row))
     ["put", row, value] => :put(parse_row(row), value)
     ["delete", row] => :delete(parse_row(row))
-    // With a slash, two different pairs of a tag and a document could share an index entry.
-    ["tag", _, tag] if tag.has('/') => fail Problem.bad_tag
-    ["tag", row, tag] => :tag(parse_row(row), tag)
+    ["tag", row, word] => {
+      tag = Segment.of(word) else fail Problem.bad_tag
+      :tag(parse_row(row), tag)
+    }
     else => fail Problem.bad_step
   }
 }

@@ -1,12 +1,12 @@
 // The application's side of a transaction. It runs a client's steps, and holds back their writes
 // until the commit.
-import ./terms { Change, ClientId, Read, RowId, Write }
+import ./terms { Change, ClientId, Read, RowId, Segment, Write }
 
 pub type Step =
   | get(RowId)
   | put(RowId, Text)
   | delete(RowId)
-  | tag(document: RowId, Text)  // Sets the document's value, and moves its index entry to match.
+  | tag(document: RowId, Segment)  // Sets the document's value, and moves its index entry to match.
 
 // What a step saw in a row, and who had put or deleted it.
 pub data Sighting { row: RowId, value: Text? = none, writer: ClientId? = none }
@@ -21,8 +21,13 @@ pub type Session {
   pub readonly sightings: List<Sighting> = [],
 }
 
-pub fn index_entry(tag: Str, document: RowId) -> RowId {
-  RowId { shard: "index", name: "{tag}/{document}" }
+pub fn index_entry(tag: Segment, document: RowId) -> RowId {
+  RowId { shard: "index", name: "{tag}/{document.shard}/{document.name}" }
+}
+
+// An index entry belongs to one tag and one document.
+pub proof fn entries_are_never_shared(tag: Segment, a: RowId, other_tag: Segment, b: RowId) {
+  claim if index_entry(tag, a) == index_entry(other_tag, b) { tag == other_tag and a == b }
 }
 
 pub fn value_after(change: Change) -> Text? {
@@ -72,7 +77,12 @@ fn Session.run(edit self, step: Step) {
       before = copy @known[document]
       @sightings.push(before)
       @change(document, :put(tag))
-      if before.value is some(old_tag) { @change(index_entry(old_tag, document), :delete) }
+
+      // `put` can leave a value that isn't a tag, and so has no entry.
+      if before.value is some(value) and Segment.of(value) is some(old_tag) {
+        @change(index_entry(old_tag, document), :delete)
+      }
+
       @change(index_entry(tag, document), :put("listed"))
     }
   }

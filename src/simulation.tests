@@ -62,6 +62,26 @@ test "overlapping writers of different rows both commit, even if each read the o
   expect simulation.seen_by(2) == "x y"
 }
 
+test "a value with a slash isn't taken for a tag, whose entry would be another document's" {
+  simulation = run_text("""
+    client ann afterward: tag b/c/d a
+    client bob afterward: put c/d a/b
+    client cy afterward: tag c/d q
+    client di afterward: get b/c/d; get index/a/b/c/d; get c/d; get index/q/c/d
+    """)
+  expect simulation.seen_by(3) == "a listed q listed"
+}
+
+test "put and delete leave the index alone" {
+  (step, value) = each(("delete d/1", "-"), ("put d/1 blue", "blue"))
+  simulation = run_text("""
+    client ann afterward: tag d/1 red
+    client bob afterward: {step}
+    client cy afterward: get d/1; get index/red/d/1; get index/blue/d/1
+    """)
+  expect simulation.seen_by(2) == "{value} listed -"
+}
+
 // Every point at which a client that writes three rows can crash, and what a reader then sees.
 table CrashPoint | words: Str         | seen: Str {
   first_write    | "after write a/1"  | "- - -"

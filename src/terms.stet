@@ -5,7 +5,10 @@ pub type Timestamp = Int
 
 pub type ClientId = Size
 
-pub data RowId { shard: Text, name: Text }
+// A shard's name or a tag. A slash follows it in a row's name, so it can't have one of its own.
+pub type Segment = Text where not it.has('/')
+
+pub data RowId { shard: Segment, name: Text }
 
 RowId is Shown {
   fn text(self) -> Text { "{@shard}/{@name}" }
