@@ -15,8 +15,8 @@
    committed stays committed.
 4. A transaction takes effect on all of its rows or on none. So in every snapshot, a document that
    only `tag` writes is listed under its tag and no other, whatever is done to other documents.
-   That doesn't cover a document once `put` or `delete` writes it, or once any step but `get` names
-   one of its index entries.
+   That doesn't cover a document on the `index` shard, one that `put` or `delete` writes, or one
+   whose index entry is named by any step but `get`.
 5. A client is never told an outcome other than the real one.
 6. A crashed client holds nobody up for good: whoever meets its leftovers can finish them.
 
@@ -35,6 +35,8 @@
   it if it left none.
 - A client that crashed before it started to commit is listed as "crashed early". One that started,
   but got no write to a row, stays "undecided, with nothing written".
+- "Rows at the end" shows what each row has finished. A leftover is named and its value isn't shown,
+  even if its transaction committed.
 - A random run ends with a client named sweeper, which reads every row that the others could write.
 - A fault has to come after its client's line, and does nothing if no request matches it. If a
   setting is given twice, the later line wins.

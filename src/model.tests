@@ -3,9 +3,9 @@
 import ./cluster { Cluster }
 import ./terms { Outcome, RowId, Timestamp, Transaction, Version, Write }
 
-data Commit { writer: Transaction, at: Timestamp, writes: List<Write> }
+pub data Commit { writer: Transaction, at: Timestamp, writes: List<Write> }
 
-fn commits(cluster: Cluster) -> List<Commit> {
+pub fn commits(cluster: Cluster) -> List<Commit> {
   cluster.clients.filter_map(client => {
     writer = try client.transaction()
     some(:committed(at, _)) = cluster.record(writer.deciding_row, writer) else return none
@@ -14,7 +14,7 @@ fn commits(cluster: Cluster) -> List<Commit> {
 }
 
 // Replays the transactions that committed before `at`, in order.
-fn snapshot(all: [Commit], at: Timestamp) -> Map<RowId, Version> {
+pub fn snapshot(all: [Commit], at: Timestamp) -> Map<RowId, Version> {
   var rows = Map<RowId, Version>()
   for commit in all.filter(each_one => each_one.at < at).sorted_by(each_one => each_one.at) {
     for write in commit.writes {

@@ -1,5 +1,6 @@
 import ./model
 import ./parse { parse }
+import ./samples
 import ./terms { Outcome }
 
 // Every message takes 1 ms, unless the text says otherwise.
@@ -191,4 +192,42 @@ test "a reader doesn't guess while the deciding row's shard is down" {
     """)
   expect simulation.seen_by(1) == "y"
   expect simulation.hosts[0].resolutions[1].time > 1000ms
+}
+
+// The documents that rule 4 of NOTES.md covers.
+fn indexed_documents(scenario: Scenario) -> List<RowId> {
+  steps = scenario.scripts.flat_map(script => copy script.steps)
+  tagged = steps.filter_map(step => if step is :tag(row, _) { copy row } else { none })
+  tagged.filter(
+    document => document.shard != "index" and steps.all(step => match step {
+      :get(_) => true
+      :tag(row, _) => tag_listing(row, document) is none
+      :put(row, _) | :delete(row) => row != document and tag_listing(row, document) is none
+    })
+  )
+}
+
+// Returns none unless the row is one of the document's index entries.
+fn tag_listing(row: RowId, document: RowId) -> Text? {
+  (tag, rest) = row.name.cut('/')
+  if row.shard == "index" and rest == "{document}" { tag } else { none }
+}
+
+test "in every snapshot, a document that only tag writes is listed under its tag alone" (
+  seed: Int,
+) {
+  simulation = samples.run(seed)
+  commits = model.commits(simulation.cluster)
+  for commit in commits {
+    rows = model.snapshot(commits, commit.at + 1)
+    present = rows.keys().filter(row => rows[row].change is :put(_))
+    for document in indexed_documents(simulation.scenario) {
+      listed = present.filter_map(row => tag_listing(row, document))
+      if rows.get(document)?.change is some(:put(tag)) {
+        expect listed == [tag]
+      } else {
+        expect listed.is_empty()
+      }
+    }
+  }
 }

@@ -1,0 +1,143 @@
+// Compares the printed report with a plain model, which runs each client's steps on a copy of its
+// snapshot. The model shares no code with sessions, and takes no value from a client or a row.
+import ./model
+import ./samples
+import ./scenario { Script }
+
+data Cell { value: Text?, writer: Text }
+data Effects { read_lines: List<Text> = [], writes: Map<Text, Cell> = Map() }
+data Commit { client: ClientId, at: Int, writes: Map<Text, Cell> }
+
+fn play(script: Script, snapshot: Map<Text, Cell>) -> Effects {
+  var lines = List<Text>(), writes = Map<Text, Cell>()
+  writer = script.name
+  for step in script.steps {
+    match step {
+      :get(row) => lines.push(read_line(row, writes.get("{row}") else snapshot.get("{row}")))
+      :put(row, value) => writes["{row}"] = Cell { value, writer }
+      :delete(row) => writes["{row}"] = Cell { value: none, writer }
+      :tag(row, tag) => {
+        before: Cell? = copy writes.get("{row}") else snapshot.get("{row}")
+        lines.push(read_line(row, before))
+        writes["{row}"] = Cell { value: tag, writer }
+        if before?.value is some(value) and not value.has('/') {
+          writes["index/{value}/{row}"] = Cell { value: none, writer }
+        }
+
+        writes["index/{tag}/{row}"] = Cell { value: "listed", writer }
+      }
+    }
+  }
+
+  Effects { read_lines: lines, writes }
+}
+
+fn read_line(row: RowId, seen: Cell?) -> Text {
+  cell = seen else return "read {row}: empty"
+  value = cell.value else return "read {row}: deleted by {cell.writer}"
+  "read {row} = {value}, from {cell.writer}"
+}
+
+fn snapshot_at(commits: [Commit], at: Int) -> Map<Text, Cell> {
+  var rows = Map<Text, Cell>()
+  for commit in commits.filter(each_one => each_one.at < at) {
+    for row, cell in commit.writes { rows[row] = cell }
+  }
+
+  rows
+}
+
+// The oldest comes first.
+fn play_commits(run: Simulation) -> List<Commit> {
+  var commits = List<Commit>()
+  for real in model.commits(run.cluster).sorted_by(each_one => each_one.at) {
+    client = real.writer.client
+    effects = play(run.scenario.scripts[client], snapshot_at(commits, real.writer.start))
+    commits.push(Commit { client, at: real.at, writes: effects.writes })
+  }
+
+  commits
+}
+
+// Returns the indented lines that follow a heading.
+fn section(report: Str, heading: Str) -> List<Text> {
+  lines = report.lines()
+  first = lines.find_where(line => line.starts_with(heading)) else return []
+  rest = lines[first + 1..]
+  size = rest.find_where(line => not line.starts_with("  ")) else rest.size
+  rest[..size].map(line => "{line[2..]}")
+}
+
+test "each read that's printed comes from the client's snapshot or its own writes" (seed: Int) {
+  run = samples.run(seed)
+  model.expect_rules_hold(run.cluster)
+  (report, commits) = (describe(run), play_commits(run))
+  for id, script in run.scenario.scripts {
+    client = run.cluster.clients[id]
+    printed = section(report, "{script.name}: ").filter(line => line.starts_with("read "))
+    expected = play(script, snapshot_at(commits, client.start() else 0)).read_lines
+    if run.hosts[id].crashed_at is not none and client.transaction() is none {
+      expect printed.size <= expected.size and printed == expected[..printed.size]
+    } else {
+      expect printed == expected
+    }
+  }
+}
+
+// Maps each row that still has a provisional write to the client that left it.
+fn holders(run: Simulation) -> Map<Text, ClientId> {
+  var rows = Map<Text, ClientId>()
+  for client in run.cluster.clients {
+    transaction = client.transaction() else continue
+    for write in client.writes {
+      if run.cluster.record(write.row, transaction) is some(:provisional(_)) {
+        rows["{write.row}"] = client.id
+      }
+    }
+  }
+
+  rows
+}
+
+test "the rows at the end are the last snapshot, apart from the leftovers they name" (seed: Int) {
+  run = samples.run(seed)
+  held = holders(run)
+  var values = Map<Text, Text?>()
+  for commit in play_commits(run) {
+    for row, cell in commit.writes {
+      if held.get(row) != commit.client { values[row] = cell.value }
+    }
+  }
+
+  var expected = List<Text>()
+  for row in Set.of(values.keys() + held.keys()) {
+    value: Text? = if values.has(row) { values[row] } else { none }
+    line = if value is some(text) { "{row} = {text}" } else { "{row}: empty" }
+    if held.get(row) is some(holder) {
+      expected.push("{line}, under a leftover from {run.scenario.scripts[holder].name}")
+    } else if value is not none {
+      expected.push(line)
+    }
+  }
+
+  expect section(describe(run), "Rows at the end:") == expected.sorted()
+}
+
+test "those scenarios reach each kind of line" {
+  reports = List.filled_by(20, seed => describe(samples.run(seed))).join("")
+  expect reports.contains(
+    each(
+      ": committed, with 1 leftover",
+      ": rolled back, with 1 leftover",
+      ": undecided, with 1 leftover",
+      ": undecided, with nothing written",
+      ": crashed early",
+      ": read only",
+      " = a/b, from ",
+      " = listed, from ",
+      ": deleted by ",
+      ": empty, under a leftover",
+      " = a, under a leftover",
+    )
+  )
+}

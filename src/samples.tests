@@ -1,0 +1,61 @@
+// Makes up scenarios for tests. Unlike the random command's, these have every kind of step and
+// fault, and names that could be mistaken for each other.
+import random
+import ./faults { Kind }
+import ./parse { parse }
+import ./simulation { Simulation }
+
+const documents: List<Text> = ["d/1", "b/c/d", "c/d"]
+const entries: List<Text> = ["index/a/d/1", "index/a/b/c/d", "index/q/c/d"]
+const tags: List<Text> = ["a", "q"]
+const values: List<Text> = ["a", "x", "a/b"]
+
+const weather: List<Text> = [
+  "",
+  "latency 0 to 0",
+  "latency 1 to 1",
+  "lose 10%\nduplicate 10%\nstall 5% up to 300",
+  "lose 40%\nduplicate 60%\nstall 30% up to 900",
+  "down shard index from 60 to 300\ndown oracle from 320 to 400",
+]
+
+pub fn run(seed: Int) -> Simulation { simulation.run(parse(scenario_text(seed)), is_traced: true) }
+
+fn scenario_text(seed: Int) -> Text {
+  var rng = random.new(seed), time = 0
+  var text = "seed {seed}\nlease {pick(["0", "8", "40", "200"], edit rng)}\n"
+  text.add("{pick(weather, edit rng)}\n")
+
+  // Only `tag` writes the other rows, so that the index has to agree with them.
+  plain = rng.sample(documents, 1) + rng.sample(entries, 1)
+  for client in 0..12 {
+    start = if rng.chance(0.15) { "afterward" } else { "at {time}" }
+    steps = List.filled_by(rng.between(1, 4), _ => step(plain, edit rng))
+    text.add("client c{client} {start}: {steps.join("; ")}\n")
+    for _ in 0..rng.below(3) { text.add("{fault("c{client}", edit rng)}\n") }
+    time += rng.below(80)
+  }
+
+  text
+}
+
+fn step(plain: [Text], edit rng: random.Rng) -> Text {
+  match rng.below(10) {
+    0..=3 => "get {pick(documents + entries, edit rng)}"
+    4..=6 => "tag {pick(documents + plain, edit rng)} {pick(tags, edit rng)}"
+    7..=8 => "put {pick(plain, edit rng)} {pick(values, edit rng)}"
+    else => "delete {pick(plain, edit rng)}"
+  }
+}
+
+fn fault(client: Str, edit rng: random.Rng) -> Text {
+  request = Kind.all[rng.below(Kind.all.size)].name
+  match rng.below(4) {
+    0 => "crash {client} before {request}"
+    1 => "crash {client} after {request}"
+    2 => "delay {client} {request} by {rng.below(150)}"
+    else => "repeat {client} {request} after {rng.below(150)}"
+  }
+}
+
+fn pick(choices: [Text], edit rng: random.Rng) -> Text { choices[rng.below(choices.size)] }
