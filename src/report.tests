@@ -1,6 +1,7 @@
 // Compares the printed report with a plain model, which runs each client's steps on a copy of its
 // snapshot. The model shares no code with sessions, and takes no value from a client or a row.
 import ./model
+import ./replay { Story }
 import ./samples
 import ./scenario { Script }
 
@@ -121,6 +122,58 @@ test "the rows at the end are the last snapshot, apart from the leftovers they n
   }
 
   expect section(describe(run), "Rows at the end:") == expected.sorted()
+}
+
+// The first line about a client that started to commit, and then the lines about its rows.
+fn expected_ending(names: [Text], story: Story) -> (Text, List<Text>) {
+  var label = "undecided", completer: Text? = none, lines = List<Text>()
+  for index, end in story.ends {
+    credit = "by {names[end.by]} at {end.time.ms()}ms"
+    if index == 0 {
+      label = if end.outcome is :committed(_) { "committed" } else { "rolled back" }
+      stamp = if end.outcome is :committed(at) { " at t{at}" } else { "" }
+      lines.push("{end.row} decided {credit}: {label}{stamp}")
+    } else if story.written.has(end.row) {
+      lines.push("{end.row} finished {credit}")
+    } else {
+      continue
+    }
+
+    completer = names[end.by]
+  }
+
+  for row in story.leftovers() { lines.push("{row} still has its provisional write") }
+  rest = match story.leftovers().size {
+    0 => if completer is some(who) { "completed by {who}" } else { "with nothing written" }
+    1 => "with 1 leftover"
+    count => "with {count} leftovers"
+  }
+
+  ("{label}, {rest}", lines)
+}
+
+test "each timestamp, outcome and credit that's printed is what the messages show" (seed: Int) {
+  run = samples.run(seed)
+  (report, names) = (describe(run), run.scenario.scripts.map(script => copy script.name))
+  var headlines = List<Text>()
+  for id, story in replay.stories(run) {
+    var (first, expected) = expected_ending(names, story)
+    if run.cluster.clients[id].transaction() is none {
+      first = if run.hosts[id].crashed_at is none { "read only" } else { "crashed early" }
+    }
+
+    if story.start is some(start) { expected.insert(0, "began at t{start}") }
+    printed = section(report, "{names[id]}: ")
+      .filter(line => not ["read ", "gave up: ", "crashed "].any(word => line.starts_with(word)))
+    expect report.lines().has("{names[id]}: {first}")
+    expect printed == expected
+    headlines.push(first)
+  }
+
+  counts = ["committed", "rolled back", "undecided", "crashed early", "read only"].map(
+    label => "{headlines.count(line => line.starts_with(label))} {label}"
+  )
+  expect report.ends_with("\n\n{counts.join(", ")}\n")
 }
 
 test "those scenarios reach each kind of line" {

@@ -1,5 +1,6 @@
 import ./model
 import ./parse { parse }
+import ./replay
 import ./samples
 import ./terms { Outcome }
 
@@ -230,4 +231,67 @@ test "in every snapshot, a document that only tag writes is listed under its tag
       }
     }
   }
+}
+
+test "nobody else asks to roll a transaction back within its lease" (seed: Int) {
+  simulation = samples.run(seed)
+  stories = replay.stories(simulation)
+  for passage in simulation.trace {
+    :request(by, :row(_, :decide(about, :rolled_back))) = passage.message else continue
+    if by != about.client {
+      first_write = stories[about.client].written[about.deciding_row]
+      expect passage.time >= first_write + simulation.scenario.lease
+    }
+  }
+}
+
+test "a client only gives up for the reason that it gives" (seed: Int) {
+  simulation = samples.run(seed)
+  stories = replay.stories(simulation)
+  for client in simulation.cluster.clients {
+    mine = client.transaction() else continue
+    decision = stories[client.id].ends.first()
+    match client.setback {
+      some(:refused(row, :newer_commit)) => expect stories.any(
+        story => story.ends.any(
+          end => end.row == row and end.outcome is :committed(at) and at > mine.start
+        )
+      )
+      some(:refused(_, :already_rolled_back)) =>
+        expect decision?.outcome == :rolled_back and decision?.by != client.id
+      some(:gave_way(row, holder)) =>
+        expect holder.start < mine.start and stories[holder.client].written.has(row)
+      none => expect decision?.outcome != :rolled_back or decision?.by != client.id
+    }
+  }
+}
+
+test "each client that doesn't crash reaches its end" (seed: Int) {
+  simulation = samples.run(seed)
+  for id, script in simulation.scenario.scripts {
+    if simulation.hosts[id].crashed_at is not none { continue }
+    phase = simulation.cluster.clients[id].phase
+    if script.steps.all(step => step is :get(_)) {
+      expect phase is :open(_)
+    } else {
+      expect phase is :committing(_, :done(_))
+      expect replay.stories(simulation)[id].leftovers().is_empty()
+    }
+  }
+}
+
+test "in those scenarios, others decide and finish transactions, and clients give up" {
+  var decided = 0, finished = 0, setbacks = 0
+  for seed in 0..20 {
+    simulation = samples.run(seed)
+    setbacks += simulation.cluster.clients.count(client => client.setback is not none)
+    for id, story in replay.stories(simulation) {
+      if story.ends.first() is some(end) and end.by != id { decided += 1 }
+      if story.ends.last() is some(end) and end.by != id and end.outcome is :committed(_) {
+        finished += 1
+      }
+    }
+  }
+
+  expect decided >= 5 and finished >= 5 and setbacks >= 5
 }
