@@ -40,6 +40,7 @@ pub type Client {
   pub readonly obstacle: Obstacle? = none,
   pub readonly setback: Setback? = none,
 }
+  claim if @phase is :starting | :open(_) { @obstacle is none }
 
 // All that the client believes is true.
 pub spec fn Client.is_backed_by(self, history: History) -> Bool {
@@ -139,6 +140,14 @@ fn Obstacle.request(self, now: Duration, lease: Duration) -> Request {
 
 pub fn Client.receive(edit self, reply: Reply) {
   claim @id == old @id and @writes == old @writes and @transaction() == (old self).transaction()
+
+  // Its start timestamp is the first that the oracle sends it.
+  claim if (old self).start() is none and reply is :began(at) {
+    @start() == at
+  } else {
+    @start() == (old self).start()
+  }
+
   claim every history: History {
     if (old self).is_backed_by(history) and history.backs_reply(reply) { @is_backed_by(history) }
   }
@@ -161,6 +170,8 @@ pub fn Client.receive(edit self, reply: Reply) {
 }
 
 fn Client.continue_commit(edit self, mine: Transaction, stage: Stage, reply: Reply) {
+  proved require @phase == :committing(mine, stage)
+
   match (stage, reply) {
     (:writing(position), :wrote(row, about, answer)) if about == mine => {
       if row != @writes[position].row { return }
@@ -192,6 +203,8 @@ fn Client.continue_commit(edit self, mine: Transaction, stage: Stage, reply: Rep
 
 // Once the obstacle is gone, `request` goes back to the read or the write that met it.
 fn Client.clear_obstacle(edit self, obstacle: Obstacle, reply: Reply) {
+  proved require @obstacle == obstacle
+
   holder = obstacle.lock.holder
   match reply {
     :verdict(about, some(outcome)) if about == holder => {

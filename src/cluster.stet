@@ -28,6 +28,8 @@ pub type Cluster {
       if (old self).outcome(transaction) is some(outcome) { @outcome(transaction) == outcome }
     }
   }
+  // Nor does a client ever get a timestamp from the past. `post` only puts a message in flight.
+  claim every method except [post] { (old self).leads_to(self) }
   // The nodes and the messages agree with a sound history. The rules in guarantees.stet follow.
   claim @history.is_sound()
   claim @history.latest == @oracle.latest
@@ -92,6 +94,14 @@ pub fn Cluster.repeat(edit self, message: MessageId) -> MessageId { @post(@in_fl
 
 // Hands a message to the node that it's for, and returns that node's reply if it makes one.
 pub fn Cluster.deliver(edit self, message: MessageId, now: Duration) -> MessageId? {
+  // A reply goes to the client that asked, and a client starts at the timestamp in its reply.
+  claim match (old @in_flight).get(message) {
+    some(:request(asker, _)) =>
+      result is some(id) and @in_flight.get(id) is some(:reply(to, _)) and to == asker
+    some(:reply(to, :began(at))) => @start_of(to) == ((old self).start_of(to) else at)
+    else => true
+  }
+
   arrived = @in_flight.swap_remove(message) else panic("the message isn't in flight")
   match arrived {
     :request(client, request) => {
@@ -107,6 +117,7 @@ pub fn Cluster.deliver(edit self, message: MessageId, now: Duration) -> MessageI
 
 fn Cluster.answer(edit self, request: Request, now: Duration) -> Reply {
   proved require @history.backs_request(request)
+  claim if result is :began(at) { at > old @oracle.latest }
   claim @history.backs_reply(result) and (old @history).leads_to(@history)
 
   reply = match request {

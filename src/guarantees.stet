@@ -38,6 +38,53 @@ pub proof fn reads_miss_no_commit(cluster: Cluster, reader: Client, read: Read, 
   }
 }
 
+spec fn Cluster.start_of(self, id: ClientId) -> Timestamp? {
+  if @clients.get(id) is some(client) { client.start() } else { none }
+}
+
+// True if the client has this start timestamp, or it's on its way there.
+spec fn Cluster.was_given(self, id: ClientId, start: Timestamp) -> Bool {
+  @start_of(id) == start or any _, message in @in_flight { message == :reply(id, :began(start)) }
+}
+
+// Each method leads from the cluster as it was to the cluster as it is.
+spec fn Cluster.leads_to(self, later: Cluster) -> Bool {
+  @oracle.latest <= later.oracle.latest
+    and (every transaction: Transaction {
+      if @outcome(transaction) is some(outcome) { later.outcome(transaction) == outcome }
+    })
+    and every id: ClientId, start: Timestamp {
+      if later.was_given(id, start) { @was_given(id, start) or start > @oracle.latest }
+    }
+}
+
+// And so does any sequence of them.
+pub proof fn steps_add_up(first: Cluster, second: Cluster, third: Cluster) {
+  require first.leads_to(second), second.leads_to(third)
+  claim first.leads_to(third)
+}
+
+// If a commit was decided before a client was given a start timestamp, each of that client's reads
+// finds that commit or a later one.
+pub proof fn later_clients_see_a_decided_commit(
+  earlier: Cluster,
+  later: Cluster,
+  reader: Client,
+  read: Read,
+  writer: Client,
+) {
+  require earlier.leads_to(later),
+    every start: Timestamp { not earlier.was_given(reader.id, start) }
+  require later.clients.has(reader), reader.reads.has(read)
+  require later.clients.has(writer), writes_to(writer, read.row)
+  claim if earlier.commit_time(writer) is some(at) {
+    read.found is some(version) and at <= version.committed_at
+  }
+
+  reads_miss_no_commit(later, reader, read, writer)
+  prove later.was_given(reader.id, read.at)
+}
+
 // If two transactions write the same row and both commit, one committed before the other began.
 pub proof fn overlapping_writers_never_both_commit(
   cluster: Cluster,

@@ -58,7 +58,9 @@ pub spec fn History.records_agree(self) -> Bool {
 
 pub spec fn History.stamps_are_earned(self) -> Bool {
   every transaction: Transaction, at: Timestamp {
-    if @stamps.has((transaction, at)) { transaction.start < at and @is_prepared(transaction) }
+    if @stamps.has((transaction, at)) {
+      transaction.start < at <= @latest and @is_prepared(transaction)
+    }
   }
 }
 

@@ -7,6 +7,9 @@ pub type Oracle { pub readonly latest: Timestamp = 0 }
 pub fn Oracle.new() -> Oracle { Oracle {} }
 
 pub fn Oracle.answer(edit self, request: OracleRequest) -> Reply {
+  claim @latest > old @latest
+  claim if request is :begin { result == :began(@latest) }
+
   @latest += 1
   match request {
     :begin => :began(@latest)
