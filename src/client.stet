@@ -33,7 +33,7 @@ pub data Obstacle {
 
 pub type Client {
   pub readonly id: ClientId,
-  lease: Duration,
+  pub readonly lease: Duration,
   pub readonly phase: Phase = :starting,
   pub readonly reads: List<Read> = [],
   pub readonly writes: List<Write> = [],
@@ -41,6 +41,8 @@ pub type Client {
   pub readonly setback: Setback? = none,
 }
   claim if @phase is :starting | :open(_) { @obstacle is none }
+  claim if @phase is :committing(mine, _) { @writes.first()?.row == mine.deciding_row }
+  claim if @phase is :committing(_, :deciding(:rolled_back)) { @setback is not none }
 
 // All that the client believes is true.
 pub spec fn Client.is_backed_by(self, history: History) -> Bool {
@@ -48,6 +50,7 @@ pub spec fn Client.is_backed_by(self, history: History) -> Bool {
     and (every read in @reads { read.at == @start() and history.reads.has(read) })
     and (if @obstacle is some(obstacle) {
       history.record(obstacle.row, obstacle.lock.holder) is not none
+        and history.locks.has(obstacle.lock)
         and (obstacle.outcome is none or obstacle.outcome == history.outcome(obstacle.lock.holder))
     })
     and if @phase is :committing(mine, stage) {
@@ -115,6 +118,11 @@ pub fn Client.request(self, now: Duration) -> Request? {
     }
   }
 
+  claim if result is some(:row(_, :decide(about, :rolled_back))) {
+    (@transaction() == about and @setback is not none)
+      or (@obstacle is some(met) and met.lock.holder == about and now - met.lock.since >= @lease)
+  }
+
   if @obstacle is some(obstacle) { return obstacle.request(now, @lease) }
   match @phase {
     :starting => :oracle(:begin)
@@ -139,7 +147,8 @@ fn Obstacle.request(self, now: Duration, lease: Duration) -> Request {
 }
 
 pub fn Client.receive(edit self, reply: Reply) {
-  claim @id == old @id and @writes == old @writes and @transaction() == (old self).transaction()
+  claim @id == old @id and @lease == old @lease
+  claim @writes == old @writes and @transaction() == (old self).transaction()
 
   // Its start timestamp is the first that the oracle sends it.
   claim if (old self).start() is none and reply is :began(at) {
@@ -223,6 +232,8 @@ fn Client.clear_obstacle(edit self, obstacle: Obstacle, reply: Reply) {
 }
 
 fn Client.give_up(edit self, mine: Transaction, setback: Setback) {
+  proved require @transaction() == mine
+
   @obstacle = none
   @setback = setback
   @phase = :committing(mine, :deciding(:rolled_back))

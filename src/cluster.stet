@@ -10,7 +10,7 @@ import ./messages { Message, Reply, Request }
 import ./oracle { Oracle }
 import ./row { Record, is_over_by, outcome_of }
 import ./shard { Shard }
-import ./terms { ClientId, Outcome, Read, RowId, Timestamp, Transaction, Write }
+import ./terms { ClientId, Lock, Outcome, Read, RowId, Timestamp, Transaction, Write }
 
 pub type MessageId = Int
 
@@ -30,11 +30,18 @@ pub type Cluster {
   }
   // Nor does a client ever get a timestamp from the past. `post` only puts a message in flight.
   claim every method except [post] { (old self).leads_to(self) }
+  // Only a message that arrives decides a transaction or starts a lease.
+  claim every method except [deliver, answer] {
+    identical(@shards, old @shards) and identical(@history.locks, old @history.locks)
+  }
   // The nodes and the messages agree with a sound history. The rules in guarantees.stet follow.
   claim @history.is_sound()
   claim @history.latest == @oracle.latest
   claim every id: RowId, transaction: Transaction {
     record_in(@shards, id, transaction) == @history.record(id, transaction)
+  }
+  claim every id: RowId {
+    if lock_in(@shards, id) is some(lock) { @history.locks.has(lock) }
   }
   claim every _, message in @in_flight { @history.backs(message) }
   claim every id, client in @clients { client.id == id and client.is_backed_by(@history) }
@@ -53,6 +60,10 @@ pub fn Cluster.record(self, id: RowId, transaction: Transaction) -> Record? {
 fn record_in(shards: Map<Text, Shard>, id: RowId, transaction: Transaction) -> Record? {
   shard = try shards.get(id.shard)
   shard.record(id.name, transaction)
+}
+
+spec fn lock_in(shards: Map<Text, Shard>, id: RowId) -> Lock? {
+  if shards.get(id.shard) is some(shard) { shard.rows.get(id.name)?.lock } else { none }
 }
 
 // A transaction's outcome is whatever its deciding row says.
@@ -83,6 +94,21 @@ pub fn Cluster.commit(edit self, client: ClientId, take writes: List<Write>) {
 
 // Has a client send its request, whether or not it has before. Returns none if it has no request.
 pub fn Cluster.send(edit self, client: ClientId, now: Duration) -> MessageId? {
+  // A client only asks for a rollback if it has given up on its own transaction, or a whole lease
+  // after that transaction made a provisional write.
+  claim if result is some(id) {
+    @in_flight.get(id) is some(:request(from, request))
+      and from == client
+      and if request is :row(_, :decide(about, :rolled_back)) {
+        (@clients[client].transaction() == about and @clients[client].setback is not none)
+          or any lock: Lock {
+            @history.locks.has(lock)
+              and lock.holder == about
+              and now - lock.since >= @clients[client].lease
+          }
+      }
+  }
+
   request = try @clients[client].request(now)
   @post(:request(client, request))
 }
@@ -102,6 +128,22 @@ pub fn Cluster.deliver(edit self, message: MessageId, now: Duration) -> MessageI
     else => true
   }
 
+  // A transaction is only decided by a request for that outcome.
+  claim every about: Transaction {
+    if (old self).outcome(about) is none and @outcome(about) is some(outcome) {
+      (old @in_flight).get(message) is some(:request(_, request))
+        and request == :row(about.deciding_row, :decide(about, outcome))
+    }
+  }
+
+  // A lease runs from when a write arrives.
+  claim every lock: Lock {
+    if @history.locks.has(lock) and not (old @history).locks.has(lock) {
+      (old @in_flight).get(message) is some(:request(_, :row(_, :write(writer, _))))
+        and lock == Lock { holder: writer, since: now }
+    }
+  }
+
   arrived = @in_flight.swap_remove(message) else panic("the message isn't in flight")
   match arrived {
     :request(client, request) => {
@@ -119,6 +161,7 @@ fn Cluster.answer(edit self, request: Request, now: Duration) -> Reply {
   proved require @history.backs_request(request)
   claim if result is :began(at) { at > old @oracle.latest }
   claim @history.backs_reply(result) and (old @history).leads_to(@history)
+  claim identical(@history, (old @history).with_exchange(request, result, now))
 
   reply = match request {
     :oracle(question) => @oracle.answer(question)
@@ -126,7 +169,7 @@ fn Cluster.answer(edit self, request: Request, now: Duration) -> Reply {
   }
 
   spec earlier = @history
-  @history = proof_only(earlier.with_exchange(request, reply))
+  @history = proof_only(earlier.with_exchange(request, reply, now))
   prove @history.is_sound() and earlier.leads_to(@history)
   proof messages_stay_backed(earlier, @history)
   prove every client in @clients { client.is_backed_by(@history) }

@@ -5,7 +5,7 @@
 // being late or repeated.
 import ./messages { Message, Reply, Request }
 import ./row { Record, is_covered, is_over_by, outcome_of, resolved }
-import ./terms { Outcome, Read, RowId, Timestamp, Transaction, Write }
+import ./terms { Lock, Outcome, Read, RowId, Timestamp, Transaction, Write }
 
 pub spec data History {
   latest: Timestamp,                         // The last that the oracle gave out.
@@ -13,10 +13,18 @@ pub spec data History {
   records: SpecMap<(RowId, Transaction), Record>,
   stamps: SpecSet<(Transaction, Timestamp)>,  // Each commit timestamp, whether or not it was used.
   reads: SpecSet<Read>,                       // Each read that a shard has answered.
+  locks: SpecSet<Lock>,                       // Who made each provisional write, and when.
 }
 
 pub spec fn History.empty() -> History {
-  History { latest: 0, plans: SpecMap(), records: SpecMap(), stamps: SpecSet(), reads: SpecSet() }
+  History {
+    latest: 0,
+    plans: SpecMap(),
+    records: SpecMap(),
+    stamps: SpecSet(),
+    reads: SpecSet(),
+    locks: SpecSet(),
+  }
 }
 
 pub spec fn History.record(self, row: RowId, transaction: Transaction) -> Record? {
@@ -31,9 +39,10 @@ pub spec fn History.is_planned(self, transaction: Transaction, write: Write) -> 
   @plans.get(transaction) is some(writes) and writes.has(write)
 }
 
-// Every row that the transaction writes has heard of it.
+// The deciding row has heard of the transaction, and so has every other row that it writes.
 pub spec fn History.is_prepared(self, transaction: Transaction) -> Bool {
-  @plans.get(transaction) is some(writes)
+  @record(transaction.deciding_row, transaction) is not none
+    and @plans.get(transaction) is some(writes)
     and every write in writes { @record(write.row, transaction) is not none }
 }
 
@@ -106,6 +115,9 @@ pub spec fn History.leads_to(self, later: History) -> Bool {
     and (every transaction: Transaction, at: Timestamp {
       if @stamps.has((transaction, at)) { later.stamps.has((transaction, at)) }
     })
+    and (every lock: Lock {
+      if @locks.has(lock) { later.locks.has(lock) }
+    })
     and every read: Read {
       if @reads.has(read) { later.reads.has(read) }
     }
@@ -133,7 +145,7 @@ pub spec fn History.backs_reply(self, reply: Reply) -> Bool {
     :stamped(transaction, at) => @stamps.has((transaction, at))
     :read(row, at, :found(found)) => @reads.has(Read { row, at, found })
     :read(row, _, :blocked(lock)) | :wrote(row, _, :blocked(lock)) =>
-      @record(row, lock.holder) is not none
+      @record(row, lock.holder) is not none and @locks.has(lock)
     :wrote(row, transaction, :written) => @record(row, transaction) is not none
     :verdict(transaction, some(outcome)) => @outcome(transaction) == outcome
     :wrote(_, _, :refused(_)) | :verdict(_, none) | :finished(_, _) => true
@@ -177,7 +189,7 @@ pub spec fn History.with_read(self, read: Read) -> History {
 }
 
 // The writer has no commit timestamp yet, since this row hadn't heard of it.
-pub spec fn History.with_write(self, writer: Transaction, write: Write) -> History {
+pub spec fn History.with_write(self, writer: Transaction, write: Write, now: Duration) -> History {
   claim if @is_sound()
       and @is_planned(writer, write)
       and @record(write.row, writer) is none
@@ -185,7 +197,11 @@ pub spec fn History.with_write(self, writer: Transaction, write: Write) -> Histo
     result.is_sound() and @leads_to(result)
   }
 
-  History { ..self, records: @records.with_entry((write.row, writer), :provisional(write.change)) }
+  History {
+    ..self,
+    records: @records.with_entry((write.row, writer), :provisional(write.change)),
+    locks: @locks.with_key(Lock { holder: writer, since: now }),
+  }
 }
 
 pub spec fn History.with_resolution(
@@ -205,13 +221,28 @@ pub spec fn History.with_resolution(
 }
 
 // The history once a server has given this reply to this request.
-pub spec fn History.with_exchange(self, request: Request, reply: Reply) -> History {
+pub spec fn History.with_exchange(self, request: Request, reply: Reply, now: Duration) -> History {
+  claim every about: Transaction {
+    if @is_sound()
+        and @backs_request(request)
+        and @outcome(about) is none
+        and result.outcome(about) is some(outcome) {
+      request == :row(about.deciding_row, :decide(about, outcome))
+    }
+  }
+
+  claim every lock: Lock {
+    if result.locks.has(lock) and not @locks.has(lock) {
+      request is :row(_, :write(writer, _)) and lock == Lock { holder: writer, since: now }
+    }
+  }
+
   match (request, reply) {
     (_, :began(at)) => @with_start(at)
     (_, :stamped(transaction, at)) => @with_stamp(transaction, at)
     (_, :read(row, at, :found(found))) => @with_read(Read { row, at, found })
     (:row(row, :write(writer, change)), :wrote(_, _, :written)) if @record(row, writer) is none =>
-      @with_write(writer, Write { row, change })
+      @with_write(writer, Write { row, change }, now)
     (:row(row, :decide(transaction, outcome) | :finish(transaction, outcome)), _) =>
       @with_resolution(row, transaction, outcome)
     else => self

@@ -88,6 +88,7 @@ pub fn Row.read(self, at: Timestamp) -> ReadAnswer {
     :found(found) => every writer: Transaction { is_covered(writer, @record(writer), at, found) }
   }
 
+  claim if result is :blocked(lock) { @lock == lock }
   claim if result is :found(some(version)) {
     version.committed_at < at
       and @record(version.writer) == :committed(version.committed_at, version.change)
@@ -109,7 +110,12 @@ pub fn Row.write(edit self, writer: Transaction, change: Change, now: Duration) 
     every other: Transaction { is_over_by((old self).record(other), writer.start) }
   }
 
-  claim if result is :blocked(lock) { @record(lock.holder) is some(:provisional(_)) }
+  claim if result is :blocked(lock) {
+    @record(lock.holder) is some(:provisional(_)) and @lock == lock
+  }
+
+  // The lease runs from the first copy of the request.
+  claim @lock == if is_new { Lock { holder: writer, since: now } } else { old @lock }
 
   if @record(writer) is some(record) {
     return if record is :rolled_back { :refused(:already_rolled_back) } else { :written }
@@ -131,6 +137,7 @@ pub fn Row.resolve(edit self, transaction: Transaction, proposal: Outcome) -> Ou
   proved require if proposal is :committed(at) { transaction.start < at }
   claim @record(transaction) == resolved((old self).record(transaction), proposal)
   claim result == outcome_of(@record(transaction))
+  claim @lock is none or @lock == old @lock
   claim every other: Transaction {
     other == transaction or @record(other) == (old self).record(other)
   }
