@@ -76,6 +76,20 @@ spec fn is_stage_backed(
   }
 }
 
+// True if the reply has taken the client a step further in clearing its obstacle, where it can.
+pub spec fn Client.has_heeded(self, before: Client, reply: Reply) -> Bool {
+  met = before.obstacle else return true
+  match reply {
+    :verdict(about, some(outcome)) if about == met.lock.holder => if met.row == about.deciding_row {
+      @obstacle is none
+    } else {
+      @obstacle == Obstacle { ..met, outcome }
+    }
+    :finished(row, about) if about == met.lock.holder and row == met.row => @obstacle is none
+    else => true
+  }
+}
+
 pub fn Client.new(id: ClientId, lease: Duration) -> Client { Client { id, lease } }
 
 // Returns none until the oracle has answered.
@@ -149,6 +163,8 @@ fn Obstacle.request(self, now: Duration, lease: Duration) -> Request {
 pub fn Client.receive(edit self, reply: Reply) {
   claim @id == old @id and @lease == old @lease
   claim @writes == old @writes and @transaction() == (old self).transaction()
+
+  claim @has_heeded(old self, reply)
 
   // Its start timestamp is the first that the oracle sends it.
   claim if (old self).start() is none and reply is :began(at) {

@@ -2,9 +2,9 @@
 //
 // The caller plays the network. It can deliver, lose or repeat any message, in any order, and say
 // that it's any time. A node has crashed if the caller stops calling on it.
-part guarantees
+part guarantees, progress
 
-import ./client { Client }
+import ./client { Client, Obstacle }
 import ./history { History, messages_stay_backed }
 import ./messages { Message, Reply, Request }
 import ./oracle { Oracle }
@@ -109,6 +109,11 @@ pub fn Cluster.send(edit self, client: ClientId, now: Duration) -> MessageId? {
       }
   }
 
+  claim identical(@clients, old @clients)
+  claim if @clients[client].request(now) is some(request) {
+    result is some(id) and @in_flight.get(id) == :request(client, request)
+  }
+
   request = try @clients[client].request(now)
   @post(:request(client, request))
 }
@@ -122,10 +127,17 @@ pub fn Cluster.repeat(edit self, message: MessageId) -> MessageId { @post(@in_fl
 pub fn Cluster.deliver(edit self, message: MessageId, now: Duration) -> MessageId? {
   // A reply goes to the client that asked, and a client starts at the timestamp in its reply.
   claim match (old @in_flight).get(message) {
-    some(:request(asker, _)) =>
-      result is some(id) and @in_flight.get(id) is some(:reply(to, _)) and to == asker
-    some(:reply(to, :began(at))) => @start_of(to) == ((old self).start_of(to) else at)
-    else => true
+    some(:request(asker, request)) => identical(@clients, old @clients)
+      and result is some(id)
+      and @in_flight.get(id) is some(:reply(to, reply))
+      and to == asker
+      and @has_obeyed(request, reply)
+    some(:reply(to, reply)) => identical(@shards, old @shards)
+      and @clients.size == old @clients.size
+      and to < @clients.size
+      and @clients[to].has_heeded((old @clients)[to], reply)
+      and if reply is :began(at) { @start_of(to) == ((old self).start_of(to) else at) }
+    none => true
   }
 
   // A transaction is only decided by a request for that outcome.
@@ -159,6 +171,7 @@ pub fn Cluster.deliver(edit self, message: MessageId, now: Duration) -> MessageI
 
 fn Cluster.answer(edit self, request: Request, now: Duration) -> Reply {
   proved require @history.backs_request(request)
+  claim @has_obeyed(request, result)
   claim if result is :began(at) { at > old @oracle.latest }
   claim @history.backs_reply(result) and (old @history).leads_to(@history)
   claim identical(@history, (old @history).with_exchange(request, result, now))

@@ -57,3 +57,20 @@ test "those random runs reach commits, rollbacks by others and reads of committe
   )
   expect clients.any(client => client.reads.any(read => read.found is not none))
 }
+
+// Its claims are only about calls that return.
+test "clear_leftover returns, from wherever those random runs stop" {
+  var cleared = 0
+  for seed in 1..=8 {
+    var cluster = run_at_random(seed)
+    for client in 0..cluster.clients.size {
+      met = copy cluster.clients[client].obstacle else continue
+      clear_leftover(edit cluster, client, met, 1s)
+      cleared += 1
+    }
+
+    model.expect_rules_hold(cluster)
+  }
+
+  expect cleared >= 8
+}

@@ -110,8 +110,13 @@ pub fn Row.write(edit self, writer: Transaction, change: Change, now: Duration) 
     every other: Transaction { is_over_by((old self).record(other), writer.start) }
   }
 
-  claim if result is :blocked(lock) {
-    @record(lock.holder) is some(:provisional(_)) and @lock == lock
+  // A write is only turned away for the reason that's given.
+  claim match result {
+    :written => @record(writer) is some(:provisional(_) | :committed(_, _))
+    :blocked(lock) =>
+      @record(lock.holder) is some(:provisional(_)) and @lock == lock and lock.holder != writer
+    :refused(:newer_commit) => any version in @versions { version.committed_at >= writer.start }
+    :refused(:already_rolled_back) => @record(writer) == :rolled_back
   }
 
   // The lease runs from the first copy of the request.
