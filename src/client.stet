@@ -165,6 +165,7 @@ pub fn Client.receive(edit self, reply: Reply) {
   claim @writes == old @writes and @transaction() == (old self).transaction()
 
   claim @has_heeded(old self, reply)
+  claim every read in old @reads { @reads.has(read) }
 
   // Its start timestamp is the first that the oracle sends it.
   claim if (old self).start() is none and reply is :began(at) {

@@ -8,7 +8,7 @@ import ./client { Client, Obstacle }
 import ./history { History, messages_stay_backed }
 import ./messages { Message, Reply, Request }
 import ./oracle { Oracle }
-import ./row { Record, is_over_by, outcome_of }
+import ./row { Record, Row, is_over_by, outcome_of }
 import ./shard { Shard }
 import ./terms { ClientId, Lock, Outcome, Read, RowId, Timestamp, Transaction, Write }
 
@@ -33,6 +33,12 @@ pub type Cluster {
   // Only a message that arrives decides a transaction or starts a lease.
   claim every method except [deliver, answer] {
     identical(@shards, old @shards) and identical(@history.locks, old @history.locks)
+  }
+  // A client keeps what it has read.
+  claim every method except [add_client] {
+    @clients.size == old @clients.size and every id, client in @clients {
+      every read in (old @clients)[id].reads { client.reads.has(read) }
+    }
   }
   // The nodes and the messages agree with a sound history. The rules in guarantees.stet follow.
   claim @history.is_sound()
@@ -72,6 +78,8 @@ pub fn Cluster.outcome(self, transaction: Transaction) -> Outcome? {
 }
 
 pub fn Cluster.add_client(edit self, lease: Duration) -> ClientId {
+  claim result == old @clients.size and @clients == old @clients + [Client.new(result, lease)]
+
   id = @clients.size
   @clients.push(Client.new(id, lease))
   id

@@ -14,11 +14,31 @@ pub data Sighting { row: RowId, value: Text? = none, writer: ClientId? = none }
 pub type Action = read(RowId) | commit(List<Write>) | stop
 
 pub type Session {
-  client: ClientId,
+  pub readonly client: ClientId,
   steps: Deque<Step>,
-  known: Map<RowId, Sighting> = Map(),
-  changes: Map<RowId, Change> = Map(),
+  pub readonly snapshot: Map<RowId, Sighting> = Map(),  // The rows that have been read so far.
+  pub readonly changes: Map<RowId, Change> = Map(),
   pub readonly sightings: List<Sighting> = [],
+}
+  claim every sighting in @sightings {
+    @snapshot.get(sighting.row) == sighting
+      or (sighting.writer == @client and @changes.has(sighting.row))
+  }
+  claim every row, sighting in @snapshot { sighting.row == row }
+
+// True if the sighting says just what the read found.
+pub spec fn shows(sighting: Sighting, read: Read) -> Bool {
+  sighting.row == read.row and match read.found {
+    some(version) => sighting.writer == version.writer.client and holds(sighting, version.change)
+    none => sighting.writer is none and sighting.value is none
+  }
+}
+
+spec fn holds(sighting: Sighting, change: Change) -> Bool {
+  match change {
+    :put(value) => sighting.value == value
+    :delete => sighting.value is none
+  }
 }
 
 pub fn index_entry(tag: Segment, document: RowId) -> RowId {
@@ -42,8 +62,15 @@ pub fn Session.new(client: ClientId, steps: [Step]) -> Session {
 
 // Runs steps until one needs a row that hasn't been read, or there are none left.
 pub fn Session.advance(edit self) -> Action {
+  claim @client == old @client and identical(@snapshot, old @snapshot)
+  claim if result is :commit(writes) {
+    every row: RowId, change: Change {
+      writes.has(Write { row, change }) == (@changes.get(row) == change)
+    }
+  }
+
   while @steps.pop_front() is some(step) {
-    if step is :get(row) | :tag(row, _) and not @known.has(row) {
+    if step is :get(row) | :tag(row, _) and not @knows(row) {
       needed = copy row
       @steps.push_front(step)
       return :read(needed)
@@ -58,7 +85,13 @@ pub fn Session.advance(edit self) -> Action {
 
 // Takes in the answer to a `read` action.
 pub fn Session.learn(edit self, read: Read) {
-  @known[read.row] = match read.found {
+  claim @client == old @client and @snapshot.has(read.row)
+  claim every row, sighting in @snapshot {
+    (old @snapshot).get(row) == sighting or shows(sighting, read)
+  }
+
+  if @snapshot.has(read.row) { return }
+  @snapshot[read.row] = match read.found {
     some(version) => Sighting {
       row: read.row,
       value: value_after(version.change),
@@ -68,27 +101,36 @@ pub fn Session.learn(edit self, read: Read) {
   }
 }
 
+fn Session.knows(self, row: RowId) -> Bool { @changes.has(row) or @snapshot.has(row) }
+
+// A client sees its own last write to a row, and otherwise its snapshot.
+fn Session.look(self, row: RowId) -> Sighting {
+  claim if @changes.get(row) is some(change) {
+    result.row == row and result.writer == @client and holds(result, change)
+  } else {
+    @snapshot.get(row) == result
+  }
+
+  change = @changes.get(row) else return @snapshot[row]
+  Sighting { row, value: value_after(change), writer: @client }
+}
+
 fn Session.run(edit self, step: Step) {
   match step {
-    :get(row) => @sightings.push(@known[row])
-    :put(row, value) => @change(row, :put(value))
-    :delete(row) => @change(row, :delete)
+    :get(row) => @sightings.push(@look(row))
+    :put(row, value) => @changes[row] = :put(value)
+    :delete(row) => @changes[row] = :delete
     :tag(document, tag) => {
-      before = copy @known[document]
-      @sightings.push(before)
-      @change(document, :put(tag))
+      before = @look(document)
+      @changes[document] = :put(tag)
 
       // `put` can leave a value that isn't a tag, and so has no entry.
       if before.value is some(value) and Segment.of(value) is some(old_tag) {
-        @change(index_entry(old_tag, document), :delete)
+        @changes[index_entry(old_tag, document)] = :delete
       }
 
-      @change(index_entry(tag, document), :put("listed"))
+      @changes[index_entry(tag, document)] = :put("listed")
+      @sightings.push(before)
     }
   }
-}
-
-fn Session.change(edit self, row: RowId, change: Change) {
-  @changes[row] = change
-  @known[row] = Sighting { row, value: value_after(change), writer: @client }
 }

@@ -5,7 +5,7 @@ import ./faults { Effect, effects_on }
 import ./messages { Message, Request }
 import ./row { outcome_of }
 import ./scenario { Scenario }
-import ./session { Session }
+import ./session { Session, Sighting, shows }
 import ./terms { ClientId, RowId, Transaction }
 
 // The moment that a transaction ended on one row, and whose message ended it.
@@ -41,6 +41,21 @@ pub type Simulation {
   now: Duration = 0ms,
   agenda: Heap<Scheduled> = Heap(),
   scheduled_count: Int = 0,
+}
+  // What the application sees is what its client has read.
+  claim @hosts.size == @cluster.clients.size
+  claim every id, host in @hosts {
+    host.session.client == id and every _, sighting in host.session.snapshot {
+      any read in @cluster.clients[id].reads { shows(sighting, read) }
+    }
+  }
+
+// Unless it's the client's own write, what a step saw is one of the reads that guarantees.stet is
+// about.
+pub proof fn steps_see_what_was_read(simulation: Simulation, id: ClientId, sighting: Sighting) {
+  require id < simulation.hosts.size, simulation.hosts[id].session.sightings.has(sighting)
+  claim (any read in simulation.cluster.clients[id].reads { shows(sighting, read) })
+    or (sighting.writer == id and simulation.hosts[id].session.changes.has(sighting.row))
 }
 
 // A Duration stops growing at about 36,000 years, and from then on no lease would run out.
