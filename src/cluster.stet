@@ -2,15 +2,16 @@
 //
 // The caller plays the network. It can deliver, lose or repeat any message, in any order, and say
 // that it's any time. A node has crashed if the caller stops calling on it.
-part guarantees, progress
+part agreement, guarantees, progress
 
 import ./client { Client, Obstacle }
 import ./history { History, messages_stay_backed }
+import ./index { Listing }
 import ./messages { Message, Reply, Request }
 import ./oracle { Oracle }
 import ./row { Record, Row, is_over_by, outcome_of }
 import ./shard { Shard }
-import ./terms { ClientId, Lock, Outcome, Read, RowId, Timestamp, Transaction, Write }
+import ./terms { ClientId, Lock, Outcome, Read, RowId, Timestamp, Transaction, Version, Write }
 
 pub type MessageId = Int
 

@@ -1,5 +1,6 @@
 // The application's side of a transaction. It runs a client's steps, and holds back their writes
 // until the commit.
+import ./index { index_entry }
 import ./terms { Change, ClientId, Read, RowId, Segment, Write }
 
 pub type Step =
@@ -39,15 +40,6 @@ spec fn holds(sighting: Sighting, change: Change) -> Bool {
     :put(value) => sighting.value == value
     :delete => sighting.value is none
   }
-}
-
-pub fn index_entry(tag: Segment, document: RowId) -> RowId {
-  RowId { shard: "index", name: "{tag}/{document.shard}/{document.name}" }
-}
-
-// An index entry belongs to one tag and one document.
-pub proof fn entries_are_never_shared(tag: Segment, a: RowId, other_tag: Segment, b: RowId) {
-  claim if index_entry(tag, a) == index_entry(other_tag, b) { tag == other_tag and a == b }
 }
 
 pub fn value_after(change: Change) -> Text? {

@@ -1,8 +1,8 @@
 // Makes up a scenario in which clients tag and check a few documents while things go wrong. It's
 // written as text, so that the user can save it and edit it.
 import random
+import ./index { index_entry }
 import ./network { Percent }
-import ./session { index_entry }
 import ./terms { RowId }
 
 pub type Count = Int where it >= 1, "has to be at least 1"

@@ -1,0 +1,82 @@
+// Why a document and its index agree in every snapshot, if each transaction leaves them agreeing.
+//
+// Whoever writes an entry writes its document too, so those transactions never overlap. Each one
+// therefore starts from what the one before it left.
+part of cluster
+
+pub spec fn Cluster.keeps(self, listing: Listing) -> Bool {
+  every client in @clients { listing.is_kept_by(client.reads, client.writes) }
+}
+
+pub proof fn reads_agree_with_the_index(
+  cluster: Cluster,
+  listing: Listing,
+  reader: Client,
+  document: Read,
+  entry: Read,
+) {
+  require cluster.keeps(listing), cluster.clients.has(reader)
+  require reader.reads.has(document), document.row == listing.document
+  require reader.reads.has(entry), entry.row == listing.entry
+  claim listing.agrees(document.found?.change, entry.found?.change)
+
+  snapshots_agree(cluster, listing, document, entry)
+}
+
+// These needn't be reads that anyone made.
+proof fn snapshots_agree(cluster: Cluster, listing: Listing, document: Read, entry: Read) {
+  require cluster.keeps(listing), document.at == entry.at
+  require document.row == listing.document, cluster.history.is_final(document)
+  require entry.row == listing.entry, cluster.history.is_final(entry)
+  claim listing.agrees(document.found?.change, entry.found?.change)
+  decreases document.at - Int.min_value()
+
+  if entry.found is some(listed) {
+    author_is_known(cluster, entry, listed)
+    prove writes_to(cluster.clients[listed.writer.client], listing.document)
+    final_read_misses_nothing(cluster, document, cluster.clients[listed.writer.client])
+  }
+
+  if document.found is some(tagged) {
+    author_is_known(cluster, document, tagged)
+    spec tagger = cluster.clients[tagged.writer.client]
+    if entry.found is some(listed) and listed.writer.client != tagger.id {
+      overlapping_writers_never_both_commit(
+        cluster,
+        tagger,
+        cluster.clients[listed.writer.client],
+        listing.document,
+      )
+      prove listed.committed_at < tagged.writer.start
+    }
+
+    if writes_to(tagger, listing.entry) {
+      final_read_misses_nothing(cluster, entry, tagger)
+    } else {
+      // The entry is as the tagger found it, when the document didn't have the tag either.
+      spec earlier = tagger.reads.first_where(
+        read => read.row == listing.document and read.found?.change != :put(listing.tag)
+      )
+      if earlier is some(read) {
+        prove cluster.history.is_final(Read { ..entry, at: read.at })
+        snapshots_agree(cluster, listing, read, Read { ..entry, at: read.at })
+      }
+    }
+  }
+}
+
+proof fn author_is_known(cluster: Cluster, read: Read, version: Version) {
+  require cluster.history.is_final(read), read.found == version
+  claim cluster.clients.get(version.writer.client) is some(writer)
+    and writer.transaction() == version.writer
+    and writer.writes.has(Write { row: read.row, change: version.change })
+    and cluster.commit_time(writer) == version.committed_at
+    and version.writer.start < version.committed_at < read.at
+}
+
+proof fn final_read_misses_nothing(cluster: Cluster, read: Read, writer: Client) {
+  require cluster.history.is_final(read), cluster.clients.has(writer), writes_to(writer, read.row)
+  claim if cluster.commit_time(writer) is some(at) and at < read.at {
+    read.found is some(version) and at <= version.committed_at
+  }
+}

@@ -1,0 +1,56 @@
+// The index, which lists each document under its tag.
+import ./terms { Change, Read, RowId, Segment, Write }
+
+pub fn index_entry(tag: Segment, document: RowId) -> RowId {
+  claim every listing: Listing {
+    if listing.names_entry() {
+      (result == listing.entry) == (tag == listing.tag and document == listing.document)
+    }
+  }
+
+  claim Listing { document, tag, entry: result }.names_entry()
+
+  RowId { shard: "index", name: "{tag}/{document.shard}/{document.name}" }
+}
+
+// An index entry belongs to one tag and one document.
+pub proof fn entries_are_never_shared(tag: Segment, a: RowId, other_tag: Segment, b: RowId) {
+  claim if index_entry(tag, a) == index_entry(other_tag, b) { tag == other_tag and a == b }
+}
+
+// A document, a tag that it may have, and the row that's there if it does.
+pub data Listing { document: RowId, tag: Segment, entry: RowId }
+
+pub spec fn Listing.names_entry(self) -> Bool {
+  opaque
+  @entry.shard == "index"
+    and @entry.name.bytes
+      == @tag.bytes + ['/'] + @document.shard.bytes + ['/'] + @document.name.bytes
+}
+
+// True if the entry is there just when the document has the tag.
+pub spec fn Listing.agrees(self, in_document: Change?, in_entry: Change?) -> Bool {
+  (in_entry is some(:put(_))) == (in_document == :put(@tag))
+}
+
+// True if a transaction with these reads and writes leaves the two rows in agreement.
+pub spec fn Listing.is_kept_by(self, reads: [Read], writes: [Write]) -> Bool {
+  if has_row(writes, @entry) {
+    has_row(writes, @document) and every a in writes {
+      every b in writes {
+        if a.row == @document and b.row == @entry { @agrees(a.change, b.change) }
+      }
+    }
+  } else {
+    every write in writes {
+      if write.row == @document {
+        write.change != :put(@tag)
+          and any read in reads { read.row == @document and read.found?.change != :put(@tag) }
+      }
+    }
+  }
+}
+
+spec fn has_row(writes: [Write], row: RowId) -> Bool {
+  any write in writes { write.row == row }
+}
