@@ -41,7 +41,7 @@ pub type Client {
   pub readonly setback: Setback? = none,
 }
   claim if @phase is :starting | :open(_) { @obstacle is none }
-  claim if @phase is :committing(mine, _) { @writes.first()?.row == mine.deciding_row }
+  claim @writes.first()?.row == @transaction()?.deciding_row  // So it has none until it commits.
   claim if @phase is :committing(_, :deciding(:rolled_back)) { @setback is not none }
 
 // All that the client believes is true.

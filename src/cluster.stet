@@ -41,6 +41,9 @@ pub type Cluster {
       every read in (old @clients)[id].reads { client.reads.has(read) }
     }
   }
+  claim every method except [add_client, commit] {
+    every id, client in @clients { client.writes == (old @clients).get(id)?.writes }
+  }
   // The nodes and the messages agree with a sound history. The rules in guarantees.stet follow.
   claim @history.is_sound()
   claim @history.latest == @oracle.latest
@@ -89,6 +92,10 @@ pub fn Cluster.add_client(edit self, lease: Duration) -> ClientId {
 pub fn Cluster.read(edit self, client: ClientId, row: RowId) { @clients[client].read(row) }
 
 pub fn Cluster.commit(edit self, client: ClientId, take writes: List<Write>) {
+  claim every id, each_one in @clients {
+    each_one.writes == if id == client { old writes } else { (old @clients).get(id)?.writes }
+  }
+
   spec earlier = @history
   @clients[client].commit(writes)
   @history = proof_only(

@@ -22,7 +22,6 @@ pub proof fn entries_are_never_shared(tag: Segment, a: RowId, other_tag: Segment
 pub data Listing { document: RowId, tag: Segment, entry: RowId }
 
 pub spec fn Listing.names_entry(self) -> Bool {
-  opaque
   @entry.shard == "index"
     and @entry.name.bytes
       == @tag.bytes + ['/'] + @document.shard.bytes + ['/'] + @document.name.bytes

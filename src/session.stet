@@ -1,6 +1,6 @@
 // The application's side of a transaction. It runs a client's steps, and holds back their writes
 // until the commit.
-import ./index { index_entry }
+import ./index { Listing, index_entry }
 import ./terms { Change, ClientId, Read, RowId, Segment, Write }
 
 pub type Step =
@@ -17,15 +17,71 @@ pub type Action = read(RowId) | commit(List<Write>) | stop
 pub type Session {
   pub readonly client: ClientId,
   steps: Deque<Step>,
-  pub readonly snapshot: Map<RowId, Sighting> = Map(),  // The rows that have been read so far.
+  snapshot: Map<RowId, Sighting> = Map(),  // The rows that have been read so far.
   pub readonly changes: Map<RowId, Change> = Map(),
   pub readonly sightings: List<Sighting> = [],
+  pub readonly script: ProofOnly<List<Step>>,  // All of its steps, including those that have run.
 }
+  claim every step in @steps { @script.has(step) }
+  claim every listing: Listing {
+    if is_left_to_tag(listing, @script) { is_in_step(listing, @snapshot, @changes) }
+  }
   claim every sighting in @sightings {
     @snapshot.get(sighting.row) == sighting
       or (sighting.writer == @client and @changes.has(sighting.row))
   }
   claim every row, sighting in @snapshot { sighting.row == row }
+  claim every method { @client == old @client and @script == old @script }
+
+// True if the entry is the document's, and these steps only write either by tagging the document.
+pub spec fn is_left_to_tag(listing: Listing, steps: [Step]) -> Bool {
+  listing.names_entry()
+    and listing.document.shard != "index"
+    and every step in steps { spares(step, listing) }
+}
+
+spec fn spares(step: Step, listing: Listing) -> Bool {
+  match step {
+    :get(_) => true
+    :put(row, _) | :delete(row) => row != listing.document and row != listing.entry
+    :tag(row, _) => row != listing.entry
+  }
+}
+
+// The changes so far move the entry along with the document, or else had no need to.
+spec fn is_in_step(
+  listing: Listing,
+  snapshot: Map<RowId, Sighting>,
+  changes: Map<RowId, Change>,
+) -> Bool {
+  match (changes.get(listing.document), changes.get(listing.entry)) {
+    (none, entry) => entry is none
+    (some(document), some(entry)) => listing.agrees(document, entry)
+    (some(document), none) => document != :put(listing.tag)
+      and snapshot.get(listing.document) is some(seen)
+      and seen.value != listing.tag
+  }
+}
+
+// True if the writes are just the session's changes.
+pub spec fn Session.is_written_by(self, writes: [Write]) -> Bool {
+  (every write in writes { @changes.get(write.row) == write.change })
+    and every row, change in @changes { writes.has(Write { row, change }) }
+}
+
+// True if all of the session's snapshot comes from these reads.
+pub spec fn Session.is_read_from(self, reads: [Read]) -> Bool {
+  every _, sighting in @snapshot {
+    any read in reads { shows(sighting, read) }
+  }
+}
+
+pub proof fn commits_keep_the_index(session: Session, reads: [Read], writes: [Write]) {
+  require session.is_read_from(reads), session.is_written_by(writes)
+  claim every listing: Listing {
+    if is_left_to_tag(listing, session.script) { listing.is_kept_by(reads, writes) }
+  }
+}
 
 // True if the sighting says just what the read found.
 pub spec fn shows(sighting: Sighting, read: Read) -> Bool {
@@ -47,19 +103,13 @@ pub fn value_after(change: Change) -> Text? {
 }
 
 pub fn Session.new(client: ClientId, steps: [Step]) -> Session {
-  var queue = Deque<Step>()
-  for step in steps { queue.push_back(step) }
-  Session { client, steps: queue }
+  Session { client, steps: Deque.of(copy steps), script: proof_only(steps) }
 }
 
 // Runs steps until one needs a row that hasn't been read, or there are none left.
 pub fn Session.advance(edit self) -> Action {
-  claim @client == old @client and identical(@snapshot, old @snapshot)
-  claim if result is :commit(writes) {
-    every row: RowId, change: Change {
-      writes.has(Write { row, change }) == (@changes.get(row) == change)
-    }
-  }
+  claim identical(@snapshot, old @snapshot)
+  claim if result is :commit(writes) { @is_written_by(writes) }
 
   while @steps.pop_front() is some(step) {
     if step is :get(row) | :tag(row, _) and not @knows(row) {
@@ -77,7 +127,7 @@ pub fn Session.advance(edit self) -> Action {
 
 // Takes in the answer to a `read` action.
 pub fn Session.learn(edit self, read: Read) {
-  claim @client == old @client and @snapshot.has(read.row)
+  claim @snapshot.has(read.row)
   claim every row, sighting in @snapshot {
     (old @snapshot).get(row) == sighting or shows(sighting, read)
   }
@@ -108,6 +158,8 @@ fn Session.look(self, row: RowId) -> Sighting {
 }
 
 fn Session.run(edit self, step: Step) {
+  proved require @script.has(step)
+
   match step {
     :get(row) => @sightings.push(@look(row))
     :put(row, value) => @changes[row] = :put(value)

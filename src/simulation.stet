@@ -1,12 +1,14 @@
 // Runs a scenario on a cluster, in simulated time, until nothing more can happen.
 import random
-import ./cluster { Cluster, MessageId }
+import ./client { Client }
+import ./cluster { Cluster, MessageId, reads_agree_with_the_index }
 import ./faults { Effect, effects_on }
+import ./index { Listing }
 import ./messages { Message, Request }
 import ./row { outcome_of }
 import ./scenario { Scenario }
-import ./session { Session, Sighting, shows }
-import ./terms { ClientId, RowId, Transaction }
+import ./session { Session, Sighting, commits_keep_the_index, is_left_to_tag, shows }
+import ./terms { ClientId, Read, RowId, Transaction }
 
 // The moment that a transaction ended on one row, and whose message ended it.
 pub data Resolution { row: RowId, by: ClientId, time: Duration, had_write: Bool }
@@ -42,13 +44,44 @@ pub type Simulation {
   agenda: Heap<Scheduled> = Heap(),
   scheduled_count: Int = 0,
 }
+  claim every method { identical(@scenario, old @scenario) }
   // What the application sees is what its client has read.
   claim @hosts.size == @cluster.clients.size
   claim every id, host in @hosts {
-    host.session.client == id and every _, sighting in host.session.snapshot {
-      any read in @cluster.clients[id].reads { shows(sighting, read) }
+    host.session.client == id and host.session.is_read_from(@cluster.clients[id].reads)
+  }
+  // A client commits what its script's steps have changed.
+  claim @hosts.size <= @scenario.scripts.size
+  claim every id, host in @hosts { host.session.script == @scenario.scripts[id].steps }
+  claim every id, client in @cluster.clients {
+    client.writes.is_empty() or @hosts[id].session.is_written_by(client.writes)
+  }
+
+// If only `tag` writes a document and its entry, whoever reads both finds the entry just when the
+// document has that tag.
+pub proof fn documents_agree_with_the_index(
+  simulation: Simulation,
+  listing: Listing,
+  reader: Client,
+  document: Read,
+  entry: Read,
+) {
+  require every script in simulation.scenario.scripts { is_left_to_tag(listing, script.steps) }
+  require simulation.cluster.clients.has(reader)
+  require reader.reads.has(document), document.row == listing.document
+  require reader.reads.has(entry), entry.row == listing.entry
+  claim listing.agrees(document.found?.change, entry.found?.change)
+
+  prove every id, client in simulation.cluster.clients {
+    listing.is_kept_by(client.reads, client.writes)
+  } by {
+    if not client.writes.is_empty() {
+      commits_keep_the_index(simulation.hosts[id].session, client.reads, client.writes)
     }
   }
+
+  reads_agree_with_the_index(simulation.cluster, listing, reader, document, entry)
+}
 
 // Unless it's the client's own write, what a step saw is one of the reads that guarantees.stet is
 // about.
@@ -65,7 +98,9 @@ pub data OutOfTime {}
 
 pub fn run(scenario: Scenario, is_traced: Bool = false) -> Simulation {
   var simulation = Simulation { scenario, is_traced, rng: random.new(scenario.seed) }
-  for script in scenario.scripts {
+  for id, script in scenario.scripts {
+    invariant simulation.hosts.size == id and identical(simulation.scenario, scenario)
+
     client = simulation.cluster.add_client(scenario.lease)
     simulation.hosts.push(Host { session: Session.new(client, script.steps) })
     if script.start is :at(time) { simulation.schedule(time, :start(client)) }
