@@ -35,7 +35,11 @@ pub type Cluster {
   claim every method except [deliver, answer] {
     identical(@shards, old @shards) and identical(@history.locks, old @history.locks)
   }
-  // A client keeps what it has read.
+  // Only `send` makes a new request.
+  claim every method except [send, post] {
+    every _, message in @in_flight { message is :reply(_, _) or is_among(old @in_flight, message) }
+  }
+  // A client keeps what it has read, and what it's writing.
   claim every method except [add_client] {
     @clients.size == old @clients.size and every id, client in @clients {
       every read in (old @clients)[id].reads { client.reads.has(read) }
@@ -70,6 +74,10 @@ pub fn Cluster.record(self, id: RowId, transaction: Transaction) -> Record? {
 fn record_in(shards: Map<Text, Shard>, id: RowId, transaction: Transaction) -> Record? {
   shard = try shards.get(id.shard)
   shard.record(id.name, transaction)
+}
+
+spec fn is_among(in_flight: Map<MessageId, Message>, message: Message) -> Bool {
+  any _, other in in_flight { other == message }
 }
 
 spec fn lock_in(shards: Map<Text, Shard>, id: RowId) -> Lock? {
@@ -125,6 +133,7 @@ pub fn Cluster.send(edit self, client: ClientId, now: Duration) -> MessageId? {
       }
   }
 
+  claim every id, message in @in_flight { result == id or (old @in_flight).get(id) == message }
   claim identical(@clients, old @clients)
   claim if @clients[client].request(now) is some(request) {
     result is some(id) and @in_flight.get(id) == :request(client, request)

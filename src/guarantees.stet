@@ -44,7 +44,7 @@ spec fn Cluster.start_of(self, id: ClientId) -> Timestamp? {
 
 // True if the client has this start timestamp, or it's on its way there.
 spec fn Cluster.was_given(self, id: ClientId, start: Timestamp) -> Bool {
-  @start_of(id) == start or any _, message in @in_flight { message == :reply(id, :began(start)) }
+  @start_of(id) == start or is_among(@in_flight, :reply(id, :began(start)))
 }
 
 // Each method leads from the cluster as it was to the cluster as it is.

@@ -8,11 +8,31 @@ pub fn clear_leftover(edit cluster: Cluster, client: ClientId, met: Obstacle, no
   require client < cluster.clients.size, cluster.clients[client].obstacle == met
   require now - met.lock.since >= cluster.clients[client].lease
   claim cluster.clients[client].obstacle is none
-  claim outcome_of(cluster.record(met.row, met.lock.holder)) is some(outcome)
-    and cluster.outcome(met.lock.holder) == outcome
+  claim outcome_of(cluster.record(met.row, met.lock.holder)) is not none
+  claim outcome_of(cluster.record(met.row, met.lock.holder)) == cluster.outcome(met.lock.holder)
 
-  if met.outcome is none { round_trip(edit cluster, client, now) }
-  if cluster.clients[client].obstacle is not none { round_trip(edit cluster, client, now) }
+  round_trip(edit cluster, client, met, now)
+  if copy cluster.clients[client].obstacle is some(rest) {
+    round_trip(edit cluster, client, rest, now)
+  }
+}
+
+// The first one gets a verdict, and the second takes it to the row.
+fn round_trip(edit cluster: Cluster, client: ClientId, met: Obstacle, now: Duration) {
+  require client < cluster.clients.size, cluster.clients[client].obstacle == met
+  require met.outcome is not none or now - met.lock.since >= cluster.clients[client].lease
+  claim client < cluster.clients.size
+  claim match cluster.clients[client].obstacle {
+    some(rest) => met.outcome is none
+      and rest.outcome is not none
+      and rest.row == met.row
+      and rest.lock == met.lock
+    none => outcome_of(cluster.record(met.row, met.lock.holder)) is not none
+  }
+
+  request = cluster.send(client, now) else return
+  reply = cluster.deliver(request, now) else return
+  _ = cluster.deliver(reply, now)
 }
 
 // True if a request to end a transaction on a row has ended it there, and the reply says so.
@@ -24,10 +44,4 @@ spec fn Cluster.has_obeyed(self, request: Request, reply: Reply) -> Bool {
       outcome_of(@record(row, about)) is not none and reply == :finished(row, about)
     else => true
   }
-}
-
-inline fn round_trip(edit cluster: Cluster, client: ClientId, now: Duration) {
-  request = cluster.send(client, now) else return
-  reply = cluster.deliver(request, now) else return
-  _ = cluster.deliver(reply, now)
 }
