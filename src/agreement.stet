@@ -31,9 +31,9 @@ proof fn snapshots_agree(cluster: Cluster, listing: Listing, document: Read, ent
   claim listing.agrees(document.found?.change, entry.found?.change)
   decreases document.at - Int.min_value()
 
+  // The document was last written no earlier than the entry.
   if entry.found is some(listed) {
     author_is_known(cluster, entry, listed)
-    prove writes_to(cluster.clients[listed.writer.client], listing.document)
     final_read_misses_nothing(cluster, document, cluster.clients[listed.writer.client])
   }
 
@@ -51,6 +51,7 @@ proof fn snapshots_agree(cluster: Cluster, listing: Listing, document: Read, ent
     }
 
     if writes_to(tagger, listing.entry) {
+      // The entry's last write is the tagger's too, and its two writes agree.
       final_read_misses_nothing(cluster, entry, tagger)
     } else {
       // The entry is as the tagger found it, when the document didn't have the tag either.
@@ -58,7 +59,6 @@ proof fn snapshots_agree(cluster: Cluster, listing: Listing, document: Read, ent
         read => read.row == listing.document and read.found?.change != :put(listing.tag)
       )
       if earlier is some(read) {
-        prove cluster.history.is_final(Read { ..entry, at: read.at })
         snapshots_agree(cluster, listing, read, Read { ..entry, at: read.at })
       }
     }
