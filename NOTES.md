@@ -5,8 +5,8 @@
   a slow one. Here it's abandoned once the provisional write that someone meets is a lease old. So a
   slow client can be rolled back, which costs it the commit but breaks no rule.
 - **Who cleans up if nobody reads?** Nobody. The report lists what was left behind.
-- **Should `put` and `delete` keep the index?** Here they write just the row that they name, and read
-  nothing. So after `tag d/1 red` and `delete d/1`, `index/red/d/1` is still listed.
+- **Should `put` and `delete` keep the index?** Here they write just the row that they name, and
+  read nothing. So after `tag d/1 red` and `delete d/1`, `index/red/d/1` is still listed.
 
 ## Rules that must always hold
 1. Every read sees exactly the transactions that committed before its timestamp.
@@ -19,14 +19,17 @@
    whose index entry is named by any step but `get`.
 5. A client is never told an outcome other than the real one.
 6. A crashed client holds nobody up for good: whoever meets its leftovers can finish them.
+7. A client that begins after a commit has been decided sees that commit.
+8. Nobody else rolls a transaction back within its lease, which runs from its first provisional
+   write.
 
 ## Other rules
 - A transaction lasts from its start timestamp to its commit timestamp, and two overlap if those
   spans do. Only writes conflict, so two that each read a row that the other writes can both commit.
 - A writer clears leftovers as a reader does. If the holder is undecided and within its lease, a
   writer gives up when the holder began earlier, and otherwise waits.
-- `tag` removes the entry that the document's old value names. A value with a slash, which only `put`
-  can leave, isn't a tag and names none.
+- `tag` removes the entry that the document's old value names. A value with a slash, which only
+  `put` can leave, isn't a tag and names none.
 - A client that's rolled back doesn't try again, and one that crashes doesn't come back.
 - A client writes and finishes its rows one at a time, in the order that it first wrote them, and
   its lease isn't renewed. So a wide transaction needs a long lease to survive readers.
@@ -42,4 +45,4 @@
   setting is given twice, the later line wins.
 - `lose 100%` is refused, since the run would never end. A time is at most 4,294,967,295 ms, and a
   run that passes about 36,000 simulated years stops with exit code 1.
-- A run stays in memory until its report is printed. A random one takes about 7 KB for each client.
+- A run stays in memory until its report is printed. A random one takes about 6 KB for each client.

@@ -46,42 +46,86 @@ milliseconds, and `#` starts a comment.
 | `latency 1 to 5`, `lease 100`, `seed 1` | Settings, shown here with their defaults. |
 
 A STEP is `get ROW`, `put ROW VALUE`, `delete ROW` or `tag ROW TAG`. `tag docs/1 red` reads the
-document, sets it to `red`, and moves its index entry to `index/red/docs/1`.
+document, sets it to `red`, and moves its index entry to `index/red/docs/1`. `put` and `delete`
+write just the row that they name, so they don't keep the index.
 
 A REQUEST is `begin` or `stamp`, which ask for the two timestamps, or else `read`, `write`,
 `consult`, `commit`, `rollback` or `finish`. Those six can name a row, as in `write docs/1`.
 
 ## What's proved
 
-These are proved of the code that the clients, the shards and the oracle run. They hold for any
-number of clients and rows, whatever the clocks say, however messages are lost, repeated or
+These are proved of the code that the clients, their steps, the shards and the oracle run. They hold
+for any number of clients and rows, whatever the clocks say, however messages are lost, repeated or
 reordered, and wherever a client stops. They assume that a shard or the oracle takes each step
-atomically and forgets nothing, and that no message is forged.
+atomically and forgets nothing, and that no message is forged. They say nothing of a run that panics
+or never ends.
 
+**Reads**
 - A read from a shard finds the last write to that row that committed before the reader's
   timestamp, or nothing if there's none. No commit that's decided later can make that untrue.
+- A client's timestamp is the first that reaches it from the oracle. If a commit was decided before
+  the oracle first answered that client, its read of a row that the commit wrote finds that commit
+  or a later one.
+- What `get` and `tag` see is what one of those reads found, unless the client has written that row
+  itself. Printing it is only tested.
+
+**Commits**
 - If two transactions write the same row and both commit, one committed before the other began.
 - Once a transaction is rolled back or committed, that never changes.
-- No row ends a transaction differently from its deciding row, and once that has committed, each of
-  its rows holds its write, finished or not.
+- A transaction's writes are just the changes that its steps have made. No row ends it differently
+  from its deciding row, and once that has committed, each of its rows holds its write, finished or
+  not.
 - The outcome that a client learns is the one on its deciding row.
+- A row's last version is the last commit to it, apart from one that's still a leftover there.
+  Printing it under "Rows at the end" is only tested.
 
-src/guarantees.stet and src/cluster.stet state them, and src/history.stet says why they hold.
+**The index**
+- Whoever reads a document and one of its index entries from the shards finds the entry just when
+  the document has that tag. That's for a document that's not on the `index` shard, in a scenario
+  where no `put` or `delete` names either row, and no `tag` names the entry. Nothing that's done to
+  other rows can disturb it.
+
+**Leases and leftovers**
+- A transaction is only rolled back by a request to its deciding row. A client only sends one if it
+  has given up on its own transaction, or a whole lease after that transaction made a provisional
+  write. That's by the times and the lease that the nodes are given, and that the simulation gives
+  them the right ones is only tested.
+- A row only turns a write away if another holds it, it has a commit that the writer's snapshot
+  lacks, or the writer was rolled back there.
+- Once a leftover is a lease old, a client that has met it removes it in two round trips, with no
+  help from its holder, if those messages arrive.
+
+The claims are in guarantees.stet, cluster.stet, progress.stet, simulation.stet and row.stet, in
+src/. history.stet and agreement.stet say why they hold.
 
 ## What's only tested
 
-- Progress: that transactions do commit, that each living client reaches its end, and that whoever
-  meets a leftover clears it.
-- The application's steps: that `tag` keeps the index right, and that a client sees its own writes.
-- Reading scenarios, the simulated network, the trace and the report, including who gets the credit.
+Most of this is tested on made-up scenarios with every kind of step and fault, against a plain model
+of the steps and a replay of the messages.
+
+- The report: its reads, timestamps, outcomes, rows and totals, and who gets the credit.
+- That each step runs once and in order, and looks at and changes the rows that it should. That
+  includes a client seeing its own writes.
+- That a client only gives up for a true reason.
+- The rest of progress: that transactions do commit, that lost messages are sent again, and that
+  each living client reaches its end.
+- Reading scenarios, the simulated network and the trace.
+
+## What's checked at run time
+
+A client only reads or commits while it's open, a message is only delivered while it's in flight,
+and a shard's name or a tag has no slash. The parser refuses such a tag, so only a bug could break
+one of these. The program would then panic, as it would on an overflow or an index that's out of
+range.
 
 ## The code
 
 | In src/ | |
 |-|-|
 | terms, messages, row, shard, oracle, client | The rules that each node follows |
-| cluster, history, guarantees | The nodes together, and the proof |
-| session | The application's steps |
+| cluster | The nodes together |
+| guarantees, progress, history, agreement | What's proved of them, and why |
+| session, index | The application's steps, and its index |
 | scenario, parse, workload | Scenarios, written or made up |
 | simulation, network, faults | Time, and what goes wrong |
 | main, report, trace | The command |
