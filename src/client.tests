@@ -111,3 +111,26 @@ test "a writer gives way to an older writer, and waits for a newer one" {
     expect client.request(0ms) == :row(entry, :consult(newer))
   }
 }
+
+test "a late \"undecided\" doesn't make a writer give way to one that it has rolled back" {
+  var client = reader_blocked_on(entry)
+  client.receive(:verdict(older, :rolled_back))
+  client.receive(:read(entry, 5, :found(none)))
+  client.commit([Write { row: document, change: :delete }])
+  client.receive(:wrote(document, mine, :blocked(Lock { holder: older, since: 20ms })))
+
+  client.receive(:verdict(older, none))  // This answers what it asked as a reader.
+  expect client.setback is none
+}
+
+test "nor do late copies of the replies about a leftover that it has cleared" {
+  var client = committing_client()
+  blocked = Reply.wrote(document, mine, :blocked(Lock { holder: older, since: 0ms }))
+  client.receive(blocked)
+  client.receive(:verdict(older, each(Outcome.committed(4), :rolled_back)))
+  client.receive(:finished(document, older))
+
+  client.receive(blocked)
+  client.receive(:verdict(older, none))
+  expect client.setback is none
+}
