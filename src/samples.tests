@@ -39,6 +39,23 @@ fn scenario_text(seed: Int) -> Text {
   text
 }
 
+// Each client reads one of three rows and writes the others, so it often meets the same holder
+// twice. Many replies come late, or more than once.
+pub fn run_crowded(seed: Int) -> Simulation {
+  var rng = random.new(seed)
+  var text = "seed {seed}\nlease {pick(["20", "60", "200"], edit rng)}\n"
+  text.add("latency 1 to 1\nduplicate 80%\nstall 40% up to 60\n")
+  for client in 0..12 {
+    rows = rng.sample(documents, 3)
+    text.add("client c{client} at {client * 25}: get {rows[0]}; put {rows[1]} x; put {rows[2]} x\n")
+    if rng.chance(0.6) {
+      text.add("crash c{client} {pick(["before", "after"], edit rng)} commit\n")
+    }
+  }
+
+  simulation.run(parse(text), is_traced: true)
+}
+
 fn step(plain: [Text], edit rng: random.Rng) -> Text {
   match rng.below(10) {
     0..=3 => "get {pick(documents + entries, edit rng)}"

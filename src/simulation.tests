@@ -245,8 +245,31 @@ test "nobody else asks to roll a transaction back within its lease" (seed: Int) 
   }
 }
 
+// The holder was undecided and within its lease when its write first stopped the client's, and the
+// client had heard of no decision.
+fn expect_was_writing(simulation: Simulation, holder: Transaction, row: RowId, client: ClientId) {
+  story = replay.stories(simulation)[holder.client]
+  heard = simulation.trace.filter(
+    passage => passage.fate == :delivered and passage.message is :reply(to, _) and to == client
+  )
+  met = heard.find_where(
+    passage => passage.message is :reply(_, :wrote(id, _, :blocked(lock)))
+      and id == row
+      and lock.holder == holder
+  ) else panic("the client never met that write")
+  expect heard[met].time < story.written[row] + simulation.scenario.lease
+  expect story.ends.all(end => end.time >= heard[met].time)
+
+  wait = heard[met..].find_where(
+    passage => passage.message == :reply(client, :verdict(holder, none))
+  ) else panic("the client never heard that it was undecided")
+  expect not heard[..met + wait].any(
+    passage => passage.message is :reply(_, :verdict(about, some(_))) and about == holder
+  )
+}
+
 test "a client only gives up for the reason that it gives" (seed: Int) {
-  simulation = samples.run(seed)
+  simulation = if each(false, true) { samples.run_crowded(seed) } else { samples.run(seed) }
   stories = replay.stories(simulation)
   for client in simulation.cluster.clients {
     mine = client.transaction() else continue
@@ -259,8 +282,10 @@ test "a client only gives up for the reason that it gives" (seed: Int) {
       )
       some(:refused(_, :already_rolled_back)) =>
         expect decision?.outcome == :rolled_back and decision?.by != client.id
-      some(:gave_way(row, holder)) =>
+      some(:gave_way(row, holder)) => {
         expect holder.start < mine.start and stories[holder.client].written.has(row)
+        expect_was_writing(simulation, holder, row, client.id)
+      }
       none => expect decision?.outcome != :rolled_back or decision?.by != client.id
     }
   }
