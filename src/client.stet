@@ -39,6 +39,7 @@ pub type Client {
   pub readonly writes: List<Write> = [],
   pub readonly obstacle: Obstacle? = none,
   pub readonly setback: Setback? = none,
+  decided: Set<Transaction> = Set(),  // Holders whose outcome it has heard.
 }
   claim if @phase is :starting | :open(_) { @obstacle is none }
   claim @writes.first()?.row == @transaction()?.deciding_row  // So it has none until it commits.
@@ -234,11 +235,13 @@ fn Client.clear_obstacle(edit self, obstacle: Obstacle, reply: Reply) {
   holder = obstacle.lock.holder
   match reply {
     :verdict(about, some(outcome)) if about == holder => {
+      @decided.add(holder)
       is_cleared = obstacle.row == holder.deciding_row
       @obstacle = if is_cleared { none } else { Obstacle { ..obstacle, outcome } }
     }
-    // A writer only waits for one that began later, so two can't wait for each other.
-    :verdict(about, none) if about == holder and obstacle.outcome is none => {
+    // A writer only waits for one that began later, so two can't wait for each other. This reply
+    // may be about an earlier obstacle with the same holder, and so older than its verdict.
+    :verdict(about, none) if about == holder and not @decided.has(holder) => {
       if @transaction() is some(mine) and holder.start < mine.start {
         @give_up(mine, :gave_way(obstacle.row, holder))
       }
