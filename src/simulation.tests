@@ -130,6 +130,21 @@ test "a writer clears an abandoned write too" {
   expect simulation.seen_by(2) == "- z"
 }
 
+test "an \"undecided\" that comes after the lease doesn't stop a writer from clearing the write" {
+  // Bob asks within the lease and hears after it, either before or after he asks for a rollback.
+  simulation = run_text("""
+    lease 20
+    client ann at 0: put a/1 x; put b/1 y
+    client bob at 10: put b/1 z
+    crash ann before commit
+    delay bob consult by {each(12, 20)}
+    delay bob rollback by 20
+    """)
+  expect simulation.cluster.clients[1].setback is none
+  expect simulation.resolvers(0) == "a/1:bob b/1:bob"
+  expect simulation.outcome(1) is some(:committed(_))
+}
+
 test "a slow commit is waited for within its lease, and can't revive the transaction after it" {
   (delay, outcome, seen) = each((50, Outcome.committed(2), "y"), (300, Outcome.rolled_back, "-"))
   simulation = run_text("""
