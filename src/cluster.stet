@@ -165,6 +165,13 @@ pub fn Cluster.deliver(edit self, message: MessageId, now: Duration) -> MessageI
     none => true
   }
 
+  // Whatever arrives, a client keeps at a leftover that's a lease old until it's gone.
+  claim every id, client in old @clients {
+    if client.obstacle is some(met) and now - met.lock.since >= client.lease {
+      @clients.get(id) is some(later) and @has_persisted(later, client, met)
+    }
+  }
+
   // A transaction is only decided by a request for that outcome.
   claim every about: Transaction {
     if (old self).outcome(about) is none and @outcome(about) is some(outcome) {

@@ -45,3 +45,13 @@ spec fn Cluster.has_obeyed(self, request: Request, reply: Reply) -> Bool {
     else => true
   }
 }
+
+// True if the client hasn't given up or lost ground, and has only left its obstacle if that's gone.
+spec fn Cluster.has_persisted(self, client: Client, before: Client, met: Obstacle) -> Bool {
+  client.phase == before.phase and match client.obstacle {
+    some(rest) => rest.row == met.row
+      and rest.lock == met.lock
+      and (met.outcome is none or rest.outcome is not none)
+    none => outcome_of(@record(met.row, met.lock.holder)) is not none
+  }
+}

@@ -260,8 +260,8 @@ test "nobody else asks to roll a transaction back within its lease" (seed: Int) 
   }
 }
 
-// The holder was undecided and within its lease when its write first stopped the client's, and the
-// client had heard of no decision.
+// The holder was undecided when its write first stopped the client's. The client heard so within
+// the lease, and had heard of no decision.
 fn expect_was_writing(simulation: Simulation, holder: Transaction, row: RowId, client: ClientId) {
   story = replay.stories(simulation)[holder.client]
   heard = simulation.trace.filter(
@@ -272,12 +272,12 @@ fn expect_was_writing(simulation: Simulation, holder: Transaction, row: RowId, c
       and id == row
       and lock.holder == holder
   ) else panic("the client never met that write")
-  expect heard[met].time < story.written[row] + simulation.scenario.lease
   expect story.ends.all(end => end.time >= heard[met].time)
 
   wait = heard[met..].find_where(
     passage => passage.message == :reply(client, :verdict(holder, none))
   ) else panic("the client never heard that it was undecided")
+  expect heard[met + wait].time < story.written[row] + simulation.scenario.lease
   expect not heard[..met + wait].any(
     passage => passage.message is :reply(_, :verdict(about, some(_))) and about == holder
   )
