@@ -27,7 +27,8 @@
 - A transaction lasts from its start timestamp to its commit timestamp, and two overlap if those
   spans do. Only writes conflict, so two that each read a row that the other writes can both commit.
 - A writer clears leftovers as a reader does. If the holder is undecided and within its lease, a
-  writer gives up when the holder began earlier, and otherwise waits.
+  writer gives up when the holder began earlier, and otherwise waits. An "undecided" doesn't count
+  if it reaches the writer after the lease, or after word of the holder's outcome.
 - `tag` removes the entry that the document's old value names. A value with a slash, which only
   `put` can leave, isn't a tag and names none.
 - A client that's rolled back doesn't try again, and one that crashes doesn't come back.

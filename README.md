@@ -93,7 +93,8 @@ or never ends.
 - A row only turns a write away if another holds it, it has a commit that the writer's snapshot
   lacks, or the writer was rolled back there.
 - Once a leftover is a lease old, a client that has met it removes it in two round trips, with no
-  help from its holder, if those messages arrive.
+  help from its holder, if those messages arrive. No other message that comes meanwhile makes it
+  give up, start over, or move on before the leftover is gone.
 
 The claims are in guarantees.stet, cluster.stet, progress.stet, simulation.stet and row.stet, in
 src/. history.stet and agreement.stet say why they hold.

@@ -78,16 +78,18 @@ spec fn is_stage_backed(
 }
 
 // True if the reply has taken the client a step further in clearing its obstacle, where it can.
-pub spec fn Client.has_heeded(self, before: Client, reply: Reply) -> Bool {
+// Once that's a lease old, no other reply changes what the client is doing.
+pub spec fn Client.has_heeded(self, before: Client, reply: Reply, now: Duration) -> Bool {
   met = before.obstacle else return true
-  match reply {
+  is_abandoned = now - met.lock.since >= before.lease
+  (not is_abandoned or @phase == before.phase) and match reply {
     :verdict(about, some(outcome)) if about == met.lock.holder => if met.row == about.deciding_row {
       @obstacle is none
     } else {
       @obstacle == Obstacle { ..met, outcome }
     }
     :finished(row, about) if about == met.lock.holder and row == met.row => @obstacle is none
-    else => true
+    else => not is_abandoned or @obstacle == met
   }
 }
 
@@ -153,19 +155,21 @@ pub fn Client.request(self, now: Duration) -> Request? {
   }
 }
 
+fn Obstacle.is_leased(self, now: Duration, lease: Duration) -> Bool { now - @lock.since < lease }
+
 // The holder has until its lease runs out. After that, anyone may propose to roll it back.
 fn Obstacle.request(self, now: Duration, lease: Duration) -> Request {
   holder = @lock.holder
   if @outcome is some(outcome) { return :row(@row, :finish(holder, outcome)) }
-  if now - @lock.since < lease { return :row(holder.deciding_row, :consult(holder)) }
+  if @is_leased(now, lease) { return :row(holder.deciding_row, :consult(holder)) }
   :row(holder.deciding_row, :decide(holder, :rolled_back))
 }
 
-pub fn Client.receive(edit self, reply: Reply) {
+pub fn Client.receive(edit self, reply: Reply, now: Duration) {
   claim @id == old @id and @lease == old @lease
   claim @writes == old @writes and @transaction() == (old self).transaction()
 
-  claim @has_heeded(old self, reply)
+  claim @has_heeded(old self, reply, now)
   claim every read in old @reads { @reads.has(read) }
 
   // Its start timestamp is the first that the oracle sends it.
@@ -179,7 +183,7 @@ pub fn Client.receive(edit self, reply: Reply) {
     if (old self).is_backed_by(history) and history.backs_reply(reply) { @is_backed_by(history) }
   }
 
-  if @obstacle is some(obstacle) { return @clear_obstacle(obstacle, reply) }
+  if @obstacle is some(obstacle) { return @clear_obstacle(obstacle, reply, now) }
   match copy @phase {
     :starting => if reply is :began(start) { @phase = :open(start) }
     :open(_) => {}
@@ -229,7 +233,7 @@ fn Client.continue_commit(edit self, mine: Transaction, stage: Stage, reply: Rep
 }
 
 // Once the obstacle is gone, `request` goes back to the read or the write that met it.
-fn Client.clear_obstacle(edit self, obstacle: Obstacle, reply: Reply) {
+fn Client.clear_obstacle(edit self, obstacle: Obstacle, reply: Reply, now: Duration) {
   proved require @obstacle == obstacle
 
   holder = obstacle.lock.holder
@@ -239,9 +243,11 @@ fn Client.clear_obstacle(edit self, obstacle: Obstacle, reply: Reply) {
       is_cleared = obstacle.row == holder.deciding_row
       @obstacle = if is_cleared { none } else { Obstacle { ..obstacle, outcome } }
     }
-    // A writer only waits for one that began later, so two can't wait for each other. This reply
-    // may be about an earlier obstacle with the same holder, and so older than its verdict.
-    :verdict(about, none) if about == holder and not @decided.has(holder) => {
+    :verdict(about, none) if about == holder => {
+      // This reply may be so late that the holder has been decided since, or its lease has run out.
+      if @decided.has(holder) or not obstacle.is_leased(now, @lease) { return }
+
+      // A writer only waits for one that began later, so two can't wait for each other.
       if @transaction() is some(mine) and holder.start < mine.start {
         @give_up(mine, :gave_way(obstacle.row, holder))
       }

@@ -22,7 +22,7 @@ fn committing_client() -> Client {
 // Checks what the client is asking for, and gives it the reply.
 fn Client.exchange(edit self, request: Request, reply: Reply) {
   expect @request(0ms) == request
-  @receive(reply)
+  @receive(reply, 0ms)
 }
 
 fn Client.write_both_rows(edit self) {
@@ -33,7 +33,7 @@ fn Client.write_both_rows(edit self) {
 test "a client reads at its start timestamp" {
   var client = open_client()
   client.read(document)
-  client.receive(:read(entry, 5, :found(none)))
+  client.receive(:read(entry, 5, :found(none)), 0ms)
   client.exchange(:row(document, :read(5)), :read(document, 5, :found(none)))
   expect client.reads == [Read { row: document, at: 5, found: none }]
   expect client.request(0ms) is none
@@ -51,29 +51,29 @@ test "a client writes every row, takes a timestamp, and follows the deciding row
 
 test "a client that's refused rolls back through its deciding row" {
   var client = committing_client()
-  client.receive(:wrote(document, mine, :written))
-  client.receive(:wrote(entry, mine, :refused(:newer_commit)))
+  client.receive(:wrote(document, mine, :written), 0ms)
+  client.receive(:wrote(entry, mine, :refused(:newer_commit)), 0ms)
   expect client.request(0ms) == :row(document, :decide(mine, :rolled_back))
   expect client.setback == :refused(entry, :newer_commit)
 }
 
 test "a repeated reply doesn't count for the next row" {
   var client = committing_client()
-  for _ in 0..2 { client.receive(:wrote(document, mine, :written)) }
+  for _ in 0..2 { client.receive(:wrote(document, mine, :written), 0ms) }
   expect client.phase == :committing(mine, :writing(1))
 }
 
 test "a timestamp that was asked for earlier isn't used to commit" {
   var client = committing_client()
   client.write_both_rows()
-  client.receive(each(Reply.began(6), :stamped(older, 6)))
+  client.receive(each(Reply.began(6), :stamped(older, 6)), 0ms)
   expect client.phase == :committing(mine, :stamping)
 }
 
 fn reader_blocked_on(row: RowId) -> Client {
   var client = open_client()
   client.read(row)
-  client.receive(:read(row, 5, :blocked(Lock { holder: older, since: 20ms })))
+  client.receive(:read(row, 5, :blocked(Lock { holder: older, since: 20ms })), 0ms)
   client
 }
 
@@ -87,14 +87,14 @@ test "a reader finishes a leftover as its deciding row says, and then reads agai
 
 test "a leftover on the deciding row is gone once there's a verdict" {
   var client = reader_blocked_on(entry)
-  client.receive(:verdict(older, :rolled_back))
+  client.receive(:verdict(older, :rolled_back), 0ms)
   expect client.request(0ms) == :row(entry, :read(5))
 }
 
 test "a reader waits until the lease runs out, and then proposes a rollback" {
   var client = reader_blocked_on(document)
-  client.receive(:verdict(older, none))
-  client.receive(:verdict(newer, :rolled_back))
+  client.receive(:verdict(older, none), 0ms)
+  client.receive(:verdict(newer, :rolled_back), 0ms)
   expect client.request(119ms) == :row(entry, :consult(older))
   expect client.request(120ms) == :row(entry, :decide(older, :rolled_back))
 }
@@ -102,7 +102,7 @@ test "a reader waits until the lease runs out, and then proposes a rollback" {
 test "a writer gives way to an older writer, and waits for a newer one" {
   var client = committing_client()
   holder = each(older, newer)
-  client.receive(:wrote(document, mine, :blocked(Lock { holder, since: 0ms })))
+  client.receive(:wrote(document, mine, :blocked(Lock { holder, since: 0ms })), 0ms)
   client.exchange(:row(entry, :consult(holder)), :verdict(holder, none))
   if holder == older {
     expect client.request(0ms) == :row(document, :decide(mine, :rolled_back))
@@ -112,25 +112,33 @@ test "a writer gives way to an older writer, and waits for a newer one" {
   }
 }
 
+test "a writer gives way until the very end of the lease, and no longer" {
+  var client = committing_client()
+  client.receive(:wrote(document, mine, :blocked(Lock { holder: older, since: 20ms })), 30ms)
+  (now, loser) = each((119ms, mine), (120ms, older))
+  client.receive(:verdict(older, none), now)
+  expect client.request(now) == :row(loser.deciding_row, :decide(loser, :rolled_back))
+}
+
 test "a late \"undecided\" doesn't make a writer give way to one that it has rolled back" {
   var client = reader_blocked_on(entry)
-  client.receive(:verdict(older, :rolled_back))
-  client.receive(:read(entry, 5, :found(none)))
+  client.receive(:verdict(older, :rolled_back), 0ms)
+  client.receive(:read(entry, 5, :found(none)), 0ms)
   client.commit([Write { row: document, change: :delete }])
-  client.receive(:wrote(document, mine, :blocked(Lock { holder: older, since: 20ms })))
+  client.receive(:wrote(document, mine, :blocked(Lock { holder: older, since: 20ms })), 0ms)
 
-  client.receive(:verdict(older, none))  // This answers what it asked as a reader.
+  client.receive(:verdict(older, none), 0ms)  // This answers what it asked as a reader.
   expect client.setback is none
 }
 
 test "nor do late copies of the replies about a leftover that it has cleared" {
   var client = committing_client()
   blocked = Reply.wrote(document, mine, :blocked(Lock { holder: older, since: 0ms }))
-  client.receive(blocked)
-  client.receive(:verdict(older, each(Outcome.committed(4), :rolled_back)))
-  client.receive(:finished(document, older))
+  client.receive(blocked, 0ms)
+  client.receive(:verdict(older, each(Outcome.committed(4), :rolled_back)), 0ms)
+  client.receive(:finished(document, older), 0ms)
 
-  client.receive(blocked)
-  client.receive(:verdict(older, none))
+  client.receive(blocked, 0ms)
+  client.receive(:verdict(older, none), 0ms)
   expect client.setback is none
 }

@@ -160,7 +160,7 @@ pub fn Cluster.deliver(edit self, message: MessageId, now: Duration) -> MessageI
     some(:reply(to, reply)) => identical(@shards, old @shards)
       and @clients.size == old @clients.size
       and to < @clients.size
-      and @clients[to].has_heeded((old @clients)[to], reply)
+      and @clients[to].has_heeded((old @clients)[to], reply, now)
       and if reply is :began(at) { @start_of(to) == ((old self).start_of(to) else at) }
     none => true
   }
@@ -195,7 +195,7 @@ pub fn Cluster.deliver(edit self, message: MessageId, now: Duration) -> MessageI
       @post(:reply(client, reply))
     }
     :reply(client, reply) => {
-      @clients[client].receive(reply)
+      @clients[client].receive(reply, now)
       none
     }
   }

@@ -148,7 +148,8 @@ pub spec fn History.backs_reply(self, reply: Reply) -> Bool {
       @record(row, lock.holder) is not none and @locks.has(lock)
     :wrote(row, transaction, :written) => @record(row, transaction) is not none
     :verdict(transaction, some(outcome)) => @outcome(transaction) == outcome
-    :wrote(_, _, :refused(_)) | :verdict(_, none) | :finished(_, _) => true
+    :finished(row, transaction) => outcome_of(@record(row, transaction)) is not none
+    :wrote(_, _, :refused(_)) | :verdict(_, none) => true
   }
 }
 
