@@ -18,6 +18,16 @@ test "messages are lost, duplicated and stalled about as often as asked" {
   expect times.all(time => time <= 502ms)
 }
 
+test "a message takes any time in the latency's range" {
+  times = thousand_messages(Network { latency: Latency { least: 2, most: 4 } })
+  expect Set.of(times) == Set.of([2ms, 3ms, 4ms])
+}
+
+test "delays add up" {
+  var rng = random.new(1)
+  expect steady.travel_times([:delay(10ms), :delay(30ms)], edit rng) == [42ms]
+}
+
 test "a repeat follows the delayed message" {
   var rng = random.new(1)
   expect steady.travel_times([:repeat(10ms), :delay(30ms)], edit rng) == [32ms, 42ms]

@@ -176,6 +176,28 @@ test "each timestamp, outcome and credit that's printed is what the messages sho
   expect report.ends_with("\n\n{counts.join(", ")}\n")
 }
 
+test "the reason that's printed for giving up is the client's" (seed: Int) {
+  run = samples.run(seed)
+  (report, names) = (describe(run), run.scenario.scripts.map(script => copy script.name))
+  for client in run.cluster.clients {
+    expected: List<Text> = match client.setback {
+      some(:refused(row, :newer_commit)) => [
+        "gave up: an overlapping transaction had committed {row}",
+      ]
+      some(:refused(row, :already_rolled_back)) => [
+        "gave up: it had already been rolled back on {row}",
+      ]
+      some(:gave_way(row, holder)) => [
+        "gave up: {names[holder.client]} began earlier and was writing {row}",
+      ]
+      none => []
+    }
+
+    printed = section(report, "{names[client.id]}: ").filter(line => line.starts_with("gave up: "))
+    expect printed == expected
+  }
+}
+
 test "those scenarios reach each kind of line" {
   reports = List.filled_by(20, seed => describe(samples.run(seed))).join("")
   expect reports.contains(
@@ -189,6 +211,9 @@ test "those scenarios reach each kind of line" {
       " = a/b, from ",
       " = listed, from ",
       ": deleted by ",
+      "gave up: an overlapping ",
+      "gave up: it had already ",
+      " began earlier and ",
       ": empty, under a leftover",
       " = a, under a leftover",
     )

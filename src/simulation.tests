@@ -145,6 +145,18 @@ test "an \"undecided\" that comes after the lease doesn't stop a writer from cle
   expect simulation.outcome(1) is some(:committed(_))
 }
 
+test "a reader asks for a rollback as soon as the write is a lease old" {
+  // Ann's write lands at 3 ms, and Bob hears of it 4 ms after he starts. If that's still within
+  // the lease, he spends a round trip on consulting first.
+  (start, decided) = each((98, 105ms), (99, 104ms))
+  simulation = run_text("""
+    client ann at 0: put a/1 x
+    client bob at {start}: get a/1
+    crash ann before commit
+    """)
+  expect simulation.hosts[0].resolutions[0].time == decided
+}
+
 test "a slow commit is waited for within its lease, and can't revive the transaction after it" {
   (delay, outcome, seen) = each((50, Outcome.committed(2), "y"), (300, Outcome.rolled_back, "-"))
   simulation = run_text("""
@@ -208,6 +220,12 @@ test "a reader doesn't guess while the deciding row's shard is down" {
     """)
   expect simulation.seen_by(1) == "y"
   expect simulation.hosts[0].resolutions[1].time > 1000ms
+}
+
+test "nothing commits while the oracle is down" {
+  simulation = run_text("client ann at 0: put a/1 x\ndown oracle from 3 to 900")
+  expect simulation.outcome(0) == :committed(2)
+  expect simulation.hosts[0].resolutions[0].time > 900ms
 }
 
 // The documents that rule 4 of NOTES.md covers.

@@ -46,6 +46,12 @@ test "the rules hold in a random run" (seed: Int, crashes: Percent, weather: Wea
   expect_nothing_is_stuck(run)
 }
 
+test "as many clients are set to crash as was asked" {
+  (crashes, least, most) = each((0, 0, 0), (60, 550, 650), (100, 1000, 1000))
+  text = scenario_text(Workload { seed: 1, clients: 1000, documents: 3, crashes })
+  expect least <= text.lines().count(line => line.starts_with("crash ")) <= most
+}
+
 test "a random run has commits and rollbacks that others complete" {
   run = run_workload(Workload { seed: 1, clients: 60, documents: 3, crashes: 30 }, "")
   outcomes = run.cluster.clients.filter_map(client => {
