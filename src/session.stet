@@ -109,7 +109,11 @@ pub fn Session.new(client: ClientId, steps: [Step]) -> Session {
 // Runs steps until one needs a row that hasn't been read, or there are none left.
 pub fn Session.advance(edit self) -> Action {
   claim identical(@snapshot, old @snapshot)
-  claim if result is :commit(writes) { @is_written_by(writes) }
+  claim match result {
+    :read(row) => not @knows(row)
+    :commit(writes) => @steps.is_empty() and @is_written_by(writes)
+    :stop => @steps.is_empty() and @changes.is_empty()
+  }
 
   while @steps.pop_front() is some(step) {
     if step is :get(row) | :tag(row, _) and not @knows(row) {
