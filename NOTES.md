@@ -4,9 +4,17 @@
 - **When is a transaction abandoned?** The spec doesn't say, and no node can tell a dead client from
   a slow one. Here it's abandoned once the provisional write that someone meets is a lease old. So a
   slow client can be rolled back, which costs it the commit but breaks no rule.
+- **Should a living client renew its lease?** Here it doesn't. So with the default settings, one
+  reader is enough to roll back a healthy client that writes 30 rows.
 - **Who cleans up if nobody reads?** Nobody. The report lists what was left behind.
 - **Should `put` and `delete` keep the index?** Here they write just the row that they name, and
-  read nothing. So after `tag d/1 red` and `delete d/1`, `index/red/d/1` is still listed.
+  read nothing. So after `tag d/1 red` and `delete d/1`, `index/red/d/1` is still listed. After
+  `put d/1 blue` it is too, and no later `tag` to another value removes it.
+- **Should a step be able to write on the `index` shard?** Here it can. So `tag d/1 red` overwrites
+  a document named `index/red/d/1`, which stays listed under its old tag. The parser could refuse
+  such steps.
+- **Should "Rows at the end" show a committed leftover's value?** Here it shows what the row has
+  finished, so it can say "empty, under a leftover" of a row where a reader would find a value.
 
 ## Rules that must always hold
 1. Every read sees exactly the transactions that committed before its timestamp.
@@ -32,18 +40,21 @@
 - `tag` removes the entry that the document's old value names. A value with a slash, which only
   `put` can leave, isn't a tag and names none.
 - A client that's rolled back doesn't try again, and one that crashes doesn't come back.
-- A client writes and finishes its rows one at a time, in the order that it first wrote them, and
-  its lease isn't renewed. So a wide transaction needs a long lease to survive readers.
+- A client writes and finishes its rows one at a time, in the order that it first wrote them.
 - A client resends a request until it's answered, and waits a round trip longer each time.
 - A transaction is "completed by" whoever removed its last provisional write, or by whoever decided
   it if it left none.
 - A client that crashed before it started to commit is listed as "crashed early". One that started,
   but got no write to a row, stays "undecided, with nothing written".
-- "Rows at the end" shows what each row has finished. A leftover is named and its value isn't shown,
-  even if its transaction committed.
+- Clients that start `afterward` run one at a time, in the order of their lines. Each waits for
+  every retry timer to run out, even one whose request has been answered.
 - A random run ends with a client named sweeper, which reads every row that the others could write.
-- A fault has to come after its client's line, and does nothing if no request matches it. If a
-  setting is given twice, the later line wins.
+- A fault has to come after its client's line, and does nothing if no request matches it. Nor does
+  `down shard` with a name that no row has. Two delays of one request add up. If a setting is given
+  twice, the later line wins.
+- `#` starts a comment even inside a word, so `put a/1 x#y; put b/1 z` only puts `x` in `a/1`.
 - `lose 100%` is refused, since the run would never end. A time is at most 4,294,967,295 ms, and a
   run that passes about 36,000 simulated years stops with exit code 1.
 - A run stays in memory until its report is printed. A random one takes about 6 KB for each client.
+- Each request is checked against every `down` line and each of its client's faults. So 20,000 such
+  lines, with as many writes, take about five seconds.
