@@ -95,6 +95,54 @@ test "the report of crashes, with leftovers that are finished and others that no
     """)
 }
 
+test "the rows at the end show what a committed leftover wrote, and no other leftover's write"
+    with scenarios {
+  scenario = """
+    client zoe at 0: put b/1 p; put b/2 q; put b/3 r
+    client ann at 50: put a/1 x; put b/1 y; delete b/2
+    crash ann after commit
+    client bob at 100: put b/3 z
+    crash bob before commit
+    client cy at 150: put a/2 u; put b/4 v
+    crash cy before commit
+    client dee at 300: get a/2
+    """
+  expect_report(scenario, """
+    zoe: committed, completed by zoe
+      began at t1
+      b/1 decided by zoe at 11ms: committed at t2
+      b/2 finished by zoe at 13ms
+      b/3 finished by zoe at 15ms
+    ann: committed, with 2 leftovers
+      began at t3
+      crashed at 60ms
+      a/1 decided by ann at 61ms: committed at t4
+      b/1 still has its provisional write
+      b/2 still has its provisional write
+    bob: undecided, with 1 leftover
+      began at t5
+      crashed at 106ms
+      b/3 still has its provisional write
+    cy: rolled back, with 1 leftover
+      began at t7
+      crashed at 158ms
+      a/2 decided by dee at 305ms: rolled back
+      b/4 still has its provisional write
+    dee: read only
+      began at t9
+      read a/2: empty
+
+    Rows at the end:
+      a/1 = x
+      b/1 = y, in a committed leftover from ann
+      b/2: empty, in a committed leftover from ann
+      b/3 = r, under a leftover from bob
+      b/4: empty, under a leftover from cy
+
+    2 committed, 1 rolled back, 1 undecided, 0 crashed early, 1 read only
+    """)
+}
+
 test "files, and each kind of bad input" with scenarios {
   with_tool(() => {
     expect run_command("run quiet").stdout.starts_with("ann: read only\n")
