@@ -4,6 +4,7 @@ import ./model
 import ./replay { Story }
 import ./samples
 import ./scenario { Script }
+import ./simulation
 
 data Cell { value: Text?, writer: Text }
 data Effects { read_lines: List<Text> = [], writes: Map<Text, Cell> = Map() }
@@ -122,6 +123,26 @@ test "the rows at the end are the last snapshot, apart from the leftovers they n
   }
 
   expect section(describe(run), "Rows at the end:") == expected.sorted()
+}
+
+// Runs the scenario again with one more client, which reads every row afterward.
+fn found_by_one_more_reader(run: Simulation) -> List<Text> {
+  var scenario = copy run.scenario, reader = Script { name: "last", start: :afterward, steps: [] }
+  for shard, held in run.cluster.shards {
+    for name, _ in held.rows { reader.steps.push(:get(RowId { shard, name })) }
+  }
+
+  scenario.scripts.push(reader)
+  sightings = simulation.run(scenario).hosts[run.hosts.size].session.sightings
+  expect sightings.size == reader.steps.size
+  sightings.filter_map(sighting => "{sighting.row} = {try sighting.value}")
+}
+
+test "the values at the end are just those that one more reader would find" (seed: Int) {
+  run = if each(false, true) { samples.run_crowded(seed) } else { samples.run(seed) }
+  printed = section(describe(run), "Rows at the end:").map(line => "{line.cut(',').0}")
+  expect printed.filter(line => not line.ends_with(": empty")).sorted()
+    == found_by_one_more_reader(run).sorted()
 }
 
 // The first line about a client that started to commit, and then the lines about its rows.
