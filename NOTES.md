@@ -13,8 +13,6 @@
 - **Should a step be able to write on the `index` shard?** Here it can. So `tag d/1 red` overwrites
   a document named `index/red/d/1`, which stays listed under its old tag. The parser could refuse
   such steps.
-- **Should "Rows at the end" show a committed leftover's value?** Here it shows what the row has
-  finished, so it can say "empty, under a leftover" of a row where a reader would find a value.
 
 ## Rules that must always hold
 1. Every read sees exactly the transactions that committed before its timestamp.
@@ -30,6 +28,8 @@
 7. A client that begins after a commit has been decided sees that commit.
 8. Nobody else rolls a transaction back within its lease, which runs from its first provisional
    write.
+9. The values under "Rows at the end" are just those that one more reader, starting afterward, would
+   find.
 
 ## Other rules
 - A transaction lasts from its start timestamp to its commit timestamp, and two overlap if those

@@ -26,6 +26,12 @@ The first run's report begins like this. `t3` is a timestamp, and `11ms` is simu
       index/red/docs/1 finished by cy at 57ms
     bob: rolled back, completed by cy
 
+The report ends with the values that one more reader would find, though printing them finishes
+nothing. A row that still has a provisional write says so:
+
+    b/1 = y, in a committed leftover from ann      # Ann committed y, and nobody has finished it
+    b/3 = r, under a leftover from bob             # Bob is undecided or rolled back, so r stands
+
 The same scenario always gives the same report. The exit code is 1 for a bad scenario, 2 for a bad
 option or a file that can't be read, and 3 if output was lost.
 
@@ -76,8 +82,8 @@ or never ends.
   from its deciding row, and once that has committed, each of its rows holds its write, finished or
   not.
 - The outcome that a client learns is the one on its deciding row.
-- A row's last version is the last commit to it, apart from one that's still a leftover there.
-  Printing it under "Rows at the end" is only tested.
+- The value that's looked up for "Rows at the end" is that of the last commit to the row, even if
+  that's still a leftover there. Listing the rows and printing them is only tested.
 
 **The index**
 - Whoever reads a document and one of its index entries from the shards finds the entry just when

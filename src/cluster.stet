@@ -89,6 +89,19 @@ pub fn Cluster.outcome(self, transaction: Transaction) -> Outcome? {
   outcome_of(@record(transaction.deciding_row, transaction))
 }
 
+// The last commit to a row, whether or not anyone has finished it there.
+pub fn Cluster.last_commit(self, id: RowId) -> Version? {
+  shard = try @shards.get(id.shard)
+  row = try shard.rows.get(id.name)
+  if row.lock is some(lock)
+      and row.record(lock.holder) is some(:provisional(change))
+      and @outcome(lock.holder) is some(:committed(committed_at)) {
+    return Version { writer: lock.holder, committed_at, change }
+  }
+
+  row.versions.last()
+}
+
 pub fn Cluster.add_client(edit self, lease: Duration) -> ClientId {
   claim result == old @clients.size and @clients == old @clients + [Client.new(result, lease)]
 

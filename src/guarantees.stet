@@ -128,25 +128,22 @@ pub proof fn clients_are_told_the_real_outcome(cluster: Cluster, client: Client)
   }
 }
 
-// A row's last version is the last commit to it, apart from one that's still a leftover there.
-pub proof fn rows_hold_the_last_commit(cluster: Cluster, id: RowId, row: Row, client: Client) {
-  require cluster.shards.get(id.shard) is some(shard)
-    and shard.rows.get(id.name) is some(held)
-    and identical(held, row)
+// `last_commit` finds a real commit to the row, and misses no later one.
+pub proof fn rows_hold_the_last_commit(cluster: Cluster, id: RowId, client: Client) {
   require cluster.clients.has(client)
-  claim if row.versions.last() is some(last) {
+  claim if cluster.last_commit(id) is some(last) {
     cluster.clients.get(last.writer.client) is some(writer)
       and writer.writes.has(Write { row: id, change: last.change })
       and cluster.commit_time(writer) == last.committed_at
   }
 
   claim if writes_to(client, id) and cluster.commit_time(client) is some(at) {
-    row.lock?.holder == client.transaction()
-      or (row.versions.last() is some(last) and at <= last.committed_at)
+    cluster.last_commit(id) is some(last) and at <= last.committed_at
   }
 
   rows_follow_the_deciding_row(cluster, client, id)
-  if row.versions.last() is some(last) {
+  if cluster.last_commit(id) is some(last) {
     prove cluster.record(id, last.writer) == :committed(last.committed_at, last.change)
+      or cluster.record(id, last.writer) == :provisional(last.change)
   }
 }

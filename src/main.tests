@@ -89,7 +89,7 @@ test "the report of crashes, with leftovers that are finished and others that no
       a/2 = x
       a/3: empty, under a leftover from cy
       b/1 = y
-      b/2: empty, under a leftover from bob
+      b/2 = y, in a committed leftover from bob
 
     2 committed, 0 rolled back, 1 undecided, 1 crashed early, 1 read only
     """)

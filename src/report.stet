@@ -131,10 +131,12 @@ fn row_lines(run: Simulation) -> List<Text> {
 
 // Returns none for a row that holds nothing.
 fn row_line(run: Simulation, id: RowId, row: Row) -> Text? {
-  value = if row.versions.last() is some(latest) { value_after(latest.change) } else { none }
+  latest = run.cluster.last_commit(id)
+  value = if latest is some(version) { value_after(version.change) } else { none }
   held = if value is some(text) { "{id} = {text}" } else { "{id}: empty" }
   if row.lock is some(lock) {
-    return "{held}, under a leftover from {name(run, lock.holder.client)}"
+    place = if latest?.writer == lock.holder { "in a committed" } else { "under a" }
+    return "{held}, {place} leftover from {name(run, lock.holder.client)}"
   }
 
   if value is none { none } else { held }

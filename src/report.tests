@@ -101,14 +101,12 @@ fn holders(run: Simulation) -> Map<Text, ClientId> {
   rows
 }
 
-test "the rows at the end are the last snapshot, apart from the leftovers they name" (seed: Int) {
+test "the rows at the end are the last snapshot, and name their leftovers" (seed: Int) {
   run = samples.run(seed)
-  held = holders(run)
+  (held, commits) = (holders(run), play_commits(run))
   var values = Map<Text, Text?>()
-  for commit in play_commits(run) {
-    for row, cell in commit.writes {
-      if held.get(row) != commit.client { values[row] = cell.value }
-    }
+  for commit in commits {
+    for row, cell in commit.writes { values[row] = cell.value }
   }
 
   var expected = List<Text>()
@@ -116,7 +114,12 @@ test "the rows at the end are the last snapshot, apart from the leftovers they n
     value: Text? = if values.has(row) { values[row] } else { none }
     line = if value is some(text) { "{row} = {text}" } else { "{row}: empty" }
     if held.get(row) is some(holder) {
-      expected.push("{line}, under a leftover from {run.scenario.scripts[holder].name}")
+      who = run.scenario.scripts[holder].name
+      if commits.any(commit => commit.client == holder) {
+        expected.push("{line}, in a committed leftover from {who}")
+      } else {
+        expected.push("{line}, under a leftover from {who}")
+      }
     } else if value is not none {
       expected.push(line)
     }
@@ -220,7 +223,7 @@ test "the reason that's printed for giving up is the client's" (seed: Int) {
 }
 
 test "those scenarios reach each kind of line" {
-  reports = List.filled_by(20, seed => describe(samples.run(seed))).join("")
+  reports = List.filled_by(60, seed => describe(samples.run(seed))).join("")
   expect reports.contains(
     each(
       ": committed, with 1 leftover",
@@ -237,6 +240,8 @@ test "those scenarios reach each kind of line" {
       " began earlier and ",
       ": empty, under a leftover",
       " = a, under a leftover",
+      ": empty, in a committed leftover",
+      " = listed, in a committed leftover",
     )
   )
 }
