@@ -143,6 +143,26 @@ test "the rows at the end show what a committed leftover wrote, and no other lef
     """)
 }
 
+test "a # inside a word is part of it" with scenarios {
+  scenario = """
+    #a comment
+    lease 100\t# another
+    client ann at 0: put a/1 x#y; put b/1 z #; put c/1 w
+    """
+  expect_report(scenario, """
+    ann: committed, completed by ann
+      began at t1
+      a/1 decided by ann at 9ms: committed at t2
+      b/1 finished by ann at 11ms
+
+    Rows at the end:
+      a/1 = x#y
+      b/1 = z
+
+    1 committed, 0 rolled back, 0 undecided, 0 crashed early, 0 read only
+    """)
+}
+
 test "files, and each kind of bad input" with scenarios {
   with_tool(() => {
     expect run_command("run quiet").stdout.starts_with("ann: read only\n")
