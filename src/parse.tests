@@ -68,6 +68,37 @@ test "the network" {
   }
 }
 
+table Mark  | text: Str {
+  hash      | "#"
+  letter    | "x"
+  accent    | "é"
+  comma     | ","
+  quote     | "\""
+  backslash | "\\"
+}
+
+test "every word is read whole, and a comment changes nothing" (marks: List<Mark>, note: Text) {
+  rest = marks.map(mark => mark.text).join("")
+  (word, gap) = ("w{rest}", each(" ", "\t"))
+  row = RowId { shard: word, name: "{rest}#" }
+  comment = "#{note.replace("\n", "")}"
+  ending = each("", "{gap}{comment}")
+  text = """
+    {comment}
+    {gap}{comment}
+    client {word} at 0: put {row} {word};{gap}tag {row} {word}{ending}
+    crash {word} after write {row}{ending}
+    down shard {word} from 1 to 2{ending}
+    """
+  faults = [Fault { effect: :crash_after, kind: :write, row }]
+  expect parse(text) == Scenario {
+    scripts: [
+      Script { name: word, start: :at(0ms), steps: [:put(row, word), :tag(row, word)], faults },
+    ],
+    network: Network { outages: [Outage { server: :shard(word), from: 1ms, until: 2ms }] },
+  }
+}
+
 expect parse("") == Scenario {}
 
 test problem_in {
@@ -86,6 +117,9 @@ test problem_in {
   "lease\t4294967295"                  => none
   "lease 4294967296"                   => :bad_time
   "lease"                              => :bad_lease
+  "lease 40#ms"                        => :bad_time
+  "client bob at 0: get a/1;# why"     => :bad_step
+  "client bob at 0: put a/1 #x"        => :bad_step
   "crash bob before write"             => :unknown_client
   "crash ann"                          => :bad_crash
   "crash ann before"                   => :bad_request
