@@ -52,7 +52,6 @@
 - A fault has to come after its client's line, and does nothing if no request matches it. Nor does
   `down shard` with a name that no row has. Two delays of one request add up. If a setting is given
   twice, the later line wins.
-- `#` starts a comment even inside a word, so `put a/1 x#y; put b/1 z` only puts `x` in `a/1`.
 - `lose 100%` is refused, since the run would never end. A time is at most 4,294,967,295 ms, and a
   run that passes about 36,000 simulated years stops with exit code 1.
 - A run stays in memory until its report is printed. A random one takes about 6 KB for each client.

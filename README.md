@@ -37,8 +37,9 @@ option or a file that can't be read, and 3 if output was lost.
 
 ## Scenarios
 
-Each client runs one transaction. A row is `SHARD/NAME`, a value is one word, a time is in
-milliseconds, and `#` starts a comment.
+Each client runs one transaction. A row is `SHARD/NAME`, a value is one word, and a time is in
+milliseconds. A `#` starts a comment at the start of a line, or after a space or a tab. Anywhere
+else it's an ordinary character.
 
 | Line | Meaning |
 |-|-|

@@ -36,10 +36,21 @@ type Parser { scenario: Scenario = Scenario {}, ids: Map<Text, ClientId> = Map()
 pub fn parse(text: Str) -> Scenario {
   var parser = Parser {}
   for index, line in text.lines() {
-    parser.add_line(line.cut('#').0) catch problem { fail BadLine { number: index + 1, problem } }
+    parser.add_line(without_comment(line)) catch problem {
+      fail BadLine { number: index + 1, problem }
+    }
   }
 
   take parser.scenario
+}
+
+// A `#` starts a comment at the start of a line or after a blank, and nowhere else.
+fn without_comment(line: Str) -> Str {
+  for at, byte in line.bytes {
+    if byte == '#' and (at == 0 or line[at - 1] is ' ' | '\t') { return line[..at] }
+  }
+
+  line
 }
 
 fn Parser.add_line(edit self, line: Str) {
