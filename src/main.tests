@@ -13,6 +13,13 @@ fn expect_report(scenario: Str, expected: Str) {
   })
 }
 
+fn expect_refusal(scenario: Str, message: Str) {
+  with_tool(() => {
+    expect run_command("run", input: scenario)
+      == CommandResult { exit_code: 1, stderr: "txsim: {message}\n" }
+  })
+}
+
 test "the report of a commit, a conflict and a read" with scenarios {
   scenario = """
     client ann at 0: tag docs/1 red
@@ -160,6 +167,56 @@ test "a # inside a word is part of it" with scenarios {
       b/1 = z
 
     1 committed, 0 rolled back, 0 undecided, 0 crashed early, 0 read only
+    """)
+}
+
+test "an outage of a shard that no step names is refused" with scenarios {
+  scenario = """
+    down shard docs from 0 to 50
+    down shard doc from 0 to 50
+    client ann at 0: put docs/1 x
+    down shard index from 0 to 50
+    """
+  expect_refusal(scenario, "line 2: no step names a row on this shard")
+}
+
+test "a fault on a row that no step names is refused" with scenarios {
+  scenario = """
+    client ann at 0: tag docs/1 red
+    delay ann write docs/1 by 5
+    crash ann before write docs/11
+    down shard doc from 0 to 50
+    """
+  expect_refusal(scenario, "line 3: no step names this row")
+}
+
+test "a fault may name a row of a later client, or any index entry if there's a tag"
+    with scenarios {
+  scenario = """
+    down shard index from 500 to 600
+    client ann at 0: tag d/1 red
+    crash ann before finish index/red/d/1
+    delay ann consult e/1 by 10
+    delay ann write index/blue/d/1 by 10
+    client bob at 100: delete d/1; delete index/red/d/1; put e/1 gone
+    """
+  expect_report(scenario, """
+    ann: committed, completed by bob
+      began at t1
+      read d/1: empty
+      crashed at 12ms
+      d/1 decided by ann at 11ms: committed at t2
+      index/red/d/1 finished by bob at 109ms
+    bob: committed, completed by bob
+      began at t3
+      d/1 decided by bob at 117ms: committed at t4
+      index/red/d/1 finished by bob at 119ms
+      e/1 finished by bob at 121ms
+
+    Rows at the end:
+      e/1 = gone
+
+    2 committed, 0 rolled back, 0 undecided, 0 crashed early, 0 read only
     """)
 }
 
