@@ -1,4 +1,6 @@
+import ./faults { kind_of }
 import ./network { Network }
+import ./samples
 
 const document = RowId { shard: "docs", name: "a/b" }
 
@@ -142,4 +144,80 @@ test problem_in {
   "seed"                               => :bad_seed
   "latency 3 to 2"                     => :bad_latency
   "latency 3"                          => :bad_latency
+}
+
+// Names that are easily mistaken for each other.
+type ShardName = doc | docs | index
+data Place { shard: ShardName, is_long: Bool }
+
+fn Place.row(self) -> Text { "{@shard.name}/{if @is_long { "11" } else { "1" }}" }
+
+type Verb = get | put | delete | tag
+type Mishap = crash_before | crash_after | delay | repeat
+
+// Any of these can follow the line of a client named ann.
+type Line = client(Verb, Place) | fault(Mishap, Place?) | outage(ShardName?) | comment | nonsense
+
+fn line_text(line: Line, number: Int) -> Text {
+  match line {
+    :client(verb, place) => {
+      value = if verb is :put | :tag { " x" } else { "" }
+      "client c{number} at 0: get own/1; {verb.name} {place.row()}{value}"
+    }
+    :fault(mishap, place) => {
+      request = if place is some(named) { "consult {named.row()}" } else { "consult" }
+      match mishap {
+        :crash_before => "crash ann before {request}"
+        :crash_after => "crash ann after {request}"
+        :delay => "delay ann {request} by 5"
+        :repeat => "repeat ann {request} after 5"
+      }
+    }
+    :outage(some(shard)) => "down shard {shard.name} from 0 to 50"
+    :outage(none) => "down oracle from 0 to 50"
+    :comment => "# client bob at 0: tag doc/1 x"
+    :nonsense => "hello"
+  }
+}
+
+// Returns the position of the line that has to be refused.
+fn first_refused(lines: [Line]) -> Int? {
+  if lines.find(:nonsense) is some(position) { return position }
+  places = lines.filter_map(line => if line is :client(_, place) { place } else { none })
+  has_tag = lines.any(line => line is :client(:tag, _))
+  lines.find_where(line => match line {
+    :fault(_, some(place)) => not (places.has(place) or (has_tag and place.shard == :index))
+    :outage(some(shard)) =>
+      not (places.any(place => place.shard == shard) or (has_tag and shard == :index))
+    else => false
+  })
+}
+
+fn refused_line(lines: [Line]) -> Int? {
+  var text = "client ann at 0: get own/1\n"
+  for number, line in lines { text.add("{line_text(line, number)}\n") }
+  _ = parse(text) catch bad { return bad.number - 2 }
+  none
+}
+
+test "a mishap is refused just if no step names its row or shard" (drawn: List<Line>) {
+  // Dropping each refused line in turn reaches the later ones, and ends with a good scenario.
+  var lines = copy drawn
+  loop {
+    expect refused_line(lines) == first_refused(lines)
+    lines.remove(first_refused(lines) else break)
+  }
+}
+
+test "a mishap that's aimed at any request of a run is accepted" (seed: Int) {
+  var text = samples.scenario_text(seed)
+  run = samples.run(seed)
+  for passage in run.trace {
+    :request(client, request) = passage.message else continue
+    :row(row, _) = request else continue
+    text.add("delay {run.scenario.scripts[client].name} {kind_of(request).name} {row} by 1\n")
+    text.add("down shard {row.shard} from 0 to 1\n")
+  }
+
+  expect parse(text) succeeds
 }

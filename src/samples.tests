@@ -21,7 +21,7 @@ const weather: List<Text> = [
 
 pub fn run(seed: Int) -> Simulation { simulation.run(parse(scenario_text(seed)), is_traced: true) }
 
-fn scenario_text(seed: Int) -> Text {
+pub fn scenario_text(seed: Int) -> Text {
   var rng = random.new(seed), time = 0
   var text = "seed {seed}\nlease {pick(["0", "8", "40", "200"], edit rng)}\n"
   text.add("{pick(weather, edit rng)}\n")
