@@ -30,6 +30,7 @@
    write.
 9. The values under "Rows at the end" are just those that one more reader, starting afterward, would
    find.
+10. A scenario is never refused for a fault or an outage that could have taken effect in it.
 
 ## Other rules
 - A transaction lasts from its start timestamp to its commit timestamp, and two overlap if those
@@ -49,9 +50,8 @@
 - Clients that start `afterward` run one at a time, in the order of their lines. Each waits for
   every retry timer to run out, even one whose request has been answered.
 - A random run ends with a client named sweeper, which reads every row that the others could write.
-- A fault has to come after its client's line, and does nothing if no request matches it. Nor does
-  `down shard` with a name that no row has. Two delays of one request add up. If a setting is given
-  twice, the later line wins.
+- A fault has to come after its client's line. Two delays of one request add up. If a setting is
+  given twice, the later line wins.
 - `lose 100%` is refused, since the run would never end. A time is at most 4,294,967,295 ms, and a
   run that passes about 36,000 simulated years stops with exit code 1.
 - A run stays in memory until its report is printed. A random one takes about 6 KB for each client.

@@ -59,6 +59,15 @@ write just the row that they name, so they don't keep the index.
 A REQUEST is `begin` or `stamp`, which ask for the two timestamps, or else `read`, `write`,
 `consult`, `commit`, `rollback` or `finish`. Those six can name a row, as in `write docs/1`.
 
+A scenario is refused if a `crash`, `delay` or `repeat` line names a row that no step names, or a
+`down shard` line names a shard on which no step names a row. Every client's steps count, on any
+line. If any step is a `tag`, the `index` shard and all of its rows count as named. The first such
+line is reported, unless some line is refused for another reason.
+
+That check only looks at names. Any other fault that matches no request does nothing, and there's no
+warning. One example is `crash ann before write a/1` when Ann only reads `a/1`, and another is a
+misspelled index entry in a scenario that has a `tag`. `--trace` shows which requests were made.
+
 ## What's proved
 
 These are proved of the code that the clients, their steps, the shards and the oracle run. They hold
@@ -117,7 +126,9 @@ of the steps and a replay of the messages.
 - That a client only gives up for a true reason.
 - The rest of progress: that transactions do commit, that lost messages are sent again, and that
   each living client reaches its end.
-- Reading scenarios, the simulated network and the trace.
+- Reading scenarios, and which are refused. That includes never refusing a fault or an outage that
+  could have taken effect.
+- The simulated network and the trace.
 
 ## What's checked at run time
 

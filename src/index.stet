@@ -1,6 +1,8 @@
 // The index, which lists each document under its tag.
 import ./terms { Change, Read, RowId, Segment, Write }
 
+pub const index_shard = "index"
+
 pub fn index_entry(tag: Segment, document: RowId) -> RowId {
   claim every listing: Listing {
     if listing.names_entry() {
@@ -10,7 +12,7 @@ pub fn index_entry(tag: Segment, document: RowId) -> RowId {
 
   claim Listing { document, tag, entry: result }.names_entry()
 
-  RowId { shard: "index", name: "{tag}/{document.shard}/{document.name}" }
+  RowId { shard: index_shard, name: "{tag}/{document.shard}/{document.name}" }
 }
 
 // An index entry belongs to one tag and one document.

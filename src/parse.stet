@@ -1,5 +1,6 @@
 // Reads a scenario from its text. README.md describes the format.
 import ./faults { Effect, Fault, Kind }
+import ./index { index_shard }
 import ./network { Latency, Loss, Outage, Percent, Server }
 import ./scenario { Scenario, Script, Start }
 import ./session { Step }
@@ -27,20 +28,32 @@ pub table Problem | message: Str {
   bad_percent     | "expected a percentage, from 0% to 100%"
   bad_outage      | "expected `down oracle` or `down shard NAME`, and then `from TIME to LATER`"
   unprintable     | "the line has a control character"
+  unnamed_shard   | "no step names a row on this shard"
+  unnamed_row     | "no step names this row"
 }
 
 pub data BadLine { number: Int, problem: Problem }
 
-type Parser { scenario: Scenario = Scenario {}, ids: Map<Text, ClientId> = Map() }
+// What an outage or a fault is aimed at.
+type Target = shard(Text) | row(RowId)
+
+type Parser {
+  scenario: Scenario = Scenario {},
+  ids: Map<Text, ClientId> = Map(),
+  line_number: Int = 0,
+  targets: List<(Int, Target)> = [],  // Each has the number of its line.
+}
 
 pub fn parse(text: Str) -> Scenario {
   var parser = Parser {}
-  for index, line in text.lines() {
+  for line in text.lines() {
+    parser.line_number += 1
     parser.add_line(without_comment(line)) catch problem {
-      fail BadLine { number: index + 1, problem }
+      fail BadLine { number: parser.line_number, problem }
     }
   }
 
+  parser.check_targets()
   take parser.scenario
 }
 
@@ -116,13 +129,38 @@ fn Parser.add_fault(edit self, name: Str, effect: Effect, request: [Str]) {
     else => fail Problem.bad_request
   }
 
+  if fault.row is some(row) { @targets.push((@line_number, :row(row))) }
   @scenario.scripts[client].faults.push(fault)
 }
 
 fn Parser.add_outage(edit self, server: Server, first: Str, last: Str) {
   outage = Outage { server, from: parse_time(first), until: parse_time(last) }
   if outage.from > outage.until { fail Problem.bad_outage }
+  if server is :shard(name) { @targets.push((@line_number, :shard(name))) }
   @scenario.network.outages.push(outage)
+}
+
+// Refuses the first target that no request could go to. Any client's steps count, since one that
+// meets a leftover asks the holder's deciding row. Which entries a `tag` writes depends on the run.
+fn Parser.check_targets(self) {
+  var rows = Set<RowId>(), shards = Set<Text>(), has_tag = false
+  for script in @scenario.scripts {
+    for step in script.steps {
+      rows.add(step.row())
+      shards.add(step.row().shard)
+      if step is :tag(_, _) { has_tag = true }
+    }
+  }
+
+  if has_tag { shards.add(index_shard) }
+  for (number, target) in @targets {
+    match target {
+      :shard(name) => if not shards.has(name) { fail BadLine { number, problem: :unnamed_shard } }
+      :row(row) => if not rows.has(row) and not (has_tag and row.shard == index_shard) {
+        fail BadLine { number, problem: :unnamed_row }
+      }
+    }
+  }
 }
 
 fn parse_step(text: Str) -> Step {

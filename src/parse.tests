@@ -36,7 +36,7 @@ test "settings and clients" {
 
 test "faults" {
   text = """
-    client ann at 0: get a/1
+    client ann at 0: get docs/a/b
     crash ann before finish docs/a/b
     crash ann after stamp
     delay ann commit by 30
@@ -57,6 +57,7 @@ test "the network" {
     stall 5% up to 400
     down oracle from 1 to 2
     down shard oracle from 3 to 4
+    client ann at 0: get oracle/1
     """
   expect parse(text).network == Network {
     loss: 99,
@@ -140,6 +141,11 @@ test problem_in {
   "stall 5%"                           => :bad_stall
   "down a from 1 to 2"                 => :bad_outage
   "down oracle from 2 to 1"            => :bad_outage
+  "down shard b from 1 to 2"           => :unnamed_shard
+  "down shard a/1 from 1 to 2"         => :unnamed_shard
+  "crash ann before read a/2"          => :unnamed_row
+  "crash ann before read b/1"          => :unnamed_row
+  "crash ann before write a/1"         => none
   "seed x"                             => :bad_seed
   "seed"                               => :bad_seed
   "latency 3 to 2"                     => :bad_latency

@@ -9,6 +9,13 @@ pub type Step =
   | delete(RowId)
   | tag(document: RowId, Segment)  // Sets the document's value, and moves its index entry to match.
 
+// The row that the step names.
+pub fn Step.row(self) -> read RowId {
+  match self {
+    :get(row) | :put(row, _) | :delete(row) | :tag(row, _) => row
+  }
+}
+
 // What a step saw in a row, and who had put or deleted it.
 pub data Sighting { row: RowId, value: Text? = none, writer: ClientId? = none }
 
