@@ -220,6 +220,15 @@ test "a fault may name a row of a later client, or any index entry if there's a 
     """)
 }
 
+test "a tag of a row on the index shard is refused" with scenarios {
+  scenario = """
+    down shard doc from 0 to 50
+    client bob at 0: tag d/1 red
+    client ann at 0: get d/1; tag index/red/d/1 blue
+    """
+  expect_refusal(scenario, "line 3: a row on the index shard can't be tagged")
+}
+
 test "files, and each kind of bad input" with scenarios {
   with_tool(() => {
     expect run_command("run quiet").stdout.starts_with("ann: read only\n")
