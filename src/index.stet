@@ -3,6 +3,9 @@ import ./terms { Change, Read, RowId, Segment, Write }
 
 pub const index_shard = "index"
 
+// A row that can be tagged. One on the index shard could also be another document's entry.
+pub type Document = RowId where it.shard != index_shard
+
 pub fn index_entry(tag: Segment, document: RowId) -> RowId {
   claim every listing: Listing {
     if listing.names_entry() {

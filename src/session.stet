@@ -1,18 +1,19 @@
 // The application's side of a transaction. It runs a client's steps, and holds back their writes
 // until the commit.
-import ./index { Listing, index_entry }
+import ./index { Document, Listing, index_entry }
 import ./terms { Change, ClientId, Read, RowId, Segment, Write }
 
 pub type Step =
   | get(RowId)
   | put(RowId, Text)
   | delete(RowId)
-  | tag(document: RowId, Segment)  // Sets the document's value, and moves its index entry to match.
+  | tag(Document, Segment)  // Sets the document's value, and moves its index entry to match.
 
 // The row that the step names.
 pub fn Step.row(self) -> read RowId {
   match self {
-    :get(row) | :put(row, _) | :delete(row) | :tag(row, _) => row
+    :get(row) | :put(row, _) | :delete(row) => row
+    :tag(document, _) => document
   }
 }
 
@@ -49,9 +50,8 @@ pub spec fn is_left_to_tag(listing: Listing, steps: [Step]) -> Bool {
 
 spec fn spares(step: Step, listing: Listing) -> Bool {
   match step {
-    :get(_) => true
+    :get(_) | :tag(_, _) => true
     :put(row, _) | :delete(row) => row != listing.document and row != listing.entry
-    :tag(row, _) => row != listing.entry
   }
 }
 
@@ -123,8 +123,8 @@ pub fn Session.advance(edit self) -> Action {
   }
 
   while @steps.pop_front() is some(step) {
-    if step is :get(row) | :tag(row, _) and not @knows(row) {
-      needed = copy row
+    if step is :get(_) | :tag(_, _) and not @knows(step.row()) {
+      needed = copy step.row()
       @steps.push_front(step)
       return :read(needed)
     }

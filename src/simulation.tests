@@ -232,13 +232,10 @@ test "nothing commits while the oracle is down" {
 fn indexed_documents(scenario: Scenario) -> List<RowId> {
   steps = scenario.scripts.flat_map(script => copy script.steps)
   tagged = steps.filter_map(step => if step is :tag(row, _) { copy row } else { none })
-  tagged.filter(
-    document => document.shard != "index" and steps.all(step => match step {
-      :get(_) => true
-      :tag(row, _) => tag_listing(row, document) is none
-      :put(row, _) | :delete(row) => row != document and tag_listing(row, document) is none
-    })
-  )
+  tagged.filter(document => steps.all(step => match step {
+    :get(_) | :tag(_, _) => true
+    :put(row, _) | :delete(row) => row != document and tag_listing(row, document) is none
+  }))
 }
 
 // Returns none unless the row is one of the document's index entries.
