@@ -10,9 +10,6 @@
 - **Should `put` and `delete` keep the index?** Here they write just the row that they name, and
   read nothing. So after `tag d/1 red` and `delete d/1`, `index/red/d/1` is still listed. After
   `put d/1 blue` it is too, and no later `tag` to another value removes it.
-- **Should a step be able to write on the `index` shard?** Here it can. So `tag d/1 red` overwrites
-  a document named `index/red/d/1`, which stays listed under its old tag. The parser could refuse
-  such steps.
 
 ## Rules that must always hold
 1. Every read sees exactly the transactions that committed before its timestamp.
@@ -21,8 +18,8 @@
    committed stays committed.
 4. A transaction takes effect on all of its rows or on none. So in every snapshot, a document that
    only `tag` writes is listed under its tag and no other, whatever is done to other documents.
-   That doesn't cover a document on the `index` shard, one that `put` or `delete` writes, or one
-   whose index entry is named by any step but `get`.
+   That doesn't cover a document if `put` or `delete` names it or one of its index entries. No row
+   on the `index` shard is ever tagged.
 5. A client is never told an outcome other than the real one.
 6. A crashed client holds nobody up for good: whoever meets its leftovers can finish them.
 7. A client that begins after a commit has been decided sees that commit.

@@ -53,8 +53,9 @@ else it's an ordinary character.
 | `latency 1 to 5`, `lease 100`, `seed 1` | Settings, shown here with their defaults. |
 
 A STEP is `get ROW`, `put ROW VALUE`, `delete ROW` or `tag ROW TAG`. `tag docs/1 red` reads the
-document, sets it to `red`, and moves its index entry to `index/red/docs/1`. `put` and `delete`
-write just the row that they name, so they don't keep the index.
+document, sets it to `red`, and moves its index entry to `index/red/docs/1`. A `tag` of a row on the
+`index` shard is refused. `put` and `delete` write just the row that they name, so they don't keep
+the index.
 
 A REQUEST is `begin` or `stamp`, which ask for the two timestamps, or else `read`, `write`,
 `consult`, `commit`, `rollback` or `finish`. Those six can name a row, as in `write docs/1`.
@@ -98,8 +99,7 @@ or never ends.
 **The index**
 - Whoever reads a document and one of its index entries from the shards finds the entry just when
   the document has that tag. That's for a document that's not on the `index` shard, in a scenario
-  where no `put` or `delete` names either row, and no `tag` names the entry. Nothing that's done to
-  other rows can disturb it.
+  where no `put` or `delete` names either row. Nothing that's done to other rows can disturb it.
 
 **Leases and leftovers**
 - A transaction is only rolled back by a request to its deciding row. A client only sends one if it
@@ -133,9 +133,9 @@ of the steps and a replay of the messages.
 ## What's checked at run time
 
 A client only reads or commits while it's open, a message is only delivered while it's in flight,
-and a shard's name or a tag has no slash. The parser refuses such a tag, so only a bug could break
-one of these. The program would then panic, as it would on an overflow or an index that's out of
-range.
+a shard's name or a tag has no slash, and a tagged row isn't on the `index` shard. The parser refuses
+such a `tag`, so only a bug could break one of these. The program would then panic, as it would on
+an overflow or an index that's out of range.
 
 ## The code
 

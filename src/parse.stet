@@ -1,6 +1,6 @@
 // Reads a scenario from its text. README.md describes the format.
 import ./faults { Effect, Fault, Kind }
-import ./index { index_shard }
+import ./index { Document, index_shard }
 import ./network { Latency, Loss, Outage, Percent, Server }
 import ./scenario { Scenario, Script, Start }
 import ./session { Step }
@@ -13,6 +13,7 @@ pub table Problem | message: Str {
   bad_step        | "expected `get ROW`, `put ROW VALUE`, `delete ROW` or `tag ROW TAG`"
   bad_row         | "expected a row as SHARD/NAME"
   bad_tag         | "a tag can't contain a slash"
+  bad_document    | "a row on the index shard can't be tagged"
   unknown_client  | "no earlier line has a client with this name"
   bad_crash       | "expected `crash CLIENT before REQUEST` or `crash CLIENT after REQUEST`"
   bad_delay       | "expected `delay CLIENT REQUEST by TIME`"
@@ -170,7 +171,8 @@ fn parse_step(text: Str) -> Step {
     ["delete", row] => :delete(parse_row(row))
     ["tag", row, word] => {
       tag = Segment.of(word) else fail Problem.bad_tag
-      :tag(parse_row(row), tag)
+      document = Document.of(parse_row(row)) else fail Problem.bad_document
+      :tag(document, tag)
     }
     else => fail Problem.bad_step
   }

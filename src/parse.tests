@@ -115,6 +115,10 @@ test problem_in {
   "client bob at 0: get /1"            => :bad_row
   "client bob at 0: get a/"            => :bad_row
   "client bob at 0: tag a/1 x/y"       => :bad_tag
+  "client bob at 0: tag index/1 x"     => :bad_document
+  "client bob at 0: tag a/index index" => none
+  "client bob at 0: put index/1 x"     => none
+  "client bob at 0: delete index/1"    => none
   "client bob at -1: get a/1"          => :bad_time
   "client bob at 0: put a/1 \u{1b}[2J" => :unprintable
   "lease\t4294967295"                  => none
@@ -188,7 +192,9 @@ fn line_text(line: Line, number: Int) -> Text {
 
 // Returns the position of the line that has to be refused.
 fn first_refused(lines: [Line]) -> Int? {
-  if lines.find(:nonsense) is some(position) { return position }
+  bad = lines.find_where(line => line is :nonsense | :client(:tag, Place { shard: :index, .. }))
+  if bad is not none { return bad }
+
   places = lines.filter_map(line => if line is :client(_, place) { place } else { none })
   has_tag = lines.any(line => line is :client(:tag, _))
   lines.find_where(line => match line {
