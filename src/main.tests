@@ -229,6 +229,24 @@ test "a tag of a row on the index shard is refused" with scenarios {
   expect_refusal(scenario, "line 3: a row on the index shard can't be tagged")
 }
 
+test "a crash at one row doesn't happen at another of its shard" with scenarios {
+  scenario = """
+    client ann at 0: put a/1 x; put a/2 y
+    crash ann before write a/2
+    """
+  expect_report(scenario, """
+    ann: undecided, with 1 leftover
+      began at t1
+      crashed at 4ms
+      a/1 still has its provisional write
+
+    Rows at the end:
+      a/1: empty, under a leftover from ann
+
+    0 committed, 0 rolled back, 1 undecided, 0 crashed early, 0 read only
+    """)
+}
+
 test "files, and each kind of bad input" with scenarios {
   with_tool(() => {
     expect run_command("run quiet").stdout.starts_with("ann: read only\n")
