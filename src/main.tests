@@ -247,6 +247,24 @@ test "a crash at one row doesn't happen at another of its shard" with scenarios 
     """)
 }
 
+test "a delay holds up duplicates and retries too" with scenarios {
+  scenario = """
+    duplicate 100%
+    client ann at 0: put a/1 x
+    delay ann write by 40
+    """
+  expect_report(scenario, """
+    ann: committed, completed by ann
+      began at t1
+      a/1 decided by ann at 47ms: committed at t3
+
+    Rows at the end:
+      a/1 = x
+
+    1 committed, 0 rolled back, 0 undecided, 0 crashed early, 0 read only
+    """)
+}
+
 test "files, and each kind of bad input" with scenarios {
   with_tool(() => {
     expect run_command("run quiet").stdout.starts_with("ann: read only\n")

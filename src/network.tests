@@ -28,6 +28,18 @@ test "delays add up" {
   expect steady.travel_times([:delay(10ms), :delay(30ms)], edit rng) == [42ms]
 }
 
+test "a delay holds up every copy of a message by just that much" (seed: Int, extra: u32) {
+  network = Network { loss: 10, duplicates: 60, stalls: 30, longest_stall: 100 }
+  delay = Duration.from_ms(extra)
+  repeats = List.filled_by(each(0..3), index => Effect.repeat(10ms * index))
+  var rng = random.new(seed), same_rng = random.new(seed)
+  for _ in 0..20 {
+    usual = network.travel_times(repeats, edit rng)
+    expect network.travel_times(repeats + [:delay(delay)], edit same_rng)
+      == usual.map(time => time + delay)
+  }
+}
+
 test "a repeat follows the delayed message" {
   var rng = random.new(1)
   expect steady.travel_times([:repeat(10ms), :delay(30ms)], edit rng) == [32ms, 42ms]
