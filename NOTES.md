@@ -1,15 +1,7 @@
 # Notes
 
 ## Open questions about the spec
-- **When is a transaction abandoned?** The spec doesn't say, and no node can tell a dead client from
-  a slow one. Here it's abandoned once the provisional write that someone meets is a lease old. So a
-  slow client can be rolled back, which costs it the commit but breaks no rule.
-- **Should a living client renew its lease?** Here it doesn't. So with the default settings, one
-  reader is enough to roll back a healthy client that writes 30 rows.
-- **Who cleans up if nobody reads?** Nobody. The report lists what was left behind.
-- **Should `put` and `delete` keep the index?** Here they write just the row that they name, and
-  read nothing. So after `tag d/1 red` and `delete d/1`, `index/red/d/1` is still listed. After
-  `put d/1 blue` it is too, and no later `tag` to another value removes it.
+None.
 
 ## Rules that must always hold
 1. Every read sees exactly the transactions that committed before its timestamp.
@@ -30,6 +22,13 @@
 10. A scenario is never refused for a fault or an outage that could have taken effect in it.
 
 ## Other rules
+- A transaction is abandoned once the provisional write that someone meets is a lease old. The lease
+  isn't renewed, so a slow client can be rolled back, which costs it the commit but breaks no rule.
+- Nobody cleans up if nobody reads. A leftover stays until a client's read or write meets it, and
+  the report lists what was left behind.
+- `put` and `delete` write just the row that they name, which may be an index entry, and read
+  nothing. So after `tag d/1 red` and `put d/1 blue`, `index/red/d/1` is still listed, and no later
+  `tag` to another value removes it. `delete index/red/d/1` does.
 - A transaction lasts from its start timestamp to its commit timestamp, and two overlap if those
   spans do. Only writes conflict, so two that each read a row that the other writes can both commit.
 - A writer clears leftovers as a reader does. If the holder is undecided and within its lease, a

@@ -55,7 +55,7 @@ else it's an ordinary character.
 A STEP is `get ROW`, `put ROW VALUE`, `delete ROW` or `tag ROW TAG`. `tag docs/1 red` reads the
 document, sets it to `red`, and moves its index entry to `index/red/docs/1`. A `tag` of a row on the
 `index` shard is refused. `put` and `delete` write just the row that they name, so they don't keep
-the index.
+the index. They may name an index entry, so that one can be repaired by hand.
 
 A REQUEST is `begin` or `stamp`, which ask for the two timestamps, or else `read`, `write`,
 `consult`, `commit`, `rollback` or `finish`. Those six can name a row, as in `write docs/1`.
@@ -68,6 +68,17 @@ line is reported, unless some line is refused for another reason.
 That check only looks at names. Any other fault that matches no request does nothing, and there's no
 warning. One example is `crash ann before write a/1` when Ann only reads `a/1`, and another is a
 misspelled index entry in a scenario that has a `tag`. `--trace` shows which requests were made.
+
+## Choosing a lease
+
+A lease runs from a transaction's first provisional write, and isn't renewed. So a healthy client
+can be rolled back just for being slow. From that write to its commit, a client that writes N rows
+takes N + 1 round trips. **It needs a lease of more than 2 × (N + 1) × the top of `latency`.** With
+the default latency, that's more than 310 ms for 30 rows, and the default lease is enough for 8. A
+`tag` writes up to three rows.
+
+Allow more for messages that are lost, stalled or delayed, for outages, and for other clients'
+provisional writes that it has to wait for or clear.
 
 ## What's proved
 
@@ -126,14 +137,15 @@ of the steps and a replay of the messages.
 - That a client only gives up for a true reason.
 - The rest of progress: that transactions do commit, that lost messages are sent again, and that
   each living client reaches its end.
+- That the lease given under "Choosing a lease" is long enough.
 - Reading scenarios, and which are refused. That includes never refusing a fault or an outage that
   could have taken effect.
 - The simulated network and the trace.
 
 ## What's checked at run time
 
-A client only reads or commits while it's open, a message is only delivered while it's in flight,
-a shard's name or a tag has no slash, and a tagged row isn't on the `index` shard. The parser refuses
+A client only reads or commits while it's open, a message is only delivered while it's in flight, a
+shard's name or a tag has no slash, and a tagged row isn't on the `index` shard. The parser refuses
 such a `tag`, so only a bug could break one of these. The program would then panic, as it would on
 an overflow or an index that's out of range.
 

@@ -84,6 +84,16 @@ test "put and delete leave the index alone" {
   expect simulation.seen_by(2) == "{value} listed -"
 }
 
+test "an index entry can be repaired by hand" {
+  simulation = run_text("""
+    client ann afterward: tag d/1 red
+    client bob afterward: put d/1 blue
+    client cy afterward: delete index/red/d/1; put index/blue/d/1 listed
+    client di afterward: get d/1; get index/red/d/1; get index/blue/d/1
+    """)
+  expect simulation.seen_by(3) == "blue - listed"
+}
+
 // Every point at which a client that writes three rows can crash, and what a reader then sees.
 table CrashPoint | words: Str         | seen: Str {
   first_write    | "after write a/1"  | "- - -"
@@ -155,6 +165,26 @@ test "a reader asks for a rollback as soon as the write is a lease old" {
     crash ann before commit
     """)
   expect simulation.hosts[0].resolutions[0].time == decided
+}
+
+// Ann writes that many rows. Around the end of her lease, a new reader comes every millisecond.
+fn outcome_among_readers(rows: Size, lease: Int, settings: Str) -> Outcome? {
+  steps = List.filled_by(rows, row => "put a/{row} x").join("; ")
+  var text = "{settings}\nlease {lease}\nclient ann at 0: {steps}\n"
+  for time in max(lease - 20, 0)..lease + 20 { text.add("client r{time} at {time}: get a/0\n") }
+  run_text(text).outcome(0)
+}
+
+test "a lease of more than a round trip for each row, and one more, is long enough" (seed: Int) {
+  (rows, (least, most)) = (each(1, 30), each((0, 1), (1, 5), (5, 5)))
+  lease = 2 * most * (rows + 1) + 1
+  expect outcome_among_readers(rows, lease, "seed {seed}\nlatency {least} to {most}")
+    is some(:committed(_))
+}
+
+test "a lease isn't renewed, so with a round trip less, a reader can roll the writer back" {
+  rows = each(1, 30)
+  expect outcome_among_readers(rows, 10 * rows + 1, "latency 5 to 5") == :rolled_back
 }
 
 test "a slow commit is waited for within its lease, and can't revive the transaction after it" {
