@@ -56,10 +56,11 @@ pub fn run_crowded(seed: Int) -> Simulation {
   simulation.run(parse(text), is_traced: true)
 }
 
+// `plain` is a document and then an index entry, which can't be tagged.
 fn step(plain: [Text], edit rng: random.Rng) -> Text {
   match rng.below(10) {
     0..=3 => "get {pick(documents + entries, edit rng)}"
-    4..=6 => "tag {pick(documents + plain.filter(row => documents.has(row)), edit rng)} {pick(tags, edit rng)}"
+    4..=6 => "tag {pick(documents + plain[..1], edit rng)} {pick(tags, edit rng)}"
     7..=8 => "put {pick(plain, edit rng)} {pick(values, edit rng)}"
     else => "delete {pick(plain, edit rng)}"
   }
