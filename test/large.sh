@@ -1,5 +1,5 @@
 #!/bin/sh
-# Runs many clients, and then one very wide transaction, through the built program.
+# Runs many clients, one very wide transaction and many faults through the built program.
 set -eu
 
 "$PROGRAM" random --clients 30000 --documents 50 > out
@@ -27,3 +27,20 @@ awk 'BEGIN {
 "$PROGRAM" run wide > out
 grep -q '^ann: committed, completed by bob$' out
 test "$(grep -c '= x, from ann$' out)" = 50000
+
+# Each client leaves a committed leftover, by a fault that names its row.
+awk 'BEGIN {
+  for (i = 0; i < 50000; i++) {
+    printf "client c%d at %d: put a/%d x; put b/%d y#%d\n", i, i, i, i, i
+    printf "crash c%d before finish b/%d\n", i, i
+  }
+}' > faults
+"$PROGRAM" run faults > out
+test "$(grep -c '^  b/\([0-9]*\) = y#\1, in a committed leftover from c\1$' out)" = 50000
+
+echo 'delay c0 write b/50000 by 1' >> faults
+code=0
+"$PROGRAM" run faults > out 2> err || code=$?
+test "$code" = 1
+test ! -s out
+grep -q '^txsim: line 100001: no step names this row$' err
