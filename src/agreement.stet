@@ -47,6 +47,8 @@ proof fn snapshots_agree(cluster: Cluster, listing: Listing, document: Read, ent
         cluster.clients[listed.writer.client],
         listing.document,
       )
+
+      // Both wrote the document, so the tagger began after the entry was committed.
       prove listed.committed_at < tagged.writer.start
     }
 
