@@ -9,9 +9,10 @@ None.
 3. A transaction that was rolled back stays rolled back, however late a message comes, and one that
    committed stays committed.
 4. A transaction takes effect on all of its rows or on none. So in every snapshot, a document that
-   only `tag` writes is listed under its tag and no other, whatever is done to other documents.
-   That doesn't cover a document if `put` or `delete` names it or one of its index entries. No row
-   on the `index` shard is ever tagged.
+   only `tag`, `retag` and `remove` write is listed under its tag and no other, and under none once
+   it's removed, whatever is done to other documents. That doesn't cover a document if `put` or
+   `delete` names it or one of its index entries. No row on the `index` shard is ever tagged, or
+   removed by `remove`.
 5. A client is never told an outcome other than the real one.
 6. A crashed client holds nobody up for good: whoever meets its leftovers can finish them.
 7. A client that begins after a commit has been decided sees that commit.
@@ -20,12 +21,16 @@ None.
 9. The values under "Rows at the end" are just those that one more reader, starting afterward, would
    find.
 10. A scenario is never refused for a fault or an outage that could have taken effect in it.
+11. `find` lists exactly the entries that `get` would find at that point in the same transaction,
+    whoever crashes and however late a message comes.
+12. Other tags' leftovers neither hold a scan up nor get cleared by it, and other tags' entries don't
+    make it slower.
 
 ## Other rules
 - A transaction is abandoned once the provisional write that someone meets is a lease old. The lease
   isn't renewed, so a slow client can be rolled back, which costs it the commit but breaks no rule.
-- Nobody cleans up if nobody reads. A leftover stays until a client's read or write meets it, and
-  the report lists what was left behind.
+- Nobody cleans up if nobody reads. A leftover stays until a client's read, scan or write meets it,
+  and the report lists what was left behind.
 - `put` and `delete` write just the row that they name, which may be an index entry, and read
   nothing. So after `tag d/1 red` and `put d/1 blue`, `index/red/d/1` is still listed, and no later
   `tag` to another value removes it. `delete index/red/d/1` does.
@@ -34,8 +39,16 @@ None.
 - A writer clears leftovers as a reader does. If the holder is undecided and within its lease, a
   writer gives up when the holder began earlier, and otherwise waits. An "undecided" doesn't count
   if it reaches the writer after the lease, or after word of the holder's outcome.
-- `tag` removes the entry that the document's old value names. A value with a slash, which only
-  `put` can leave, isn't a tag and names none.
+- `tag` and `remove` delete the entry that the document's old value names. A value with a slash,
+  which only `put` can leave, isn't a tag and names none.
+- An entry is a row `index/TAG/SHARD/NAME` in which no part is empty and SHARD isn't `index`. NAME
+  may have slashes. SHARD may start with `#`, though no step could name such a document.
+- A scan doesn't stand in for a read, so a `get` of an entry that `find` listed still sends one. Nor
+  does the shard know of a client's own writes, so a leftover holds a scan up even on an entry that
+  the client has since written.
+- `retag red red` tags each red document again, so it writes them and can conflict.
+- In a random run, a client that `--queries` picks starts with one new step, and then has its usual
+  ones. A reader gets a `find`, and a writer gets a `remove` or a `retag`.
 - A client that's rolled back doesn't try again, and one that crashes doesn't come back.
 - A client writes and finishes its rows one at a time, in the order that it first wrote them.
 - A client resends a request until it's answered, and waits a round trip longer each time.
