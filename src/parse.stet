@@ -10,10 +10,11 @@ pub table Problem | message: Str {
   unknown_line    | "expected client, crash, delay, repeat, seed, lease, latency, lose, duplicate, stall or down"
   bad_client      | "expected `client NAME at TIME: STEPS` or `client NAME afterward: STEPS`"
   repeated_client | "there's already a client with this name"
-  bad_step        | "expected `get ROW`, `put ROW VALUE`, `delete ROW` or `tag ROW TAG`"
+  bad_step        | "expected `get ROW`, `put ROW VALUE`, `delete ROW`, `tag ROW TAG` or `remove ROW`"
   bad_row         | "expected a row as SHARD/NAME"
   bad_tag         | "a tag can't contain a slash"
   bad_document    | "a row on the index shard can't be tagged"
+  bad_removal     | "a row on the index shard can't be removed, but `delete` can name it"
   unknown_client  | "no earlier line has a client with this name"
   bad_crash       | "expected `crash CLIENT before REQUEST` or `crash CLIENT after REQUEST`"
   bad_delay       | "expected `delay CLIENT REQUEST by TIME`"
@@ -144,20 +145,20 @@ fn Parser.add_outage(edit self, server: Server, first: Str, last: Str) {
 // Refuses the first target that no request could go to. Any client's steps count, since one that
 // meets a leftover asks the holder's deciding row. Which entries a `tag` writes depends on the run.
 fn Parser.check_targets(self) {
-  var rows = Set<RowId>(), shards = Set<Text>(), has_tag = false
+  var rows = Set<RowId>(), shards = Set<Text>(), uses_index = false
   for script in @scenario.scripts {
     for step in script.steps {
       rows.add(step.row())
       shards.add(step.row().shard)
-      if step is :tag(_, _) { has_tag = true }
+      if step is :tag(_, _) | :remove(_) { uses_index = true }
     }
   }
 
-  if has_tag { shards.add(index_shard) }
+  if uses_index { shards.add(index_shard) }
   for (number, target) in @targets {
     match target {
       :shard(name) => if not shards.has(name) { fail BadLine { number, problem: :unnamed_shard } }
-      :row(row) => if not rows.has(row) and not (has_tag and row.shard == index_shard) {
+      :row(row) => if not rows.has(row) and not (uses_index and row.shard == index_shard) {
         fail BadLine { number, problem: :unnamed_row }
       }
     }
@@ -174,6 +175,7 @@ fn parse_step(text: Str) -> Step {
       document = Document.of(parse_row(row)) else fail Problem.bad_document
       :tag(document, tag)
     }
+    ["remove", row] => :remove(Document.of(parse_row(row)) else fail Problem.bad_removal)
     else => fail Problem.bad_step
   }
 }

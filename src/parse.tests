@@ -117,6 +117,9 @@ test problem_in {
   "client bob at 0: tag a/1 x/y"       => :bad_tag
   "client bob at 0: tag index/1 x"     => :bad_document
   "client bob at 0: tag a/index index" => none
+  "client bob at 0: remove index/1"    => :bad_removal
+  "client bob at 0: remove a"          => :bad_row
+  "client bob at 0: remove a/1 x"      => :bad_step
   "client bob at 0: put index/1 x"     => none
   "client bob at 0: delete index/1"    => none
   "client bob at -1: get a/1"          => :bad_time
@@ -162,7 +165,7 @@ data Place { shard: ShardName, is_long: Bool }
 
 fn Place.row(self) -> Text { "{@shard.name}/{if @is_long { "11" } else { "1" }}" }
 
-type Verb = get | put | delete | tag
+type Verb = get | put | delete | tag | remove
 type Mishap = crash_before | crash_after | delay | repeat
 
 // Any of these can follow the line of a client named ann.
@@ -192,15 +195,17 @@ fn line_text(line: Line, number: Int) -> Text {
 
 // Returns the position of the line that has to be refused.
 fn first_refused(lines: [Line]) -> Int? {
-  bad = lines.find_where(line => line is :nonsense | :client(:tag, Place { shard: :index, .. }))
+  bad = lines.find_where(
+    line => line is :nonsense | :client(:tag | :remove, Place { shard: :index, .. })
+  )
   if bad is not none { return bad }
 
   places = lines.filter_map(line => if line is :client(_, place) { place } else { none })
-  has_tag = lines.any(line => line is :client(:tag, _))
+  uses_index = lines.any(line => line is :client(:tag | :remove, _))
   lines.find_where(line => match line {
-    :fault(_, some(place)) => not (places.has(place) or (has_tag and place.shard == :index))
+    :fault(_, some(place)) => not (places.has(place) or (uses_index and place.shard == :index))
     :outage(some(shard)) =>
-      not (places.any(place => place.shard == shard) or (has_tag and shard == :index))
+      not (places.any(place => place.shard == shard) or (uses_index and shard == :index))
     else => false
   })
 }

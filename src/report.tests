@@ -28,6 +28,13 @@ fn play(script: Script, snapshot: Map<Text, Cell>) -> Effects {
 
         writes["index/{tag}/{row}"] = Cell { value: "listed", writer }
       }
+      :remove(row) => {
+        before: Cell? = copy writes.get("{row}") else snapshot.get("{row}")
+        lines.push(read_line(row, before))
+        value = before?.value else continue
+        writes["{row}"] = Cell { value: none, writer }
+        if not value.has('/') { writes["index/{value}/{row}"] = Cell { value: none, writer } }
+      }
     }
   }
 
@@ -83,6 +90,20 @@ test "each read that's printed comes from the client's snapshot or its own write
     } else {
       expect printed == expected
     }
+  }
+}
+
+test "a client commits just what its steps write, in the order that they first wrote it" (
+  seed: Int,
+) {
+  run = samples.run(seed)
+  commits = play_commits(run)
+  for id, script in run.scenario.scripts {
+    client = run.cluster.clients[id]
+    if run.hosts[id].crashed_at is not none and client.transaction() is none { continue }
+    expected = play(script, snapshot_at(commits, client.start() else 0)).writes
+    expect client.writes.map(write => ("{write.row}", value_after(write.change)))
+      == expected.map((row, cell) => (copy row, copy cell.value))
   }
 }
 

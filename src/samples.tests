@@ -22,15 +22,19 @@ const weather: List<Text> = [
 pub fn run(seed: Int) -> Simulation { simulation.run(parse(scenario_text(seed)), is_traced: true) }
 
 pub fn scenario_text(seed: Int) -> Text {
-  var rng = random.new(seed), time = 0
+  var rng = random.new(seed), query_rng = random.new(~seed), time = 0
   var text = "seed {seed}\nlease {pick(["0", "8", "40", "200"], edit rng)}\n"
   text.add("{pick(weather, edit rng)}\n")
 
-  // Only `tag` writes the other rows, so that the index has to agree with them.
+  // No `put` or `delete` names the other rows, so that the index has to agree with them.
   plain = rng.sample(documents, 1) + rng.sample(entries, 1)
   for client in 0..12 {
     start = if rng.chance(0.15) { "afterward" } else { "at {time}" }
-    steps = List.filled_by(rng.between(1, 4), _ => step(plain, edit rng))
+    var steps = List.filled_by(rng.between(1, 4), _ => step(plain, edit rng))
+    while query_rng.chance(0.4) {
+      steps.insert(query_rng.between(0, steps.size), query(edit query_rng))
+    }
+
     text.add("client c{client} {start}: {steps.join("; ")}\n")
     for _ in 0..rng.below(3) { text.add("{fault("c{client}", edit rng)}\n") }
     time += rng.below(80)
@@ -65,6 +69,9 @@ fn step(plain: [Text], edit rng: random.Rng) -> Text {
     else => "delete {pick(plain, edit rng)}"
   }
 }
+
+// These often write nothing, so they come on top of the other steps, which keep the run busy.
+fn query(edit rng: random.Rng) -> Text { "remove {pick(documents, edit rng)}" }
 
 fn fault(client: Str, edit rng: random.Rng) -> Text {
   request = Kind.all[rng.below(Kind.all.size)].name

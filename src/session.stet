@@ -8,12 +8,13 @@ pub type Step =
   | put(RowId, Text)
   | delete(RowId)
   | tag(Document, Segment)  // Sets the document's value, and moves its index entry to match.
+  | remove(Document)        // Deletes the document and its index entry.
 
 // The row that the step names.
 pub fn Step.row(self) -> read RowId {
   match self {
     :get(row) | :put(row, _) | :delete(row) => row
-    :tag(document, _) => document
+    :tag(document, _) | :remove(document) => document
   }
 }
 
@@ -41,7 +42,7 @@ pub type Session {
   claim every row, sighting in @snapshot { sighting.row == row }
   claim every method { @client == old @client and @script == old @script }
 
-// True if the entry is the document's, and these steps only write either by tagging the document.
+// True if the entry is the document's, and no `put` or `delete` among these steps names either.
 pub spec fn is_left_to_tag(listing: Listing, steps: [Step]) -> Bool {
   listing.names_entry()
     and listing.document.shard != "index"
@@ -50,7 +51,7 @@ pub spec fn is_left_to_tag(listing: Listing, steps: [Step]) -> Bool {
 
 spec fn spares(step: Step, listing: Listing) -> Bool {
   match step {
-    :get(_) | :tag(_, _) => true
+    :get(_) | :tag(_, _) | :remove(_) => true
     :put(row, _) | :delete(row) => row != listing.document and row != listing.entry
   }
 }
@@ -123,7 +124,7 @@ pub fn Session.advance(edit self) -> Action {
   }
 
   while @steps.pop_front() is some(step) {
-    if step is :get(_) | :tag(_, _) and not @knows(step.row()) {
+    if step is :get(_) | :tag(_, _) | :remove(_) and not @knows(step.row()) {
       needed = copy step.row()
       @steps.push_front(step)
       return :read(needed)
@@ -177,15 +178,26 @@ fn Session.run(edit self, step: Step) {
     :delete(row) => @changes[row] = :delete
     :tag(document, tag) => {
       before = @look(document)
-      @changes[document] = :put(tag)
-
-      // `put` can leave a value that isn't a tag, and so has no entry.
-      if before.value is some(value) and Segment.of(value) is some(old_tag) {
-        @changes[index_entry(old_tag, document)] = :delete
-      }
-
-      @changes[index_entry(tag, document)] = :put("listed")
+      @set_tag(document, tag)
+      @sightings.push(before)
+    }
+    :remove(document) => {
+      before = @look(document)
+      if before.value is not none { @set_tag(document, none) }
       @sightings.push(before)
     }
   }
+}
+
+// Writes a document and moves its entry to match. With no tag, it deletes both.
+fn Session.set_tag(edit self, document: Document, tag: Segment?) {
+  before = @look(document)
+  @changes[document] = if tag is some(value) { :put(value) } else { :delete }
+
+  // `put` can leave a value that isn't a tag, and so has no entry.
+  if before.value is some(value) and Segment.of(value) is some(old_tag) {
+    @changes[index_entry(old_tag, document)] = :delete
+  }
+
+  if tag is some(new_tag) { @changes[index_entry(new_tag, document)] = :put("listed") }
 }

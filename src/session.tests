@@ -42,3 +42,25 @@ test "the same tag again keeps the index entry" {
     Write { row: index_entry("red", document), change: :put("listed") },
   ])
 }
+
+test "remove deletes the document, and then the entry that its value names" {
+  var session = Session.new(0, [:remove(document)])
+  expect session.advance() == :read(document)
+  session.learn(read_of("red"))
+  expect session.advance() == :commit([
+    Write { row: document, change: :delete },
+    Write { row: RowId { shard: "index", name: "red/docs/1" }, change: :delete },
+  ])
+}
+
+test "remove deletes no entry for a value that isn't a tag" {
+  var session = Session.new(0, [:remove(document)])
+  session.learn(read_of("a/b"))
+  expect session.advance() == :commit([Write { row: document, change: :delete }])
+}
+
+test "remove writes nothing if the document is empty" {
+  var session = Session.new(0, [:remove(document)])
+  session.learn(Read { row: document, at: 3, found: none })
+  expect session.advance() == :stop
+}

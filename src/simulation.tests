@@ -263,7 +263,7 @@ fn indexed_documents(scenario: Scenario) -> List<RowId> {
   steps = scenario.scripts.flat_map(script => copy script.steps)
   tagged = steps.filter_map(step => if step is :tag(row, _) { copy row } else { none })
   tagged.filter(document => steps.all(step => match step {
-    :get(_) | :tag(_, _) => true
+    :get(_) | :tag(_, _) | :remove(_) => true
     :put(row, _) | :delete(row) => row != document and tag_listing(row, document) is none
   }))
 }
@@ -274,7 +274,7 @@ fn tag_listing(row: RowId, document: RowId) -> Text? {
   if row.shard == "index" and rest == "{document}" { tag } else { none }
 }
 
-test "in every snapshot, a document that only tag writes is listed under its tag alone" (
+test "in every snapshot, a document that's not written by hand is listed under its tag alone" (
   seed: Int,
 ) {
   simulation = samples.run(seed)
@@ -356,7 +356,12 @@ test "each client that doesn't crash reaches its end" (seed: Int) {
   for id, script in simulation.scenario.scripts {
     if simulation.hosts[id].crashed_at is not none { continue }
     phase = simulation.cluster.clients[id].phase
-    if script.steps.all(step => step is :get(_)) {
+
+    // Whether some steps write depends on what they read. report.tests checks that they do.
+    has_written = not simulation.hosts[id].session.changes.is_empty()
+    if script.steps.any(step => step is :put(_, _) | :delete(_) | :tag(_, _)) { expect has_written }
+    if script.steps.all(step => step is :get(_)) { expect not has_written }
+    if not has_written {
       expect phase is :open(_)
     } else {
       expect phase is :committing(_, :done(_))
