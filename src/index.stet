@@ -18,6 +18,27 @@ pub fn index_entry(tag: Segment, document: RowId) -> RowId {
   RowId { shard: index_shard, name: "{tag}/{document.shard}/{document.name}" }
 }
 
+// What a row on the index shard stands for, if it's an entry.
+pub data Entry { tag: Segment, document: Document }
+
+pub fn entry_at(row: RowId) -> Entry? {
+  if row.shard == index_shard { entry_named(row.name) } else { none }
+}
+
+// Returns none unless the name is a tag and then a row that could be tagged.
+pub fn entry_named(name: Str) -> Entry? {
+  (tag, some(rest)) = name.cut('/') else return none
+  (shard, some(ending)) = rest.cut('/') else return none
+  if tag.is_empty() or shard.is_empty() or ending.is_empty() { return none }
+  Entry { tag, document: try Document.of(RowId { shard, name: ending }) }
+}
+
+// Sorts by the bytes of the whole name, which puts `a-b/1` before `a/1`.
+pub fn in_order(take documents: List<Document>) -> List<Document> {
+  documents.sort_by(document => "{document}")
+  documents
+}
+
 // An index entry belongs to one tag and one document.
 pub proof fn entries_are_never_shared(tag: Segment, a: RowId, other_tag: Segment, b: RowId) {
   claim if index_entry(tag, a) == index_entry(other_tag, b) { tag == other_tag and a == b }

@@ -1,7 +1,8 @@
 // What the nodes say to each other. Any message may be lost, repeated or late, so each reply names
 // what it's about.
+import ./index { Document }
 import ./row { ReadAnswer, WriteAnswer }
-import ./terms { Change, ClientId, Outcome, RowId, Timestamp, Transaction }
+import ./terms { Change, ClientId, Lock, Outcome, RowId, Timestamp, Transaction }
 
 pub type OracleRequest = begin | stamp(Transaction)
 
@@ -13,6 +14,9 @@ pub type RowRequest =
   | finish(Transaction, Outcome)  // Tells any other row what was decided.
 
 pub type Request = oracle(OracleRequest) | row(RowId, RowRequest)
+
+// Every document that a tag lists, in order, or else the first entry that would block a read.
+pub type ScanAnswer = listed(List<Document>) | blocked(RowId, Lock)
 
 pub type Reply =
   | began(Timestamp)

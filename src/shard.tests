@@ -1,4 +1,4 @@
-import ./terms { Version }
+import ./terms { Change, Lock, Version }
 
 const first = RowId { shard: "docs", name: "1" }
 const second = RowId { shard: "docs", name: "2" }
@@ -23,4 +23,89 @@ test "each row is finished by itself, even on one shard" {
   expect shard.answer(second, :finish(ann, :committed(2)), 0ms) == :finished(second, ann)
   version = Version { writer: ann, committed_at: 2, change: :put("red") }
   expect shard.answer(second, :read(3), 0ms) == :read(second, 3, :found(version))
+}
+
+fn entry(name: Str) -> RowId { RowId { shard: "index", name } }
+
+fn began_at(start: Timestamp) -> Transaction { Transaction { ..ann, start } }
+
+fn Shard.lock(edit self, name: Str, start: Timestamp, change: Change = :put("x")) {
+  expect @answer(entry(name), :write(began_at(start), change), 0ms) is :wrote(_, _, :written)
+}
+
+fn Shard.finish(edit self, name: Str, start: Timestamp) {
+  _ = @answer(entry(name), :finish(began_at(start), :committed(start + 1)), 0ms)
+}
+
+// The commit has the next timestamp.
+fn Shard.commit(edit self, name: Str, start: Timestamp, change: Change = :put("x")) {
+  @lock(name, start, change)
+  @finish(name, start)
+}
+
+fn Shard.listed(self, tag: Segment, at: Timestamp) -> Text {
+  :listed(documents) = @scan(tag, at) else panic("the scan is blocked")
+  documents.map(document => "{document}").join(" ")
+}
+
+test "a scan lists the entries that hold a value at its timestamp" {
+  var shard = Shard.new()
+  expect shard.listed("red", 1) == ""
+  shard.commit("red/a/1", 1)
+  shard.commit("red/a/2", 4)
+  shard.commit("red/a/1", 7, :delete)
+  expect [1, 3, 6, 9].map(at => shard.listed("red", at)) == ["", "a/1", "a/1 a/2", "a/2"]
+}
+
+test "a scan's list is sorted by the bytes of the whole name" {
+  var shard = Shard.new()
+  for name in ["b/2", "é/1", "a/1", "b/10", "a0/1", "a-b/1", "b/1/x", "B/1"] {
+    shard.commit("red/{name}", 1)
+  }
+
+  expect shard.listed("red", 3) == "B/1 a-b/1 a/1 a0/1 b/1/x b/10 b/2 é/1"
+}
+
+test "a scan neither lists nor waits for another tag's entry, or a row that's not an entry" {
+  var shard = Shard.new()
+  name = each(
+    "reddish/a/1",
+    "re/a/1",
+    "blue/red/a/1",
+    "red",
+    "red/",
+    "red/junk",
+    "red/a/",
+    "red//1",
+    "red/index/1",
+    "/red/a/1",
+  )
+  shard.commit("red/d/1", 1)
+  shard.commit(name, 1)
+  expect shard.listed("red", 3) == "d/1"
+  shard.lock(name, 4)
+  expect shard.listed("red", 5) == "d/1"
+}
+
+test "a scan is blocked by the first entry, in the list's order, that would block a read" {
+  var shard = Shard.new()
+  shard.commit("red/b/2", 1)
+  shard.lock("red/b/2", 3, :delete)
+  shard.lock("red/a/1", 4)
+  shard.lock("red/A/1", 9)
+  shard.lock("red/a-b/1", 5)
+  for (name, start) in [("red/a-b/1", 5), ("red/a/1", 4), ("red/b/2", 3)] {
+    lock = Lock { holder: began_at(start), since: 0ms }
+    expect shard.scan("red", 8) == :blocked(entry(name), lock)
+    shard.finish(name, start)
+  }
+
+  expect shard.listed("red", 8) == "a-b/1 a/1"
+}
+
+test "ending another transaction on an entry doesn't hide its lock from a scan" {
+  var shard = Shard.new()
+  shard.lock("red/a/1", 2)
+  _ = shard.answer(entry("red/a/1"), :finish(began_at(1), :rolled_back), 0ms)
+  expect shard.scan("red", 3) is :blocked(_, _)
 }
