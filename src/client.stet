@@ -3,14 +3,16 @@
 // A client waits for one reply at a time. `request` says what it's asking for, and is safe to send
 // any number of times. `receive` ignores any reply that the client isn't waiting for.
 import ./history { History }
+import ./index { Scan }
 import ./messages { Reply, Request }
 import ./row { Refusal }
-import ./terms { ClientId, Lock, Outcome, Read, RowId, Timestamp, Transaction, Write }
+import ./terms { ClientId, Lock, Outcome, Read, RowId, Segment, Timestamp, Transaction, Write }
 
 pub type Phase =
   | starting
   | open(start: Timestamp)
   | reading(start: Timestamp, RowId)
+  | scanning(start: Timestamp, Segment)
   | committing(Transaction, Stage)
 
 // A position is that of one of the client's writes. The first is the deciding row's.
@@ -36,6 +38,7 @@ pub type Client {
   pub readonly lease: Duration,
   pub readonly phase: Phase = :starting,
   pub readonly reads: List<Read> = [],
+  pub readonly scans: List<Scan> = [],
   pub readonly writes: List<Write> = [],
   pub readonly obstacle: Obstacle? = none,
   pub readonly setback: Setback? = none,
@@ -99,7 +102,7 @@ pub fn Client.new(id: ClientId, lease: Duration) -> Client { Client { id, lease 
 pub fn Client.start(self) -> Timestamp? {
   match @phase {
     :starting => none
-    :open(start) | :reading(start, _) => start
+    :open(start) | :reading(start, _) | :scanning(start, _) => start
     :committing(mine, _) => mine.start
   }
 }
@@ -114,6 +117,13 @@ pub fn Client.read(edit self, row: RowId) {
   require @phase is :open(_)
 
   if @phase is :open(start) { @phase = :reading(start, row) }
+}
+
+// The answer is added to `scans`, and then the client is open again.
+pub fn Client.scan(edit self, tag: Segment) {
+  require @phase is :open(_)
+
+  if @phase is :open(start) { @phase = :scanning(start, tag) }
 }
 
 // Each write has to be to a different row.
@@ -145,6 +155,7 @@ pub fn Client.request(self, now: Duration) -> Request? {
     :starting => :oracle(:begin)
     :open(_) => none
     :reading(start, row) => :row(row, :read(start))
+    :scanning(start, tag) => :scan(tag, start)
     :committing(mine, stage) => match stage {
       :writing(position) => :row(@writes[position].row, :write(mine, @writes[position].change))
       :stamping => :oracle(:stamp(mine))
@@ -196,6 +207,15 @@ pub fn Client.receive(edit self, reply: Reply, now: Duration) {
         :blocked(lock) => @obstacle = Obstacle { row, lock }
       }
     }
+    :scanning(start, tag) => if reply is :scanned(of, at, answer) and of == tag and at == start {
+      match answer {
+        :listed(documents) => {
+          @scans.push(Scan { tag, at, documents })
+          @phase = :open(start)
+        }
+        :blocked(row, lock) => @obstacle = Obstacle { row, lock }
+      }
+    }
     :committing(mine, stage) => @continue_commit(mine, stage, reply)
   }
 }
@@ -232,7 +252,7 @@ fn Client.continue_commit(edit self, mine: Transaction, stage: Stage, reply: Rep
   }
 }
 
-// Once the obstacle is gone, `request` goes back to the read or the write that met it.
+// Once the obstacle is gone, `request` goes back to the read, scan or write that met it.
 fn Client.clear_obstacle(edit self, obstacle: Obstacle, reply: Reply, now: Duration) {
   proved require @obstacle == obstacle
 

@@ -85,6 +85,26 @@ test "a reader finishes a leftover as its deciding row says, and then reads agai
   expect client.request(0ms) == :row(document, :read(5))
 }
 
+test "a client scans at its start timestamp, and ignores the answer to any other scan" {
+  var client = open_client()
+  client.scan("red")
+  client.receive(each(Reply.scanned("blue", 5, :listed([])), :scanned("red", 4, :listed([]))), 0ms)
+  client.exchange(:scan("red", 5), :scanned("red", 5, :listed([document])))
+  expect client.scans == [Scan { tag: "red", at: 5, documents: [document] }]
+  expect client.request(0ms) is none
+}
+
+test "a client finishes a leftover that blocks its scan, and then scans again" {
+  var client = open_client()
+  row = RowId { shard: "index", name: "red/docs/1" }
+  client.scan("red")
+  client.receive(:scanned("red", 5, :blocked(row, Lock { holder: older, since: 20ms })), 0ms)
+  verdict = each(Outcome.committed(4), :rolled_back)
+  client.exchange(:row(entry, :consult(older)), :verdict(older, verdict))
+  client.exchange(:row(row, :finish(older, verdict)), :finished(row, older))
+  expect client.request(0ms) == :scan("red", 5)
+}
+
 test "a leftover on the deciding row is gone once there's a verdict" {
   var client = reader_blocked_on(entry)
   client.receive(:verdict(older, :rolled_back), 0ms)

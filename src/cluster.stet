@@ -6,12 +6,14 @@ part agreement, guarantees, progress
 
 import ./client { Client, Obstacle }
 import ./history { History, messages_stay_backed }
-import ./index { Listing }
+import ./index { Listing, index_shard }
 import ./messages { Message, Reply, Request }
 import ./oracle { Oracle }
 import ./row { Record, Row, is_over_by, outcome_of }
 import ./shard { Shard }
-import ./terms { ClientId, Lock, Outcome, Read, RowId, Timestamp, Transaction, Version, Write }
+import ./terms {
+  ClientId, Lock, Outcome, Read, RowId, Segment, Timestamp, Transaction, Version, Write,
+}
 
 pub type MessageId = Int
 
@@ -111,6 +113,8 @@ pub fn Cluster.add_client(edit self, lease: Duration) -> ClientId {
 }
 
 pub fn Cluster.read(edit self, client: ClientId, row: RowId) { @clients[client].read(row) }
+
+pub fn Cluster.scan(edit self, client: ClientId, tag: Segment) { @clients[client].scan(tag) }
 
 pub fn Cluster.commit(edit self, client: ClientId, take writes: List<Write>) {
   claim every id, each_one in @clients {
@@ -224,6 +228,8 @@ fn Cluster.answer(edit self, request: Request, now: Duration) -> Reply {
   reply = match request {
     :oracle(question) => @oracle.answer(question)
     :row(id, question) => @shards.get_or_insert(id.shard, Shard.new()).answer(id, question, now)
+    :scan(tag, at) =>
+      :scanned(tag, at, @shards.get_or_insert(index_shard, Shard.new()).scan(tag, at))
   }
 
   spec earlier = @history

@@ -7,9 +7,27 @@ const rows = [
   RowId { shard: "b", name: "1" },
 ]
 
+const entries = [
+  RowId { shard: "index", name: "red/a/1" },
+  RowId { shard: "index", name: "red/a/2" },
+  RowId { shard: "index", name: "blue/a/1" },
+]
+
+// Has an open client scan a tag, or put and delete a few entries.
+fn Cluster.use_index(edit self, client: ClientId, edit rng: random.Rng) {
+  if rng.chance(0.7) {
+    return @scan(client, if rng.chance(0.7) { "red" } else { "blue" })
+  }
+
+  chosen = rng.sample(entries, 1 + rng.below(entries.size))
+  @commit(client, chosen.map(row => Write {
+    row,
+    change: if rng.chance(0.6) { :put("x") } else { :delete },
+  }))
+}
+
 // Has an open client read a row, or commit to a few.
-fn Cluster.act_at_random(edit self, client: ClientId, edit rng: random.Rng) {
-  if @clients[client].phase is not :open(_) { return }
+fn Cluster.use_rows(edit self, client: ClientId, edit rng: random.Rng) {
   if rng.chance(0.7) { return @read(client, rows[rng.below(rows.size)]) }
   chosen = rng.sample(rows, 1 + rng.below(rows.size))
   @commit(client, chosen.map(row => Write { row, change: :put("{client} {row}") }))
@@ -24,12 +42,15 @@ fn Cluster.exchange(edit self, client: ClientId, edit rng: random.Rng) {
 
 // The three newest clients take turns at random, so the others have as good as crashed. Any message
 // that was ever sent may turn up in between.
-fn run_at_random(seed: Int) -> Cluster {
+fn run_at_random(seed: Int, scans: Bool = false) -> Cluster {
   var rng = random.new(seed), cluster = Cluster.new(), decided = Map<Transaction, Outcome>()
   for step in 0..240 {
     if step % 12 == 0 { _ = cluster.add_client(30ms) }
     client = cluster.clients.size - 1 - rng.below(min(cluster.clients.size, 3))
-    cluster.act_at_random(client, edit rng)
+    if cluster.clients[client].phase is :open(_) {
+      if scans { cluster.use_index(client, edit rng) } else { cluster.use_rows(client, edit rng) }
+    }
+
     cluster.exchange(client, edit rng)
     if rng.choice(cluster.in_flight.keys()) is some(late) { _ = cluster.deliver(late, 0ms) }
 
@@ -45,6 +66,18 @@ fn run_at_random(seed: Int) -> Cluster {
 
 test "the rules hold in any order of delivery" (seed: Int) {
   model.expect_rules_hold(run_at_random(seed))
+}
+
+test "a scan lists just the entries in its snapshot, in any order of delivery" (seed: Int) {
+  model.expect_rules_hold(run_at_random(seed, scans: true))
+}
+
+test "those scans meet leftovers, and find lists of every size" {
+  clients = [1, 2, 3, 4, 5, 6, 7, 8].flat_map(seed => run_at_random(seed, scans: true).clients)
+  expect clients.any(client => client.phase is :scanning(_, _) and client.obstacle is not none)
+  for size in 0..=2 {
+    expect clients.any(client => client.scans.any(scan => scan.documents.size == size))
+  }
 }
 
 test "those random runs reach commits, rollbacks by others and reads of committed rows" {

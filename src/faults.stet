@@ -3,7 +3,7 @@ import ./messages { Request }
 import ./terms { RowId }
 
 // A request's kind, as a scenario names it.
-pub type Kind = begin | read | write | stamp | consult | commit | rollback | finish
+pub type Kind = begin | read | scan | write | stamp | consult | commit | rollback | finish
 
 pub type Effect =
   | crash_before
@@ -18,6 +18,7 @@ pub table kind_of(request: Request) -> Kind {
   :oracle(:begin)                    => :begin
   :oracle(:stamp(_))                 => :stamp
   :row(_, :read(_))                  => :read
+  :scan(_, _)                        => :scan
   :row(_, :write(_, _))              => :write
   :row(_, :consult(_))               => :consult
   :row(_, :decide(_, :committed(_))) => :commit

@@ -128,7 +128,7 @@ pub spec fn History.backs_request(self, request: Request) -> Bool {
   match request {
     :oracle(:begin) => true
     :oracle(:stamp(transaction)) => transaction.start <= @latest and @is_prepared(transaction)
-    :row(_, :read(at)) => at <= @latest
+    :row(_, :read(at)) | :scan(_, at) => at <= @latest
     :row(row, :write(transaction, change)) => @is_planned(transaction, Write { row, change })
     :row(row, :consult(transaction)) => row == transaction.deciding_row
     :row(row, :decide(transaction, proposal)) => row == transaction.deciding_row
@@ -144,12 +144,13 @@ pub spec fn History.backs_reply(self, reply: Reply) -> Bool {
     :began(at) => at <= @latest
     :stamped(transaction, at) => @stamps.has((transaction, at))
     :read(row, at, :found(found)) => @reads.has(Read { row, at, found })
-    :read(row, _, :blocked(lock)) | :wrote(row, _, :blocked(lock)) =>
-      @record(row, lock.holder) is not none and @locks.has(lock)
+    :read(row, _, :blocked(lock))
+      | :scanned(_, _, :blocked(row, lock))
+      | :wrote(row, _, :blocked(lock)) => @record(row, lock.holder) is not none and @locks.has(lock)
     :wrote(row, transaction, :written) => @record(row, transaction) is not none
     :verdict(transaction, some(outcome)) => @outcome(transaction) == outcome
     :finished(row, transaction) => outcome_of(@record(row, transaction)) is not none
-    :wrote(_, _, :refused(_)) | :verdict(_, none) => true
+    :scanned(_, _, :listed(_)) | :wrote(_, _, :refused(_)) | :verdict(_, none) => true
   }
 }
 

@@ -1,5 +1,5 @@
 // The index, which lists each document under its tag.
-import ./terms { Change, Read, RowId, Segment, Write }
+import ./terms { Change, Read, RowId, Segment, Timestamp, Write }
 
 pub const index_shard = "index"
 
@@ -32,6 +32,9 @@ pub fn entry_named(name: Str) -> Entry? {
   if tag.is_empty() or shard.is_empty() or ending.is_empty() { return none }
   Entry { tag, document: try Document.of(RowId { shard, name: ending }) }
 }
+
+// The documents whose entries under a tag hold a value in the snapshot at `at`.
+pub data Scan { tag: Segment, at: Timestamp, documents: List<Document> }
 
 // Sorts by the bytes of the whole name, which puts `a-b/1` before `a/1`.
 pub fn in_order(take documents: List<Document>) -> List<Document> {

@@ -2,7 +2,7 @@
 // what it's about.
 import ./index { Document }
 import ./row { ReadAnswer, WriteAnswer }
-import ./terms { Change, ClientId, Lock, Outcome, RowId, Timestamp, Transaction }
+import ./terms { Change, ClientId, Lock, Outcome, RowId, Segment, Timestamp, Transaction }
 
 pub type OracleRequest = begin | stamp(Transaction)
 
@@ -13,7 +13,10 @@ pub type RowRequest =
   | decide(Transaction, Outcome)  // Proposes an outcome to the deciding row.
   | finish(Transaction, Outcome)  // Tells any other row what was decided.
 
-pub type Request = oracle(OracleRequest) | row(RowId, RowRequest)
+pub type Request =
+  | oracle(OracleRequest)
+  | row(RowId, RowRequest)
+  | scan(Segment, Timestamp)  // Asks the index shard what a tag lists.
 
 // Every document that a tag lists, in order, or else the first entry that would block a read.
 pub type ScanAnswer = listed(List<Document>) | blocked(RowId, Lock)
@@ -22,6 +25,7 @@ pub type Reply =
   | began(Timestamp)
   | stamped(Transaction, Timestamp)
   | read(RowId, Timestamp, ReadAnswer)
+  | scanned(Segment, Timestamp, ScanAnswer)
   | wrote(RowId, Transaction, WriteAnswer)
   | verdict(Transaction, Outcome?)  // Answers `consult` and `decide`. It's none while undecided.
   | finished(RowId, Transaction)

@@ -29,10 +29,32 @@ pub fn snapshot(all: [Commit], at: Timestamp) -> Map<RowId, Version> {
   rows
 }
 
+// The documents whose entries under the tag are among these rows.
+pub fn listed(tag: Str, rows: [Text]) -> List<Text> {
+  rows
+    .filter_map(row => {
+      ending = try row.strip_prefix("index/{tag}/")
+      slash = try ending.find('/')
+      if 0 < slash < ending.size - 1 and not ending.starts_with("index/") {
+        "{ending}"
+      } else {
+        none
+      }
+    })
+    .sorted()
+}
+
 pub fn expect_rules_hold(cluster: Cluster) {
   all = commits(cluster)
   for client in cluster.clients {
     for read in client.reads { expect read.found == snapshot(all, read.at).get(read.row) }
+    for scan in client.scans {
+      present = snapshot(all, scan.at).filter((_, version) => version.change is :put(_))
+      expect scan.at == client.start()
+      expect scan.documents.map(document => "{document}")
+        == listed(scan.tag, present.map((row, _) => "{row}"))
+    }
+
     if client.phase is :committing(mine, :done(told)) {
       commit = all.first_where(each_one => each_one.writer == mine)
       expect told == if commit is some(found) { Outcome.committed(found.at) } else { :rolled_back }

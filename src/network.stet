@@ -1,6 +1,7 @@
 // Decides what becomes of each message.
 import random
 import ./faults { Effect }
+import ./index { index_shard }
 import ./messages { Request }
 
 pub type Percent = Int where 0 <= it <= 100
@@ -32,6 +33,7 @@ pub fn Network.is_server_down(self, request: Request, now: Duration) -> Bool {
   server: Server = match request {
     :oracle(_) => :oracle
     :row(row, _) => :shard(row.shard)
+    :scan(_, _) => :shard(index_shard)
   }
 
   @outages.any(outage => outage.server == server and outage.from <= now < outage.until)

@@ -53,3 +53,9 @@ test "an outage covers one server, up to but not including its end" {
   expect not network.is_server_down(:oracle(:begin), 5ms)
   expect not network.is_server_down(:row(RowId { shard: "b", name: "1" }, :read(1)), 5ms)
 }
+
+test "a scan goes to the index shard" {
+  name = each("index", "red")
+  network = Network { outages: [Outage { server: :shard(name), from: 5ms, until: 7ms }] }
+  expect network.is_server_down(:scan("red", 1), 5ms) == (name == "index")
+}

@@ -1,5 +1,6 @@
 // Says how each transaction ended, who completed it, and what the rows hold at the end.
 import ./client { Setback }
+import ./index { Document }
 import ./row { Row }
 import ./session { Sighting, value_after }
 import ./simulation { Simulation }
@@ -82,6 +83,11 @@ fn sighting_line(run: Simulation, sighting: Sighting) -> Text {
     (none, some(writer)) => "read {sighting.row}: deleted by {name(run, writer)}"
     (_, none) => "read {sighting.row}: empty"
   }
+}
+
+pub fn list_text(documents: [Document]) -> Text {
+  if documents.is_empty() { return "nothing" }
+  documents.map(document => "{document}").join(", ")
 }
 
 fn reason(run: Simulation, setback: Setback) -> Text {

@@ -10,6 +10,8 @@ const entries: List<Text> = ["index/a/d/1", "index/a/b/c/d", "index/q/c/d"]
 const tags: List<Text> = ["a", "q"]
 const values: List<Text> = ["a", "x", "a/b"]
 
+const other_kinds = Kind.all.filter(kind => kind != :scan)
+
 const weather: List<Text> = [
   "",
   "latency 0 to 0",
@@ -36,7 +38,7 @@ pub fn scenario_text(seed: Int) -> Text {
     }
 
     text.add("client c{client} {start}: {steps.join("; ")}\n")
-    for _ in 0..rng.below(3) { text.add("{fault("c{client}", edit rng)}\n") }
+    for _ in 0..rng.below(3) { text.add("{fault("c{client}", other_kinds, edit rng)}\n") }
     time += rng.below(80)
   }
 
@@ -73,8 +75,8 @@ fn step(plain: [Text], edit rng: random.Rng) -> Text {
 // These often write nothing, so they come on top of the other steps, which keep the run busy.
 fn query(edit rng: random.Rng) -> Text { "remove {pick(documents, edit rng)}" }
 
-fn fault(client: Str, edit rng: random.Rng) -> Text {
-  request = Kind.all[rng.below(Kind.all.size)].name
+fn fault(client: Str, kinds: [Kind], edit rng: random.Rng) -> Text {
+  request = kinds[rng.below(kinds.size)].name
   match rng.below(4) {
     0 => "crash {client} before {request}"
     1 => "crash {client} after {request}"

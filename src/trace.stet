@@ -1,6 +1,7 @@
 // Describes each message of a run, one to a line.
+import ./index { index_shard }
 import ./messages { Reply, Request }
-import ./report { name, outcome_text }
+import ./report { list_text, name, outcome_text }
 import ./simulation { Passage, Simulation }
 import ./terms { Transaction }
 
@@ -28,6 +29,7 @@ fn request_text(run: Simulation, request: Request) -> Text {
     :oracle(:begin) => "oracle: begin"
     :oracle(:stamp(_)) => "oracle: stamp"
     :row(row, :read(at)) => "{row}: read at t{at}"
+    :scan(tag, at) => "{index_shard}/{tag}: scan at t{at}"
     :row(row, :write(_, :put(value))) => "{row}: write {value}"
     :row(row, :write(_, :delete)) => "{row}: write a deletion"
     :row(row, :consult(about)) => "{row}: consult about {owner(run, about)}"
@@ -48,6 +50,9 @@ fn reply_text(run: Simulation, reply: Reply) -> Text {
     }
     :read(row, _, :blocked(lock)) | :wrote(row, _, :blocked(lock)) =>
       "{row}: locked by {owner(run, lock.holder)}"
+    :scanned(tag, _, :listed(documents)) => "{index_shard}/{tag}: {list_text(documents)}"
+    :scanned(tag, _, :blocked(row, lock)) =>
+      "{index_shard}/{tag}: {row} is locked by {owner(run, lock.holder)}"
     :wrote(row, _, :written) => "{row}: written"
     :wrote(row, _, :refused(:newer_commit)) => "{row}: refused, since it has a newer commit"
     :wrote(row, _, :refused(:already_rolled_back)) => "{row}: refused, since it was rolled back"
