@@ -265,6 +265,157 @@ test "a delay holds up duplicates and retries too" with scenarios {
     """)
 }
 
+test "find lists a tag's entries in order, and no other rows" with scenarios {
+  scenario = """
+    client ann at 0: tag b/2 red; tag b/10 red; tag a/1 reddish; put index/red/a/7 x; put index/red/junk x
+    client bob at 100: find red; find blue; get b/2; find reddish
+    """
+  expect_report(scenario, """
+    ann: committed, completed by ann
+      began at t1
+      read b/2: empty
+      read b/10: empty
+      read a/1: empty
+      b/2 decided by ann at 27ms: committed at t2
+      index/red/b/2 finished by ann at 29ms
+      b/10 finished by ann at 31ms
+      index/red/b/10 finished by ann at 33ms
+      a/1 finished by ann at 35ms
+      index/reddish/a/1 finished by ann at 37ms
+      index/red/a/7 finished by ann at 39ms
+      index/red/junk finished by ann at 41ms
+    bob: read only
+      began at t3
+      found red: a/7, b/10, b/2
+      found blue: nothing
+      read b/2 = red, from ann
+      found reddish: a/1
+
+    Rows at the end:
+      a/1 = reddish
+      b/10 = red
+      b/2 = red
+      index/red/a/7 = x
+      index/red/b/10 = listed
+      index/red/b/2 = listed
+      index/red/junk = x
+      index/reddish/a/1 = listed
+
+    1 committed, 0 rolled back, 0 undecided, 0 crashed early, 1 read only
+    """)
+}
+
+test "find counts the client's own writes, and remove takes the entry too" with scenarios {
+  scenario = """
+    client ann at 0: tag d/1 red; tag d/2 red
+    client bob at 100: find red; remove d/1; tag d/3 red; find red; remove d/9
+    client cy afterward: remove d/1; find red
+    """
+  expect_report(scenario, """
+    ann: committed, completed by ann
+      began at t1
+      read d/1: empty
+      read d/2: empty
+      d/1 decided by ann at 17ms: committed at t2
+      index/red/d/1 finished by ann at 19ms
+      d/2 finished by ann at 21ms
+      index/red/d/2 finished by ann at 23ms
+    bob: committed, completed by bob
+      began at t3
+      found red: d/1, d/2
+      read d/1 = red, from ann
+      read d/3: empty
+      found red: d/2, d/3
+      read d/9: empty
+      d/1 decided by bob at 121ms: committed at t4
+      index/red/d/1 finished by bob at 123ms
+      d/3 finished by bob at 125ms
+      index/red/d/3 finished by bob at 127ms
+    cy: read only
+      began at t5
+      read d/1: deleted by bob
+      found red: d/2, d/3
+
+    Rows at the end:
+      d/2 = red
+      d/3 = red
+      index/red/d/2 = listed
+      index/red/d/3 = listed
+
+    2 committed, 0 rolled back, 0 undecided, 0 crashed early, 1 read only
+    """)
+}
+
+test "find clears its own tag's leftovers, and no others" with scenarios {
+  scenario = """
+    client ann at 0: tag d/1 red
+    client bob at 20: tag d/2 red
+    client cy at 40: tag d/3 blue
+    client dee at 200: find red
+    crash ann after commit
+    crash bob before commit
+    crash cy after commit
+    """
+  expect_report(scenario, """
+    ann: committed, completed by dee
+      began at t1
+      read d/1: empty
+      crashed at 10ms
+      d/1 decided by ann at 11ms: committed at t2
+      index/red/d/1 finished by dee at 207ms
+    bob: rolled back, completed by dee
+      began at t3
+      read d/2: empty
+      crashed at 30ms
+      d/2 decided by dee at 211ms: rolled back
+      index/red/d/2 finished by dee at 213ms
+    cy: committed, with 1 leftover
+      began at t5
+      read d/3: empty
+      crashed at 50ms
+      d/3 decided by cy at 51ms: committed at t6
+      index/blue/d/3 still has its provisional write
+    dee: read only
+      began at t7
+      found red: d/1
+
+    Rows at the end:
+      d/1 = red
+      d/3 = blue
+      index/blue/d/3 = listed, in a committed leftover from cy
+      index/red/d/1 = listed
+
+    2 committed, 1 rolled back, 0 undecided, 0 crashed early, 1 read only
+    """)
+}
+
+test "the trace of a scan that meets a leftover" with scenarios {
+  scenario = """
+    latency 1 to 1
+    client ann at 0: tag d/1 red; tag d/2 red
+    client cy at 50: find red; find blue; find red
+    crash ann before finish index/red/d/2
+    """
+  expected = """
+    51ms  cy -> oracle: begin
+    52ms  cy <- oracle: t3
+    53ms  cy -> index/red: scan at t3
+    54ms  cy <- index/red: index/red/d/2 is locked by ann
+    55ms  cy -> d/1: consult about ann
+    56ms  cy <- d/1: ann is committed at t2
+    57ms  cy -> index/red/d/2: finish ann as committed at t2
+    58ms  cy <- index/red/d/2: ann is finished
+    59ms  cy -> index/red: scan at t3
+    60ms  cy <- index/red: d/1, d/2
+    61ms  cy -> index/blue: scan at t3
+    62ms  cy <- index/blue: nothing
+    """
+  with_tool(() => {
+    lines = run_command("run --trace", input: scenario).stdout.lines().map(line => "{line.trim()}")
+    expect lines.filter(line => line.contains("ms  cy ")).join("\n") == expected
+  })
+}
+
 test "files, and each kind of bad input" with scenarios {
   with_tool(() => {
     expect run_command("run quiet").stdout.starts_with("ann: read only\n")

@@ -10,7 +10,7 @@ pub table Problem | message: Str {
   unknown_line    | "expected client, crash, delay, repeat, seed, lease, latency, lose, duplicate, stall or down"
   bad_client      | "expected `client NAME at TIME: STEPS` or `client NAME afterward: STEPS`"
   repeated_client | "there's already a client with this name"
-  bad_step        | "expected `get ROW`, `put ROW VALUE`, `delete ROW`, `tag ROW TAG` or `remove ROW`"
+  bad_step        | "expected `get ROW`, `put ROW VALUE`, `delete ROW`, `tag ROW TAG`, `remove ROW` or `find TAG`"
   bad_row         | "expected a row as SHARD/NAME"
   bad_tag         | "a tag can't contain a slash"
   bad_document    | "a row on the index shard can't be tagged"
@@ -148,9 +148,12 @@ fn Parser.check_targets(self) {
   var rows = Set<RowId>(), shards = Set<Text>(), uses_index = false
   for script in @scenario.scripts {
     for step in script.steps {
-      rows.add(step.row())
-      shards.add(step.row().shard)
-      if step is :tag(_, _) | :remove(_) { uses_index = true }
+      if step.row() is some(row) {
+        rows.add(row)
+        shards.add(row.shard)
+      }
+
+      if step is :tag(_, _) | :remove(_) | :find(_) { uses_index = true }
     }
   }
 
@@ -171,14 +174,17 @@ fn parse_step(text: Str) -> Step {
     ["put", row, value] => :put(parse_row(row), value)
     ["delete", row] => :delete(parse_row(row))
     ["tag", row, word] => {
-      tag = Segment.of(word) else fail Problem.bad_tag
+      tag = parse_tag(word)
       document = Document.of(parse_row(row)) else fail Problem.bad_document
       :tag(document, tag)
     }
     ["remove", row] => :remove(Document.of(parse_row(row)) else fail Problem.bad_removal)
+    ["find", tag] => :find(parse_tag(tag))
     else => fail Problem.bad_step
   }
 }
+
+fn parse_tag(word: Str) -> Segment { Segment.of(word) else fail Problem.bad_tag }
 
 fn parse_row(word: Str) -> RowId {
   (shard, some(name)) = word.cut('/') else fail Problem.bad_row

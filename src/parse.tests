@@ -120,6 +120,8 @@ test problem_in {
   "client bob at 0: remove index/1"    => :bad_removal
   "client bob at 0: remove a"          => :bad_row
   "client bob at 0: remove a/1 x"      => :bad_step
+  "client bob at 0: find x/y"          => :bad_tag
+  "client bob at 0: find"              => :bad_step
   "client bob at 0: put index/1 x"     => none
   "client bob at 0: delete index/1"    => none
   "client bob at -1: get a/1"          => :bad_time

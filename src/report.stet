@@ -70,7 +70,13 @@ fn details(run: Simulation, client: ClientId) -> List<Text> {
   node = run.cluster.clients[client]
   var lines = List<Text>()
   if node.start() is some(start) { lines.push("began at t{start}") }
-  for sighting in run.hosts[client].session.sightings { lines.push(sighting_line(run, sighting)) }
+  for observation in run.hosts[client].session.observations {
+    lines.push(match observation {
+      :read(sighting) => sighting_line(run, sighting)
+      :found(finding) => "found {finding.tag}: {list_text(finding.documents)}"
+    })
+  }
+
   if node.setback is some(setback) { lines.push("gave up: {reason(run, setback)}") }
   if run.hosts[client].crashed_at is some(time) { lines.push("crashed at {time.ms()}ms") }
   if node.transaction() is some(transaction) { lines.append(resolution_lines(run, transaction)) }

@@ -35,6 +35,7 @@ fn play(script: Script, snapshot: Map<Text, Cell>) -> Effects {
         writes["{row}"] = Cell { value: none, writer }
         if not value.has('/') { writes["index/{value}/{row}"] = Cell { value: none, writer } }
       }
+      :find(tag) => lines.push(found_line(tag, listed(tag, snapshot, writes)))
     }
   }
 
@@ -45,6 +46,16 @@ fn read_line(row: RowId, seen: Cell?) -> Text {
   cell = seen else return "read {row}: empty"
   value = cell.value else return "read {row}: deleted by {cell.writer}"
   "read {row} = {value}, from {cell.writer}"
+}
+
+fn listed(tag: Str, snapshot: Map<Text, Cell>, writes: Map<Text, Cell>) -> List<Text> {
+  var rows = copy snapshot
+  for row, cell in writes { rows[row] = cell }
+  model.listed(tag, rows.filter((_, cell) => cell.value is not none).keys())
+}
+
+fn found_line(tag: Str, documents: [Text]) -> Text {
+  "found {tag}: {if documents.is_empty() { "nothing" } else { documents.join(", ") }}"
 }
 
 fn snapshot_at(commits: [Commit], at: Int) -> Map<Text, Cell> {
@@ -77,13 +88,14 @@ fn section(report: Str, heading: Str) -> List<Text> {
   rest[..size].map(line => "{line[2..]}")
 }
 
-test "each read that's printed comes from the client's snapshot or its own writes" (seed: Int) {
+test "each read or list that's printed comes from the snapshot or the client's writes" (seed: Int) {
   run = samples.run(seed)
   model.expect_rules_hold(run.cluster)
   (report, commits) = (describe(run), play_commits(run))
   for id, script in run.scenario.scripts {
     client = run.cluster.clients[id]
-    printed = section(report, "{script.name}: ").filter(line => line.starts_with("read "))
+    printed = section(report, "{script.name}: ")
+      .filter(line => line.starts_with("read ") or line.starts_with("found "))
     expected = play(script, snapshot_at(commits, client.start() else 0)).read_lines
     if run.hosts[id].crashed_at is not none and client.transaction() is none {
       expect printed.size <= expected.size and printed == expected[..printed.size]
@@ -157,7 +169,7 @@ fn found_by_one_more_reader(run: Simulation) -> List<Text> {
   }
 
   scenario.scripts.push(reader)
-  sightings = simulation.run(scenario).hosts[run.hosts.size].session.sightings
+  sightings = model.sightings(simulation.run(scenario).hosts[run.hosts.size].session)
   expect sightings.size == reader.steps.size
   sightings.filter_map(sighting => "{sighting.row} = {try sighting.value}")
 }
@@ -208,8 +220,9 @@ test "each timestamp, outcome and credit that's printed is what the messages sho
     }
 
     if story.start is some(start) { expected.insert(0, "began at t{start}") }
-    printed = section(report, "{names[id]}: ")
-      .filter(line => not ["read ", "gave up: ", "crashed "].any(word => line.starts_with(word)))
+    printed = section(report, "{names[id]}: ").filter(
+      line => not ["read ", "found ", "gave up: ", "crashed "].any(word => line.starts_with(word))
+    )
     expect report.lines().has("{names[id]}: {first}")
     expect printed == expected
     headlines.push(first)
@@ -256,6 +269,8 @@ test "those scenarios reach each kind of line" {
       " = a/b, from ",
       " = listed, from ",
       ": deleted by ",
+      "found a: nothing",
+      "found a: b/c/d, c/d",
       "gave up: an overlapping ",
       "gave up: it had already ",
       " began earlier and ",

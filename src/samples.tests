@@ -73,7 +73,12 @@ fn step(plain: [Text], edit rng: random.Rng) -> Text {
 }
 
 // These often write nothing, so they come on top of the other steps, which keep the run busy.
-fn query(edit rng: random.Rng) -> Text { "remove {pick(documents, edit rng)}" }
+fn query(edit rng: random.Rng) -> Text {
+  match rng.below(3) {
+    0 => "remove {pick(documents, edit rng)}"
+    else => "find {pick(tags, edit rng)}"
+  }
+}
 
 fn fault(client: Str, kinds: [Kind], edit rng: random.Rng) -> Text {
   request = kinds[rng.below(kinds.size)].name

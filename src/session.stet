@@ -1,6 +1,6 @@
 // The application's side of a transaction. It runs a client's steps, and holds back their writes
 // until the commit.
-import ./index { Document, Listing, index_entry }
+import ./index { Document, Listing, Scan, entry_at, in_order, index_entry }
 import ./terms { Change, ClientId, Read, RowId, Segment, Write }
 
 pub type Step =
@@ -9,35 +9,47 @@ pub type Step =
   | delete(RowId)
   | tag(Document, Segment)  // Sets the document's value, and moves its index entry to match.
   | remove(Document)        // Deletes the document and its index entry.
+  | find(Segment)           // Lists the documents that have an entry under the tag.
 
 // The row that the step names.
-pub fn Step.row(self) -> read RowId {
+pub fn Step.row(self) -> read RowId? {
   match self {
     :get(row) | :put(row, _) | :delete(row) => row
     :tag(document, _) | :remove(document) => document
+    :find(_) => none
   }
 }
 
 // What a step saw in a row, and who had put or deleted it.
 pub data Sighting { row: RowId, value: Text? = none, writer: ClientId? = none }
 
-pub type Action = read(RowId) | commit(List<Write>) | stop
+// The documents that a step found under a tag, in order.
+pub data Finding { tag: Segment, documents: List<Document> }
+
+pub type Observation = read(Sighting) | found(Finding)
+
+pub type Action = read(RowId) | scan(Segment) | commit(List<Write>) | stop
 
 pub type Session {
   pub readonly client: ClientId,
   steps: Deque<Step>,
-  snapshot: Map<RowId, Sighting> = Map(),  // The rows that have been read so far.
+  snapshot: Map<RowId, Sighting> = Map(),    // The rows that have been read so far.
+  lists: Map<Text, List<Document>> = Map(),  // The tags that have been scanned so far.
   pub readonly changes: Map<RowId, Change> = Map(),
-  pub readonly sightings: List<Sighting> = [],
+  own_entries: Map<Text, Map<RowId, Document>> = Map(),  // The entries among `changes`, by tag.
+  grouped_count: Size = 0,  // How many of `changes` that covers. Only `find` catches up.
+  pub readonly observations: List<Observation> = [],
   pub readonly script: ProofOnly<List<Step>>,  // All of its steps, including those that have run.
 }
   claim every step in @steps { @script.has(step) }
   claim every listing: Listing {
     if is_left_to_tag(listing, @script) { is_in_step(listing, @snapshot, @changes) }
   }
-  claim every sighting in @sightings {
-    @snapshot.get(sighting.row) == sighting
-      or (sighting.writer == @client and @changes.has(sighting.row))
+  claim every observation in @observations {
+    if observation is :read(sighting) {
+      @snapshot.get(sighting.row) == sighting
+        or (sighting.writer == @client and @changes.has(sighting.row))
+    }
   }
   claim every row, sighting in @snapshot { sighting.row == row }
   claim every method { @client == old @client and @script == old @script }
@@ -51,7 +63,7 @@ pub spec fn is_left_to_tag(listing: Listing, steps: [Step]) -> Bool {
 
 spec fn spares(step: Step, listing: Listing) -> Bool {
   match step {
-    :get(_) | :tag(_, _) | :remove(_) => true
+    :get(_) | :tag(_, _) | :remove(_) | :find(_) => true
     :put(row, _) | :delete(row) => row != listing.document and row != listing.entry
   }
 }
@@ -114,20 +126,20 @@ pub fn Session.new(client: ClientId, steps: [Step]) -> Session {
   Session { client, steps: Deque.of(copy steps), script: proof_only(steps) }
 }
 
-// Runs steps until one needs a row that hasn't been read, or there are none left.
+// Runs steps until one needs a row or a list that it doesn't have, or there are none left.
 pub fn Session.advance(edit self) -> Action {
   claim identical(@snapshot, old @snapshot)
   claim match result {
     :read(row) => not @knows(row)
+    :scan(tag) => not @lists.has(tag)
     :commit(writes) => @steps.is_empty() and @is_written_by(writes)
     :stop => @steps.is_empty() and @changes.is_empty()
   }
 
   while @steps.pop_front() is some(step) {
-    if step is :get(_) | :tag(_, _) | :remove(_) and not @knows(step.row()) {
-      needed = copy step.row()
+    if @needed_by(step) is some(action) {
       @steps.push_front(step)
-      return :read(needed)
+      return action
     }
 
     @run(step)
@@ -155,6 +167,21 @@ pub fn Session.learn(edit self, read: Read) {
   }
 }
 
+// Takes in the answer to a `scan` action.
+pub fn Session.learn_scan(edit self, scan: Scan) {
+  if not @lists.has(scan.tag) { @lists[scan.tag] = scan.documents }
+}
+
+// What the client has to ask for before the step can run.
+fn Session.needed_by(self, step: Step) -> Action? {
+  match step {
+    :get(row) if not @knows(row) => :read(row)
+    :tag(document, _) | :remove(document) if not @knows(document) => :read(document)
+    :find(tag) if not @lists.has(tag) => :scan(tag)
+    else => none
+  }
+}
+
 fn Session.knows(self, row: RowId) -> Bool { @changes.has(row) or @snapshot.has(row) }
 
 // A client sees its own last write to a row, and otherwise its snapshot.
@@ -169,22 +196,50 @@ fn Session.look(self, row: RowId) -> Sighting {
   Sighting { row, value: value_after(change), writer: @client }
 }
 
+// As with a row, the client's own write to an entry comes before its snapshot.
+fn Session.find(edit self, tag: Segment) -> Finding {
+  @group_own_entries()
+  var documents = @lists[tag].filter(document => not @changes.has(index_entry(tag, document)))
+  if @own_entries.get(tag) is some(own) {
+    for row, document in own {
+      if @changes[row] is :put(_) { documents.push(document) }
+    }
+  }
+
+  Finding { tag, documents: in_order(documents) }
+}
+
+fn Session.group_own_entries(edit self) {
+  while @grouped_count < @changes.size {
+    row = @changes.key_at(@grouped_count)
+    if entry_at(row) is some(entry) {
+      @own_entries.get_or_insert(entry.tag, Map())[row] = entry.document
+    }
+
+    @grouped_count += 1
+  }
+}
+
 fn Session.run(edit self, step: Step) {
   proved require @script.has(step)
 
   match step {
-    :get(row) => @sightings.push(@look(row))
+    :get(row) => @observations.push(:read(@look(row)))
     :put(row, value) => @changes[row] = :put(value)
     :delete(row) => @changes[row] = :delete
     :tag(document, tag) => {
       before = @look(document)
       @set_tag(document, tag)
-      @sightings.push(before)
+      @observations.push(:read(before))
     }
     :remove(document) => {
       before = @look(document)
       if before.value is not none { @set_tag(document, none) }
-      @sightings.push(before)
+      @observations.push(:read(before))
+    }
+    :find(tag) => {
+      finding = @find(tag)
+      @observations.push(:found(finding))
     }
   }
 }

@@ -13,13 +13,13 @@ test "a session that only reads has nothing to commit, and reads each row once" 
   session.learn(read_of("red"))
   expect session.advance() == :stop
   sighting = Sighting { row: document, value: "red", writer: 7 }
-  expect session.sightings == [sighting, sighting]
+  expect session.observations == [:read(sighting), :read(sighting)]
 }
 
 test "a session sees its own writes, and commits only the last to each row" {
   var session = Session.new(0, [:put(document, "red"), :get(document), :delete(document)])
   expect session.advance() == :commit([Write { row: document, change: :delete }])
-  expect session.sightings == [Sighting { row: document, value: "red", writer: 0 }]
+  expect session.observations == [:read(Sighting { row: document, value: "red", writer: 0 })]
 }
 
 test "a new tag moves the index entry, and the document is the deciding row" {
@@ -63,4 +63,28 @@ test "remove writes nothing if the document is empty" {
   var session = Session.new(0, [:remove(document)])
   session.learn(Read { row: document, at: 3, found: none })
   expect session.advance() == :stop
+}
+
+fn doc(name: Str) -> Document { RowId { shard: "docs", name } }
+
+test "a session scans a tag once, and each find counts its own writes so far" {
+  var session = Session.new(0, [
+    :put(index_entry("red", doc("3")), "x"),
+    :find("red"),
+    :delete(index_entry("red", doc("2"))),
+    :delete(index_entry("red", doc("3"))),
+    :put(index_entry("red", doc("4")), "x"),
+    :put(index_entry("red", doc("1")), "x"),
+    :put(index_entry("reddish", doc("5")), "x"),
+    :put(RowId { shard: "index", name: "red/junk" }, "x"),
+    :put(RowId { shard: "other", name: "red/docs/6" }, "x"),
+    :find("red"),
+  ])
+  expect session.advance() == :scan("red")
+  session.learn_scan(Scan { tag: "red", at: 3, documents: [doc("2"), doc("4")] })
+  expect session.advance() is :commit(_)
+  expect session.observations == [
+    :found(Finding { tag: "red", documents: [doc("2"), doc("3"), doc("4")] }),
+    :found(Finding { tag: "red", documents: [doc("1"), doc("4")] }),
+  ]
 }

@@ -86,7 +86,7 @@ pub proof fn documents_agree_with_the_index(
 // Unless it's the client's own write, what a step saw is one of the reads that guarantees.stet is
 // about.
 pub proof fn steps_see_what_was_read(simulation: Simulation, id: ClientId, sighting: Sighting) {
-  require id < simulation.hosts.size, simulation.hosts[id].session.sightings.has(sighting)
+  require id < simulation.hosts.size, simulation.hosts[id].session.observations.has(:read(sighting))
   claim (any read in simulation.cluster.clients[id].reads { shows(sighting, read) })
     or (sighting.writer == id and simulation.hosts[id].session.changes.has(sighting.row))
 }
@@ -184,8 +184,10 @@ fn Simulation.run_application(edit self, client: ClientId) {
   if @cluster.clients[client].phase is not :open(_) { return }
   edit session = @hosts[client].session
   if @cluster.clients[client].reads.last() is some(read) { session.learn(read) }
+  if @cluster.clients[client].scans.last() is some(scan) { session.learn_scan(scan) }
   match session.advance() {
     :read(row) => @cluster.read(client, row)
+    :scan(tag) => @cluster.scan(client, tag)
     :commit(writes) => @cluster.commit(client, writes)
     :stop => {}
   }

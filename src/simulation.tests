@@ -17,7 +17,7 @@ fn Simulation.outcome(self, client: ClientId) -> Outcome? {
 }
 
 fn Simulation.seen_by(self, client: ClientId) -> Text {
-  @hosts[client].session.sightings.map(sighting => copy sighting.value else "-").join(" ")
+  model.sightings(@hosts[client].session).map(sighting => copy sighting.value else "-").join(" ")
 }
 
 fn Simulation.resolvers(self, client: ClientId) -> Text {
@@ -263,7 +263,7 @@ fn indexed_documents(scenario: Scenario) -> List<RowId> {
   steps = scenario.scripts.flat_map(script => copy script.steps)
   tagged = steps.filter_map(step => if step is :tag(row, _) { copy row } else { none })
   tagged.filter(document => steps.all(step => match step {
-    :get(_) | :tag(_, _) | :remove(_) => true
+    :get(_) | :tag(_, _) | :remove(_) | :find(_) => true
     :put(row, _) | :delete(row) => row != document and tag_listing(row, document) is none
   }))
 }
@@ -360,7 +360,7 @@ test "each client that doesn't crash reaches its end" (seed: Int) {
     // Whether some steps write depends on what they read. report.tests checks that they do.
     has_written = not simulation.hosts[id].session.changes.is_empty()
     if script.steps.any(step => step is :put(_, _) | :delete(_) | :tag(_, _)) { expect has_written }
-    if script.steps.all(step => step is :get(_)) { expect not has_written }
+    if script.steps.all(step => step is :get(_) | :find(_)) { expect not has_written }
     if not has_written {
       expect phase is :open(_)
     } else {
