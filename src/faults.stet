@@ -1,6 +1,6 @@
 // Mishaps that a scenario aims at one client.
 import ./messages { Request }
-import ./terms { RowId }
+import ./terms { RowId, Segment }
 
 // A request's kind, as a scenario names it.
 pub type Kind = begin | read | scan | write | stamp | consult | commit | rollback | finish
@@ -11,8 +11,9 @@ pub type Effect =
   | delay(Duration)
   | repeat(Duration)  // A second copy arrives this much later.
 
-// Applies to each request of this kind, including retries, and only to this row if one is named.
-pub data Fault { effect: Effect, kind: Kind, row: RowId? = none }
+// Applies to each request of this kind, including retries. If it names a row, or a tag to scan, it
+// applies to that one alone.
+pub data Fault { effect: Effect, kind: Kind, row: RowId? = none, tag: Segment? = none }
 
 pub table kind_of(request: Request) -> Kind {
   :oracle(:begin)                    => :begin
@@ -32,6 +33,7 @@ pub fn effects_on(request: Request, faults: [Fault]) -> List<Effect> {
 
 fn Fault.applies_to(self, request: Request) -> Bool {
   if @kind != kind_of(request) { return false }
+  if @tag is some(named) { return request is :scan(tag, _) and tag == named }
   wanted = @row else return true
   request is :row(row, _) and row == wanted
 }

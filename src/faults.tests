@@ -36,3 +36,13 @@ test "a fault that names a row applies to that row alone, and one that doesn't t
     }
   }
 }
+
+test "a fault on scan applies to the tag that it names or to all, and no other kind applies" {
+  (effect, kind) = (Effect.delay(5ms), each(Kind.all))
+  expected: List<Effect> = if kind == :scan { [effect] } else { [] }
+  expect effects_on(:scan("red", 1), [Fault { effect, kind }]) == expected
+
+  named = Fault { effect, kind: :scan, tag: "red" }
+  expect effects_on(:scan("red", 1), [named]) == [effect]
+  expect effects_on(:scan(each("re", "reddish", "blue"), 1), [named]).is_empty()
+}

@@ -389,6 +389,42 @@ test "find clears its own tag's leftovers, and no others" with scenarios {
     """)
 }
 
+test "a late scan still lists its snapshot, and a fault on read doesn't touch it" with scenarios {
+  scenario = """
+    client ann at 0: tag d/1 red
+    client cy at 50: find red; find blue; put e/1 done
+    client bob at 55: tag d/1 blue
+    delay cy scan red by 60
+    delay cy scan blue by 10
+    delay cy read by 500
+    """
+  expect_report(scenario, """
+    ann: committed, completed by ann
+      began at t1
+      read d/1: empty
+      d/1 decided by ann at 11ms: committed at t2
+      index/red/d/1 finished by ann at 13ms
+    cy: committed, completed by cy
+      began at t3
+      found red: d/1
+      found blue: nothing
+      e/1 decided by cy at 131ms: committed at t6
+    bob: committed, completed by bob
+      began at t4
+      read d/1 = red, from ann
+      d/1 decided by bob at 68ms: committed at t5
+      index/red/d/1 finished by bob at 70ms
+      index/blue/d/1 finished by bob at 72ms
+
+    Rows at the end:
+      d/1 = blue
+      e/1 = done
+      index/blue/d/1 = listed
+
+    3 committed, 0 rolled back, 0 undecided, 0 crashed early, 0 read only
+    """)
+}
+
 test "the trace of a scan that meets a leftover" with scenarios {
   scenario = """
     latency 1 to 1

@@ -19,7 +19,7 @@ pub table Problem | message: Str {
   bad_crash       | "expected `crash CLIENT before REQUEST` or `crash CLIENT after REQUEST`"
   bad_delay       | "expected `delay CLIENT REQUEST by TIME`"
   bad_repeat      | "expected `repeat CLIENT REQUEST after TIME`"
-  bad_request     | "expected begin or stamp, or else read, write, consult, commit, rollback or finish, and perhaps a row"
+  bad_request     | "expected begin or stamp, or scan and perhaps a tag, or else read, write, consult, commit, rollback or finish, and perhaps a row"
   bad_time        | "expected a time in milliseconds, from 0 to 4294967295"
   bad_seed        | "expected `seed NUMBER`"
   bad_lease       | "expected `lease TIME`"
@@ -32,12 +32,13 @@ pub table Problem | message: Str {
   unprintable     | "the line has a control character"
   unnamed_shard   | "no step names a row on this shard"
   unnamed_row     | "no step names this row"
+  unscanned_tag   | "no step scans this tag"
 }
 
 pub data BadLine { number: Int, problem: Problem }
 
 // What an outage or a fault is aimed at.
-type Target = shard(Text) | row(RowId)
+type Target = shard(Text) | row(RowId) | tag(Segment)
 
 type Parser {
   scenario: Scenario = Scenario {},
@@ -127,11 +128,13 @@ fn Parser.add_fault(edit self, name: Str, effect: Effect, request: [Str]) {
   kind = Kind.from_name(word) else fail Problem.bad_request
   fault = match request {
     [_] => Fault { effect, kind }
+    [_, tag] if kind is :scan => Fault { effect, kind, tag: parse_tag(tag) }
     [_, row] if kind is not :begin | :stamp => Fault { effect, kind, row: parse_row(row) }
     else => fail Problem.bad_request
   }
 
   if fault.row is some(row) { @targets.push((@line_number, :row(row))) }
+  if fault.tag is some(tag) { @targets.push((@line_number, :tag(tag))) }
   @scenario.scripts[client].faults.push(fault)
 }
 
@@ -145,7 +148,7 @@ fn Parser.add_outage(edit self, server: Server, first: Str, last: Str) {
 // Refuses the first target that no request could go to. Any client's steps count, since one that
 // meets a leftover asks the holder's deciding row. Which entries a `tag` writes depends on the run.
 fn Parser.check_targets(self) {
-  var rows = Set<RowId>(), shards = Set<Text>(), uses_index = false
+  var rows = Set<RowId>(), shards = Set<Text>(), tags = Set<Text>(), uses_index = false
   for script in @scenario.scripts {
     for step in script.steps {
       if step.row() is some(row) {
@@ -153,6 +156,7 @@ fn Parser.check_targets(self) {
         shards.add(row.shard)
       }
 
+      if step is :find(tag) { tags.add(tag) }
       if step is :tag(_, _) | :remove(_) | :find(_) { uses_index = true }
     }
   }
@@ -164,6 +168,7 @@ fn Parser.check_targets(self) {
       :row(row) => if not rows.has(row) and not (uses_index and row.shard == index_shard) {
         fail BadLine { number, problem: :unnamed_row }
       }
+      :tag(tag) => if not tags.has(tag) { fail BadLine { number, problem: :unscanned_tag } }
     }
   }
 }

@@ -155,6 +155,10 @@ test problem_in {
   "crash ann before read a/2"          => :unnamed_row
   "crash ann before read b/1"          => :unnamed_row
   "crash ann before write a/1"         => none
+  "crash ann before scan"              => none
+  "crash ann before scan red"          => :unscanned_tag
+  "crash ann before scan a/1"          => :bad_tag
+  "crash ann before scan red blue"     => :bad_request
   "seed x"                             => :bad_seed
   "seed"                               => :bad_seed
   "latency 3 to 2"                     => :bad_latency
@@ -167,27 +171,40 @@ data Place { shard: ShardName, is_long: Bool }
 
 fn Place.row(self) -> Text { "{@shard.name}/{if @is_long { "11" } else { "1" }}" }
 
+type Color = red | reddish
 type Verb = get | put | delete | tag | remove
 type Mishap = crash_before | crash_after | delay | repeat
 
 // Any of these can follow the line of a client named ann.
-type Line = client(Verb, Place) | fault(Mishap, Place?) | outage(ShardName?) | comment | nonsense
+type Line =
+  | client(Verb, Place)
+  | finder(Color)
+  | fault(Mishap, Place?)
+  | scan_fault(Mishap, Color?)
+  | outage(ShardName?)
+  | comment
+  | nonsense
+
+fn fault_text(mishap: Mishap, request: Str) -> Text {
+  match mishap {
+    :crash_before => "crash ann before {request}"
+    :crash_after => "crash ann after {request}"
+    :delay => "delay ann {request} by 5"
+    :repeat => "repeat ann {request} after 5"
+  }
+}
 
 fn line_text(line: Line, number: Int) -> Text {
   match line {
     :client(verb, place) => {
-      value = if verb is :put | :tag { " x" } else { "" }
+      value = if verb is :put | :tag { " red" } else { "" }
       "client c{number} at 0: get own/1; {verb.name} {place.row()}{value}"
     }
-    :fault(mishap, place) => {
-      request = if place is some(named) { "consult {named.row()}" } else { "consult" }
-      match mishap {
-        :crash_before => "crash ann before {request}"
-        :crash_after => "crash ann after {request}"
-        :delay => "delay ann {request} by 5"
-        :repeat => "repeat ann {request} after 5"
-      }
-    }
+    :finder(color) => "client c{number} at 0: find {color.name}"
+    :fault(mishap, some(place)) => fault_text(mishap, "consult {place.row()}")
+    :fault(mishap, none) => fault_text(mishap, "consult")
+    :scan_fault(mishap, some(color)) => fault_text(mishap, "scan {color.name}")
+    :scan_fault(mishap, none) => fault_text(mishap, "scan")
     :outage(some(shard)) => "down shard {shard.name} from 0 to 50"
     :outage(none) => "down oracle from 0 to 50"
     :comment => "# client bob at 0: tag doc/1 x"
@@ -203,9 +220,10 @@ fn first_refused(lines: [Line]) -> Int? {
   if bad is not none { return bad }
 
   places = lines.filter_map(line => if line is :client(_, place) { place } else { none })
-  uses_index = lines.any(line => line is :client(:tag | :remove, _))
+  uses_index = lines.any(line => line is :client(:tag | :remove, _) | :finder(_))
   lines.find_where(line => match line {
     :fault(_, some(place)) => not (places.has(place) or (uses_index and place.shard == :index))
+    :scan_fault(_, some(color)) => not lines.has(:finder(color))
     :outage(some(shard)) =>
       not (places.any(place => place.shard == shard) or (uses_index and shard == :index))
     else => false
@@ -219,7 +237,7 @@ fn refused_line(lines: [Line]) -> Int? {
   none
 }
 
-test "a mishap is refused just if no step names its row or shard" (drawn: List<Line>) {
+test "a mishap is refused just if no step names its row, tag or shard" (drawn: List<Line>) {
   // Dropping each refused line in turn reaches the later ones, and ends with a good scenario.
   var lines = copy drawn
   loop {
@@ -233,9 +251,14 @@ test "a mishap that's aimed at any request of a run is accepted" (seed: Int) {
   run = samples.run(seed)
   for passage in run.trace {
     :request(client, request) = passage.message else continue
-    :row(row, _) = request else continue
-    text.add("delay {run.scenario.scripts[client].name} {kind_of(request).name} {row} by 1\n")
-    text.add("down shard {row.shard} from 0 to 1\n")
+    (target, shard) = match request {
+      :oracle(_) => continue
+      :row(row, _) => ("{row}", "{row.shard}")
+      :scan(tag, _) => ("{tag}", "index")
+    }
+
+    text.add("delay {run.scenario.scripts[client].name} {kind_of(request).name} {target} by 1\n")
+    text.add("down shard {shard} from 0 to 1\n")
   }
 
   expect parse(text) succeeds

@@ -39,6 +39,7 @@ pub fn scenario_text(seed: Int) -> Text {
 
     text.add("client c{client} {start}: {steps.join("; ")}\n")
     for _ in 0..rng.below(3) { text.add("{fault("c{client}", other_kinds, edit rng)}\n") }
+    if query_rng.chance(0.3) { text.add("{fault("c{client}", [:scan], edit query_rng)}\n") }
     time += rng.below(80)
   }
 
