@@ -425,6 +425,132 @@ test "a late scan still lists its snapshot, and a fault on read doesn't touch it
     """)
 }
 
+test "retag leaves a stale entry alone, and misses a document that's listed later" with scenarios {
+  scenario = """
+    client ann at 0: tag d/1 red; tag d/2 red; put d/2 green
+    client bob at 100: retag red blue
+    client cy at 101: tag d/3 red
+    client dee afterward: find red; find blue
+    """
+  expect_report(scenario, """
+    ann: committed, completed by ann
+      began at t1
+      read d/1: empty
+      read d/2: empty
+      d/1 decided by ann at 17ms: committed at t2
+      index/red/d/1 finished by ann at 19ms
+      d/2 finished by ann at 21ms
+      index/red/d/2 finished by ann at 23ms
+    bob: committed, completed by bob
+      began at t3
+      found red: d/1, d/2
+      read d/1 = red, from ann
+      read d/2 = green, from ann
+      d/1 decided by bob at 117ms: committed at t6
+      index/red/d/1 finished by bob at 119ms
+      index/blue/d/1 finished by bob at 121ms
+    cy: committed, completed by cy
+      began at t4
+      read d/3: empty
+      d/3 decided by cy at 112ms: committed at t5
+      index/red/d/3 finished by cy at 114ms
+    dee: read only
+      began at t7
+      found red: d/2, d/3
+      found blue: d/1
+
+    Rows at the end:
+      d/1 = blue
+      d/2 = green
+      d/3 = red
+      index/blue/d/1 = listed
+      index/red/d/2 = listed
+      index/red/d/3 = listed
+
+    3 committed, 0 rolled back, 0 undecided, 0 crashed early, 1 read only
+    """)
+}
+
+test "a retag that conflicts over one document moves none" with scenarios {
+  scenario = """
+    client ann at 0: tag d/1 red; tag d/2 red
+    client bob at 100: retag red blue
+    client cy at 103: remove d/2
+    client dee afterward: find red; find blue
+    """
+  expect_report(scenario, """
+    ann: committed, completed by ann
+      began at t1
+      read d/1: empty
+      read d/2: empty
+      d/1 decided by ann at 17ms: committed at t2
+      index/red/d/1 finished by ann at 19ms
+      d/2 finished by ann at 21ms
+      index/red/d/2 finished by ann at 23ms
+    bob: rolled back, completed by bob
+      began at t3
+      found red: d/1, d/2
+      read d/1 = red, from ann
+      read d/2 = red, from ann
+      gave up: an overlapping transaction had committed d/2
+      d/1 decided by bob at 117ms: rolled back
+      index/red/d/1 finished by bob at 119ms
+      index/blue/d/1 finished by bob at 121ms
+    cy: committed, completed by cy
+      began at t4
+      read d/2 = red, from ann
+      d/2 decided by cy at 114ms: committed at t5
+      index/red/d/2 finished by cy at 116ms
+    dee: read only
+      began at t6
+      found red: d/1
+      found blue: nothing
+
+    Rows at the end:
+      d/1 = red
+      index/red/d/1 = listed
+
+    2 committed, 1 rolled back, 0 undecided, 0 crashed early, 1 read only
+    """)
+}
+
+test "with a retag, a mishap may name the document of an entry that was put" with scenarios {
+  scenario = """
+    down shard e from 0 to 10
+    client ann at 0: put index/red/e/9 listed
+    client bob at 50: retag red blue
+    client cy at 60: find green
+    crash bob before read e/9
+    crash cy after scan
+    """
+  expect_report(scenario, """
+    ann: committed, completed by ann
+      began at t1
+      index/red/e/9 decided by ann at 7ms: committed at t2
+    bob: crashed early
+      began at t3
+      found red: e/9
+      crashed at 54ms
+    cy: crashed early
+      began at t4
+      crashed at 62ms
+
+    Rows at the end:
+      index/red/e/9 = listed
+
+    1 committed, 0 rolled back, 0 undecided, 2 crashed early, 0 read only
+    """)
+}
+
+test "a fault on a tag that no step scans is refused" with scenarios {
+  scenario = """
+    client ann at 0: retag red blue
+    delay ann scan red by 5
+    delay ann scan blue by 5
+    """
+  expect_refusal(scenario, "line 3: no step scans this tag")
+}
+
 test "the trace of a scan that meets a leftover" with scenarios {
   scenario = """
     latency 1 to 1

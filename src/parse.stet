@@ -1,6 +1,6 @@
 // Reads a scenario from its text. README.md describes the format.
 import ./faults { Effect, Fault, Kind }
-import ./index { Document, index_shard }
+import ./index { Document, entry_at, index_shard }
 import ./network { Latency, Loss, Outage, Percent, Server }
 import ./scenario { Scenario, Script, Start }
 import ./session { Step }
@@ -10,7 +10,7 @@ pub table Problem | message: Str {
   unknown_line    | "expected client, crash, delay, repeat, seed, lease, latency, lose, duplicate, stall or down"
   bad_client      | "expected `client NAME at TIME: STEPS` or `client NAME afterward: STEPS`"
   repeated_client | "there's already a client with this name"
-  bad_step        | "expected `get ROW`, `put ROW VALUE`, `delete ROW`, `tag ROW TAG`, `remove ROW` or `find TAG`"
+  bad_step        | "expected `get ROW`, `put ROW VALUE`, `delete ROW`, `tag ROW TAG`, `remove ROW`, `find TAG` or `retag OLD NEW`"
   bad_row         | "expected a row as SHARD/NAME"
   bad_tag         | "a tag can't contain a slash"
   bad_document    | "a row on the index shard can't be tagged"
@@ -39,6 +39,14 @@ pub data BadLine { number: Int, problem: Problem }
 
 // What an outage or a fault is aimed at.
 type Target = shard(Text) | row(RowId) | tag(Segment)
+
+// What a scenario's steps could send a request about.
+data Named {
+  rows: Set<RowId> = Set(),
+  shards: Set<Text> = Set(),
+  tags: Set<Text> = Set(),
+  has_whole_index: Bool = false,  // Which entries a step uses depends on the run.
+}
 
 type Parser {
   scenario: Scenario = Scenario {},
@@ -145,31 +153,49 @@ fn Parser.add_outage(edit self, server: Server, first: Str, last: Str) {
   @scenario.network.outages.push(outage)
 }
 
-// Refuses the first target that no request could go to. Any client's steps count, since one that
-// meets a leftover asks the holder's deciding row. Which entries a `tag` writes depends on the run.
+// Refuses the first target that no request could go to.
 fn Parser.check_targets(self) {
-  var rows = Set<RowId>(), shards = Set<Text>(), tags = Set<Text>(), uses_index = false
-  for script in @scenario.scripts {
+  named = named_by(@scenario.scripts)
+  for (number, target) in @targets {
+    if named.problem_with(target) is some(problem) { fail BadLine { number, problem } }
+  }
+}
+
+// Any client's steps count, since one that meets a leftover asks the holder's deciding row.
+fn named_by(scripts: [Script]) -> Named {
+  var named = Named {}
+  has_retag = scripts.any(script => script.steps.any(step => step is :retag(_, _)))
+  for script in scripts {
     for step in script.steps {
-      if step.row() is some(row) {
-        rows.add(row)
-        shards.add(row.shard)
+      if step.row() is some(row) { named.add_row(row) }
+      if step is :find(tag) | :retag(tag, _) { named.tags.add(tag) }
+      if step is not :get(_) | :put(_, _) | :delete(_) {
+        named.shards.add(index_shard)
+        named.has_whole_index = true
       }
 
-      if step is :find(tag) { tags.add(tag) }
-      if step is :tag(_, _) | :remove(_) | :find(_) { uses_index = true }
+      // A `retag` reads each document that's listed, even by hand.
+      if has_retag and step is :put(row, _) and entry_at(row) is some(entry) {
+        named.add_row(entry.document)
+      }
     }
   }
 
-  if uses_index { shards.add(index_shard) }
-  for (number, target) in @targets {
-    match target {
-      :shard(name) => if not shards.has(name) { fail BadLine { number, problem: :unnamed_shard } }
-      :row(row) => if not rows.has(row) and not (uses_index and row.shard == index_shard) {
-        fail BadLine { number, problem: :unnamed_row }
-      }
-      :tag(tag) => if not tags.has(tag) { fail BadLine { number, problem: :unscanned_tag } }
-    }
+  named
+}
+
+fn Named.add_row(edit self, row: RowId) {
+  @rows.add(row)
+  @shards.add(row.shard)
+}
+
+fn Named.problem_with(self, target: Target) -> Problem? {
+  match target {
+    :shard(name) if not @shards.has(name) => :unnamed_shard
+    :row(row) if not @rows.has(row) and not (@has_whole_index and row.shard == index_shard) =>
+      :unnamed_row
+    :tag(tag) if not @tags.has(tag) => :unscanned_tag
+    else => none
   }
 }
 
@@ -185,6 +211,7 @@ fn parse_step(text: Str) -> Step {
     }
     ["remove", row] => :remove(Document.of(parse_row(row)) else fail Problem.bad_removal)
     ["find", tag] => :find(parse_tag(tag))
+    ["retag", from, to] => :retag(parse_tag(from), parse_tag(to))
     else => fail Problem.bad_step
   }
 }

@@ -122,6 +122,9 @@ test problem_in {
   "client bob at 0: remove a/1 x"      => :bad_step
   "client bob at 0: find x/y"          => :bad_tag
   "client bob at 0: find"              => :bad_step
+  "client bob at 0: retag x/y z"       => :bad_tag
+  "client bob at 0: retag z x/y"       => :bad_tag
+  "client bob at 0: retag x"           => :bad_step
   "client bob at 0: put index/1 x"     => none
   "client bob at 0: delete index/1"    => none
   "client bob at -1: get a/1"          => :bad_time
@@ -179,6 +182,8 @@ type Mishap = crash_before | crash_after | delay | repeat
 type Line =
   | client(Verb, Place)
   | finder(Color)
+  | retagger(Color, Color)
+  | entry_user(Verb, Place)  // Names the place's entry.
   | fault(Mishap, Place?)
   | scan_fault(Mishap, Color?)
   | outage(ShardName?)
@@ -201,6 +206,11 @@ fn line_text(line: Line, number: Int) -> Text {
       "client c{number} at 0: get own/1; {verb.name} {place.row()}{value}"
     }
     :finder(color) => "client c{number} at 0: find {color.name}"
+    :retagger(from, to) => "client c{number} at 0: retag {from.name} {to.name}"
+    :entry_user(verb, place) => {
+      value = if verb is :put | :tag { " red" } else { "" }
+      "client c{number} at 0: {verb.name} index/red/{place.row()}{value}"
+    }
     :fault(mishap, some(place)) => fault_text(mishap, "consult {place.row()}")
     :fault(mishap, none) => fault_text(mishap, "consult")
     :scan_fault(mishap, some(color)) => fault_text(mishap, "scan {color.name}")
@@ -215,17 +225,27 @@ fn line_text(line: Line, number: Int) -> Text {
 // Returns the position of the line that has to be refused.
 fn first_refused(lines: [Line]) -> Int? {
   bad = lines.find_where(
-    line => line is :nonsense | :client(:tag | :remove, Place { shard: :index, .. })
+    line => line is :nonsense
+      | :client(:tag | :remove, Place { shard: :index, .. })
+      | :entry_user(:tag | :remove, _)
   )
   if bad is not none { return bad }
 
-  places = lines.filter_map(line => if line is :client(_, place) { place } else { none })
-  uses_index = lines.any(line => line is :client(:tag | :remove, _) | :finder(_))
+  has_retag = lines.any(line => line is :retagger(_, _))
+  places = lines.filter_map(line => match line {
+    :client(_, place) => place
+    :entry_user(:put, place) if has_retag and place.shard != :index => place
+    else => none
+  })
+
+  names_entry = lines.any(line => line is :entry_user(_, _))
+  uses_index = lines.any(line => line is :client(:tag | :remove, _) | :finder(_) | :retagger(_, _))
   lines.find_where(line => match line {
     :fault(_, some(place)) => not (places.has(place) or (uses_index and place.shard == :index))
-    :scan_fault(_, some(color)) => not lines.has(:finder(color))
-    :outage(some(shard)) =>
-      not (places.any(place => place.shard == shard) or (uses_index and shard == :index))
+    :scan_fault(_, some(color)) =>
+      not lines.any(other => other is :finder(tag) | :retagger(tag, _) and tag == color)
+    :outage(some(shard)) => not (places.any(place => place.shard == shard)
+      or ((uses_index or names_entry) and shard == :index))
     else => false
   })
 }
@@ -262,4 +282,16 @@ test "a mishap that's aimed at any request of a run is accepted" (seed: Int) {
   }
 
   expect parse(text) succeeds
+}
+
+test "the document of an entry is only named by a put, and only if there's a retag" {
+  (step, other) =
+    (each("put index/red/e/9 x", "delete index/red/e/9"), each("retag a b", "find red"))
+  mishap = each("down shard e from 0 to 1", "crash ann before read e/9")
+  text = "client ann at 0: {step}\n{mishap}\nclient bob at 0: {other}"
+  if step.starts_with("put") and other.starts_with("retag") {
+    expect parse(text) succeeds
+  } else {
+    expect parse(text) fails BadLine { number: 2, .. }
+  }
 }

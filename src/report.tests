@@ -15,12 +15,12 @@ fn play(script: Script, snapshot: Map<Text, Cell>) -> Effects {
   writer = script.name
   for step in script.steps {
     match step {
-      :get(row) => lines.push(read_line(row, writes.get("{row}") else snapshot.get("{row}")))
+      :get(row) => lines.push(read_line("{row}", writes.get("{row}") else snapshot.get("{row}")))
       :put(row, value) => writes["{row}"] = Cell { value, writer }
       :delete(row) => writes["{row}"] = Cell { value: none, writer }
       :tag(row, tag) => {
         before: Cell? = copy writes.get("{row}") else snapshot.get("{row}")
-        lines.push(read_line(row, before))
+        lines.push(read_line("{row}", before))
         writes["{row}"] = Cell { value: tag, writer }
         if before?.value is some(value) and not value.has('/') {
           writes["index/{value}/{row}"] = Cell { value: none, writer }
@@ -30,19 +30,31 @@ fn play(script: Script, snapshot: Map<Text, Cell>) -> Effects {
       }
       :remove(row) => {
         before: Cell? = copy writes.get("{row}") else snapshot.get("{row}")
-        lines.push(read_line(row, before))
+        lines.push(read_line("{row}", before))
         value = before?.value else continue
         writes["{row}"] = Cell { value: none, writer }
         if not value.has('/') { writes["index/{value}/{row}"] = Cell { value: none, writer } }
       }
       :find(tag) => lines.push(found_line(tag, listed(tag, snapshot, writes)))
+      :retag(from, to) => {
+        documents = listed(from, snapshot, writes)
+        lines.push(found_line(from, documents))
+        for row in documents {
+          before: Cell? = copy writes.get(row) else snapshot.get(row)
+          lines.push(read_line(row, before))
+          if before?.value != from { continue }
+          writes[row] = Cell { value: to, writer }
+          writes["index/{from}/{row}"] = Cell { value: none, writer }
+          writes["index/{to}/{row}"] = Cell { value: "listed", writer }
+        }
+      }
     }
   }
 
   Effects { read_lines: lines, writes }
 }
 
-fn read_line(row: RowId, seen: Cell?) -> Text {
+fn read_line(row: Str, seen: Cell?) -> Text {
   cell = seen else return "read {row}: empty"
   value = cell.value else return "read {row}: deleted by {cell.writer}"
   "read {row} = {value}, from {cell.writer}"

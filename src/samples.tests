@@ -75,8 +75,9 @@ fn step(plain: [Text], edit rng: random.Rng) -> Text {
 
 // These often write nothing, so they come on top of the other steps, which keep the run busy.
 fn query(edit rng: random.Rng) -> Text {
-  match rng.below(3) {
+  match rng.below(4) {
     0 => "remove {pick(documents, edit rng)}"
+    1 => "retag {pick(tags, edit rng)} {pick(tags, edit rng)}"
     else => "find {pick(tags, edit rng)}"
   }
 }

@@ -8,15 +8,19 @@ pub type Step =
   | put(RowId, Text)
   | delete(RowId)
   | tag(Document, Segment)  // Sets the document's value, and moves its index entry to match.
-  | remove(Document)        // Deletes the document and its index entry.
-  | find(Segment)           // Lists the documents that have an entry under the tag.
+  | remove(Document)  // Deletes the document and its index entry.
+  | find(Segment)  // Lists the documents that have an entry under the tag.
+  | retag(from: Segment, to: Segment)  // Finds the first tag, and moves each document that has it.
+
+// A `retag` leaves a `move` to do for each document that it finds.
+type Task = step(Step) | move(Document, from: Segment, to: Segment)
 
 // The row that the step names.
 pub fn Step.row(self) -> read RowId? {
   match self {
     :get(row) | :put(row, _) | :delete(row) => row
     :tag(document, _) | :remove(document) => document
-    :find(_) => none
+    :find(_) | :retag(_, _) => none
   }
 }
 
@@ -32,7 +36,7 @@ pub type Action = read(RowId) | scan(Segment) | commit(List<Write>) | stop
 
 pub type Session {
   pub readonly client: ClientId,
-  steps: Deque<Step>,
+  tasks: Deque<Task>,
   snapshot: Map<RowId, Sighting> = Map(),    // The rows that have been read so far.
   lists: Map<Text, List<Document>> = Map(),  // The tags that have been scanned so far.
   pub readonly changes: Map<RowId, Change> = Map(),
@@ -41,7 +45,9 @@ pub type Session {
   pub readonly observations: List<Observation> = [],
   pub readonly script: ProofOnly<List<Step>>,  // All of its steps, including those that have run.
 }
-  claim every step in @steps { @script.has(step) }
+  claim every task in @tasks {
+    if task is :step(step) { @script.has(step) }
+  }
   claim every listing: Listing {
     if is_left_to_tag(listing, @script) { is_in_step(listing, @snapshot, @changes) }
   }
@@ -63,7 +69,7 @@ pub spec fn is_left_to_tag(listing: Listing, steps: [Step]) -> Bool {
 
 spec fn spares(step: Step, listing: Listing) -> Bool {
   match step {
-    :get(_) | :tag(_, _) | :remove(_) | :find(_) => true
+    :get(_) | :tag(_, _) | :remove(_) | :find(_) | :retag(_, _) => true
     :put(row, _) | :delete(row) => row != listing.document and row != listing.entry
   }
 }
@@ -123,7 +129,7 @@ pub fn value_after(change: Change) -> Text? {
 }
 
 pub fn Session.new(client: ClientId, steps: [Step]) -> Session {
-  Session { client, steps: Deque.of(copy steps), script: proof_only(steps) }
+  Session { client, tasks: Deque.of(steps.map(step => Task.step(step))), script: proof_only(steps) }
 }
 
 // Runs steps until one needs a row or a list that it doesn't have, or there are none left.
@@ -132,17 +138,20 @@ pub fn Session.advance(edit self) -> Action {
   claim match result {
     :read(row) => not @knows(row)
     :scan(tag) => not @lists.has(tag)
-    :commit(writes) => @steps.is_empty() and @is_written_by(writes)
-    :stop => @steps.is_empty() and @changes.is_empty()
+    :commit(writes) => @tasks.is_empty() and @is_written_by(writes)
+    :stop => @tasks.is_empty() and @changes.is_empty()
   }
 
-  while @steps.pop_front() is some(step) {
-    if @needed_by(step) is some(action) {
-      @steps.push_front(step)
+  while @tasks.pop_front() is some(task) {
+    if @needed_by(task) is some(action) {
+      @tasks.push_front(task)
       return action
     }
 
-    @run(step)
+    match task {
+      :step(step) => @run(step)
+      :move(document, from, to) => @move(document, from, to)
+    }
   }
 
   if @changes.is_empty() { return :stop }
@@ -172,12 +181,12 @@ pub fn Session.learn_scan(edit self, scan: Scan) {
   if not @lists.has(scan.tag) { @lists[scan.tag] = scan.documents }
 }
 
-// What the client has to ask for before the step can run.
-fn Session.needed_by(self, step: Step) -> Action? {
-  match step {
-    :get(row) if not @knows(row) => :read(row)
-    :tag(document, _) | :remove(document) if not @knows(document) => :read(document)
-    :find(tag) if not @lists.has(tag) => :scan(tag)
+// What the client has to ask for before the task can run.
+fn Session.needed_by(self, task: Task) -> Action? {
+  match task {
+    :step(:get(row)) if not @knows(row) => :read(row)
+    :step(:tag(row, _) | :remove(row)) | :move(row, _, _) if not @knows(row) => :read(row)
+    :step(:find(tag) | :retag(tag, _)) if not @lists.has(tag) => :scan(tag)
     else => none
   }
 }
@@ -241,7 +250,19 @@ fn Session.run(edit self, step: Step) {
       finding = @find(tag)
       @observations.push(:found(finding))
     }
+    :retag(from, to) => {
+      finding = @find(from)
+      for document in reverse finding.documents { @tasks.push_front(:move(document, from, to)) }
+      @observations.push(:found(finding))
+    }
   }
+}
+
+// An entry may be out of date, since `put` and `delete` don't keep the index.
+fn Session.move(edit self, document: Document, from: Segment, to: Segment) {
+  before = @look(document)
+  if before.value == from { @set_tag(document, to) }
+  @observations.push(:read(before))
 }
 
 // Writes a document and moves its entry to match. With no tag, it deletes both.

@@ -94,6 +94,26 @@ test "an index entry can be repaired by hand" {
   expect simulation.seen_by(3) == "blue - listed"
 }
 
+test "retag moves what the client has just tagged, and sees what an earlier retag moved" {
+  simulation = run_text("""
+    client ann afterward: tag d/1 red
+    client bob afterward: tag d/2 red; retag red blue; retag blue green; retag red pink
+    client cy afterward: get d/1; get d/2; get index/green/d/1; get index/blue/d/1
+    """)
+  expect simulation.seen_by(1) == "- red red blue blue"
+  expect simulation.seen_by(2) == "green green listed -"
+}
+
+test "a retag to the same tag writes the document, and keeps its entry" {
+  simulation = run_text("""
+    client ann afterward: tag d/1 red
+    client bob afterward: retag red red
+    client cy afterward: get d/1; get index/red/d/1
+    """)
+  expect simulation.resolvers(1) == "d/1:bob index/red/d/1:bob"
+  expect simulation.seen_by(2) == "red listed"
+}
+
 // Every point at which a client that writes three rows can crash, and what a reader then sees.
 table CrashPoint | words: Str         | seen: Str {
   first_write    | "after write a/1"  | "- - -"
@@ -263,7 +283,7 @@ fn indexed_documents(scenario: Scenario) -> List<RowId> {
   steps = scenario.scripts.flat_map(script => copy script.steps)
   tagged = steps.filter_map(step => if step is :tag(row, _) { copy row } else { none })
   tagged.filter(document => steps.all(step => match step {
-    :get(_) | :tag(_, _) | :remove(_) | :find(_) => true
+    :get(_) | :tag(_, _) | :remove(_) | :find(_) | :retag(_, _) => true
     :put(row, _) | :delete(row) => row != document and tag_listing(row, document) is none
   }))
 }
