@@ -24,6 +24,7 @@ data RandomRun {
   clients: Count = 8,     // how many clients there are, besides the sweeper
   documents: Count = 3,   // how many documents they share
   crashes: Percent = 30,  // the percentage of clients that are set to crash
+  queries: Percent = 0,   // the percentage of clients that also find, remove or retag
   trace: Bool,            // list every message before the report
   print_scenario: Bool,   // print the scenario, and don't simulate it
 }
@@ -75,8 +76,8 @@ fn perform(command: Command) {
   match command {
     :run(options) => simulate_text(read_scenario(options.file), options.trace)
     :random(options) => {
-      RandomRun { seed, clients, documents, crashes, .. } = options
-      text = workload.scenario_text(Workload { seed, clients, documents, crashes })
+      RandomRun { seed, clients, documents, crashes, queries, .. } = options
+      text = workload.scenario_text(Workload { seed, clients, documents, crashes, queries })
       if options.print_scenario { print(text) } else { simulate_text(text, options.trace) }
     }
   }

@@ -599,10 +599,34 @@ test "a random run is the same as running the scenario that it prints" with scen
   })
 }
 
+test "a seed gives the scenario that it always has, unless there are queries" with scenarios {
+  expected = """
+    seed 21
+    lease 100
+    lose 5%
+    duplicate 5%
+    stall 3% up to 400
+
+    client c1 at 0: tag east/doc3 red
+    delay c1 commit by 287
+    client c2 at 87: tag east/doc1 green; tag west/doc2 blue
+    crash c2 after commit
+    client c3 at 241: tag east/doc1 blue
+    client c4 at 364: tag east/doc1 green; tag west/doc2 red
+    client sweeper afterward:
+    """
+  command = "random --seed 21 --clients 4 --print-scenario"
+  with_tool(() => {
+    expect run_command("{command}{each("", " --queries 0")}").stdout.starts_with(expected)
+    expect not run_command("{command} --queries 100").stdout.starts_with(expected)
+  })
+}
+
 test "a random run's options are checked" with scenarios {
   with_tool(() => {
     expect run_command("random {each("--clients 0", "--documents 0", "--crashes 101")}").exit_code
       == 2
+    expect run_command("random --queries {each(-1, 101)}").exit_code == 2
   })
 }
 

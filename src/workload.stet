@@ -7,7 +7,13 @@ import ./terms { RowId }
 
 pub type Count = Int where it >= 1, "has to be at least 1"
 
-pub data Workload { seed: Int, clients: Count, documents: Count, crashes: Percent }
+pub data Workload {
+  seed: Int,
+  clients: Count,
+  documents: Count,
+  crashes: Percent,
+  queries: Percent = 0,
+}
 
 pub const tags: List<Text> = ["red", "green", "blue"]
 
@@ -28,8 +34,14 @@ pub fn scenario_text(workload: Workload) -> Text {
     chosen = Set.of(List.filled_by(rng.between(1, 2), _ => document(rng.below(workload.documents))))
     used.add_all(chosen)
     is_writer = rng.chance(0.7)
-    steps =
+    var steps =
       chosen.map(row => if is_writer { "tag {row} {pick(tags, edit rng)}" } else { check(row) })
+
+    // A run without queries draws nothing for them, so that its seed keeps giving the same run.
+    if workload.queries > 0 and rng.below(100) < workload.queries {
+      steps.insert(0, query(is_writer, workload.documents, edit used, edit rng))
+    }
+
     text.add("client {name} at {time}: {steps.join("; ")}\n")
     if rng.below(100) < workload.crashes {
       text.add(
@@ -44,6 +56,19 @@ pub fn scenario_text(workload: Workload) -> Text {
 
   // This one meets whatever is still left.
   text + "client sweeper afterward: {used.map(check).join("; ")}\n"
+}
+
+// This comes on top of a client's usual steps, so there's something to find even if all have one.
+fn query(is_writer: Bool, documents: Count, edit used: Set<RowId>, edit rng: random.Rng) -> Text {
+  if not is_writer { return "find {pick(tags, edit rng)}" }
+  if rng.chance(0.5) {
+    pair = rng.sample(tags, 2)
+    return "retag {pair[0]} {pair[1]}"
+  }
+
+  row = document(rng.below(documents))
+  used.add(row)
+  "remove {row}"
 }
 
 // The documents are spread over two shards, and the index has a third.

@@ -39,16 +39,44 @@ table Weather | lines: Str {
   outages     | "down shard index from 150 to 600\ndown oracle from 700 to 900"
 }
 
-test "the rules hold in a random run" (seed: Int, crashes: Percent, weather: Weather) {
-  run = run_workload(Workload { seed, clients: 14, documents: 3, crashes }, weather.lines)
+test "the rules hold in a random run" (
+  seed: Int,
+  crashes: Percent,
+  share: Percent,
+  weather: Weather,
+) {
+  queries: Percent = each(0, share)
+  run = run_workload(Workload { seed, clients: 14, documents: 3, crashes, queries }, weather.lines)
   model.expect_rules_hold(run.cluster)
   expect_index_agrees(run)
   expect_nothing_is_stuck(run)
 }
 
+test "as many clients get a query as was asked, and some of those crash or are delayed" {
+  (queries, least, most) = each((0, 0, 0), (30, 250, 350), (100, 1000, 1000))
+  text = scenario_text(Workload { seed: 1, clients: 1000, documents: 3, crashes: 30, queries })
+  scripts = parse(text).scripts
+    .filter(script => script.steps.any(step => step is :find(_) | :remove(_) | :retag(_, _)))
+  expect least <= scripts.size <= most
+  if queries == 0 { return }
+  for word in [": find ", ": remove ", ": retag "] { expect text.contains(word) }
+  faults = scripts.flat_map(script => copy script.faults)
+  expect faults.any(fault => fault.effect is :crash_after)
+  expect faults.any(fault => fault.effect is :delay(_))
+}
+
+test "the sweeper reads every document that a step names" (seed: Int) {
+  text = scenario_text(Workload { seed, clients: 10, documents: 100, crashes: 0, queries: 100 })
+  scripts = parse(text).scripts
+  for step in scripts.flat_map(script => copy script.steps) {
+    if step.row() is some(row) { expect scripts[10].steps.has(:get(row)) }
+  }
+}
+
 test "as many clients are set to crash as was asked" {
   (crashes, least, most) = each((0, 0, 0), (60, 550, 650), (100, 1000, 1000))
-  text = scenario_text(Workload { seed: 1, clients: 1000, documents: 3, crashes })
+  text =
+    scenario_text(Workload { seed: 1, clients: 1000, documents: 3, crashes, queries: each(0, 100) })
   expect least <= text.lines().count(line => line.starts_with("crash ")) <= most
 }
 
