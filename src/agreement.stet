@@ -23,6 +23,27 @@ pub proof fn reads_agree_with_the_index(
   snapshots_agree(cluster, listing, document, entry)
 }
 
+pub proof fn scans_agree_with_documents(
+  cluster: Cluster,
+  listing: Listing,
+  reader: Client,
+  document: Read,
+  scan: Scan,
+) {
+  require cluster.keeps(listing), listing.is_entry(), cluster.clients.has(reader)
+  require reader.reads.has(document), document.row == listing.document
+  require reader.scans.has(scan), scan.tag == listing.tag
+  claim is_listed(listing.document, scan.documents) == (document.found?.change == :put(listing.tag))
+
+  prove every found: Version? {
+    if cluster.history.is_final(Read { row: listing.entry, at: scan.at, found }) {
+      listing.agrees(document.found?.change, found?.change)
+    }
+  } by {
+    snapshots_agree(cluster, listing, document, Read { row: listing.entry, at: scan.at, found })
+  }
+}
+
 // These needn't be reads that anyone made.
 proof fn snapshots_agree(cluster: Cluster, listing: Listing, document: Read, entry: Read) {
   require cluster.keeps(listing), document.at == entry.at

@@ -52,6 +52,9 @@ pub type Client {
 pub spec fn Client.is_backed_by(self, history: History) -> Bool {
   (if @start() is some(start) { start <= history.latest })
     and (every read in @reads { read.at == @start() and history.reads.has(read) })
+    and (every scan in @scans {
+      scan.at == @start() and history.is_final_scan(scan.tag, scan.at, scan.documents)
+    })
     and (if @obstacle is some(obstacle) {
       history.record(obstacle.row, obstacle.lock.holder) is not none
         and history.locks.has(obstacle.lock)
@@ -182,6 +185,7 @@ pub fn Client.receive(edit self, reply: Reply, now: Duration) {
 
   claim @has_heeded(old self, reply, now)
   claim every read in old @reads { @reads.has(read) }
+  claim every scan in old @scans { @scans.has(scan) }
 
   // Its start timestamp is the first that the oracle sends it.
   claim if (old self).start() is none and reply is :began(at) {

@@ -2,14 +2,14 @@
 //
 // The caller plays the network. It can deliver, lose or repeat any message, in any order, and say
 // that it's any time. A node has crashed if the caller stops calling on it.
-part agreement, guarantees, progress
+part agreement, guarantees, progress, scans
 
 import ./client { Client, Obstacle }
 import ./history { History, messages_stay_backed }
-import ./index { Listing, index_shard }
-import ./messages { Message, Reply, Request }
+import ./index { Listing, Scan, can_be_tagged, index_shard, is_listed }
+import ./messages { Message, Reply, Request, RowRequest, ScanAnswer }
 import ./oracle { Oracle }
-import ./row { Record, Row, is_over_by, outcome_of }
+import ./row { ReadAnswer, Record, Row, is_over_by, outcome_of, resolved }
 import ./shard { Shard }
 import ./terms {
   ClientId, Lock, Outcome, Read, RowId, Segment, Timestamp, Transaction, Version, Write,
@@ -41,10 +41,11 @@ pub type Cluster {
   claim every method except [send, post] {
     every _, message in @in_flight { message is :reply(_, _) or is_among(old @in_flight, message) }
   }
-  // A client keeps what it has read, and what it's writing.
+  // A client keeps what it has read and scanned, and what it's writing.
   claim every method except [add_client] {
     @clients.size == old @clients.size and every id, client in @clients {
-      every read in (old @clients)[id].reads { client.reads.has(read) }
+      (every read in (old @clients)[id].reads { client.reads.has(read) })
+        and every scan in (old @clients)[id].scans { client.scans.has(scan) }
     }
   }
   claim every method except [add_client, commit] {
@@ -227,9 +228,8 @@ fn Cluster.answer(edit self, request: Request, now: Duration) -> Reply {
 
   reply = match request {
     :oracle(question) => @oracle.answer(question)
-    :row(id, question) => @shards.get_or_insert(id.shard, Shard.new()).answer(id, question, now)
-    :scan(tag, at) =>
-      :scanned(tag, at, @shards.get_or_insert(index_shard, Shard.new()).scan(tag, at))
+    :row(id, question) => answer_on_row(edit @shards, id, question, now)
+    :scan(tag, at) => :scanned(tag, at, @scan_index(tag, at))
   }
 
   spec earlier = @history
@@ -239,6 +239,54 @@ fn Cluster.answer(edit self, request: Request, now: Duration) -> Reply {
   prove every client in @clients { client.is_backed_by(@history) }
 
   reply
+}
+
+fn answer_on_row(
+  edit shards: Map<Text, Shard>,
+  id: RowId,
+  request: RowRequest,
+  now: Duration,
+) -> Reply {
+  proved require if request is :decide(about, :committed(at)) | :finish(about, :committed(at)) {
+    about.start < at
+  }
+
+  claim every other: RowId, about: Transaction {
+    other == id or record_in(shards, other, about) == record_in(old shards, other, about)
+  }
+
+  claim every about: Transaction {
+    record_in(shards, id, about) == match (request, record_in(old shards, id, about)) {
+      (:write(writer, change), none) if writer == about and result is :wrote(_, _, :written) =>
+        some(Record.provisional(change))
+      (:decide(ending, outcome) | :finish(ending, outcome), before) if ending == about =>
+        some(resolved(before, outcome))
+      (_, before) => before
+    }
+  }
+
+  shards.get_or_insert(id.shard, Shard.new()).answer(id, request, now)
+}
+
+fn Cluster.scan_index(self, tag: Segment, at: Timestamp) -> ScanAnswer {
+  proved require at <= @history.latest
+  claim @history.backs_reply(:scanned(tag, at, result))
+
+  answer: ScanAnswer = if @shards.get(index_shard) is some(shard) {
+    shard.scan(tag, at)
+  } else {
+    :listed([])
+  }
+
+  prove every listing: Listing {
+    if listing.is_entry() and listing.tag == tag and answer is :listed(documents) {
+      @history.is_final_presence(listing.entry, at, is_listed(listing.document, documents))
+    }
+  } by {
+    answered_reads_are_final(self, listing.entry, at)
+  }
+
+  answer
 }
 
 fn Cluster.post(edit self, take message: Message) -> MessageId {

@@ -3,9 +3,10 @@
 // A History holds all that has happened so far. It *backs* a message if what the message says or
 // assumes is true, and each such fact stays true for good. That's why a message does no harm by
 // being late or repeated.
+import ./index { Document, Listing, can_be_tagged, is_listed }
 import ./messages { Message, Reply, Request }
 import ./row { Record, is_covered, is_over_by, outcome_of, resolved }
-import ./terms { Lock, Outcome, Read, RowId, Timestamp, Transaction, Write }
+import ./terms { Lock, Outcome, Read, RowId, Segment, Timestamp, Transaction, Version, Write }
 
 pub spec data History {
   latest: Timestamp,                         // The last that the oracle gave out.
@@ -93,6 +94,27 @@ pub spec fn History.is_final(self, read: Read) -> Bool {
     }
 }
 
+// A scan is as good as a read of each entry that the tag could have, whether or not its row exists.
+pub spec fn History.is_final_scan(
+  self,
+  tag: Segment,
+  at: Timestamp,
+  documents: [Document],
+) -> Bool {
+  (every document in documents { can_be_tagged(document) }) and every listing: Listing {
+    if listing.is_entry() and listing.tag == tag {
+      @is_final_presence(listing.entry, at, is_listed(listing.document, documents))
+    }
+  }
+}
+
+// A final read of the row finds a value just if `is_present`.
+pub spec fn History.is_final_presence(self, row: RowId, at: Timestamp, is_present: Bool) -> Bool {
+  any found: Version? {
+    @is_final(Read { row, at, found }) and is_present == (found?.change is some(:put(_)))
+  }
+}
+
 pub spec fn History.writers_take_turns(self) -> Bool {
   every row: RowId, a: Transaction, b: Transaction {
     a == b or is_over_by(@record(row, a), b.start) or is_over_by(@record(row, b), a.start)
@@ -118,8 +140,11 @@ pub spec fn History.leads_to(self, later: History) -> Bool {
     and (every lock: Lock {
       if @locks.has(lock) { later.locks.has(lock) }
     })
-    and every read: Read {
+    and (every read: Read {
       if @reads.has(read) { later.reads.has(read) }
+    })
+    and every read: Read {
+      if @is_final(read) { later.is_final(read) }
     }
 }
 
@@ -144,13 +169,14 @@ pub spec fn History.backs_reply(self, reply: Reply) -> Bool {
     :began(at) => at <= @latest
     :stamped(transaction, at) => @stamps.has((transaction, at))
     :read(row, at, :found(found)) => @reads.has(Read { row, at, found })
+    :scanned(tag, at, :listed(documents)) => @is_final_scan(tag, at, documents)
     :read(row, _, :blocked(lock))
       | :scanned(_, _, :blocked(row, lock))
       | :wrote(row, _, :blocked(lock)) => @record(row, lock.holder) is not none and @locks.has(lock)
     :wrote(row, transaction, :written) => @record(row, transaction) is not none
     :verdict(transaction, some(outcome)) => @outcome(transaction) == outcome
     :finished(row, transaction) => outcome_of(@record(row, transaction)) is not none
-    :scanned(_, _, :listed(_)) | :wrote(_, _, :refused(_)) | :verdict(_, none) => true
+    :wrote(_, _, :refused(_)) | :verdict(_, none) => true
   }
 }
 

@@ -27,6 +27,13 @@ pub fn entry_at(row: RowId) -> Entry? {
 
 // Returns none unless the name is a tag and then a row that could be tagged.
 pub fn entry_named(name: Str) -> Entry? {
+  claim if result is some(entry) { names(name, entry.tag, entry.document) }
+  claim every listing: Listing {
+    if listing.is_entry() and listing.entry.name == name {
+      result is some(entry) and entry.tag == listing.tag and entry.document == listing.document
+    }
+  }
+
   (tag, some(rest)) = name.cut('/') else return none
   (shard, some(ending)) = rest.cut('/') else return none
   if tag.is_empty() or shard.is_empty() or ending.is_empty() { return none }
@@ -38,6 +45,8 @@ pub data Scan { tag: Segment, at: Timestamp, documents: List<Document> }
 
 // Sorts by the bytes of the whole name, which puts `a-b/1` before `a/1`.
 pub fn in_order(take documents: List<Document>) -> List<Document> {
+  claim is_permutation(result, old documents)
+
   documents.sort_by(document => "{document}")
   documents
 }
@@ -54,6 +63,24 @@ pub spec fn Listing.names_entry(self) -> Bool {
   @entry.shard == "index"
     and @entry.name.bytes
       == @tag.bytes + ['/'] + @document.shard.bytes + ['/'] + @document.name.bytes
+}
+
+// True if `find` looks at this entry, since a step could have tagged the document.
+pub spec fn Listing.is_entry(self) -> Bool {
+  @names_entry() and @tag.size > 0 and can_be_tagged(@document)
+}
+
+pub spec fn can_be_tagged(row: RowId) -> Bool {
+  row.shard != "index" and row.shard.size > 0 and row.name.size > 0
+}
+
+pub spec fn is_listed(document: RowId, documents: [Document]) -> Bool {
+  any other in documents { other == document }
+}
+
+// True if this is the name of the document's entry under the tag.
+pub spec fn names(name: Text, tag: Segment, document: RowId) -> Bool {
+  Listing { document, tag, entry: RowId { shard: "index", name } }.is_entry()
 }
 
 // True if the entry is there just when the document has the tag.

@@ -1,6 +1,8 @@
 // The application's side of a transaction. It runs a client's steps, and holds back their writes
 // until the commit.
-import ./index { Document, Listing, Scan, entry_at, in_order, index_entry }
+import ./index {
+  Document, Listing, Scan, can_be_tagged, entry_at, in_order, index_entry, is_listed, names,
+}
 import ./terms { Change, ClientId, Read, RowId, Segment, Write }
 
 pub type Step =
@@ -37,10 +39,10 @@ pub type Action = read(RowId) | scan(Segment) | commit(List<Write>) | stop
 pub type Session {
   pub readonly client: ClientId,
   tasks: Deque<Task>,
-  snapshot: Map<RowId, Sighting> = Map(),    // The rows that have been read so far.
-  lists: Map<Text, List<Document>> = Map(),  // The tags that have been scanned so far.
+  snapshot: Map<RowId, Sighting> = Map(),       // The rows that have been read so far.
+  lists: Map<Segment, List<Document>> = Map(),  // The tags that have been scanned so far.
   pub readonly changes: Map<RowId, Change> = Map(),
-  own_entries: Map<Text, Map<RowId, Document>> = Map(),  // The entries among `changes`, by tag.
+  own_entries: Map<Segment, Map<RowId, Document>> = Map(),  // The entries among `changes`, by tag.
   grouped_count: Size = 0,  // How many of `changes` that covers. Only `find` catches up.
   pub readonly observations: List<Observation> = [],
   pub readonly script: ProofOnly<List<Step>>,  // All of its steps, including those that have run.
@@ -57,7 +59,22 @@ pub type Session {
         or (sighting.writer == @client and @changes.has(sighting.row))
     }
   }
+  claim every observation in @observations {
+    if observation is :found(finding) { follows_the_scan(finding, @lists, @changes) }
+  }
   claim every row, sighting in @snapshot { sighting.row == row }
+  // `own_entries` only groups the first changes.
+  claim @grouped_count <= @changes.size
+  claim every tag, own in @own_entries {
+    every row, document in own {
+      @changes.has(row) and row.shard == "index" and names(row.name, tag, document)
+    }
+  }
+  claim every listing: Listing {
+    if listing.is_entry() and @changes.position(listing.entry) is some(at) and at < @grouped_count {
+      @own_entries.get(listing.tag) is some(own) and own.has(listing.entry)
+    }
+  }
   claim every method { @client == old @client and @script == old @script }
 
 // True if the entry is the document's, and no `put` or `delete` among these steps names either.
@@ -89,6 +106,19 @@ spec fn is_in_step(
   }
 }
 
+// True if the finding only differs from the tag's scan in entries that have been changed.
+spec fn follows_the_scan(
+  finding: Finding,
+  lists: Map<Segment, List<Document>>,
+  changes: Map<RowId, Change>,
+) -> Bool {
+  lists.get(finding.tag) is some(scanned) and every listing: Listing {
+    if listing.is_entry() and listing.tag == finding.tag and not changes.has(listing.entry) {
+      is_listed(listing.document, finding.documents) == is_listed(listing.document, scanned)
+    }
+  }
+}
+
 // True if the writes are just the session's changes.
 pub spec fn Session.is_written_by(self, writes: [Write]) -> Bool {
   (every write in writes { @changes.get(write.row) == write.change })
@@ -99,6 +129,13 @@ pub spec fn Session.is_written_by(self, writes: [Write]) -> Bool {
 pub spec fn Session.is_read_from(self, reads: [Read]) -> Bool {
   every _, sighting in @snapshot {
     any read in reads { shows(sighting, read) }
+  }
+}
+
+// True if all of the session's lists come from these scans.
+pub spec fn Session.is_scanned_from(self, scans: [Scan]) -> Bool {
+  every tag, documents in @lists {
+    any scan in scans { scan.tag == tag and scan.documents == documents }
   }
 }
 
@@ -134,7 +171,7 @@ pub fn Session.new(client: ClientId, steps: [Step]) -> Session {
 
 // Runs steps until one needs a row or a list that it doesn't have, or there are none left.
 pub fn Session.advance(edit self) -> Action {
-  claim identical(@snapshot, old @snapshot)
+  claim identical(@snapshot, old @snapshot) and identical(@lists, old @lists)
   claim match result {
     :read(row) => not @knows(row)
     :scan(tag) => not @lists.has(tag)
@@ -178,6 +215,11 @@ pub fn Session.learn(edit self, read: Read) {
 
 // Takes in the answer to a `scan` action.
 pub fn Session.learn_scan(edit self, scan: Scan) {
+  claim @lists.has(scan.tag)
+  claim every tag, documents in @lists {
+    (old @lists).get(tag) == documents or (tag == scan.tag and documents == scan.documents)
+  }
+
   if not @lists.has(scan.tag) { @lists[scan.tag] = scan.documents }
 }
 
@@ -207,18 +249,77 @@ fn Session.look(self, row: RowId) -> Sighting {
 
 // As with a row, the client's own write to an entry comes before its snapshot.
 fn Session.find(edit self, tag: Segment) -> Finding {
-  @group_own_entries()
-  var documents = @lists[tag].filter(document => not @changes.has(index_entry(tag, document)))
-  if @own_entries.get(tag) is some(own) {
-    for row, document in own {
-      if @changes[row] is :put(_) { documents.push(document) }
+  claim result.tag == tag and @lists.has(tag)
+  claim every listing: Listing {
+    if listing.is_entry() and listing.tag == tag {
+      is_listed(listing.document, result.documents) == match @changes.get(listing.entry) {
+        some(change) => change is :put(_)
+        none => is_listed(listing.document, @lists[tag])
+      }
     }
   }
 
-  Finding { tag, documents: in_order(documents) }
+  claim every document in result.documents {
+    is_listed(document, @lists[tag]) or can_be_tagged(document)
+  }
+
+  @group_own_entries()
+  Finding { tag, documents: in_order(@still_listed(tag) + @newly_listed(tag)) }
+}
+
+// The scanned documents whose entries the client hasn't written.
+fn Session.still_listed(self, tag: Segment) -> List<Document> {
+  claim @lists.has(tag) and every document in result { is_listed(document, @lists[tag]) }
+  claim every listing: Listing {
+    if listing.is_entry() and listing.tag == tag {
+      is_listed(listing.document, result)
+        == (is_listed(listing.document, @lists[tag]) and not @changes.has(listing.entry))
+    }
+  }
+
+  var documents = List<Document>()
+  for done, document in @lists[tag] {
+    invariant every kept in documents { is_listed(kept, @lists[tag]) }
+    invariant every listing: Listing {
+      if listing.is_entry() and listing.tag == tag {
+        is_listed(listing.document, documents)
+          == (is_listed(listing.document, @lists[tag][..done]) and not @changes.has(listing.entry))
+      }
+    }
+
+    if not @changes.has(index_entry(tag, document)) { documents.push(document) }
+  }
+
+  documents
+}
+
+// The documents whose entries the client has put.
+fn Session.newly_listed(self, tag: Segment) -> List<Document> {
+  proved require @grouped_count == @changes.size
+  claim every document in result { can_be_tagged(document) }
+  claim every listing: Listing {
+    if listing.is_entry() and listing.tag == tag {
+      is_listed(listing.document, result) == (@changes.get(listing.entry) is some(:put(_)))
+    }
+  }
+
+  own = @own_entries.get(tag) else return []
+  prove every listing: Listing {
+    if listing.is_entry() and listing.tag == tag and @changes.has(listing.entry) {
+      own.get(listing.entry) is some(document) and document == listing.document
+    }
+  }
+
+  own.filter_map((row, document) => if @changes.get(row) is some(:put(_)) {
+    document
+  } else {
+    none
+  })
 }
 
 fn Session.group_own_entries(edit self) {
+  claim @grouped_count == @changes.size
+
   while @grouped_count < @changes.size {
     row = @changes.key_at(@grouped_count)
     if entry_at(row) is some(entry) {

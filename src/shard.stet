@@ -1,9 +1,11 @@
 // A node that holds some of the rows. It never talks to another shard.
 import sorted { SortedMap }
-import ./index { Document, entry_named, in_order, index_shard }
+import ./index {
+  Document, Listing, entry_named, in_order, index_shard, names, can_be_tagged, is_listed,
+}
 import ./messages { Reply, RowRequest, ScanAnswer }
-import ./row { Record, Row, outcome_of }
-import ./terms { RowId, Segment, Timestamp, Transaction }
+import ./row { ReadAnswer, Record, Row, outcome_of }
+import ./terms { Lock, RowId, Segment, Timestamp, Transaction }
 
 // One tag's entries, by the names of their rows.
 data Entries {
@@ -15,7 +17,31 @@ data Entries {
 
 pub type Shard {
   pub readonly rows: Map<Text, Row> = Map(),
-  tags: Map<Text, Entries> = Map(),  // It goes by names alone. Only the index shard is scanned.
+  tags: Map<Segment, Entries> = Map(),  // It goes by names alone. Only the index shard is scanned.
+}
+  claim is_tidy(@tags)
+  claim every listing: Listing {
+    if listing.is_entry() and @rows.get(listing.entry.name) is some(row) {
+      (row.lock is none or is_noted_as_locked(@tags, listing))
+        and ((row.lock is none and row.versions.is_empty()) or is_noted(@tags, listing))
+    }
+  }
+
+// Each entry is under its own tag.
+spec fn is_tidy(tags: Map<Segment, Entries>) -> Bool {
+  every tag, entries in tags {
+    entries.locked.is_valid()
+      and (every name, document in entries.written { names(name, tag, document) })
+      and every locked in entries.locked.entries() { entries.written.has(locked.key) }
+  }
+}
+
+spec fn is_noted(tags: Map<Segment, Entries>, listing: Listing) -> Bool {
+  tags.get(listing.tag) is some(entries) and entries.written.has(listing.entry.name)
+}
+
+spec fn is_noted_as_locked(tags: Map<Segment, Entries>, listing: Listing) -> Bool {
+  tags.get(listing.tag) is some(entries) and entries.locked.has(listing.entry.name)
 }
 
 pub fn Shard.new() -> Shard { Shard {} }
@@ -48,7 +74,22 @@ pub fn Shard.answer(edit self, id: RowId, request: RowRequest, now: Duration) ->
   reply
 }
 
-fn note_lock(edit tags: Map<Text, Entries>, name: Str, is_locked: Bool) {
+fn note_lock(edit tags: Map<Segment, Entries>, name: Str, is_locked: Bool) {
+  proved require is_tidy(tags)
+  claim is_tidy(tags)
+  claim every listing: Listing {
+    if listing.is_entry() {
+      if listing.entry.name == name and is_locked {
+        is_noted(tags, listing) and is_noted_as_locked(tags, listing)
+      } else {
+        (if is_noted(old tags, listing) { is_noted(tags, listing) })
+          and if listing.entry.name != name and is_noted_as_locked(old tags, listing) {
+            is_noted_as_locked(tags, listing)
+          }
+      }
+    }
+  }
+
   entry = entry_named(name) else return
   edit entries = tags.get_or_insert(entry.tag, Entries {})
   if is_locked {
@@ -59,21 +100,79 @@ fn note_lock(edit tags: Map<Text, Entries>, name: Str, is_locked: Bool) {
   }
 }
 
+// What a `read` request would be told.
+pub spec fn Shard.would_read(self, name: Text, at: Timestamp) -> ReadAnswer {
+  if @rows.get(name) is some(row) { row.read(at) } else { :found(none) }
+}
+
 // Reads all of a tag's entries in one atomic step.
 pub fn Shard.scan(self, tag: Segment, at: Timestamp) -> ScanAnswer {
-  entries = @tags.get(tag) else return :listed([])
+  // Only one of this tag's entries can block it, and only as it would block a read.
+  claim if result is :blocked(id, lock) {
+    id.shard == "index"
+      and @would_read(id.name, at) == :blocked(lock)
+      and any document: RowId { names(id.name, tag, document) }
+  }
+
+  claim if result is :listed(listed) {
+    every listing: Listing {
+      if listing.is_entry() and listing.tag == tag {
+        @would_read(listing.entry.name, at) is :found(found)
+          and is_listed(listing.document, listed) == (found?.change is some(:put(_)))
+      }
+    }
+  }
+
+  claim if result is :listed(listed) {
+    every document in listed { can_be_tagged(document) }
+  }
+
+  if @first_blocked(tag, at) is some((id, lock)) { return :blocked(id, lock) }
+  :listed(in_order(@listed_at(tag, at)))
+}
+
+fn Shard.first_blocked(self, tag: Segment, at: Timestamp) -> (RowId, Lock)? {
+  claim match result {
+    some((id, lock)) => id.shard == "index"
+      and @would_read(id.name, at) == :blocked(lock)
+      and any document: RowId { names(id.name, tag, document) }
+    none => every listing: Listing {
+      if listing.is_entry() and listing.tag == tag {
+        @would_read(listing.entry.name, at) is :found(_)
+      }
+    }
+  }
+
+  entries = try @tags.get(tag)
   for locked in entries.locked.iter() {
     if @rows[locked.key].read(at) is :blocked(lock) {
-      return :blocked(RowId { shard: index_shard, name: locked.key }, lock)
+      return (RowId { shard: index_shard, name: locked.key }, lock)
     }
   }
 
-  var documents = List<Document>()
-  for name, document in entries.written {
-    if @rows[name].read(at) is :found(some(version)) and version.change is :put(_) {
-      documents.push(document)
+  none
+}
+
+fn Shard.listed_at(self, tag: Segment, at: Timestamp) -> List<Document> {
+  claim every document in result { can_be_tagged(document) }
+  claim every listing: Listing {
+    if listing.is_entry() and listing.tag == tag {
+      is_listed(listing.document, result) == @has_value(listing.entry.name, at)
     }
   }
 
-  :listed(in_order(documents))
+  entries = @tags.get(tag) else return []
+  prove every listing: Listing {
+    if listing.is_entry() and listing.tag == tag and @has_value(listing.entry.name, at) {
+      entries.written.get(listing.entry.name) is some(document) and document == listing.document
+    }
+  }
+
+  entries.written.filter_map((name, document) => if @has_value(name, at) { document } else { none })
+}
+
+fn Shard.has_value(self, name: Str, at: Timestamp) -> Bool {
+  @rows.get(name) is some(row)
+    and row.read(at) is :found(some(version))
+    and version.change is :put(_)
 }

@@ -1,13 +1,13 @@
 // Runs a scenario on a cluster, in simulated time, until nothing more can happen.
 import random
 import ./client { Client }
-import ./cluster { Cluster, MessageId, reads_agree_with_the_index }
+import ./cluster { Cluster, MessageId, reads_agree_with_the_index, scans_agree_with_documents }
 import ./faults { Effect, effects_on }
-import ./index { Listing }
+import ./index { Listing, Scan, is_listed }
 import ./messages { Message, Request }
 import ./row { outcome_of }
 import ./scenario { Scenario }
-import ./session { Session, Sighting, commits_keep_the_index, is_left_to_tag, shows }
+import ./session { Finding, Session, Sighting, commits_keep_the_index, is_left_to_tag, shows }
 import ./terms { ClientId, Read, RowId, Transaction }
 
 // The moment that a transaction ended on one row, and whose message ended it.
@@ -50,6 +50,7 @@ pub type Simulation {
   claim every id, host in @hosts {
     host.session.client == id and host.session.is_read_from(@cluster.clients[id].reads)
   }
+  claim every id, host in @hosts { host.session.is_scanned_from(@cluster.clients[id].scans) }
   // A client commits what its script's steps have changed.
   claim @hosts.size <= @scenario.scripts.size
   claim every id, host in @hosts { host.session.script == @scenario.scripts[id].steps }
@@ -57,8 +58,8 @@ pub type Simulation {
     client.writes.is_empty() or @hosts[id].session.is_written_by(client.writes)
   }
 
-// If only `tag` writes a document and its entry, whoever reads both finds the entry just when the
-// document has that tag.
+// If no `put` or `delete` names a document or its entry, whoever reads both finds the entry just
+// when the document has that tag.
 pub proof fn documents_agree_with_the_index(
   simulation: Simulation,
   listing: Listing,
@@ -72,6 +73,32 @@ pub proof fn documents_agree_with_the_index(
   require reader.reads.has(entry), entry.row == listing.entry
   claim listing.agrees(document.found?.change, entry.found?.change)
 
+  clients_keep_the_index(simulation, listing)
+  reads_agree_with_the_index(simulation.cluster, listing, reader, document, entry)
+}
+
+// And whoever scans the tag finds the document listed just then, so never once it's removed.
+pub proof fn documents_are_listed_under_their_tag(
+  simulation: Simulation,
+  listing: Listing,
+  reader: Client,
+  document: Read,
+  scan: Scan,
+) {
+  require every script in simulation.scenario.scripts { is_left_to_tag(listing, script.steps) }
+  require simulation.cluster.clients.has(reader), listing.is_entry()
+  require reader.reads.has(document), document.row == listing.document
+  require reader.scans.has(scan), scan.tag == listing.tag
+  claim is_listed(listing.document, scan.documents) == (document.found?.change == :put(listing.tag))
+
+  clients_keep_the_index(simulation, listing)
+  scans_agree_with_documents(simulation.cluster, listing, reader, document, scan)
+}
+
+proof fn clients_keep_the_index(simulation: Simulation, listing: Listing) {
+  require every script in simulation.scenario.scripts { is_left_to_tag(listing, script.steps) }
+  claim simulation.cluster.keeps(listing)
+
   prove every id, client in simulation.cluster.clients {
     listing.is_kept_by(client.reads, client.writes)
   } by {
@@ -79,8 +106,6 @@ pub proof fn documents_agree_with_the_index(
       commits_keep_the_index(simulation.hosts[id].session, client.reads, client.writes)
     }
   }
-
-  reads_agree_with_the_index(simulation.cluster, listing, reader, document, entry)
 }
 
 // Unless it's the client's own write, what a step saw is one of the reads that guarantees.stet is
@@ -89,6 +114,24 @@ pub proof fn steps_see_what_was_read(simulation: Simulation, id: ClientId, sight
   require id < simulation.hosts.size, simulation.hosts[id].session.observations.has(:read(sighting))
   claim (any read in simulation.cluster.clients[id].reads { shows(sighting, read) })
     or (sighting.writer == id and simulation.hosts[id].session.changes.has(sighting.row))
+}
+
+// Likewise, apart from entries that the client has written, what a step found is what one of the
+// scans in scans.stet listed. `Session.find` claims the rest.
+pub proof fn steps_find_what_was_scanned(
+  simulation: Simulation,
+  id: ClientId,
+  finding: Finding,
+  listing: Listing,
+) {
+  require id < simulation.hosts.size, simulation.hosts[id].session.observations.has(:found(finding))
+  require listing.is_entry(), listing.tag == finding.tag
+  claim simulation.hosts[id].session.changes.has(listing.entry)
+    or any scan in simulation.cluster.clients[id].scans {
+      scan.tag == finding.tag
+        and is_listed(listing.document, finding.documents)
+          == is_listed(listing.document, scan.documents)
+    }
 }
 
 // A Duration stops growing at about 36,000 years, and from then on no lease would run out.

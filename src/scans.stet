@@ -1,0 +1,90 @@
+// A scan is as good as a read of every entry that its tag could have. That includes an entry that
+// has no row yet, since whoever writes it after the scan gets a later commit timestamp.
+part of cluster
+
+// A scan is made at its client's start timestamp, and lists an entry just when the last commit to
+// it from before then put a value. That includes a commit that was only decided after the scan.
+pub proof fn scans_list_just_the_snapshot(
+  cluster: Cluster,
+  reader: Client,
+  scan: Scan,
+  listing: Listing,
+) {
+  require cluster.clients.has(reader), reader.scans.has(scan)
+  require listing.is_entry(), listing.tag == scan.tag
+  claim scan.at == reader.start()
+  claim every document in scan.documents { can_be_tagged(document) }
+  claim any found: Version? {
+    cluster.is_last_commit(Read { row: listing.entry, at: scan.at, found })
+      and is_listed(listing.document, scan.documents) == (found?.change is some(:put(_)))
+  }
+
+  prove every found: Version? {
+    if cluster.history.is_final(Read { row: listing.entry, at: scan.at, found }) {
+      cluster.is_last_commit(Read { row: listing.entry, at: scan.at, found })
+    }
+  } by {
+    final_reads_find_the_last_commit(cluster, Read { row: listing.entry, at: scan.at, found })
+  }
+}
+
+// If a client scans a tag and reads one of its entries, in either order, the two agree.
+pub proof fn scans_agree_with_reads(
+  cluster: Cluster,
+  reader: Client,
+  scan: Scan,
+  listing: Listing,
+  read: Read,
+) {
+  require cluster.clients.has(reader), reader.scans.has(scan), reader.reads.has(read)
+  require listing.is_entry(), listing.tag == scan.tag, read.row == listing.entry
+  claim is_listed(listing.document, scan.documents) == (read.found?.change is some(:put(_)))
+
+  prove every found: Version? {
+    if cluster.history.is_final(Read { ..read, found }) { found == read.found }
+  } by {
+    final_reads_agree(cluster.history, read, Read { ..read, found })
+  }
+}
+
+proof fn final_reads_agree(history: History, a: Read, b: Read) {
+  require history.is_sound(), history.is_final(a), history.is_final(b), a.row == b.row, a.at == b.at
+  claim a.found == b.found
+}
+
+// True if the read found a real commit to its row from before its timestamp, and missed none later.
+spec fn Cluster.is_last_commit(self, read: Read) -> Bool {
+  (if read.found is some(version) {
+    @clients.get(version.writer.client) is some(writer)
+      and writer.writes.has(Write { row: read.row, change: version.change })
+      and @commit_time(writer) == version.committed_at
+      and version.committed_at < read.at
+  })
+    and every writer in @clients {
+      if writes_to(writer, read.row) and @commit_time(writer) is some(at) and at < read.at {
+        read.found is some(version) and at <= version.committed_at
+      }
+    }
+}
+
+proof fn final_reads_find_the_last_commit(cluster: Cluster, read: Read) {
+  require cluster.history.is_final(read)
+  claim cluster.is_last_commit(read)
+
+  if read.found is some(version) { author_is_known(cluster, read, version) }
+}
+
+spec fn Cluster.would_read(self, id: RowId, at: Timestamp) -> ReadAnswer {
+  if @shards.get(id.shard) is some(shard) { shard.would_read(id.name, at) } else { :found(none) }
+}
+
+proof fn answered_reads_are_final(cluster: Cluster, row: RowId, at: Timestamp) {
+  require at <= cluster.history.latest
+  claim if cluster.would_read(row, at) is :found(found) {
+    cluster.history.is_final_presence(row, at, found?.change is some(:put(_)))
+  }
+
+  if cluster.would_read(row, at) is :found(found) {
+    prove cluster.history.is_final(Read { row, at, found })
+  }
+}
