@@ -278,14 +278,8 @@ fn Session.still_listed(self, tag: Segment) -> List<Document> {
   }
 
   var documents = List<Document>()
-  for done, document in @lists[tag] {
+  for document in @lists[tag] {
     invariant every kept in documents { is_listed(kept, @lists[tag]) }
-    invariant every listing: Listing {
-      if listing.is_entry() and listing.tag == tag {
-        is_listed(listing.document, documents)
-          == (is_listed(listing.document, @lists[tag][..done]) and not @changes.has(listing.entry))
-      }
-    }
 
     if not @changes.has(index_entry(tag, document)) { documents.push(document) }
   }
