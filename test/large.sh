@@ -1,20 +1,26 @@
 #!/bin/sh
-# Runs many clients, one very wide transaction and many faults through the built program.
+# Runs many clients, very wide transactions, long lists and many faults through the built program.
 set -eu
 
-"$PROGRAM" random --clients 30000 --documents 50 > out
-test "$(grep -c '^c[0-9]*: ' out)" = 30000
-if grep -q leftover out; then
-  echo "the sweeper left something behind"
-  exit 1
-fi
+check_random_run() {
+  "$PROGRAM" random --clients 30000 --documents 50 "$@" > out
+  test "$(grep -c '^c[0-9]*: ' out)" = 30000
+  if grep -q leftover out; then
+    echo "the sweeper left something behind"
+    exit 1
+  fi
 
-# At the end, the index lists each document under its tag, and has nothing else.
-sed -n '/^Rows at the end/,$p' out > rows
-awk '$1 ~ /^(east|west)\// { print "index/" $3 "/" $1 }' rows | sort > expected
-awk '$1 ~ /^index\// { print $1 }' rows | sort > listed
+  # At the end, the index lists each document under its tag, and has nothing else.
+  sed -n '/^Rows at the end/,$p' out > rows
+  awk '$1 ~ /^(east|west)\// { print "index/" $3 "/" $1 }' rows | sort > expected
+  awk '$1 ~ /^index\// { print $1 }' rows | sort > listed
+  diff expected listed
+}
+
+check_random_run
 test "$(wc -l < expected)" -eq 50
-diff expected listed
+check_random_run --queries 50
+test -s expected
 
 awk 'BEGIN {
   rows = 50000
@@ -27,6 +33,31 @@ awk 'BEGIN {
 "$PROGRAM" run wide > out
 grep -q '^ann: committed, completed by bob$' out
 test "$(grep -c '= x, from ann$' out)" = 50000
+
+# Ann leaves 50,000 leftovers under one tag. As many scans of another tag pass them by, and then Bob
+# clears them all, scanning again after each. Either would take minutes if each scan visited them.
+awk 'BEGIN {
+  printf "client ann at 0: tag d/0 red"
+  for (i = 1; i < 50000; i++) printf "; tag d/%d red", i
+  print "\ncrash ann after commit"
+  for (i = 0; i < 50000; i++) printf "client c%d afterward: find re\n", i
+  print "client bob afterward: retag red blue\nclient cy afterward: find red; find blue"
+}' > lists
+timeout 60 "$PROGRAM" run lists > out
+test "$(grep -c '^  found re: nothing$' out)" = 50000
+test "$(grep -c '^  index/red/d/[0-9]* finished by bob ' out)" = 100000
+grep -q '^  found red: nothing$' out
+seq -f 'd/%.0f' 0 49999 | LC_ALL=C sort > expected
+grep '^  found blue: ' out | cut -d: -f2 | tr -d ' ' | tr , '\n' | diff expected -
+
+# Nor do a client's own writes under other tags slow its finds.
+awk 'BEGIN {
+  printf "client ann at 0: find t0"
+  for (i = 0; i < 50000; i++) printf "; tag d/%d t%d; find t%d", i, i, i
+  print ""
+}' > own
+timeout 60 "$PROGRAM" run own > out
+test "$(grep -c '^  found t\([0-9]*\): d/\1$' out)" = 50000
 
 # Each client leaves a committed leftover, by a fault that names its row.
 awk 'BEGIN {
