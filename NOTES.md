@@ -23,8 +23,8 @@ None.
 10. A scenario is never refused for a fault or an outage that could have taken effect in it.
 11. `find` lists exactly the entries that `get` would find at that point in the same transaction,
     whoever crashes and however late a message comes.
-12. Other tags' leftovers neither hold a scan up nor get cleared by it, and other tags' entries don't
-    make it slower.
+12. Other tags' leftovers neither hold a scan up nor get cleared by it, and other tags' entries
+    don't make it slower.
 
 ## Other rules
 - A transaction is abandoned once the provisional write that someone meets is a lease old. The lease
@@ -64,5 +64,7 @@ None.
 - `lose 100%` is refused, since the run would never end. A time is at most 4,294,967,295 ms, and a
   run that passes about 36,000 simulated years stops with exit code 1.
 - A run stays in memory until its report is printed. A random one takes about 6 KB for each client.
+- A scan that isn't blocked visits every entry that its tag has ever had, deleted ones too, since an
+  old snapshot may need them. For 50,000 of those it takes about 3 ms.
 - Each request is checked against every `down` line and each of its client's faults. So 20,000 such
   lines, with as many writes, take about five seconds.

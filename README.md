@@ -14,6 +14,7 @@ If it's still undecided when its lease runs out, they roll it back through that 
     tmp/main run scenarios/abandoned.txt
     tmp/main run --trace scenarios/late-commit.txt     # lists every message too
     tmp/main random --seed 7 --clients 20              # makes up a scenario
+    tmp/main random --seed 7 --queries 40              # about 40% also find, remove or retag
     tmp/main random --seed 7 --print-scenario | tmp/main run
 
 The first run's report begins like this. `t3` is a timestamp, and `11ms` is simulated time.
@@ -52,18 +53,38 @@ else it's an ordinary character.
 | `lose 5%`, `duplicate 5%`, `stall 3% up to 400` | Random mishaps, for all messages. |
 | `latency 1 to 5`, `lease 100`, `seed 1` | Settings, shown here with their defaults. |
 
-A STEP is `get ROW`, `put ROW VALUE`, `delete ROW` or `tag ROW TAG`. `tag docs/1 red` reads the
-document, sets it to `red`, and moves its index entry to `index/red/docs/1`. A `tag` of a row on the
-`index` shard is refused. `put` and `delete` write just the row that they name, so they don't keep
-the index. They may name an index entry, so that one can be repaired by hand.
+| STEP | What it does |
+|-|-|
+| `get ROW` | Reads the row. |
+| `put ROW VALUE`, `delete ROW` | Write just that row, so they don't keep the index. They may name an index entry, so that one can be repaired by hand. |
+| `tag docs/1 red` | Reads the document, sets it to `red`, and moves its index entry to `index/red/docs/1`. |
+| `remove docs/1` | Reads the document, and deletes it and then its entry. It writes nothing if the document is empty. |
+| `find red` | Lists each document whose entry under `red` holds a value, counting the client's own writes. |
+| `retag red blue` | Does `find red`, reads each listed document, and tags it `blue` if its value is `red`. |
+
+A tag with a slash is refused, and so is a `tag` or a `remove` of a row on the `index` shard.
+
+`find` prints `found red: a/1, b/10, b/2`, sorted by the bytes of the whole name, or else
+`found red: nothing`. It reads no documents, so an entry that was `put` by hand counts. A row such
+as `index/red/junk`, whose ending couldn't be tagged, is ignored. A client's first `find` of a tag
+sends a `scan` to the `index` shard, and a later one sends nothing. If one of that tag's entries
+would block a read, the client deals with the first as `get` would, and scans again.
+
+**`retag` can leave documents with the old tag.** It only moves those that its snapshot lists. If
+another client tags a document `red` and commits after that snapshot, both can commit, and the
+document stays `red`. To catch those, run `retag` again in a later client.
 
 A REQUEST is `begin` or `stamp`, which ask for the two timestamps, or else `read`, `write`,
-`consult`, `commit`, `rollback` or `finish`. Those six can name a row, as in `write docs/1`.
+`consult`, `commit`, `rollback` or `finish`. Those six can name a row, as in `write docs/1`. It
+can also be `scan`, which can name a tag, as in `delay cy scan red by 40`. A fault on `read` doesn't
+apply to scans.
 
-A scenario is refused if a `crash`, `delay` or `repeat` line names a row that no step names, or a
-`down shard` line names a shard on which no step names a row. Every client's steps count, on any
-line. If any step is a `tag`, the `index` shard and all of its rows count as named. The first such
-line is reported, unless some line is refused for another reason.
+A scenario is refused if a `crash`, `delay` or `repeat` line names a row that no step names or a tag
+that no `find` or `retag` scans, or a `down shard` line names a shard on which no step names a row.
+Every client's steps count, on any line. If any step is a `tag`, `remove`, `find` or `retag`, the
+`index` shard and all of its rows count as named. If any is a `retag`, a `put` of an entry also
+names that entry's document. The first such line is reported, unless some line is refused for
+another reason.
 
 That check only looks at names. Any other fault that matches no request does nothing, and there's no
 warning. One example is `crash ann before write a/1` when Ann only reads `a/1`, and another is a
@@ -75,7 +96,8 @@ A lease runs from a transaction's first provisional write, and isn't renewed. So
 can be rolled back just for being slow. From that write to its commit, a client that writes N rows
 takes N + 1 round trips. **It needs a lease of more than 2 × (N + 1) × the top of `latency`.** With
 the default latency, that's more than 310 ms for 30 rows, and the default lease is enough for 8. A
-`tag` writes up to three rows.
+`tag` writes up to three rows, and a `remove` up to two. A `retag` writes three for each document
+that it moves, so the default lease is only enough for two of those.
 
 Allow more for messages that are lost, stalled or delayed, for outages, and for other clients'
 provisional writes that it has to wait for or clear.
@@ -94,8 +116,17 @@ or never ends.
 - A client's timestamp is the first that reaches it from the oracle. If a commit was decided before
   the oracle first answered that client, its read of a row that the commit wrote finds that commit
   or a later one.
-- What `get` and `tag` see is what one of those reads found, unless the client has written that row
+- What a step sees in a row is what one of those reads found, unless the client has written that row
   itself. Printing it is only tested.
+
+**Lists**
+- A scan lists an entry just when the last commit to it before the client's timestamp put a value,
+  so it agrees with any read of that entry by the same client. No commit that's decided later can
+  make that untrue, even of a brand-new entry. It lists nothing that couldn't be tagged.
+- `find` lists what the client's scan did, except that the client's own last write to an entry
+  decides for that entry. The order, that nothing is listed twice, and printing are only tested.
+- A scan is only blocked by one of its own tag's entries, and only where a read would be. That it's
+  the first in the list's order is only tested.
 
 **Commits**
 - If two transactions write the same row and both commit, one committed before the other began.
@@ -111,6 +142,8 @@ or never ends.
 - Whoever reads a document and one of its index entries from the shards finds the entry just when
   the document has that tag. That's for a document that's not on the `index` shard, in a scenario
   where no `put` or `delete` names either row. Nothing that's done to other rows can disturb it.
+- On the same terms, whoever reads the document and scans a tag finds it listed just when it has
+  that tag, and so under none once it's removed.
 
 **Leases and leftovers**
 - A transaction is only rolled back by a request to its deciding row. A client only sends one if it
@@ -123,8 +156,8 @@ or never ends.
   help from its holder, if those messages arrive. No other message that comes meanwhile makes it
   give up, start over, or move on before the leftover is gone.
 
-The claims are in guarantees.stet, cluster.stet, progress.stet, simulation.stet and row.stet, in
-src/. history.stet and agreement.stet say why they hold.
+The claims are in guarantees.stet, scans.stet, cluster.stet, progress.stet, simulation.stet,
+session.stet, shard.stet and row.stet, in src/. history.stet and agreement.stet say why they hold.
 
 ## What's only tested
 
@@ -133,7 +166,8 @@ of the steps and a replay of the messages.
 
 - The report: its reads, timestamps, outcomes, rows and totals, and who gets the credit.
 - That each step runs once and in order, and looks at and changes the rows that it should. That
-  includes a client seeing its own writes.
+  includes a client seeing its own writes, and which documents `remove` and `retag` change.
+- That a client scans each tag once, and that other tags' entries don't slow a `find`.
 - That a client only gives up for a true reason.
 - The rest of progress: that transactions do commit, that lost messages are sent again, and that
   each living client reaches its end.
@@ -144,10 +178,10 @@ of the steps and a replay of the messages.
 
 ## What's checked at run time
 
-A client only reads or commits while it's open, a message is only delivered while it's in flight, a
-shard's name or a tag has no slash, and a tagged row isn't on the `index` shard. The parser refuses
-such a `tag`, so only a bug could break one of these. The program would then panic, as it would on
-an overflow or an index that's out of range.
+A client only reads, scans or commits while it's open, a message is only delivered while it's in
+flight, a shard's name or a tag has no slash, and a document isn't on the `index` shard. The parser
+refuses such a step, so only a bug could break one of these. The program would then panic, as it
+would on an overflow or an index that's out of range.
 
 ## The code
 
@@ -155,7 +189,7 @@ an overflow or an index that's out of range.
 |-|-|
 | terms, messages, row, shard, oracle, client | The rules that each node follows |
 | cluster | The nodes together |
-| guarantees, progress, history, agreement | What's proved of them, and why |
+| guarantees, scans, progress, history, agreement | What's proved of them, and why |
 | session, index | The application's steps, and its index |
 | scenario, parse, workload | Scenarios, written or made up |
 | simulation, network, faults | Time, and what goes wrong |

@@ -1,7 +1,7 @@
 // A node that holds some of the rows. It never talks to another shard.
 import sorted { SortedMap }
 import ./index {
-  Document, Listing, entry_named, in_order, index_shard, names, can_be_tagged, is_listed,
+  Document, Listing, can_be_tagged, entry_named, in_order, index_shard, is_listed, names,
 }
 import ./messages { Reply, RowRequest, ScanAnswer }
 import ./row { ReadAnswer, Record, Row, outcome_of }
