@@ -25,6 +25,9 @@ None.
     whoever crashes and however late a message comes.
 12. Other tags' leftovers neither hold a scan up nor get cleared by it, and other tags' entries
     don't make it slower.
+13. A hurried `get` only waits for its own messages, never for a writer that's slow or has crashed.
+    The rules above hold for it too, so a write that it reads past never commits before its
+    timestamp.
 
 ## Other rules
 - A transaction is abandoned once the provisional write that someone meets is a lease old. The lease
@@ -35,10 +38,18 @@ None.
   nothing. So after `tag d/1 red` and `put d/1 blue`, `index/red/d/1` is still listed, and no later
   `tag` to another value removes it. `delete index/red/d/1` does.
 - A transaction lasts from its start timestamp to its commit timestamp, and two overlap if those
-  spans do. Only writes conflict, so two that each read a row that the other writes can both commit.
+  spans do, even just at their ends. Only writes conflict, so two that each read a row that the
+  other writes can both commit.
+- A transaction commits at the timestamp that it took, unless its deciding row has told a hurried
+  `get` with a later one that it's undecided. Then it commits at the latest such reader's timestamp,
+  whether or not the answer reached that reader.
 - A writer clears leftovers as a reader does. If the holder is undecided and within its lease, a
   writer gives up when the holder began earlier, and otherwise waits. An "undecided" doesn't count
-  if it reaches the writer after the lease, or after word of the holder's outcome.
+  if it reaches the writer after the lease, or after word of the holder's outcome, or if it answers
+  one of the client's hurried `get` steps.
+- A hurried `get` consults for each row, but takes the first "undecided" about that holder that any
+  of its client's `get` steps is sent, on a writer's terms. It only reads past the write that last
+  blocked it.
 - `tag` and `remove` delete the entry that the document's old value names. A value with a slash,
   which only `put` can leave, isn't a tag and names none.
 - An entry is a row `index/TAG/SHARD/NAME` in which no part is empty and SHARD isn't `index`. NAME
