@@ -19,9 +19,11 @@ pub table kind_of(request: Request) -> Kind {
   :oracle(:begin)                    => :begin
   :oracle(:stamp(_))                 => :stamp
   :row(_, :read(_))                  => :read
+  :row(_, :read_past(_, _))          => :read
   :scan(_, _)                        => :scan
   :row(_, :write(_, _))              => :write
   :row(_, :consult(_))               => :consult
+  :row(_, :consult_to_pass(_, _))    => :consult
   :row(_, :decide(_, :committed(_))) => :commit
   :row(_, :decide(_, :rolled_back))  => :rollback
   :row(_, :finish(_, _))             => :finish

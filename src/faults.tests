@@ -9,13 +9,15 @@ const rows: List<RowId> = [
   RowId { shard: "1", name: "a" },
 ]
 
-// One request of each kind that can name a row.
+// Each request that can name a row.
 fn requests_to(row: RowId) -> List<(Kind, Request)> {
   about = Transaction { client: 0, start: 1, deciding_row: rows[0] }
   [
     (:read, :row(row, :read(1))),
+    (:read, :row(row, :read_past(about, 2))),
     (:write, :row(row, :write(about, :delete))),
     (:consult, :row(row, :consult(about))),
+    (:consult, :row(row, :consult_to_pass(about, 2))),
     (:commit, :row(row, :decide(about, :committed(2)))),
     (:rollback, :row(row, :decide(about, :rolled_back))),
     (:finish, :row(row, :finish(about, :rolled_back))),

@@ -15,6 +15,7 @@ pub spec data History {
   stamps: SpecSet<(Transaction, Timestamp)>,  // Each commit timestamp, whether or not it was used.
   reads: SpecSet<Read>,                       // Each read that a shard has answered.
   locks: SpecSet<Lock>,                       // Who made each provisional write, and when.
+  promises: SpecMap<Transaction, Timestamp>,  // The latest reader that was let past each one.
 }
 
 pub spec fn History.empty() -> History {
@@ -25,6 +26,7 @@ pub spec fn History.empty() -> History {
     stamps: SpecSet(),
     reads: SpecSet(),
     locks: SpecSet(),
+    promises: SpecMap(),
   }
 }
 
@@ -45,6 +47,11 @@ pub spec fn History.is_prepared(self, transaction: Transaction) -> Bool {
   @record(transaction.deciding_row, transaction) is not none
     and @plans.get(transaction) is some(writes)
     and every write in writes { @record(write.row, transaction) is not none }
+}
+
+// The deciding row has said that the transaction won't commit before `at`.
+pub spec fn History.is_promised(self, transaction: Transaction, at: Timestamp) -> Bool {
+  @promises.get(transaction) is some(earliest) and at <= earliest
 }
 
 // The invariant.
@@ -154,8 +161,11 @@ pub spec fn History.backs_request(self, request: Request) -> Bool {
     :oracle(:begin) => true
     :oracle(:stamp(transaction)) => transaction.start <= @latest and @is_prepared(transaction)
     :row(_, :read(at)) | :scan(_, at) => at <= @latest
+    :row(_, :read_past(holder, at)) => @is_promised(holder, at)
     :row(row, :write(transaction, change)) => @is_planned(transaction, Write { row, change })
     :row(row, :consult(transaction)) => row == transaction.deciding_row
+    :row(row, :consult_to_pass(transaction, at)) =>
+      row == transaction.deciding_row and at <= @latest
     :row(row, :decide(transaction, proposal)) => row == transaction.deciding_row
       and if proposal is :committed(at) { @stamps.has((transaction, at)) }
     :row(row, :finish(transaction, outcome)) => @outcome(transaction) == outcome
@@ -175,6 +185,7 @@ pub spec fn History.backs_reply(self, reply: Reply) -> Bool {
       | :wrote(row, _, :blocked(lock)) => @record(row, lock.holder) is not none and @locks.has(lock)
     :wrote(row, transaction, :written) => @record(row, transaction) is not none
     :verdict(transaction, some(outcome)) => @outcome(transaction) == outcome
+    :may_pass(transaction, at) => @is_promised(transaction, at)
     :finished(row, transaction) => outcome_of(@record(row, transaction)) is not none
     :wrote(_, _, :refused(_)) | :verdict(_, none) => true
   }

@@ -8,10 +8,12 @@ pub type OracleRequest = begin | stamp(Transaction)
 
 pub type RowRequest =
   | read(Timestamp)
+  | read_past(Transaction, Timestamp)  // Looks under that transaction's provisional write.
   | write(Transaction, Change)
-  | consult(Transaction)          // Has it been decided?
-  | decide(Transaction, Outcome)  // Proposes an outcome to the deciding row.
-  | finish(Transaction, Outcome)  // Tells any other row what was decided.
+  | consult(Transaction)                     // Has it been decided?
+  | consult_to_pass(Transaction, Timestamp)  // The same, from a reader that won't wait for it.
+  | decide(Transaction, Outcome)             // Proposes an outcome to the deciding row.
+  | finish(Transaction, Outcome)             // Tells any other row what was decided.
 
 pub type Request =
   | oracle(OracleRequest)
@@ -27,7 +29,8 @@ pub type Reply =
   | read(RowId, Timestamp, ReadAnswer)
   | scanned(Segment, Timestamp, ScanAnswer)
   | wrote(RowId, Transaction, WriteAnswer)
-  | verdict(Transaction, Outcome?)  // Answers `consult` and `decide`. It's none while undecided.
+  | verdict(Transaction, Outcome?)    // What the deciding row says. It's none while undecided.
+  | may_pass(Transaction, Timestamp)  // It's undecided, and won't commit before that timestamp.
   | finished(RowId, Transaction)
 
 // Only clients ask, and the oracle and the shards only answer.

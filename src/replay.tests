@@ -11,6 +11,7 @@ pub data Story {
   start: Timestamp? = none,
   written: Map<RowId, Duration> = Map(),  // When each provisional write was made.
   ends: List<End> = [],                   // The first is the decision.
+  passed_at: Timestamp = 0,               // The latest hurried reader that has asked about it.
 }
 
 pub fn Story.leftovers(self) -> List<RowId> { @written.keys().filter(row => @end_on(row) is none) }
@@ -20,7 +21,7 @@ fn Story.end_on(self, row: RowId) -> End? { @ends.first_where(end => end.row == 
 // True if this transaction turns away a write to the row by one that began at `start`.
 fn Story.excludes(self, row: RowId, start: Timestamp) -> Bool {
   end = @end_on(row) else return @written.has(row)
-  end.outcome is :committed(at) and at > start
+  end.outcome is :committed(at) and at >= start
 }
 
 // Returns a story for each client.
@@ -45,10 +46,15 @@ fn apply(edit all: List<Story>, by: ClientId, row: RowId, request: RowRequest, t
         all[writer.client].written[row] = time
       }
     }
-    :decide(about, outcome) | :finish(about, outcome) => {
+    :consult_to_pass(about, at) => if at > all[about.client].passed_at {
+      all[about.client].passed_at = at
+    }
+    :decide(about, asked) | :finish(about, asked) => {
       edit story = all[about.client]
+      is_too_early = story.ends.is_empty() and asked is :committed(at) and at < story.passed_at
+      outcome: Outcome = if is_too_early { :committed(story.passed_at) } else { asked }
       if story.end_on(row) is none { story.ends.push(End { row, outcome, by, time }) }
     }
-    :read(_) | :consult(_) => {}
+    :read(_) | :read_past(_, _) | :consult(_) => {}
   }
 }

@@ -81,20 +81,26 @@ pub fn Row.new() -> Row { Row {} }
 pub fn Row.record(self, transaction: Transaction) -> Record? { @records.get(transaction) }
 
 // Finds the last version that was committed before `at`. A provisional write that began earlier
-// blocks the read, since it may have a commit timestamp that this row hasn't heard of yet.
-pub fn Row.read(self, at: Timestamp) -> ReadAnswer {
+// blocks the read, since it may have a commit timestamp that this row hasn't heard of yet. The
+// exception is that of `past`, which the reader has to know won't commit before `at`.
+pub fn Row.read(self, at: Timestamp, past: Transaction? = none) -> ReadAnswer {
   claim match result {
     :blocked(lock) => @record(lock.holder) is some(:provisional(_)) and lock.holder.start < at
-    :found(found) => every writer: Transaction { is_covered(writer, @record(writer), at, found) }
+    :found(found) => every writer: Transaction {
+      writer == past or is_covered(writer, @record(writer), at, found)
+    }
   }
 
-  claim if result is :blocked(lock) { @lock == lock }
+  claim if result is :blocked(lock) { @lock == lock and lock.holder != past }
   claim if result is :found(some(version)) {
     version.committed_at < at
       and @record(version.writer) == :committed(version.committed_at, version.change)
   }
 
-  if @lock is some(lock) and lock.holder.start < at { return :blocked(lock) }
+  if @lock is some(lock) and lock.holder.start < at and lock.holder != past {
+    return :blocked(lock)
+  }
+
   :found(@versions.last_where(version => version.committed_at < at))
 }
 

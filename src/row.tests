@@ -33,6 +33,15 @@ test "a provisional write blocks later readers and all other writers" {
   expect row.write(began_at(each(4, 6)), :delete, 10ms) == :blocked(lock)
 }
 
+test "a read past a provisional write finds what's under it, and passes no other" {
+  var row = Row.new()
+  row.commit(1, 2, "red")
+  expect row.write(began_at(5), :put("blue"), 9ms) == :written
+  version = Version { writer: began_at(1), committed_at: 2, change: :put("red") }
+  expect row.read(6, past: began_at(5)) == :found(version)
+  expect row.read(6, past: began_at(4)) == :blocked(Lock { holder: began_at(5), since: 9ms })
+}
+
 test "a write is refused if the row was committed after the writer began" {
   var row = Row.new()
   row.commit(2, 4, "red")

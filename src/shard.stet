@@ -5,7 +5,7 @@ import ./index {
 }
 import ./messages { Reply, RowRequest, ScanAnswer }
 import ./row { ReadAnswer, Record, Row, outcome_of }
-import ./terms { Lock, RowId, Segment, Timestamp, Transaction }
+import ./terms { Lock, Outcome, RowId, Segment, Timestamp, Transaction }
 
 // One tag's entries, by the names of their rows.
 data Entries {
@@ -18,6 +18,8 @@ data Entries {
 pub type Shard {
   pub readonly rows: Map<Text, Row> = Map(),
   tags: Map<Segment, Entries> = Map(),  // It goes by names alone. Only the index shard is scanned.
+  // For a transaction that's decided here, the latest reader that has been let past it.
+  pub readonly promises: Map<Transaction, Timestamp> = Map(),
 }
   claim is_tidy(@tags)
   claim every listing: Listing {
@@ -60,9 +62,20 @@ pub fn Shard.answer(edit self, id: RowId, request: RowRequest, now: Duration) ->
   was_locked = row.lock is not none
   reply: Reply = match request {
     :read(at) => :read(id, at, row.read(at))
+    :read_past(holder, at) => :read(id, at, row.read(at, past: holder))
     :write(writer, change) => :wrote(id, writer, row.write(writer, change, now))
     :consult(transaction) => :verdict(transaction, outcome_of(row.record(transaction)))
-    :decide(transaction, proposal) => :verdict(transaction, row.resolve(transaction, proposal))
+    :consult_to_pass(transaction, at) => match outcome_of(row.record(transaction)) {
+      some(outcome) => :verdict(transaction, outcome)
+      none => {
+        @promises[transaction] = max(at, @promises.get(transaction) else at)
+        :may_pass(transaction, at)
+      }
+    }
+    :decide(transaction, proposal) => {
+      outcome = row.resolve(transaction, postponed(proposal, @promises.get(transaction)))
+      :verdict(transaction, outcome)
+    }
     :finish(transaction, outcome) => {
       _ = row.resolve(transaction, outcome)
       :finished(id, transaction)
@@ -72,6 +85,16 @@ pub fn Shard.answer(edit self, id: RowId, request: RowRequest, now: Duration) ->
   is_locked = row.lock is not none
   if is_locked != was_locked { note_lock(edit @tags, id.name, is_locked) }
   reply
+}
+
+// A transaction may have taken its commit timestamp before a reader began, and still be undecided
+// when that reader passes it. So it commits at the reader's timestamp, which is the earliest that
+// the reader doesn't see. All of its rows were locked by then, so no other read is spoiled.
+pub fn postponed(proposal: Outcome, promise: Timestamp?) -> Outcome {
+  match (proposal, promise) {
+    (:committed(at), some(earliest)) => :committed(max(at, earliest))
+    else => proposal
+  }
 }
 
 fn note_lock(edit tags: Map<Segment, Entries>, name: Str, is_locked: Bool) {

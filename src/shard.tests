@@ -25,6 +25,41 @@ test "each row is finished by itself, even on one shard" {
   expect shard.answer(second, :read(3), 0ms) == :read(second, 3, :found(version))
 }
 
+test "a transaction commits no earlier than the latest reader that was let past it" {
+  var shard = Shard.new()
+  _ = shard.answer(first, :write(ann, :delete), 0ms)
+  for at in [4, 6, 3] {
+    expect shard.answer(first, :consult_to_pass(ann, at), 0ms) == :may_pass(ann, at)
+  }
+
+  expect shard.answer(first, :read_past(ann, 6), 0ms) == :read(first, 6, :found(none))
+  expect shard.answer(first, :read(6), 0ms) is :read(_, 6, :blocked(_))
+
+  (proposal, outcome) = each(
+    (Outcome.committed(2), Outcome.committed(6)),
+    (Outcome.committed(5), Outcome.committed(6)),
+    (Outcome.committed(7), Outcome.committed(7)),
+    (Outcome.rolled_back, Outcome.rolled_back),
+  )
+  expect shard.answer(first, :decide(ann, proposal), 0ms) == :verdict(ann, outcome)
+  expect shard.answer(first, :read(6), 0ms) == :read(first, 6, :found(none))
+
+  // Once it's decided, nobody is let past it, and nothing moves it.
+  expect shard.answer(first, :consult_to_pass(ann, 9), 0ms) == :verdict(ann, outcome)
+  expect shard.answer(first, :decide(ann, proposal), 0ms) == :verdict(ann, outcome)
+}
+
+test "letting a reader past one transaction doesn't move another's commit" {
+  var shard = Shard.new()
+  bob = Transaction { client: 1, start: 2, deciding_row: second }
+  for writer in [ann, bob] {
+    _ = shard.answer(writer.deciding_row, :write(writer, :delete), 0ms)
+  }
+
+  expect shard.answer(first, :consult_to_pass(ann, 6), 0ms) == :may_pass(ann, 6)
+  expect shard.answer(second, :decide(bob, :committed(3)), 0ms) == :verdict(bob, :committed(3))
+}
+
 fn entry(name: Str) -> RowId { RowId { shard: "index", name } }
 
 fn began_at(start: Timestamp) -> Transaction { Transaction { ..ann, start } }

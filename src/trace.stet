@@ -29,10 +29,12 @@ fn request_text(run: Simulation, request: Request) -> Text {
     :oracle(:begin) => "oracle: begin"
     :oracle(:stamp(_)) => "oracle: stamp"
     :row(row, :read(at)) => "{row}: read at t{at}"
+    :row(row, :read_past(holder, at)) => "{row}: read at t{at}, past {owner(run, holder)}"
     :scan(tag, at) => "{index_shard}/{tag}: scan at t{at}"
     :row(row, :write(_, :put(value))) => "{row}: write {value}"
     :row(row, :write(_, :delete)) => "{row}: write a deletion"
-    :row(row, :consult(about)) => "{row}: consult about {owner(run, about)}"
+    :row(row, :consult(about) | :consult_to_pass(about, _)) =>
+      "{row}: consult about {owner(run, about)}"
     :row(row, :decide(about, :committed(at))) => "{row}: commit {owner(run, about)} at t{at}"
     :row(row, :decide(about, :rolled_back)) => "{row}: rollback {owner(run, about)}"
     :row(row, :finish(about, outcome)) =>
@@ -60,6 +62,7 @@ fn reply_text(run: Simulation, reply: Reply) -> Text {
       verdict = if outcome is some(known) { outcome_text(known) } else { "undecided" }
       "{about.deciding_row}: {owner(run, about)} is {verdict}"
     }
+    :may_pass(about, _) => reply_text(run, :verdict(about, none))
     :finished(row, about) => "{row}: {owner(run, about)} is finished"
   }
 }
