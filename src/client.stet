@@ -11,9 +11,15 @@ import ./terms { ClientId, Lock, Outcome, Read, RowId, Segment, Timestamp, Trans
 pub type Phase =
   | starting
   | open(start: Timestamp)
-  | reading(start: Timestamp, RowId)
+  | reading(start: Timestamp, RowId, Pace)
   | scanning(start: Timestamp, Segment)
   | committing(Transaction, Stage)
+
+// What a read does about an undecided write that blocks it.
+pub type Pace =
+  | patient
+  | hurried            // It asks to pass the write.
+  | past(Transaction)  // It's hurried, and has been let past this one's.
 
 // A position is that of one of the client's writes. The first is the deciding row's.
 pub type Stage =
@@ -55,6 +61,7 @@ pub spec fn Client.is_backed_by(self, history: History) -> Bool {
     and (every scan in @scans {
       scan.at == @start() and history.is_final_scan(scan.tag, scan.at, scan.documents)
     })
+    and (if @phase is :reading(start, _, :past(holder)) { history.is_promised(holder, start) })
     and (if @obstacle is some(obstacle) {
       history.record(obstacle.row, obstacle.lock.holder) is not none
         and history.locks.has(obstacle.lock)
@@ -105,7 +112,7 @@ pub fn Client.new(id: ClientId, lease: Duration) -> Client { Client { id, lease 
 pub fn Client.start(self) -> Timestamp? {
   match @phase {
     :starting => none
-    :open(start) | :reading(start, _) | :scanning(start, _) => start
+    :open(start) | :reading(start, _, _) | :scanning(start, _) => start
     :committing(mine, _) => mine.start
   }
 }
@@ -116,10 +123,12 @@ pub fn Client.transaction(self) -> Transaction? {
 }
 
 // The answer is added to `reads`, and then the client is open again.
-pub fn Client.read(edit self, row: RowId) {
+pub fn Client.read(edit self, row: RowId, is_hurried: Bool = false) {
   require @phase is :open(_)
 
-  if @phase is :open(start) { @phase = :reading(start, row) }
+  if @phase is :open(start) {
+    @phase = :reading(start, row, if is_hurried { :hurried } else { :patient })
+  }
 }
 
 // The answer is added to `scans`, and then the client is open again.
@@ -153,11 +162,12 @@ pub fn Client.request(self, now: Duration) -> Request? {
       or (@obstacle is some(met) and met.lock.holder == about and now - met.lock.since >= @lease)
   }
 
-  if @obstacle is some(obstacle) { return obstacle.request(now, @lease) }
+  if @obstacle is some(obstacle) { return @request_about(obstacle, now) }
   match @phase {
     :starting => :oracle(:begin)
     :open(_) => none
-    :reading(start, row) => :row(row, :read(start))
+    :reading(start, row, :patient | :hurried) => :row(row, :read(start))
+    :reading(start, row, :past(holder)) => :row(row, :read_past(holder, start))
     :scanning(start, tag) => :scan(tag, start)
     :committing(mine, stage) => match stage {
       :writing(position) => :row(@writes[position].row, :write(mine, @writes[position].change))
@@ -172,11 +182,22 @@ pub fn Client.request(self, now: Duration) -> Request? {
 fn Obstacle.is_leased(self, now: Duration, lease: Duration) -> Bool { now - @lock.since < lease }
 
 // The holder has until its lease runs out. After that, anyone may propose to roll it back.
-fn Obstacle.request(self, now: Duration, lease: Duration) -> Request {
-  holder = @lock.holder
-  if @outcome is some(outcome) { return :row(@row, :finish(holder, outcome)) }
-  if @is_leased(now, lease) { return :row(holder.deciding_row, :consult(holder)) }
-  :row(holder.deciding_row, :decide(holder, :rolled_back))
+fn Client.request_about(self, obstacle: Obstacle, now: Duration) -> Request {
+  holder = obstacle.lock.holder
+  if obstacle.outcome is some(outcome) { return :row(obstacle.row, :finish(holder, outcome)) }
+  if not obstacle.is_leased(now, @lease) {
+    return :row(holder.deciding_row, :decide(holder, :rolled_back))
+  }
+
+  match @phase {
+    :reading(start, _, :hurried) => :row(holder.deciding_row, :consult_to_pass(holder, start))
+    else => :row(holder.deciding_row, :consult(holder))
+  }
+}
+
+// An "undecided" may be so late that the holder has been decided since, or its lease has run out.
+fn Client.trusts_undecided(self, obstacle: Obstacle, now: Duration) -> Bool {
+  not @decided.has(obstacle.lock.holder) and obstacle.is_leased(now, @lease)
 }
 
 pub fn Client.receive(edit self, reply: Reply, now: Duration) {
@@ -198,17 +219,24 @@ pub fn Client.receive(edit self, reply: Reply, now: Duration) {
     if (old self).is_backed_by(history) and history.backs_reply(reply) { @is_backed_by(history) }
   }
 
+  // A hurried read may have moved on by the time that this comes.
+  if reply is :verdict(about, some(_)) and about.client != @id { @decided.add(about) }
+
   if @obstacle is some(obstacle) { return @clear_obstacle(obstacle, reply, now) }
   match copy @phase {
     :starting => if reply is :began(start) { @phase = :open(start) }
     :open(_) => {}
-    :reading(start, row) => if reply is :read(id, at, answer) and id == row and at == start {
+    :reading(start, row, pace) => if reply is :read(id, at, answer) and id == row and at == start {
       match answer {
         :found(found) => {
           @reads.push(Read { row, at, found })
           @phase = :open(start)
         }
-        :blocked(lock) => @obstacle = Obstacle { row, lock }
+        // If it's already past this holder, that's a late answer to its first read.
+        :blocked(lock) => if pace != :past(lock.holder) {
+          if pace is :past(_) { @phase = :reading(start, row, :hurried) }
+          @obstacle = Obstacle { row, lock }
+        }
       }
     }
     :scanning(start, tag) => if reply is :scanned(of, at, answer) and of == tag and at == start {
@@ -263,14 +291,16 @@ fn Client.clear_obstacle(edit self, obstacle: Obstacle, reply: Reply, now: Durat
   holder = obstacle.lock.holder
   match reply {
     :verdict(about, some(outcome)) if about == holder => {
-      @decided.add(holder)
       is_cleared = obstacle.row == holder.deciding_row
       @obstacle = if is_cleared { none } else { Obstacle { ..obstacle, outcome } }
     }
-    :verdict(about, none) if about == holder => {
-      // This reply may be so late that the holder has been decided since, or its lease has run out.
-      if @decided.has(holder) or not obstacle.is_leased(now, @lease) { return }
-
+    :may_pass(about, at) if about == holder and @trusts_undecided(obstacle, now) => {
+      if copy @phase is :reading(start, row, :hurried) and at == start {
+        @phase = :reading(start, row, :past(holder))
+        @obstacle = none
+      }
+    }
+    :verdict(about, none) if about == holder and @trusts_undecided(obstacle, now) => {
       // A writer only waits for one that began later, so two can't wait for each other.
       if @transaction() is some(mine) and holder.start < mine.start {
         @give_up(mine, :gave_way(obstacle.row, holder))

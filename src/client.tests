@@ -70,9 +70,9 @@ test "a timestamp that was asked for earlier isn't used to commit" {
   expect client.phase == :committing(mine, :stamping)
 }
 
-fn reader_blocked_on(row: RowId) -> Client {
+fn reader_blocked_on(row: RowId, is_hurried: Bool = false) -> Client {
   var client = open_client()
-  client.read(row)
+  client.read(row, is_hurried)
   client.receive(:read(row, 5, :blocked(Lock { holder: older, since: 20ms })), 0ms)
   client
 }
@@ -161,4 +161,80 @@ test "nor do late copies of the replies about a leftover that it has cleared" {
   client.receive(blocked, 0ms)
   client.receive(:verdict(older, none), 0ms)
   expect client.setback is none
+}
+
+const older_lock = Lock { holder: older, since: 20ms }
+
+fn reader_past_older() -> Client {
+  var client = reader_blocked_on(document, is_hurried: true)
+  client.exchange(:row(entry, :consult_to_pass(older, 5)), :may_pass(older, 5))
+  client
+}
+
+test "a hurried reader reads past an undecided write, even if it's told again that it's blocked" {
+  var client = reader_past_older()
+  client.receive(:read(document, 5, :blocked(older_lock)), 0ms)
+  client.exchange(:row(document, :read_past(older, 5)), :read(document, 5, :found(none)))
+  expect client.reads == [Read { row: document, at: 5, found: none }]
+}
+
+test "a hurried reader consults afresh for another row" {
+  var client = reader_past_older()
+  client.receive(:read(document, 5, :found(none)), 0ms)
+  client.read(entry, is_hurried: true)
+  client.exchange(:row(entry, :read(5)), :read(entry, 5, :blocked(older_lock)))
+  expect client.request(0ms) == :row(entry, :consult_to_pass(older, 5))
+}
+
+test "a hurried reader consults about the next write that it meets, and passes or clears that" {
+  var client = reader_past_older()
+  holder = Transaction { client: 2, start: 4, deciding_row: document }
+  client.receive(:read(document, 5, :blocked(Lock { holder, since: 0ms })), 0ms)
+  (answer, next) = each(
+    (Reply.may_pass(holder, 5), Request.row(document, :read_past(holder, 5))),
+    (Reply.verdict(holder, :rolled_back), Request.row(document, :read(5))),
+  )
+  client.exchange(:row(document, :consult_to_pass(holder, 5)), answer)
+  expect client.request(0ms) == next
+}
+
+test "a hurried reader only passes on a promise about that write and its own timestamp" {
+  var client = reader_blocked_on(document, is_hurried: true)
+  client.receive(each(Reply.verdict(older, none), :may_pass(newer, 5), :may_pass(older, 4)), 0ms)
+  expect client.request(0ms) == :row(entry, :consult_to_pass(older, 5))
+}
+
+test "a hurried reader passes until the very end of the lease, and then asks for a rollback" {
+  var client = reader_blocked_on(document, is_hurried: true)
+  (now, next) = each(
+    (119ms, Request.row(document, :read_past(older, 5))),
+    (120ms, Request.row(entry, :decide(older, :rolled_back))),
+  )
+  client.receive(:may_pass(older, 5), now)
+  expect client.request(now) == next
+}
+
+test "word of an outcome counts even if it comes after the client has passed that write" {
+  var client = reader_past_older()
+  client.receive(:verdict(older, :rolled_back), 0ms)
+  client.receive(:read(document, 5, :found(none)), 0ms)
+  client.read(entry, is_hurried: true)
+  client.receive(:read(entry, 5, :blocked(older_lock)), 0ms)
+  client.receive(:may_pass(older, 5), 0ms)
+  expect client.request(0ms) == :row(entry, :consult_to_pass(older, 5))
+}
+
+test "a late answer to a hurried read neither hurries a later read nor makes a writer give way" {
+  var client = reader_past_older()
+  client.receive(:read(document, 5, :found(none)), 0ms)
+  if each(false, true) {
+    client.read(entry)
+    client.receive(:read(entry, 5, :blocked(older_lock)), 0ms)
+  } else {
+    client.commit([Write { row: document, change: :delete }])
+    client.receive(:wrote(document, mine, :blocked(older_lock)), 0ms)
+  }
+
+  client.receive(:may_pass(older, 5), 0ms)
+  expect client.request(0ms) == :row(entry, :consult(older))
 }

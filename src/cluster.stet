@@ -113,7 +113,9 @@ pub fn Cluster.add_client(edit self, lease: Duration) -> ClientId {
   id
 }
 
-pub fn Cluster.read(edit self, client: ClientId, row: RowId) { @clients[client].read(row) }
+pub fn Cluster.read(edit self, client: ClientId, row: RowId, is_hurried: Bool = false) {
+  @clients[client].read(row, is_hurried)
+}
 
 pub fn Cluster.scan(edit self, client: ClientId, tag: Segment) { @clients[client].scan(tag) }
 

@@ -27,8 +27,11 @@ fn Cluster.use_index(edit self, client: ClientId, edit rng: random.Rng) {
 }
 
 // Has an open client read a row, or commit to a few.
-fn Cluster.use_rows(edit self, client: ClientId, edit rng: random.Rng) {
-  if rng.chance(0.7) { return @read(client, rows[rng.below(rows.size)]) }
+fn Cluster.use_rows(edit self, client: ClientId, hurries: Bool, edit rng: random.Rng) {
+  if rng.chance(0.7) {
+    return @read(client, rows[rng.below(rows.size)], is_hurried: hurries and rng.chance(0.8))
+  }
+
   chosen = rng.sample(rows, 1 + rng.below(rows.size))
   @commit(client, chosen.map(row => Write { row, change: :put("{client} {row}") }))
 }
@@ -42,13 +45,17 @@ fn Cluster.exchange(edit self, client: ClientId, edit rng: random.Rng) {
 
 // The three newest clients take turns at random, so the others have as good as crashed. Any message
 // that was ever sent may turn up in between.
-fn run_at_random(seed: Int, scans: Bool = false) -> Cluster {
+fn run_at_random(seed: Int, scans: Bool = false, hurries: Bool = false) -> Cluster {
   var rng = random.new(seed), cluster = Cluster.new(), decided = Map<Transaction, Outcome>()
   for step in 0..240 {
     if step % 12 == 0 { _ = cluster.add_client(30ms) }
     client = cluster.clients.size - 1 - rng.below(min(cluster.clients.size, 3))
     if cluster.clients[client].phase is :open(_) {
-      if scans { cluster.use_index(client, edit rng) } else { cluster.use_rows(client, edit rng) }
+      if scans {
+        cluster.use_index(client, edit rng)
+      } else {
+        cluster.use_rows(client, hurries, edit rng)
+      }
     }
 
     cluster.exchange(client, edit rng)
@@ -66,6 +73,19 @@ fn run_at_random(seed: Int, scans: Bool = false) -> Cluster {
 
 test "the rules hold in any order of delivery" (seed: Int) {
   model.expect_rules_hold(run_at_random(seed))
+}
+
+test "the rules hold in any order of delivery, when most reads are hurried" (seed: Int) {
+  model.expect_rules_hold(run_at_random(seed, hurries: true))
+}
+
+test "those reads pass writers that already have an earlier commit timestamp" {
+  expect List
+    .filled_by(40, seed => run_at_random(seed, hurries: true))
+    .any(
+      cluster => model.commits(cluster)
+        .any(commit => cluster.clients.any(client => client.start() == commit.at))
+    )
 }
 
 test "a scan lists just the entries in its snapshot, in any order of delivery" (seed: Int) {
