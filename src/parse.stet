@@ -19,6 +19,7 @@ pub table Problem | message: Str {
   bad_crash       | "expected `crash CLIENT before REQUEST` or `crash CLIENT after REQUEST`"
   bad_delay       | "expected `delay CLIENT REQUEST by TIME`"
   bad_repeat      | "expected `repeat CLIENT REQUEST after TIME`"
+  bad_hurry       | "expected `hurry CLIENT`"
   bad_request     | "expected begin or stamp, or scan and perhaps a tag, or else read, write, consult, commit, rollback or finish, and perhaps a row"
   bad_time        | "expected a time in milliseconds, from 0 to 4294967295"
   bad_seed        | "expected `seed NUMBER`"
@@ -94,6 +95,8 @@ fn Parser.add_line(edit self, line: Str) {
     ["repeat", name, .., "after", time] =>
       @add_fault(name, :repeat(parse_time(time)), words[2..words.size - 2])
     ["repeat", ..] => fail Problem.bad_repeat
+    ["hurry", name] => @hurry(name)
+    ["hurry", ..] => fail Problem.bad_hurry
     ["seed", word] => @scenario.seed = word.to_int() else fail Problem.bad_seed
     ["seed", ..] => fail Problem.bad_seed
     ["lease", word] => @scenario.lease = parse_time(word)
@@ -144,6 +147,11 @@ fn Parser.add_fault(edit self, name: Str, effect: Effect, request: [Str]) {
   if fault.row is some(row) { @targets.push((@line_number, :row(row))) }
   if fault.tag is some(tag) { @targets.push((@line_number, :tag(tag))) }
   @scenario.scripts[client].faults.push(fault)
+}
+
+fn Parser.hurry(edit self, name: Str) {
+  client = @ids.get(name) else fail Problem.unknown_client
+  @scenario.scripts[client].is_hurried = true
 }
 
 fn Parser.add_outage(edit self, server: Server, first: Str, last: Str) {

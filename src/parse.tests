@@ -50,6 +50,11 @@ test "faults" {
   ]
 }
 
+test "hurry applies to the client that it names, and twice is the same as once" {
+  text = "client ann at 0: get a/1\nclient bob at 0: get a/1\n{"hurry bob\n".repeat(each(1, 2))}"
+  expect parse(text).scripts.map(script => script.is_hurried) == [false, true]
+}
+
 test "the network" {
   text = """
     lose 99%
@@ -143,6 +148,10 @@ test problem_in {
   "delay ann commit"                   => :bad_delay
   "delay ann by 5"                     => :bad_request
   "repeat ann write by 5"              => :bad_repeat
+  "hurry ann"                          => none
+  "hurry bob"                          => :unknown_client
+  "hurry"                              => :bad_hurry
+  "hurry ann now"                      => :bad_hurry
   "lose 100%"                          => :bad_loss
   "lose"                               => :bad_loss
   "lose 5"                             => :bad_percent

@@ -34,10 +34,11 @@ pub data Finding { tag: Segment, documents: List<Document> }
 
 pub type Observation = read(Sighting) | found(Finding)
 
-pub type Action = read(RowId) | scan(Segment) | commit(List<Write>) | stop
+pub type Action = read(RowId) | read_in_a_hurry(RowId) | scan(Segment) | commit(List<Write>) | stop
 
 pub type Session {
   pub readonly client: ClientId,
+  is_hurried: Bool,
   tasks: Deque<Task>,
   snapshot: Map<RowId, Sighting> = Map(),       // The rows that have been read so far.
   lists: Map<Segment, List<Document>> = Map(),  // The tags that have been scanned so far.
@@ -165,15 +166,20 @@ pub fn value_after(change: Change) -> Text? {
   if change is :put(value) { value } else { none }
 }
 
-pub fn Session.new(client: ClientId, steps: [Step]) -> Session {
-  Session { client, tasks: Deque.of(steps.map(step => Task.step(step))), script: proof_only(steps) }
+pub fn Session.new(client: ClientId, steps: [Step], is_hurried: Bool = false) -> Session {
+  Session {
+    client,
+    is_hurried,
+    tasks: Deque.of(steps.map(step => Task.step(step))),
+    script: proof_only(steps),
+  }
 }
 
 // Runs steps until one needs a row or a list that it doesn't have, or there are none left.
 pub fn Session.advance(edit self) -> Action {
   claim identical(@snapshot, old @snapshot) and identical(@lists, old @lists)
   claim match result {
-    :read(row) => not @knows(row)
+    :read(row) | :read_in_a_hurry(row) => not @knows(row)
     :scan(tag) => not @lists.has(tag)
     :commit(writes) => @tasks.is_empty() and @is_written_by(writes)
     :stop => @tasks.is_empty() and @changes.is_empty()
@@ -195,7 +201,7 @@ pub fn Session.advance(edit self) -> Action {
   :commit(@changes.map((row, change) => Write { row, change }))
 }
 
-// Takes in the answer to a `read` action.
+// Takes in the answer to either kind of read.
 pub fn Session.learn(edit self, read: Read) {
   claim @snapshot.has(read.row)
   claim every row, sighting in @snapshot {
@@ -226,7 +232,11 @@ pub fn Session.learn_scan(edit self, scan: Scan) {
 // What the client has to ask for before the task can run.
 fn Session.needed_by(self, task: Task) -> Action? {
   match task {
-    :step(:get(row)) if not @knows(row) => :read(row)
+    :step(:get(row)) if not @knows(row) => if @is_hurried {
+      :read_in_a_hurry(row)
+    } else {
+      :read(row)
+    }
     :step(:tag(row, _) | :remove(row)) | :move(row, _, _) if not @knows(row) => :read(row)
     :step(:find(tag) | :retag(tag, _)) if not @lists.has(tag) => :scan(tag)
     else => none

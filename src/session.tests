@@ -88,3 +88,15 @@ test "a session scans a tag once, and each find counts its own writes so far" {
     :found(Finding { tag: "red", documents: [doc("1"), doc("4")] }),
   ]
 }
+
+test "of a hurried session's reads, only those of get are hurried" {
+  (step, action) = each(
+    (Step.get(document), Action.read_in_a_hurry(document)),
+    (Step.tag(document, "red"), Action.read(document)),
+    (Step.remove(document), Action.read(document)),
+    (Step.retag("red", "blue"), Action.read(document)),
+  )
+  var session = Session.new(0, [step], is_hurried: true)
+  session.learn_scan(Scan { tag: "red", at: 3, documents: [document] })
+  expect session.advance() == action
+}

@@ -145,7 +145,7 @@ pub fn run(scenario: Scenario, is_traced: Bool = false) -> Simulation {
     invariant simulation.hosts.size == id and identical(simulation.scenario, scenario)
 
     client = simulation.cluster.add_client(scenario.lease)
-    simulation.hosts.push(Host { session: Session.new(client, script.steps) })
+    simulation.hosts.push(Host { session: Session.new(client, script.steps, script.is_hurried) })
     if script.start is :at(time) { simulation.schedule(time, :start(client)) }
   }
 
@@ -230,6 +230,7 @@ fn Simulation.run_application(edit self, client: ClientId) {
   if @cluster.clients[client].scans.last() is some(scan) { session.learn_scan(scan) }
   match session.advance() {
     :read(row) => @cluster.read(client, row)
+    :read_in_a_hurry(row) => @cluster.read(client, row, is_hurried: true)
     :scan(tag) => @cluster.scan(client, tag)
     :commit(writes) => @cluster.commit(client, writes)
     :stop => {}
