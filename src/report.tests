@@ -101,7 +101,7 @@ fn section(report: Str, heading: Str) -> List<Text> {
 }
 
 test "each read or list that's printed comes from the snapshot or the client's writes" (seed: Int) {
-  run = samples.run(seed)
+  run = if each(false, true) { samples.run_hurried(seed) } else { samples.run(seed) }
   model.expect_rules_hold(run.cluster)
   (report, commits) = (describe(run), play_commits(run))
   for id, script in run.scenario.scripts {
@@ -222,7 +222,7 @@ fn expected_ending(names: [Text], story: Story) -> (Text, List<Text>) {
 }
 
 test "each timestamp, outcome and credit that's printed is what the messages show" (seed: Int) {
-  run = samples.run(seed)
+  run = if each(false, true) { samples.run_hurried(seed) } else { samples.run(seed) }
   (report, names) = (describe(run), run.scenario.scripts.map(script => copy script.name))
   var headlines = List<Text>()
   for id, story in replay.stories(run) {

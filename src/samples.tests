@@ -43,7 +43,13 @@ pub fn scenario_text(seed: Int) -> Text {
     time += rng.below(80)
   }
 
-  text
+  text + hurry_lines(edit rng)
+}
+
+// Half of the runs have none. In the others, about half of the clients hurry.
+fn hurry_lines(edit rng: random.Rng) -> Text {
+  if rng.chance(0.5) { return "" }
+  List.filled_by(12, client => if rng.chance(0.5) { "hurry c{client}\n" } else { "" }).join("")
 }
 
 // Each client reads one of three rows and writes the others, so it often meets the same holder
@@ -58,6 +64,27 @@ pub fn run_crowded(seed: Int) -> Simulation {
     if rng.chance(0.6) {
       text.add("crash c{client} {pick(["before", "after"], edit rng)} commit\n")
     }
+  }
+
+  simulation.run(parse(text + hurry_lines(edit rng)), is_traced: true)
+}
+
+// Commits are slow and everyone starts with a hurried `get`, so many writers are passed after
+// they've taken their commit timestamp. The other steps then act on what those reads found.
+pub fn run_hurried(seed: Int) -> Simulation {
+  var rng = random.new(seed)
+  var text = "seed {seed}\nlease {pick(["60", "400"], edit rng)}\n{pick(weather, edit rng)}\n"
+  for client in 0..12 {
+    gets = rng.sample(documents + entries, 3).map(row => "get {row}").join("; ")
+    last = if rng.chance(0.3) {
+      query(edit rng)
+    } else {
+      "tag {pick(documents, edit rng)} {pick(tags, edit rng)}"
+    }
+
+    text.add("client c{client} at {client * 40}: {gets}; {last}\nhurry c{client}\n")
+    text.add("delay c{client} commit by {rng.below(100)}\n")
+    if rng.chance(0.3) { text.add("{fault("c{client}", other_kinds, edit rng)}\n") }
   }
 
   simulation.run(parse(text), is_traced: true)

@@ -2,6 +2,8 @@ import ./model
 import ./parse { parse }
 import ./replay
 import ./samples
+import ./scenario { Script }
+import ./session { Step }
 import ./terms { Outcome }
 
 // Every message takes 1 ms, unless the text says otherwise.
@@ -278,6 +280,81 @@ test "nothing commits while the oracle is down" {
   expect simulation.hosts[0].resolutions[0].time > 900ms
 }
 
+// Ann has taken t2 by the time that Cy begins at t3, and her commit lands at 29 ms.
+fn run_passing(steps: Str, extra: Str = "") -> Simulation {
+  run_text("""
+    client ann at 0: put a/1 x; put b/1 y
+    client cy at 10: {steps}
+    client di afterward: get a/1; get b/1
+    delay ann commit by 20
+    hurry cy
+    {extra}
+    """)
+}
+
+test "a reader that has passed one of a transaction's writes sees none, even after the commit" {
+  simulation = run_passing("get a/1; get b/1", "delay cy read b/1 by {each(0, 10, 50)}")
+  expect simulation.seen_by(1) == "- -"
+  expect simulation.seen_by(2) == "x y"
+}
+
+test "a reader that has passed a write can't overwrite it unseen once it's committed" {
+  simulation = run_passing("get b/1; put b/1 z", "delay cy write by 50")
+  expect simulation.cluster.clients[1].setback is some(:refused(_, :newer_commit))
+  expect simulation.seen_by(2) == "x y"
+}
+
+test "a reader that waits agrees with the timestamp that a passed writer commits at" {
+  (start, seen) = each((9, "- -"), (11, "y x"))
+  simulation = run_passing("get a/1", "client ed at {start}: get b/1; get a/1")
+  expect simulation.seen_by(3) == seen
+}
+
+test "find agrees with a hurried get that passed the entry" {
+  simulation = run_text("""
+    client ann at 0: tag d/1 red
+    client cy at 12: get index/red/d/1; find red; get d/1
+    delay ann commit by 20
+    hurry cy
+    """)
+  expect simulation.outcome(0) == :committed(3)
+  expect simulation.seen_by(1) == "- -"
+  expect simulation.cluster.clients[1].scans[0].documents.is_empty()
+}
+
+test "a stream of hurried readers neither holds a writer up nor rolls it back" {
+  readers = List.filled_by(60, time => "client r{time} at {time}: get b/1\nhurry r{time}")
+  simulation = run_passing("get a/1", readers.join("\n"))
+  expect simulation.hosts[0].resolutions[0].time == 29ms
+  expect simulation.resolvers(0).starts_with("a/1:ann ")
+  expect simulation.seen_by(2) == "x y"
+}
+
+test "a hurried get is never idle, and never asks twice, whatever the writers do" (
+  seed: Int,
+  start: u8,
+) {
+  var scenario = parse("{samples.scenario_text(seed)}lease 2000")
+  scenario.network = parse("latency 1 to 1").network
+  steps =
+    scenario.scripts.flat_map(script => script.steps.filter_map(step => Step.get(try step.row())))
+  (reader, began) = (scenario.scripts.size, Duration.from_ms(3 * Int(start)))
+  scenario.scripts.push(Script { name: "cy", start: :at(began), steps, is_hurried: true })
+  simulation = run(scenario, is_traced: true)
+  expect model.sightings(simulation.hosts[reader].session).size == steps.size
+
+  own = simulation.trace.filter(
+    passage => passage.message is :request(client, _) | :reply(client, _) and client == reader
+  )
+  for index, passage in own {
+    expect passage.time == began + 1ms * (index + 1)
+    if passage.message is :reply(_, :may_pass(holder, at)) {
+      expect own[index - 2].message is :reply(_, :read(row, _, :blocked(_)))
+        and own[index + 1].message == :request(reader, :row(row, :read_past(holder, at)))
+    }
+  }
+}
+
 // The documents that rule 4 of NOTES.md covers.
 fn indexed_documents(scenario: Scenario) -> List<RowId> {
   steps = scenario.scripts.flat_map(script => copy script.steps)
@@ -297,7 +374,7 @@ fn tag_listing(row: RowId, document: RowId) -> Text? {
 test "in every snapshot, a document that's not written by hand is listed under its tag alone" (
   seed: Int,
 ) {
-  simulation = samples.run(seed)
+  simulation = if each(false, true) { samples.run_hurried(seed) } else { samples.run(seed) }
   commits = model.commits(simulation.cluster)
   for commit in commits {
     rows = model.snapshot(commits, commit.at + 1)
@@ -357,7 +434,7 @@ test "a client only gives up for the reason that it gives" (seed: Int) {
     match client.setback {
       some(:refused(row, :newer_commit)) => expect stories.any(
         story => story.ends.any(
-          end => end.row == row and end.outcome is :committed(at) and at > mine.start
+          end => end.row == row and end.outcome is :committed(at) and at >= mine.start
         )
       )
       some(:refused(_, :already_rolled_back)) =>
@@ -404,4 +481,15 @@ test "in those scenarios, others decide and finish transactions, and clients giv
   }
 
   expect decided >= 5 and finished >= 5 and setbacks >= 5
+}
+
+test "in the hurried scenarios, many commits move up to a reader's timestamp" {
+  var moved = 0
+  for seed in 0..20 {
+    cluster = samples.run_hurried(seed).cluster
+    moved += model.commits(cluster)
+      .count(commit => cluster.clients.any(client => client.start() == commit.at))
+  }
+
+  expect moved >= 15
 }
