@@ -10,7 +10,7 @@ import ./index { Listing, Scan, can_be_tagged, index_shard, is_listed }
 import ./messages { Message, Reply, Request, RowRequest, ScanAnswer }
 import ./oracle { Oracle }
 import ./row { ReadAnswer, Record, Row, is_over_by, outcome_of, resolved }
-import ./shard { Shard }
+import ./shard { Shard, postponed }
 import ./terms {
   ClientId, Lock, Outcome, Read, RowId, Segment, Timestamp, Transaction, Version, Write,
 }
@@ -60,6 +60,10 @@ pub type Cluster {
   claim every id: RowId {
     if lock_in(@shards, id) is some(lock) { @history.locks.has(lock) }
   }
+  claim every transaction: Transaction {
+    promise_in(@shards, transaction.deciding_row.shard, transaction)
+      == @history.promises.get(transaction)
+  }
   claim every _, message in @in_flight { @history.backs(message) }
   claim every id, client in @clients { client.id == id and client.is_backed_by(@history) }
   claim every transaction: Transaction {
@@ -85,6 +89,10 @@ spec fn is_among(in_flight: Map<MessageId, Message>, message: Message) -> Bool {
 
 spec fn lock_in(shards: Map<Text, Shard>, id: RowId) -> Lock? {
   if shards.get(id.shard) is some(shard) { shard.rows.get(id.name)?.lock } else { none }
+}
+
+spec fn promise_in(shards: Map<Text, Shard>, name: Text, transaction: Transaction) -> Timestamp? {
+  if shards.get(name) is some(shard) { shard.promises.get(transaction) } else { none }
 }
 
 // A transaction's outcome is whatever its deciding row says.
@@ -192,11 +200,11 @@ pub fn Cluster.deliver(edit self, message: MessageId, now: Duration) -> MessageI
     }
   }
 
-  // A transaction is only decided by a request for that outcome.
+  // A transaction is only decided by a request for that outcome, though a commit may move up.
   claim every about: Transaction {
     if (old self).outcome(about) is none and @outcome(about) is some(outcome) {
       (old @in_flight).get(message) is some(:request(_, request))
-        and request == :row(about.deciding_row, :decide(about, outcome))
+        and (old @history).is_asked_for(request, about, outcome)
     }
   }
 
@@ -261,8 +269,9 @@ fn answer_on_row(
     record_in(shards, id, about) == match (request, record_in(old shards, id, about)) {
       (:write(writer, change), none) if writer == about and result is :wrote(_, _, :written) =>
         some(Record.provisional(change))
-      (:decide(ending, outcome) | :finish(ending, outcome), before) if ending == about =>
-        some(resolved(before, outcome))
+      (:decide(ending, proposal), before) if ending == about =>
+        some(resolved(before, postponed(proposal, promise_in(old shards, id.shard, about))))
+      (:finish(ending, outcome), before) if ending == about => some(resolved(before, outcome))
       (_, before) => before
     }
   }

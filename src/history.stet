@@ -6,6 +6,7 @@
 import ./index { Document, Listing, can_be_tagged, is_listed }
 import ./messages { Message, Reply, Request }
 import ./row { Record, is_covered, is_over_by, outcome_of, resolved }
+import ./shard { postponed }
 import ./terms { Lock, Outcome, Read, RowId, Segment, Timestamp, Transaction, Version, Write }
 
 pub spec data History {
@@ -56,7 +57,11 @@ pub spec fn History.is_promised(self, transaction: Transaction, at: Timestamp) -
 
 // The invariant.
 pub spec fn History.is_sound(self) -> Bool {
-  @records_agree() and @stamps_are_earned() and @reads_are_final() and @writers_take_turns()
+  @records_agree()
+    and @stamps_are_earned()
+    and @reads_are_final()
+    and @writers_take_turns()
+    and @promises_are_kept()
 }
 
 // A record holds a planned change, and never has an outcome that the deciding row doesn't.
@@ -81,6 +86,14 @@ pub spec fn History.stamps_are_earned(self) -> Bool {
   }
 }
 
+pub spec fn History.promises_are_kept(self) -> Bool {
+  every transaction: Transaction {
+    if @promises.get(transaction) is some(earliest) {
+      earliest <= @latest and if @outcome(transaction) is some(:committed(at)) { earliest <= at }
+    }
+  }
+}
+
 pub spec fn History.reads_are_final(self) -> Bool {
   every read: Read {
     if @reads.has(read) { @is_final(read) }
@@ -97,6 +110,7 @@ pub spec fn History.is_final(self, read: Read) -> Bool {
     and every writer: Transaction, stamp: Timestamp {
       if @stamps.has((writer, stamp)) and stamp < read.at {
         is_covered(writer, @record(read.row, writer), read.at, read.found)
+          or (@is_promised(writer, read.at) and @record(read.row, writer) is some(:provisional(_)))
       }
     }
 }
@@ -143,6 +157,9 @@ pub spec fn History.leads_to(self, later: History) -> Bool {
     })
     and (every transaction: Transaction, at: Timestamp {
       if @stamps.has((transaction, at)) { later.stamps.has((transaction, at)) }
+    })
+    and (every transaction: Transaction {
+      if @promises.get(transaction) is some(at) { later.is_promised(transaction, at) }
     })
     and (every lock: Lock {
       if @locks.has(lock) { later.locks.has(lock) }
@@ -227,6 +244,16 @@ pub spec fn History.with_read(self, read: Read) -> History {
   History { ..self, reads: @reads.with_key(read) }
 }
 
+// Only an undecided transaction can be promised.
+pub spec fn History.with_promise(self, transaction: Transaction, at: Timestamp) -> History {
+  claim if @is_sound() and at <= @latest and @outcome(transaction) is none {
+    result.is_sound() and @leads_to(result)
+  }
+
+  earliest = max(at, @promises.get(transaction) else at)
+  History { ..self, promises: @promises.with_entry(transaction, earliest) }
+}
+
 // The writer has no commit timestamp yet, since this row hadn't heard of it.
 pub spec fn History.with_write(self, writer: Transaction, write: Write, now: Duration) -> History {
   claim if @is_sound()
@@ -250,13 +277,47 @@ pub spec fn History.with_resolution(
   proposal: Outcome,
 ) -> History {
   claim if @is_sound()
-      and (@backs_request(:row(row, :decide(transaction, proposal)))
+      and ((@backs_request(:row(row, :decide(transaction, proposal)))
+          and proposal == postponed(proposal, @promises.get(transaction)))
         or @backs_request(:row(row, :finish(transaction, proposal)))) {
     result.is_sound() and @leads_to(result)
   }
 
   record = resolved(@record(row, transaction), proposal)
   History { ..self, records: @records.with_entry((row, transaction), record) }
+}
+
+// A commit that moves up to its promise has that for a commit timestamp too. It's later than one
+// that the transaction already had, so it can't spoil a read.
+pub spec fn History.with_postponement(
+  self,
+  transaction: Transaction,
+  proposal: Outcome,
+) -> History {
+  claim if @is_sound() and if proposal is :committed(at) { @stamps.has((transaction, at)) } {
+    result.is_sound() and @leads_to(result)
+  }
+
+  :committed(at) = postponed(proposal, @promises.get(transaction)) else return self
+  History { ..self, stamps: @stamps.with_key((transaction, at)) }
+}
+
+// True if the request asks the deciding row for this outcome, or for a commit that had to move up
+// to the timestamp of a reader that was let past.
+pub spec fn History.is_asked_for(
+  self,
+  request: Request,
+  about: Transaction,
+  outcome: Outcome,
+) -> Bool {
+  request is :row(row, :decide(named, proposal))
+    and row == about.deciding_row
+    and named == about
+    and (outcome == proposal
+      or (proposal is :committed(asked)
+        and outcome is :committed(at)
+        and asked < at
+        and @promises.get(about) == at))
 }
 
 // The history once a server has given this reply to this request.
@@ -266,7 +327,7 @@ pub spec fn History.with_exchange(self, request: Request, reply: Reply, now: Dur
         and @backs_request(request)
         and @outcome(about) is none
         and result.outcome(about) is some(outcome) {
-      request == :row(about.deciding_row, :decide(about, outcome))
+      @is_asked_for(request, about, outcome)
     }
   }
 
@@ -282,8 +343,10 @@ pub spec fn History.with_exchange(self, request: Request, reply: Reply, now: Dur
     (_, :read(row, at, :found(found))) => @with_read(Read { row, at, found })
     (:row(row, :write(writer, change)), :wrote(_, _, :written)) if @record(row, writer) is none =>
       @with_write(writer, Write { row, change }, now)
-    (:row(row, :decide(transaction, outcome) | :finish(transaction, outcome)), _) =>
-      @with_resolution(row, transaction, outcome)
+    (_, :may_pass(transaction, at)) => @with_promise(transaction, at)
+    (:row(row, :decide(transaction, proposal)), _) => @with_postponement(transaction, proposal)
+      .with_resolution(row, transaction, postponed(proposal, @promises.get(transaction)))
+    (:row(row, :finish(transaction, outcome)), _) => @with_resolution(row, transaction, outcome)
     else => self
   }
 }
