@@ -62,6 +62,7 @@ pub spec fn Client.is_backed_by(self, history: History) -> Bool {
       scan.at == @start() and history.is_final_scan(scan.tag, scan.at, scan.documents)
     })
     and (if @phase is :reading(start, _, :past(holder)) { history.is_promised(holder, start) })
+    and (every holder in @decided { history.outcome(holder) is not none })
     and (if @obstacle is some(obstacle) {
       history.record(obstacle.row, obstacle.lock.holder) is not none
         and history.locks.has(obstacle.lock)
@@ -90,8 +91,8 @@ spec fn is_stage_backed(
   }
 }
 
-// True if the reply has taken the client a step further in clearing its obstacle, where it can.
-// Once that's a lease old, no other reply changes what the client is doing.
+// True if the reply has taken the client a step further in clearing or passing its obstacle, where
+// it can. Once that's a lease old, no other reply changes what the client is doing.
 pub spec fn Client.has_heeded(self, before: Client, reply: Reply, now: Duration) -> Bool {
   met = before.obstacle else return true
   is_abandoned = now - met.lock.since >= before.lease
@@ -102,6 +103,12 @@ pub spec fn Client.has_heeded(self, before: Client, reply: Reply, now: Duration)
       @obstacle == Obstacle { ..met, outcome }
     }
     :finished(row, about) if about == met.lock.holder and row == met.row => @obstacle is none
+    :may_pass(about, at) if about == met.lock.holder and not is_abandoned => if before.phase
+          is :reading(start, row, :hurried)
+        and at == start
+        and not before.decided.has(about) {
+      @obstacle is none and @phase == :reading(start, row, :past(about))
+    }
     else => not is_abandoned or @obstacle == met
   }
 }

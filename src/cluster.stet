@@ -33,7 +33,7 @@ pub type Cluster {
   }
   // Nor does a client ever get a timestamp from the past. `post` only puts a message in flight.
   claim every method except [post] { (old self).leads_to(self) }
-  // Only a message that arrives decides a transaction or starts a lease.
+  // Only a message that arrives decides a transaction, starts a lease or gets a promise.
   claim every method except [deliver, answer] {
     identical(@shards, old @shards) and identical(@history.locks, old @history.locks)
   }
@@ -208,6 +208,15 @@ pub fn Cluster.deliver(edit self, message: MessageId, now: Duration) -> MessageI
     }
   }
 
+  // It only moves up to the timestamp of a hurried reader that has asked about it.
+  claim every about: Transaction {
+    if @history.promises.get(about) != (old @history).promises.get(about) {
+      (old @in_flight).get(message) is some(:request(_, :row(_, :consult_to_pass(holder, at))))
+        and holder == about
+        and @history.promises.get(about) == at
+    }
+  }
+
   // A lease runs from when a write arrives.
   claim every lock: Lock {
     if @history.locks.has(lock) and not (old @history).locks.has(lock) {
@@ -233,6 +242,10 @@ fn Cluster.answer(edit self, request: Request, now: Duration) -> Reply {
   proved require @history.backs_request(request)
   claim @has_obeyed(request, result)
   claim if result is :began(at) { at > old @oracle.latest }
+  claim if result is :may_pass(about, at) {
+    request == :row(about.deciding_row, :consult_to_pass(about, at))
+  }
+
   claim @history.backs_reply(result) and (old @history).leads_to(@history)
   claim identical(@history, (old @history).with_exchange(request, result, now))
 
@@ -244,7 +257,7 @@ fn Cluster.answer(edit self, request: Request, now: Duration) -> Reply {
 
   spec earlier = @history
   @history = proof_only(earlier.with_exchange(request, reply, now))
-  prove @history.is_sound() and earlier.leads_to(@history)
+  prove @history.is_sound() and earlier.leads_to(@history) by { cases reply }
   proof messages_stay_backed(earlier, @history)
   prove every client in @clients { client.is_backed_by(@history) }
 

@@ -127,3 +127,24 @@ test "clear_leftover returns, from wherever those random runs stop" {
 
   expect cleared >= 8
 }
+
+test "so does get_by, both by clearing a write and by passing it" {
+  var cleared = 0, passed = 0
+  for seed in 1..=120 {
+    var cluster = run_at_random(seed, hurries: true)
+    for client in 0..cluster.clients.size {
+      met = copy cluster.clients[client].obstacle else continue
+      if cluster.clients[client].phase is not :reading(_, _, :hurried) { continue }
+      get_by(edit cluster, client, met, met.lock.since)
+      if cluster.clients[client].phase is :reading(_, _, :past(_)) {
+        passed += 1
+      } else {
+        cleared += 1
+      }
+    }
+
+    model.expect_rules_hold(cluster)
+  }
+
+  expect cleared >= 3 and passed >= 1
+}

@@ -337,6 +337,12 @@ pub spec fn History.with_exchange(self, request: Request, reply: Reply, now: Dur
     }
   }
 
+  claim every about: Transaction {
+    if result.promises.get(about) != @promises.get(about) {
+      reply is :may_pass(holder, at) and holder == about and result.promises.get(about) == at
+    }
+  }
+
   match (request, reply) {
     (_, :began(at)) => @with_start(at)
     (_, :stamped(transaction, at)) => @with_stamp(transaction, at)

@@ -17,10 +17,31 @@ pub fn clear_leftover(edit cluster: Cluster, client: ClientId, met: Obstacle, no
   }
 }
 
+// However new a write is, a hurried read that has met it clears it or is let past it in two round
+// trips, with no help from its holder and no time going by.
+pub fn get_by(edit cluster: Cluster, client: ClientId, met: Obstacle, now: Duration) {
+  require client < cluster.clients.size, cluster.clients[client].obstacle == met
+  require cluster.clients[client].phase is :reading(_, _, :hurried)
+  claim cluster.clients[client].obstacle is none
+  claim outcome_of(cluster.record(met.row, met.lock.holder)) is not none
+    or is_past(cluster.clients[client], met)
+
+  round_trip(edit cluster, client, met, now)
+  if copy cluster.clients[client].obstacle is some(rest) {
+    round_trip(edit cluster, client, rest, now)
+  }
+}
+
+spec fn is_past(client: Client, met: Obstacle) -> Bool {
+  client.phase is :reading(_, _, :past(holder)) and holder == met.lock.holder
+}
+
 // The first one gets a verdict, and the second takes it to the row.
 fn round_trip(edit cluster: Cluster, client: ClientId, met: Obstacle, now: Duration) {
   require client < cluster.clients.size, cluster.clients[client].obstacle == met
-  require met.outcome is not none or now - met.lock.since >= cluster.clients[client].lease
+  require met.outcome is not none
+    or now - met.lock.since >= cluster.clients[client].lease
+    or cluster.clients[client].phase is :reading(_, _, :hurried)
   claim client < cluster.clients.size
   claim match cluster.clients[client].obstacle {
     some(rest) => met.outcome is none
@@ -28,6 +49,9 @@ fn round_trip(edit cluster: Cluster, client: ClientId, met: Obstacle, now: Durat
       and rest.row == met.row
       and rest.lock == met.lock
     none => outcome_of(cluster.record(met.row, met.lock.holder)) is not none
+      or (met.outcome is none
+        and now - met.lock.since < (old cluster).clients[client].lease
+        and is_past(cluster.clients[client], met))
   }
 
   request = cluster.send(client, now) else return
@@ -35,13 +59,18 @@ fn round_trip(edit cluster: Cluster, client: ClientId, met: Obstacle, now: Durat
   _ = cluster.deliver(reply, now)
 }
 
-// True if a request to end a transaction on a row has ended it there, and the reply says so.
+// True if a request to end a transaction on a row has ended it there, and the reply says so. A
+// hurried reader is let past whatever is undecided.
 spec fn Cluster.has_obeyed(self, request: Request, reply: Reply) -> Bool {
   match request {
     :row(_, :decide(about, _)) =>
       @outcome(about) is some(outcome) and reply == :verdict(about, outcome)
     :row(row, :finish(about, _)) =>
       outcome_of(@record(row, about)) is not none and reply == :finished(row, about)
+    :row(_, :consult_to_pass(about, at)) => match @outcome(about) {
+      some(outcome) => reply == :verdict(about, outcome)
+      none => reply == :may_pass(about, at)
+    }
     else => true
   }
 }
