@@ -59,6 +59,21 @@ awk 'BEGIN {
 timeout 60 "$PROGRAM" run own > out
 test "$(grep -c '^  found t\([0-9]*\): d/\1$' out)" = 50000
 
+# Ann's commit of 50,000 rows is held up within a long lease. One hurried client reads past them all,
+# and 50,000 more past one each. They don't hold her up, and she commits at the last one's timestamp.
+awk 'BEGIN {
+  printf "latency 1 to 1\nlease 1000000\nclient ann at 0: put a/0 x"
+  for (i = 1; i < 50000; i++) printf "; put a/%d x", i
+  printf "\ndelay ann commit by 500000\nclient bob at 110000: get a/0"
+  for (i = 1; i < 50000; i++) printf "; get a/%d", i
+  print "\nhurry bob"
+  for (i = 0; i < 50000; i++) printf "client c%d at %d: get a/%d\nhurry c%d\n", i, 120000 + i, i, i
+}' > hurried
+timeout 60 "$PROGRAM" run hurried > out
+test "$(grep -c '^  read a/[0-9]*: empty$' out)" = 100000
+grep -q '^  a/0 decided by ann at 600005ms: committed at t50003$' out
+test "$(grep -c '^  a/[0-9]* = x$' out)" = 50000
+
 # Each client leaves a committed leftover, by a fault that names its row.
 awk 'BEGIN {
   for (i = 0; i < 50000; i++) {
