@@ -33,7 +33,7 @@ None.
 - A transaction is abandoned once the provisional write that someone meets is a lease old. The lease
   isn't renewed, so a slow client can be rolled back, which costs it the commit but breaks no rule.
 - Nobody cleans up if nobody reads. A leftover stays until a client's read, scan or write meets it,
-  and the report lists what was left behind.
+  or longer if that's a hurried `get` that reads past it. The report lists what was left behind.
 - `put` and `delete` write just the row that they name, which may be an index entry, and read
   nothing. So after `tag d/1 red` and `put d/1 blue`, `index/red/d/1` is still listed, and no later
   `tag` to another value removes it. `delete index/red/d/1` does.
@@ -47,9 +47,8 @@ None.
   writer gives up when the holder began earlier, and otherwise waits. An "undecided" doesn't count
   if it reaches the writer after the lease, or after word of the holder's outcome, or if it answers
   one of the client's hurried `get` steps.
-- A hurried `get` consults for each row, but takes the first "undecided" about that holder that any
-  of its client's `get` steps is sent, on a writer's terms. It only reads past the write that last
-  blocked it.
+- A hurried `get` consults for each row, but a late "undecided" that answers an earlier `get` counts
+  too, if it's about the same holder. It only reads past the write that last blocked it.
 - `tag` and `remove` delete the entry that the document's old value names. A value with a slash,
   which only `put` can leave, isn't a tag and names none.
 - An entry is a row `index/TAG/SHARD/NAME` in which no part is empty and SHARD isn't `index`. NAME
@@ -70,6 +69,8 @@ None.
 - Clients that start `afterward` run one at a time, in the order of their lines. Each waits for
   every retry timer to run out, even one whose request has been answered.
 - A random run ends with a client named sweeper, which reads every row that the others could write.
+- The message for an unknown line doesn't list `hurry`, so that a scenario without one prints just
+  what it did.
 - A fault has to come after its client's line. Two delays of one request add up. If a setting is
   given twice, the later line wins.
 - `lose 100%` is refused, since the run would never end. A time is at most 4,294,967,295 ms, and a

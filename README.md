@@ -49,6 +49,7 @@ else it's an ordinary character.
 | `crash ann before REQUEST` | Ann dies instead of sending it. With `after`, she sends it first. |
 | `delay ann REQUEST by 60` | Each such request takes that much longer, retries included. |
 | `repeat ann REQUEST after 200` | A second copy of each arrives that much later. |
+| `hurry cy` | Cy's `get` steps read past undecided writes, and don't wait for them. |
 | `down shard docs from 10 to 90` | The shard hears nothing meanwhile. `down oracle from …` stops timestamps. |
 | `lose 5%`, `duplicate 5%`, `stall 3% up to 400` | Random mishaps, for all messages. |
 | `latency 1 to 5`, `lease 100`, `seed 1` | Settings, shown here with their defaults. |
@@ -90,6 +91,23 @@ That check only looks at names. Any other fault that matches no request does not
 warning. One example is `crash ann before write a/1` when Ann only reads `a/1`, and another is a
 misspelled index entry in a scenario that has a `tag`. `--trace` shows which requests were made.
 
+## Reading in a hurry
+
+With `hurry cy`, a `get` of Cy's that's blocked consults the deciding row as usual. If the answer is
+"undecided", it reads again at once, and finds what lies under that write, which stays where it is.
+`--trace` shows that as `cy -> a/1: read at t3, past ann`, and a fault on `read` applies to it. Cy
+consults afresh for each row and each holder, and clears a write as usual if it has been decided, or
+is a lease old when the answer comes.
+
+Only `get` hurries. Scans, writes and the reads of `tag`, `remove` and `retag` wait or give up as
+usual, though later steps reuse what a `get` found. Like a fault, the line has to come after its
+client's line. Giving it twice is the same as once, and `random` never makes one.
+
+**A hurried `get` still sees exactly what committed before its timestamp.** Ann may already have
+taken `t2` to commit with when Cy, at `t3`, is told that she's undecided. Her deciding row remembers
+that, and commits her at `t3`, which Cy doesn't see. So a report can show one timestamp as both a
+reader's start and a writer's commit. It costs Ann no time and no extra message.
+
 ## Choosing a lease
 
 A lease runs from a transaction's first provisional write, and isn't renewed. So a healthy client
@@ -102,6 +120,11 @@ that it moves, so the default lease is only enough for two of those.
 Allow more for messages that are lost, stalled or delayed, for outages, and for other clients'
 provisional writes that it has to wait for or clear.
 
+Readers pay for a long lease. One that meets an undecided write waits for the writer to decide, or
+for the rest of the lease if it has crashed. Give a client that can't wait a `hurry` line, and its
+`get` steps only wait for their own messages. Its `find` steps still wait, and writers don't need a
+longer lease because of it.
+
 ## What's proved
 
 These are proved of the code that the clients, their steps, the shards and the oracle run. They hold
@@ -110,7 +133,7 @@ reordered, and wherever a client stops. They assume that a shard or the oracle t
 atomically and forgets nothing, and that no message is forged. They say nothing of a run that panics
 or never ends.
 
-**Reads**
+**Reads**, whether or not they're hurried
 - A read from a shard finds the last write to that row that committed before the reader's
   timestamp, or nothing if there's none. No commit that's decided later can make that untrue.
 - A client's timestamp is the first that reaches it from the oracle. If a commit was decided before
@@ -134,6 +157,8 @@ or never ends.
 - A transaction's writes are just the changes that its steps have made. No row ends it differently
   from its deciding row, and once that has committed, each of its rows holds its write, finished or
   not.
+- A transaction commits at the timestamp that its request asks for, unless a hurried reader with a
+  later one has asked its deciding row about it. Then it commits at such a reader's timestamp.
 - The outcome that a client learns is the one on its deciding row.
 - The value that's looked up for "Rows at the end" is that of the last commit to the row, even if
   that's still a leftover there. Listing the rows and printing them is only tested.
@@ -155,6 +180,9 @@ or never ends.
 - Once a leftover is a lease old, a client that has met it removes it in two round trips, with no
   help from its holder, if those messages arrive. No other message that comes meanwhile makes it
   give up, start over, or move on before the leftover is gone.
+- However new a write is, a hurried read that has met it clears it or is let past it in two round
+  trips, with no help from its holder, if those messages arrive. A row never blocks a read with the
+  write that it's reading past. That a whole `get` never waits for a writer is only tested.
 
 The claims are in guarantees.stet, scans.stet, cluster.stet, progress.stet, simulation.stet,
 session.stet, shard.stet and row.stet, in src/. history.stet and agreement.stet say why they hold.
@@ -168,6 +196,7 @@ of the steps and a replay of the messages.
 - That each step runs once and in order, and looks at and changes the rows that it should. That
   includes a client seeing its own writes, and which documents `remove` and `retag` change.
 - That a client scans each tag once, and that other tags' entries don't slow a `find`.
+- That only a hurried client's `get` steps hurry, and that they don't hold a writer up.
 - That a client only gives up for a true reason.
 - The rest of progress: that transactions do commit, that lost messages are sent again, and that
   each living client reaches its end.
