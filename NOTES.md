@@ -1,7 +1,10 @@
 # Notes
 
 ## Open questions about the spec
-None.
+- May a commit share a timestamp with a hurried reader? The ticket for `hurry` doesn't say what
+  becomes of a writer that's read past after it has taken an earlier commit timestamp, and keeping
+  that timestamp would break rule 1. For now, the commit moves up to the reader's. The writer could
+  take a new one instead, but then a stream of hurried readers could hold it up past its lease.
 
 ## Rules that must always hold
 1. Every read sees exactly the transactions that committed before its timestamp.
