@@ -103,11 +103,10 @@ pub spec fn Client.has_heeded(self, before: Client, reply: Reply, now: Duration)
       @obstacle == Obstacle { ..met, outcome }
     }
     :finished(row, about) if about == met.lock.holder and row == met.row => @obstacle is none
-    :may_pass(about, at) if about == met.lock.holder and not is_abandoned => if before.phase
-          is :reading(start, row, :hurried)
-        and at == start
-        and not before.decided.has(about) {
-      @obstacle is none and @phase == :reading(start, row, :past(about))
+    :may_pass(about, at) if about == met.lock.holder and not is_abandoned => match before.phase {
+      :reading(start, row, :hurried) if at == start and not before.decided.has(about) =>
+        @obstacle is none and @phase == :reading(start, row, :past(about))
+      else => true
     }
     else => not is_abandoned or @obstacle == met
   }
