@@ -127,11 +127,11 @@ longer lease because of it.
 
 ## What's proved
 
-These are proved of the code that the clients, their steps, the shards and the oracle run. They hold
-for any number of clients and rows, whatever the clocks say, however messages are lost, repeated or
-reordered, and wherever a client stops. They assume that a shard or the oracle takes each step
-atomically and forgets nothing, and that no message is forged. They say nothing of a run that panics
-or never ends.
+These are proved of the code that's run by the clients, the shards and the oracle, which hands out
+timestamps. They hold for any number of clients and rows, whatever the clocks say, however messages
+are lost, repeated or reordered, and wherever a client stops. They assume that a shard or the oracle
+takes each step atomically and forgets nothing, and that no message is forged. They say nothing of a
+run that panics or never ends.
 
 **Reads**, whether or not they're hurried
 - A read from a shard finds the last write to that row that committed before the reader's
@@ -157,8 +157,9 @@ or never ends.
 - A transaction's writes are just the changes that its steps have made. No row ends it differently
   from its deciding row, and once that has committed, each of its rows holds its write, finished or
   not.
-- A transaction commits at the timestamp that its request asks for, unless a hurried reader with a
-  later one has asked its deciding row about it. Then it commits at such a reader's timestamp.
+- A transaction commits at the timestamp that it asks for, unless a reader with a later one has
+  asked to read past it. Then it commits at such a reader's timestamp. That only hurried reads ask
+  to do so is only tested.
 - The outcome that a client learns is the one on its deciding row.
 - The value that's looked up for "Rows at the end" is that of the last commit to the row, even if
   that's still a leftover there. Listing the rows and printing them is only tested.
@@ -171,18 +172,18 @@ or never ends.
   that tag, and so under none once it's removed.
 
 **Leases and leftovers**
-- A transaction is only rolled back by a request to its deciding row. A client only sends one if it
-  has given up on its own transaction, or a whole lease after that transaction made a provisional
-  write. That's by the times and the lease that the nodes are given, and that the simulation gives
-  them the right ones is only tested.
-- A row only turns a write away if another holds it, it has a commit that the writer's snapshot
-  lacks, or the writer was rolled back there.
+- A transaction is only rolled back by a request to its deciding row. A client only sends one if the
+  transaction is its own and it has given up, or if the transaction made a provisional write at
+  least a lease ago. That the simulation gives the nodes the right time and lease is only tested.
+- A row only turns a write away if it has someone else's provisional write, it has a commit that the
+  writer's snapshot lacks, or the writer was rolled back there.
 - Once a leftover is a lease old, a client that has met it removes it in two round trips, with no
   help from its holder, if those messages arrive. No other message that comes meanwhile makes it
   give up, start over, or move on before the leftover is gone.
-- However new a write is, a hurried read that has met it clears it or is let past it in two round
-  trips, with no help from its holder, if those messages arrive. A row never blocks a read with the
-  write that it's reading past. That a whole `get` never waits for a writer is only tested.
+- However new a write is, a hurried read that has met it clears it or gets permission to read past
+  it, with no help from its holder. That takes at most two round trips, if those messages arrive and
+  the lease doesn't run out meanwhile. It's only tested that the next read does get past the write,
+  and so that a hurried `get` never waits for a writer.
 
 The claims are in guarantees.stet, scans.stet, cluster.stet, progress.stet, simulation.stet,
 session.stet, shard.stet and row.stet, in src/. history.stet and agreement.stet say why they hold.
