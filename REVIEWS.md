@@ -46,7 +46,7 @@ None of these breaks the spec or a ticket, but each could hurt a user. All were 
    commits, but with `hurry cy` it gives way to her and is rolled back. The ticket has such a case,
    but README.md doesn't warn of it.
 3. **`put` can leave a removed document listed.** After `tag d/1 red`, `put d/1 blue` and
-   `remove d/1`, `find red` still lists `d/1`, and `retag red green` doesn't mend that. Only
+   `remove d/1`, `find red` still lists `d/1`, and `retag red green` doesn't mend that.
    `delete index/red/d/1` does.
 4. **`retag` misses a document that's tagged meanwhile.** With `d/1` red, `retag red blue` and
    `tag d/2 red` start together. Both commit, and `d/2` stays red, as README.md warns.
