@@ -79,3 +79,80 @@ Three statements said more than their claims do, and the next commit corrects th
   an ordinary one, all 171 claims were still proved.
 - Nor is it proved that only a hurried reader moves a commit. In the same copy, every blocked read
   asked to pass.
+
+## 2027-01-07, of 1f34207
+
+A second look, at what the review above didn't try. Two bugs, one about memory and one about speed.
+No wrong answer, lost write or panic was found. The code is the same, so the bug above still stands.
+
+### Bug: `random --queries` takes gigabytes where NOTES.md promises megabytes
+
+    tmp/main random --clients 15000 --documents 15000 --queries 40
+
+**Right:** about 90 MB, since NOTES.md says that a random run "takes about 6 KB for each client",
+with no exception. This report is 187 MB, so that figure may be out of reach, but then the note has
+to say so, and memory should be near the report's size.
+
+**Seen:** 8.6 GB at the peak, which is over 500 KB for each client, and 72 s. Without `--queries` it
+takes 155 MB and 0.8 s. With 4,000 clients and documents it takes 0.7 GB, and with 8,000 it takes
+2.5 GB, so 30,000 would need over 30 GB, which wasn't tried. 30,000 clients with just 2,000 documents
+take 6.8 GB. Written scenarios do it too: after one client tags 50,000 documents, 100 clients that
+each run `find red` raise the peak from 170 MB to 1.7 GB, for 44 MB more of report.
+
+### Bug: a client that keeps filling and emptying one tag takes minutes
+
+Ann tags each document `new`, and then moves it on. Every list has at most one document.
+
+    awk -v n=100000 -v own=0 'BEGIN {
+      printf "client ann at 0: find new"
+      for (i = 0; i < n; i++) {
+        t = own ? "new" i : "new"
+        printf "; tag d/%d %s; retag %s done", i, t, t
+      }
+      print ""
+    }' | tmp/main run
+
+**Right:** the report in a few seconds. With `own=1`, which gives each document a tag of its own, it
+takes 2.5 s, and test/large.sh checks a case like that one. The cost that NOTES.md gives for a scan
+doesn't cover this, since Ann sends just one, while the index is empty.
+
+**Seen:** the same totals after 7 min 56 s. It takes 14 s for `n=25000` and 58 s for 50,000. Likewise,
+a client that retags 20,000 red documents, and then runs `find red` as many times, takes 41 s to
+find nothing.
+
+### For the owner to decide
+
+The first two were seen with `latency 1 to 1` and `lease 2000`.
+
+1. **A reader can wait well past the end of a crashed writer's lease.** README.md says that a lease
+   runs from the first write, and that a reader waits "for the rest of the lease". Here that ends at
+   2003ms, but Bob waits until 3913ms. He counts from the write that he met, as only NOTES.md says.
+
+       client ann at 0: put a/1 x; put b/1 y
+       delay ann write b/1 by 1900
+       crash ann before stamp
+       client bob at 1910: get b/1
+
+2. **A waiting reader asks less and less often, so it's late to hear of a commit.** With
+   `client ann at 0: put a/1 x`, `delay ann commit by 1700` and `client bob at 10: get a/1`, Ann
+   commits at 1707ms, and Bob reads about 90 ms later, though a round trip is 2 ms. NOTES.md gives
+   that slowing only for a request that hasn't been answered, and each of Bob's is.
+3. **A scenario whose lines end in a lone CR runs as an empty one if it starts with a comment.**
+   `printf '# note\rclient ann at 0: put a/1 x\r' | tmp/main run` prints five zero totals and exits 0.
+
+### What was tried
+
+- The tickets' promise that older scenarios print just what they did, against builds of 70cea6b
+  (before `hurry`) and 1264250 (before `find`). 12,000 made-up scenarios and 1,800 random runs gave
+  the same reports and traces.
+- 18,000 made-up scenarios, a third of them with `hurry`, with names such as `a-b/1`, `a/1/2` and
+  `b/index/red`, a tag named `index`, up to 80% loss and 100% duplicates. `--trace` never changed a
+  report. One more reader, hurried or not, found just the last rows and the lists that they imply. A
+  `crash` aimed at a request from the trace was accepted and took effect, and an outage of its shard
+  was accepted. No run had more than 13,000 messages.
+- Clients, shards and tags named `by` or `after`, a comma in a name, Unicode spaces, signed numbers
+  and an outage of no length.
+- A scan of 50,000 entries delayed by an hour took 9 s. 20,000 readers that sat out an outage of 17
+  minutes, while 20,000 commits went by, took 16 s. 2,000 writers of one row with too short a lease
+  took 6 s, and 1,000 took 1.3 s, as all the rest try to roll back each holder in turn.
+  The 3 ms that NOTES.md gives for scanning 50,000 deleted entries is right.
