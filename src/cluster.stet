@@ -61,7 +61,7 @@ pub type Cluster {
     if lock_in(@shards, id) is some(lock) { @history.locks.has(lock) }
   }
   claim every transaction: Transaction {
-    promise_in(@shards, transaction.deciding_row.shard, transaction)
+    promise_in(@shards, transaction.deciding_row.shard(), transaction)
       == @history.promises.get(transaction)
   }
   claim every _, message in @in_flight { @history.backs(message) }
@@ -79,8 +79,8 @@ pub fn Cluster.record(self, id: RowId, transaction: Transaction) -> Record? {
 }
 
 fn record_in(shards: Map<Text, Shard>, id: RowId, transaction: Transaction) -> Record? {
-  shard = try shards.get(id.shard)
-  shard.record(id.name, transaction)
+  shard = try shards.get(id.shard())
+  shard.record(id.name(), transaction)
 }
 
 spec fn is_among(in_flight: Map<MessageId, Message>, message: Message) -> Bool {
@@ -88,7 +88,7 @@ spec fn is_among(in_flight: Map<MessageId, Message>, message: Message) -> Bool {
 }
 
 spec fn lock_in(shards: Map<Text, Shard>, id: RowId) -> Lock? {
-  if shards.get(id.shard) is some(shard) { shard.rows.get(id.name)?.lock } else { none }
+  if shards.get(id.shard()) is some(shard) { shard.rows.get(id.name())?.lock } else { none }
 }
 
 spec fn promise_in(shards: Map<Text, Shard>, name: Text, transaction: Transaction) -> Timestamp? {
@@ -102,8 +102,8 @@ pub fn Cluster.outcome(self, transaction: Transaction) -> Outcome? {
 
 // The last commit to a row, whether or not anyone has finished it there.
 pub fn Cluster.last_commit(self, id: RowId) -> Version? {
-  shard = try @shards.get(id.shard)
-  row = try shard.rows.get(id.name)
+  shard = try @shards.get(id.shard())
+  row = try shard.rows.get(id.name())
   if row.lock is some(lock)
       and row.record(lock.holder) is some(:provisional(change))
       and @outcome(lock.holder) is some(:committed(committed_at)) {
@@ -283,13 +283,13 @@ fn answer_on_row(
       (:write(writer, change), none) if writer == about and result is :wrote(_, _, :written) =>
         some(Record.provisional(change))
       (:decide(ending, proposal), before) if ending == about =>
-        some(resolved(before, postponed(proposal, promise_in(old shards, id.shard, about))))
+        some(resolved(before, postponed(proposal, promise_in(old shards, id.shard(), about))))
       (:finish(ending, outcome), before) if ending == about => some(resolved(before, outcome))
       (_, before) => before
     }
   }
 
-  shards.get_or_insert(id.shard, Shard.new()).answer(id, request, now)
+  shards.get_or_insert(id.shard(), Shard.new()).answer(id, request, now)
 }
 
 fn Cluster.scan_index(self, tag: Segment, at: Timestamp) -> ScanAnswer {

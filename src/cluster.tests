@@ -1,17 +1,11 @@
 import random
 import ./model
 
-const rows = [
-  RowId { shard: "a", name: "1" },
-  RowId { shard: "a", name: "2" },
-  RowId { shard: "b", name: "1" },
-]
+fn rows() -> List<RowId> { [RowId("a", "1"), RowId("a", "2"), RowId("b", "1")] }
 
-const entries = [
-  RowId { shard: "index", name: "red/a/1" },
-  RowId { shard: "index", name: "red/a/2" },
-  RowId { shard: "index", name: "blue/a/1" },
-]
+fn entries() -> List<RowId> {
+  [RowId("index", "red/a/1"), RowId("index", "red/a/2"), RowId("index", "blue/a/1")]
+}
 
 // Has an open client scan a tag, or put and delete a few entries.
 fn Cluster.use_index(edit self, client: ClientId, edit rng: random.Rng) {
@@ -19,7 +13,7 @@ fn Cluster.use_index(edit self, client: ClientId, edit rng: random.Rng) {
     return @scan(client, if rng.chance(0.7) { "red" } else { "blue" })
   }
 
-  chosen = rng.sample(entries, 1 + rng.below(entries.size))
+  chosen = rng.sample(entries(), 1 + rng.below(entries().size))
   @commit(client, chosen.map(row => Write {
     row,
     change: if rng.chance(0.6) { :put("x") } else { :delete },
@@ -29,10 +23,10 @@ fn Cluster.use_index(edit self, client: ClientId, edit rng: random.Rng) {
 // Has an open client read a row, or commit to a few.
 fn Cluster.use_rows(edit self, client: ClientId, hurries: Bool, edit rng: random.Rng) {
   if rng.chance(0.7) {
-    return @read(client, rows[rng.below(rows.size)], is_hurried: hurries and rng.chance(0.8))
+    return @read(client, rows()[rng.below(rows().size)], is_hurried: hurries and rng.chance(0.8))
   }
 
-  chosen = rng.sample(rows, 1 + rng.below(rows.size))
+  chosen = rng.sample(rows(), 1 + rng.below(rows().size))
   @commit(client, chosen.map(row => Write { row, change: :put("{client} {row}") }))
 }
 

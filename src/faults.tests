@@ -1,17 +1,19 @@
 import ./terms { Transaction }
 
-const rows: List<RowId> = [
-  RowId { shard: "a", name: "1" },
-  RowId { shard: "a", name: "2" },
-  RowId { shard: "a", name: "11" },
-  RowId { shard: "aa", name: "1" },
-  RowId { shard: "b", name: "1" },
-  RowId { shard: "1", name: "a" },
-]
+fn rows() -> List<RowId> {
+  [
+    RowId("a", "1"),
+    RowId("a", "2"),
+    RowId("a", "11"),
+    RowId("aa", "1"),
+    RowId("b", "1"),
+    RowId("1", "a"),
+  ]
+}
 
 // Each request that can name a row.
 fn requests_to(row: RowId) -> List<(Kind, Request)> {
-  about = Transaction { client: 0, start: 1, deciding_row: rows[0] }
+  about = Transaction { client: 0, start: 1, deciding_row: rows()[0] }
   [
     (:read, :row(row, :read(1))),
     (:read, :row(row, :read_past(about, 2))),
@@ -27,11 +29,11 @@ fn requests_to(row: RowId) -> List<(Kind, Request)> {
 test "a fault that names a row applies to that row alone, and one that doesn't to every row" {
   effect = each(Effect.crash_before, Effect.crash_after, Effect.delay(5ms), Effect.repeat(5ms))
   kind = each(Kind.all)
-  for position, row in rows {
+  for position, row in rows() {
     for (sent, request) in requests_to(row) {
       expected: List<Effect> = if sent == kind { [effect] } else { [] }
       expect effects_on(request, [Fault { effect, kind }]) == expected
-      for other, named in rows {
+      for other, named in rows() {
         effects = effects_on(request, [Fault { effect, kind, row: named }])
         if other == position { expect effects == expected } else { expect effects.is_empty() }
       }

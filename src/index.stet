@@ -4,7 +4,7 @@ import ./terms { Change, Read, RowId, Segment, Timestamp, Write }
 pub const index_shard = "index"
 
 // A row that can be tagged. One on the index shard could also be another document's entry.
-pub type Document = RowId where it.shard != index_shard
+pub type Document = RowId where it.shard() != index_shard
 
 pub fn index_entry(tag: Segment, document: RowId) -> RowId {
   claim every listing: Listing {
@@ -15,21 +15,21 @@ pub fn index_entry(tag: Segment, document: RowId) -> RowId {
 
   claim Listing { document, tag, entry: result }.names_entry()
 
-  RowId { shard: index_shard, name: "{tag}/{document.shard}/{document.name}" }
+  RowId(index_shard, "{tag}/{document.shard()}/{document.name()}")
 }
 
 // What a row on the index shard stands for, if it's an entry.
 pub data Entry { tag: Segment, document: Document }
 
 pub fn entry_at(row: RowId) -> Entry? {
-  if row.shard == index_shard { entry_named(row.name) } else { none }
+  if row.shard() == index_shard { entry_named(row.name()) } else { none }
 }
 
 // Returns none unless the name is a tag and then a row that could be tagged.
 pub fn entry_named(name: Str) -> Entry? {
   claim if result is some(entry) { names(name, entry.tag, entry.document) }
   claim every listing: Listing {
-    if listing.is_entry() and listing.entry.name == name {
+    if listing.is_entry() and listing.entry.name() == name {
       result is some(entry) and entry.tag == listing.tag and entry.document == listing.document
     }
   }
@@ -37,7 +37,7 @@ pub fn entry_named(name: Str) -> Entry? {
   (tag, some(rest)) = name.cut('/') else return none
   (shard, some(ending)) = rest.cut('/') else return none
   if tag.is_empty() or shard.is_empty() or ending.is_empty() { return none }
-  Entry { tag, document: try Document.of(RowId { shard, name: ending }) }
+  Entry { tag, document: try Document.of(RowId(shard, ending)) }
 }
 
 // The documents whose entries under a tag hold a value in the snapshot at `at`.
@@ -60,9 +60,9 @@ pub proof fn entries_are_never_shared(tag: Segment, a: RowId, other_tag: Segment
 pub data Listing { document: RowId, tag: Segment, entry: RowId }
 
 pub spec fn Listing.names_entry(self) -> Bool {
-  @entry.shard == "index"
-    and @entry.name.bytes
-      == @tag.bytes + ['/'] + @document.shard.bytes + ['/'] + @document.name.bytes
+  @entry.shard() == "index"
+    and @entry.name().bytes
+      == @tag.bytes + ['/'] + @document.shard().bytes + ['/'] + @document.name().bytes
 }
 
 // True if `find` looks at this entry, since a step could have tagged the document.
@@ -71,7 +71,7 @@ pub spec fn Listing.is_entry(self) -> Bool {
 }
 
 pub spec fn can_be_tagged(row: RowId) -> Bool {
-  row.shard != "index" and row.shard.size > 0 and row.name.size > 0
+  row.shard() != "index" and row.shard().size > 0 and row.name().size > 0
 }
 
 pub spec fn is_listed(document: RowId, documents: [Document]) -> Bool {
@@ -80,7 +80,7 @@ pub spec fn is_listed(document: RowId, documents: [Document]) -> Bool {
 
 // True if this is the name of the document's entry under the tag.
 pub spec fn names(name: Text, tag: Segment, document: RowId) -> Bool {
-  Listing { document, tag, entry: RowId { shard: "index", name } }.is_entry()
+  Listing { document, tag, entry: RowId("index", name) }.is_entry()
 }
 
 // True if the entry is there just when the document has the tag.

@@ -32,7 +32,7 @@ pub fn Network.round_trip(self) -> Duration { Duration.from_ms(2 * Int(@latency.
 pub fn Network.is_server_down(self, request: Request, now: Duration) -> Bool {
   server: Server = match request {
     :oracle(_) => :oracle
-    :row(row, _) => :shard(row.shard)
+    :row(row, _) => :shard(row.shard())
     :scan(_, _) => :shard(index_shard)
   }
 

@@ -47,11 +47,11 @@ test "a repeat follows the delayed message" {
 
 test "an outage covers one server, up to but not including its end" {
   network = Network { outages: [Outage { server: :shard("a"), from: 5ms, until: 7ms }] }
-  request = Request.row(RowId { shard: "a", name: "1" }, :read(1))
+  request = Request.row(RowId("a", "1"), :read(1))
   expect [4ms, 5ms, 6ms, 7ms].map(now => network.is_server_down(request, now))
     == [false, true, true, false]
   expect not network.is_server_down(:oracle(:begin), 5ms)
-  expect not network.is_server_down(:row(RowId { shard: "b", name: "1" }, :read(1)), 5ms)
+  expect not network.is_server_down(:row(RowId("b", "1"), :read(1)), 5ms)
 }
 
 test "a scan goes to the index shard" {

@@ -194,13 +194,13 @@ fn named_by(scripts: [Script]) -> Named {
 
 fn Named.add_row(edit self, row: RowId) {
   @rows.add(row)
-  @shards.add(row.shard)
+  @shards.add(row.shard())
 }
 
 fn Named.problem_with(self, target: Target) -> Problem? {
   match target {
     :shard(name) if not @shards.has(name) => :unnamed_shard
-    :row(row) if not @rows.has(row) and not (@has_whole_index and row.shard == index_shard) =>
+    :row(row) if not @rows.has(row) and not (@has_whole_index and row.shard() == index_shard) =>
       :unnamed_row
     :tag(tag) if not @tags.has(tag) => :unscanned_tag
     else => none
@@ -229,7 +229,7 @@ fn parse_tag(word: Str) -> Segment { Segment.of(word) else fail Problem.bad_tag 
 fn parse_row(word: Str) -> RowId {
   (shard, some(name)) = word.cut('/') else fail Problem.bad_row
   if shard.is_empty() or name.is_empty() { fail Problem.bad_row }
-  RowId { shard, name }
+  RowId(shard, name)
 }
 
 fn parse_latency(first: Str, second: Str) -> Latency {

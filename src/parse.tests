@@ -2,7 +2,7 @@ import ./faults { kind_of }
 import ./network { Network }
 import ./samples
 
-const document = RowId { shard: "docs", name: "a/b" }
+fn document() -> RowId { RowId("docs", "a/b") }
 
 fn problem_in(line: Str) -> Problem? {
   _ = parse("client ann at 0: get a/1\n{line}") catch bad {
@@ -28,8 +28,12 @@ test "settings and clients" {
     lease: 40ms,
     network: Network { latency: Latency { least: 2, most: 2 } },
     scripts: [
-      Script { name: "ann", start: :at(7ms), steps: [:put(document, "x:y"), :delete(document)] },
-      Script { name: "bob", start: :afterward, steps: [:get(document), :tag(document, "red")] },
+      Script {
+        name: "ann",
+        start: :at(7ms),
+        steps: [:put(document(), "x:y"), :delete(document())],
+      },
+      Script { name: "bob", start: :afterward, steps: [:get(document()), :tag(document(), "red")] },
     ],
   }
 }
@@ -43,10 +47,10 @@ test "faults" {
     repeat ann write docs/a/b after 40
     """
   expect parse(text).scripts[0].faults == [
-    Fault { effect: :crash_before, kind: :finish, row: document },
+    Fault { effect: :crash_before, kind: :finish, row: document() },
     Fault { effect: :crash_after, kind: :stamp },
     Fault { effect: :delay(30ms), kind: :commit },
-    Fault { effect: :repeat(40ms), kind: :write, row: document },
+    Fault { effect: :repeat(40ms), kind: :write, row: document() },
   ]
 }
 
@@ -88,7 +92,7 @@ table Mark  | text: Str {
 test "every word is read whole, and a comment changes nothing" (marks: List<Mark>, note: Text) {
   rest = marks.map(mark => mark.text).join("")
   (word, gap) = ("w{rest}", each(" ", "\t"))
-  row = RowId { shard: word, name: "{rest}#" }
+  row = RowId(word, "{rest}#")
   comment = "#{note.replace("\n", "")}"
   ending = each("", "{gap}{comment}")
   text = """
@@ -282,7 +286,7 @@ test "a mishap that's aimed at any request of a run is accepted" (seed: Int) {
     :request(client, request) = passage.message else continue
     (target, shard) = match request {
       :oracle(_) => continue
-      :row(row, _) => ("{row}", "{row.shard}")
+      :row(row, _) => ("{row}", "{row.shard()}")
       :scan(tag, _) => ("{tag}", "index")
     }
 

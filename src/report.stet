@@ -132,7 +132,7 @@ fn row_lines(run: Simulation) -> List<Text> {
   var lines = List<Text>()
   for shard_name, shard in run.cluster.shards {
     for row_name, row in shard.rows {
-      id = RowId { shard: shard_name, name: row_name }
+      id = RowId(shard_name, row_name)
       if row_line(run, id, row) is some(line) { lines.push(line) }
     }
   }

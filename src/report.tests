@@ -177,7 +177,7 @@ test "the rows at the end are the last snapshot, and name their leftovers" (seed
 fn found_by_one_more_reader(run: Simulation) -> List<Text> {
   var scenario = copy run.scenario, reader = Script { name: "last", start: :afterward, steps: [] }
   for shard, held in run.cluster.shards {
-    for name, _ in held.rows { reader.steps.push(:get(RowId { shard, name })) }
+    for name, _ in held.rows { reader.steps.push(:get(RowId(shard, name))) }
   }
 
   scenario.scripts.push(reader)

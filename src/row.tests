@@ -1,7 +1,7 @@
 import ./terms { RowId }
 
 fn began_at(start: Size) -> Transaction {
-  Transaction { client: start, start, deciding_row: RowId { shard: "docs", name: "1" } }
+  Transaction { client: start, start, deciding_row: RowId("docs", "1") }
 }
 
 fn Row.commit(edit self, start: Size, at: Timestamp, value: Str) {

@@ -75,7 +75,11 @@ proof fn final_reads_find_the_last_commit(cluster: Cluster, read: Read) {
 }
 
 spec fn Cluster.would_read(self, id: RowId, at: Timestamp) -> ReadAnswer {
-  if @shards.get(id.shard) is some(shard) { shard.would_read(id.name, at) } else { :found(none) }
+  if @shards.get(id.shard()) is some(shard) {
+    shard.would_read(id.name(), at)
+  } else {
+    :found(none)
+  }
 }
 
 proof fn answered_reads_are_final(cluster: Cluster, row: RowId, at: Timestamp) {

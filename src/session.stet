@@ -68,7 +68,7 @@ pub type Session {
   claim @grouped_count <= @changes.size
   claim every tag, own in @own_entries {
     every row, document in own {
-      @changes.has(row) and row.shard == "index" and names(row.name, tag, document)
+      @changes.has(row) and row.shard() == "index" and names(row.name(), tag, document)
     }
   }
   claim every listing: Listing {
@@ -81,7 +81,7 @@ pub type Session {
 // True if the entry is the document's, and no `put` or `delete` among these steps names either.
 pub spec fn is_left_to_tag(listing: Listing, steps: [Step]) -> Bool {
   listing.names_entry()
-    and listing.document.shard != "index"
+    and listing.document.shard() != "index"
     and every step in steps { spares(step, listing) }
 }
 

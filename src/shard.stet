@@ -23,7 +23,7 @@ pub type Shard {
 }
   claim is_tidy(@tags)
   claim every listing: Listing {
-    if listing.is_entry() and @rows.get(listing.entry.name) is some(row) {
+    if listing.is_entry() and @rows.get(listing.entry.name()) is some(row) {
       (row.lock is none or is_noted_as_locked(@tags, listing))
         and ((row.lock is none and row.versions.is_empty()) or is_noted(@tags, listing))
     }
@@ -39,11 +39,11 @@ spec fn is_tidy(tags: Map<Segment, Entries>) -> Bool {
 }
 
 spec fn is_noted(tags: Map<Segment, Entries>, listing: Listing) -> Bool {
-  tags.get(listing.tag) is some(entries) and entries.written.has(listing.entry.name)
+  tags.get(listing.tag) is some(entries) and entries.written.has(listing.entry.name())
 }
 
 spec fn is_noted_as_locked(tags: Map<Segment, Entries>, listing: Listing) -> Bool {
-  tags.get(listing.tag) is some(entries) and entries.locked.has(listing.entry.name)
+  tags.get(listing.tag) is some(entries) and entries.locked.has(listing.entry.name())
 }
 
 pub fn Shard.new() -> Shard { Shard {} }
@@ -58,7 +58,7 @@ pub fn Shard.answer(edit self, id: RowId, request: RowRequest, now: Duration) ->
     about.start < at
   }
 
-  edit row = @rows.get_or_insert(id.name, Row.new())
+  edit row = @rows.get_or_insert(id.name(), Row.new())
   was_locked = row.lock is not none
   reply: Reply = match request {
     :read(at) => :read(id, at, row.read(at))
@@ -83,7 +83,7 @@ pub fn Shard.answer(edit self, id: RowId, request: RowRequest, now: Duration) ->
   }
 
   is_locked = row.lock is not none
-  if is_locked != was_locked { note_lock(edit @tags, id.name, is_locked) }
+  if is_locked != was_locked { note_lock(edit @tags, id.name(), is_locked) }
   reply
 }
 
@@ -102,11 +102,11 @@ fn note_lock(edit tags: Map<Segment, Entries>, name: Str, is_locked: Bool) {
   claim is_tidy(tags)
   claim every listing: Listing {
     if listing.is_entry() {
-      if listing.entry.name == name and is_locked {
+      if listing.entry.name() == name and is_locked {
         is_noted(tags, listing) and is_noted_as_locked(tags, listing)
       } else {
         (if is_noted(old tags, listing) { is_noted(tags, listing) })
-          and if listing.entry.name != name and is_noted_as_locked(old tags, listing) {
+          and if listing.entry.name() != name and is_noted_as_locked(old tags, listing) {
             is_noted_as_locked(tags, listing)
           }
       }
@@ -132,15 +132,15 @@ pub spec fn Shard.would_read(self, name: Text, at: Timestamp) -> ReadAnswer {
 pub fn Shard.scan(self, tag: Segment, at: Timestamp) -> ScanAnswer {
   // Only one of this tag's entries can block it, and only as it would block a read.
   claim if result is :blocked(id, lock) {
-    id.shard == "index"
-      and @would_read(id.name, at) == :blocked(lock)
-      and any document: RowId { names(id.name, tag, document) }
+    id.shard() == "index"
+      and @would_read(id.name(), at) == :blocked(lock)
+      and any document: RowId { names(id.name(), tag, document) }
   }
 
   claim if result is :listed(listed) {
     every listing: Listing {
       if listing.is_entry() and listing.tag == tag {
-        @would_read(listing.entry.name, at) is :found(found)
+        @would_read(listing.entry.name(), at) is :found(found)
           and is_listed(listing.document, listed) == (found?.change is some(:put(_)))
       }
     }
@@ -156,12 +156,12 @@ pub fn Shard.scan(self, tag: Segment, at: Timestamp) -> ScanAnswer {
 
 fn Shard.first_blocked(self, tag: Segment, at: Timestamp) -> (RowId, Lock)? {
   claim match result {
-    some((id, lock)) => id.shard == "index"
-      and @would_read(id.name, at) == :blocked(lock)
-      and any document: RowId { names(id.name, tag, document) }
+    some((id, lock)) => id.shard() == "index"
+      and @would_read(id.name(), at) == :blocked(lock)
+      and any document: RowId { names(id.name(), tag, document) }
     none => every listing: Listing {
       if listing.is_entry() and listing.tag == tag {
-        @would_read(listing.entry.name, at) is :found(_)
+        @would_read(listing.entry.name(), at) is :found(_)
       }
     }
   }
@@ -169,7 +169,7 @@ fn Shard.first_blocked(self, tag: Segment, at: Timestamp) -> (RowId, Lock)? {
   entries = try @tags.get(tag)
   for locked in entries.locked.iter() {
     if @rows[locked.key].read(at) is :blocked(lock) {
-      return (RowId { shard: index_shard, name: locked.key }, lock)
+      return (RowId(index_shard, locked.key), lock)
     }
   }
 
@@ -180,14 +180,14 @@ fn Shard.listed_at(self, tag: Segment, at: Timestamp) -> List<Document> {
   claim every document in result { can_be_tagged(document) }
   claim every listing: Listing {
     if listing.is_entry() and listing.tag == tag {
-      is_listed(listing.document, result) == @has_value(listing.entry.name, at)
+      is_listed(listing.document, result) == @has_value(listing.entry.name(), at)
     }
   }
 
   entries = @tags.get(tag) else return []
   prove every listing: Listing {
-    if listing.is_entry() and listing.tag == tag and @has_value(listing.entry.name, at) {
-      entries.written.get(listing.entry.name) is some(document) and document == listing.document
+    if listing.is_entry() and listing.tag == tag and @has_value(listing.entry.name(), at) {
+      entries.written.get(listing.entry.name()) is some(document) and document == listing.document
     }
   }
 

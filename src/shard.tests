@@ -1,39 +1,39 @@
 import ./terms { Change, Lock, Version }
 
-const first = RowId { shard: "docs", name: "1" }
-const second = RowId { shard: "docs", name: "2" }
-const ann = Transaction { client: 0, start: 1, deciding_row: first }
+fn first() -> RowId { RowId("docs", "1") }
+fn second() -> RowId { RowId("docs", "2") }
+fn ann() -> Transaction { Transaction { client: 0, start: 1, deciding_row: first() } }
 
 test "consulting a row reports its decision, and doesn't make one" {
   var shard = Shard.new()
-  expect shard.answer(first, :consult(ann), 0ms) == :verdict(ann, none)
-  expect shard.answer(first, :write(ann, :delete), 0ms) == :wrote(first, ann, :written)
-  expect shard.answer(first, :consult(ann), 0ms) == :verdict(ann, none)
-  expect shard.answer(first, :decide(ann, :committed(2)), 0ms) == :verdict(ann, :committed(2))
-  expect shard.answer(first, :consult(ann), 0ms) == :verdict(ann, :committed(2))
-  expect shard.answer(first, :decide(ann, :rolled_back), 0ms) == :verdict(ann, :committed(2))
+  expect shard.answer(first(), :consult(ann()), 0ms) == :verdict(ann(), none)
+  expect shard.answer(first(), :write(ann(), :delete), 0ms) == :wrote(first(), ann(), :written)
+  expect shard.answer(first(), :consult(ann()), 0ms) == :verdict(ann(), none)
+  expect shard.answer(first(), :decide(ann(), :committed(2)), 0ms) == :verdict(ann(), :committed(2))
+  expect shard.answer(first(), :consult(ann()), 0ms) == :verdict(ann(), :committed(2))
+  expect shard.answer(first(), :decide(ann(), :rolled_back), 0ms) == :verdict(ann(), :committed(2))
 }
 
 test "each row is finished by itself, even on one shard" {
   var shard = Shard.new()
-  for id in [first, second] { _ = shard.answer(id, :write(ann, :put("red")), 0ms) }
-  _ = shard.answer(first, :decide(ann, :committed(2)), 0ms)
-  expect shard.answer(second, :read(3), 0ms) is :read(_, 3, :blocked(_))
+  for id in [first(), second()] { _ = shard.answer(id, :write(ann(), :put("red")), 0ms) }
+  _ = shard.answer(first(), :decide(ann(), :committed(2)), 0ms)
+  expect shard.answer(second(), :read(3), 0ms) is :read(_, 3, :blocked(_))
 
-  expect shard.answer(second, :finish(ann, :committed(2)), 0ms) == :finished(second, ann)
-  version = Version { writer: ann, committed_at: 2, change: :put("red") }
-  expect shard.answer(second, :read(3), 0ms) == :read(second, 3, :found(version))
+  expect shard.answer(second(), :finish(ann(), :committed(2)), 0ms) == :finished(second(), ann())
+  version = Version { writer: ann(), committed_at: 2, change: :put("red") }
+  expect shard.answer(second(), :read(3), 0ms) == :read(second(), 3, :found(version))
 }
 
 test "a transaction commits no earlier than the latest reader that was let past it" {
   var shard = Shard.new()
-  _ = shard.answer(first, :write(ann, :delete), 0ms)
+  _ = shard.answer(first(), :write(ann(), :delete), 0ms)
   for at in [4, 6, 3] {
-    expect shard.answer(first, :consult_to_pass(ann, at), 0ms) == :may_pass(ann, at)
+    expect shard.answer(first(), :consult_to_pass(ann(), at), 0ms) == :may_pass(ann(), at)
   }
 
-  expect shard.answer(first, :read_past(ann, 6), 0ms) == :read(first, 6, :found(none))
-  expect shard.answer(first, :read(6), 0ms) is :read(_, 6, :blocked(_))
+  expect shard.answer(first(), :read_past(ann(), 6), 0ms) == :read(first(), 6, :found(none))
+  expect shard.answer(first(), :read(6), 0ms) is :read(_, 6, :blocked(_))
 
   (proposal, outcome) = each(
     (Outcome.committed(2), Outcome.committed(6)),
@@ -41,28 +41,28 @@ test "a transaction commits no earlier than the latest reader that was let past 
     (Outcome.committed(7), Outcome.committed(7)),
     (Outcome.rolled_back, Outcome.rolled_back),
   )
-  expect shard.answer(first, :decide(ann, proposal), 0ms) == :verdict(ann, outcome)
-  expect shard.answer(first, :read(6), 0ms) == :read(first, 6, :found(none))
+  expect shard.answer(first(), :decide(ann(), proposal), 0ms) == :verdict(ann(), outcome)
+  expect shard.answer(first(), :read(6), 0ms) == :read(first(), 6, :found(none))
 
   // Once it's decided, nobody is let past it, and nothing moves it.
-  expect shard.answer(first, :consult_to_pass(ann, 9), 0ms) == :verdict(ann, outcome)
-  expect shard.answer(first, :decide(ann, proposal), 0ms) == :verdict(ann, outcome)
+  expect shard.answer(first(), :consult_to_pass(ann(), 9), 0ms) == :verdict(ann(), outcome)
+  expect shard.answer(first(), :decide(ann(), proposal), 0ms) == :verdict(ann(), outcome)
 }
 
 test "letting a reader past one transaction doesn't move another's commit" {
   var shard = Shard.new()
-  bob = Transaction { client: 1, start: 2, deciding_row: second }
-  for writer in [ann, bob] {
+  bob = Transaction { client: 1, start: 2, deciding_row: second() }
+  for writer in [ann(), bob] {
     _ = shard.answer(writer.deciding_row, :write(writer, :delete), 0ms)
   }
 
-  expect shard.answer(first, :consult_to_pass(ann, 6), 0ms) == :may_pass(ann, 6)
-  expect shard.answer(second, :decide(bob, :committed(3)), 0ms) == :verdict(bob, :committed(3))
+  expect shard.answer(first(), :consult_to_pass(ann(), 6), 0ms) == :may_pass(ann(), 6)
+  expect shard.answer(second(), :decide(bob, :committed(3)), 0ms) == :verdict(bob, :committed(3))
 }
 
-fn entry(name: Str) -> RowId { RowId { shard: "index", name } }
+fn entry(name: Str) -> RowId { RowId("index", name) }
 
-fn began_at(start: Timestamp) -> Transaction { Transaction { ..ann, start } }
+fn began_at(start: Timestamp) -> Transaction { Transaction { ..ann(), start } }
 
 fn Shard.lock(edit self, name: Str, start: Timestamp, change: Change = :put("x")) {
   expect @answer(entry(name), :write(began_at(start), change), 0ms) is :wrote(_, _, :written)

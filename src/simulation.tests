@@ -367,8 +367,8 @@ fn indexed_documents(scenario: Scenario) -> List<RowId> {
 
 // Returns none unless the row is one of the document's index entries.
 fn tag_listing(row: RowId, document: RowId) -> Text? {
-  (tag, rest) = row.name.cut('/')
-  if row.shard == "index" and rest == "{document}" { tag } else { none }
+  (tag, rest) = row.name().cut('/')
+  if row.shard() == "index" and rest == "{document}" { tag } else { none }
 }
 
 test "in every snapshot, a document that's not written by hand is listed under its tag alone" (

@@ -8,10 +8,19 @@ pub type ClientId = Size
 // A shard's name or a tag. A slash follows it in a row's name, so it can't have one of its own.
 pub type Segment = Text where not it.has('/')
 
-pub data RowId { shard: Segment, name: Text }
+// A run holds on to millions of these, in its lists, reads, writes and records. So a copy shares
+// the text, and takes eight bytes however long that is.
+pub data RowId { parts: Frozen<(Segment, Text)> }
+
+pub fn RowId.new(take shard: Segment, take name: Text) -> RowId {
+  RowId { parts: Frozen.of((shard, name)) }
+}
+
+pub fn RowId.shard(self) -> read Segment { @parts.0 }
+pub fn RowId.name(self) -> read Text { @parts.1 }
 
 RowId is Shown {
-  fn text(self) -> Text { "{@shard}/{@name}" }
+  fn text(self) -> Text { "{@shard()}/{@name()}" }
 }
 
 // Names a transaction. Each provisional write carries this, so that anyone can find its deciding

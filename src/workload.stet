@@ -73,7 +73,7 @@ fn query(is_writer: Bool, documents: Count, edit used: Set<RowId>, edit rng: ran
 
 // The documents are spread over two shards, and the index has a third.
 fn document(index: Int) -> RowId {
-  RowId { shard: if index % 2 == 0 { "east" } else { "west" }, name: "doc{index + 1}" }
+  RowId(if index % 2 == 0 { "east" } else { "west" }, "doc{index + 1}")
 }
 
 // Reads a document, and then each index entry that it could have.
