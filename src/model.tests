@@ -1,7 +1,8 @@
 // The spec's rules, checked in the slow and obvious way. This looks only at what the clients asked
 // for and were told, and at each row's records.
 import ./cluster { Cluster }
-import ./session { Session, Sighting }
+import ./session { Sighting }
+import ./simulation { Host }
 import ./terms { Outcome, RowId, Timestamp, Transaction, Version, Write }
 
 pub data Commit { writer: Transaction, at: Timestamp, writes: List<Write> }
@@ -45,9 +46,9 @@ pub fn listed(tag: Str, rows: [Text]) -> List<Text> {
     .sorted()
 }
 
-// What the session's steps saw in single rows.
-pub fn sightings(session: Session) -> List<Sighting> {
-  session.observations.filter_map(seen => if seen is :read(sighting) { sighting } else { none })
+// What the host's steps saw in single rows.
+pub fn sightings(host: Host) -> List<Sighting> {
+  host.observations().filter_map(seen => if seen is :read(sighting) { sighting } else { none })
 }
 
 pub fn expect_rules_hold(cluster: Cluster) {

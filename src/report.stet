@@ -70,7 +70,7 @@ fn details(run: Simulation, client: ClientId) -> List<Text> {
   node = run.cluster.clients[client]
   var lines = List<Text>()
   if node.start() is some(start) { lines.push("began at t{start}") }
-  for observation in run.hosts[client].session.observations {
+  for observation in run.hosts[client].observations() {
     lines.push(match observation {
       :read(sighting) => sighting_line(run, sighting)
       :found(finding) => "found {finding.tag}: {list_text(finding.documents)}"

@@ -181,7 +181,7 @@ fn found_by_one_more_reader(run: Simulation) -> List<Text> {
   }
 
   scenario.scripts.push(reader)
-  sightings = model.sightings(simulation.run(scenario).hosts[run.hosts.size].session)
+  sightings = model.sightings(simulation.run(scenario).hosts[run.hosts.size])
   expect sightings.size == reader.steps.size
   sightings.filter_map(sighting => "{sighting.row} = {try sighting.value}")
 }

@@ -7,7 +7,9 @@ import ./index { Listing, Scan, is_listed }
 import ./messages { Message, Request }
 import ./row { outcome_of }
 import ./scenario { Scenario }
-import ./session { Finding, Session, Sighting, commits_keep_the_index, is_left_to_tag, shows }
+import ./session {
+  Finding, Observation, Session, Sighting, commits_keep_the_index, is_left_to_tag, shows,
+}
 import ./terms { ClientId, Read, RowId, Transaction }
 
 // The moment that a transaction ended on one row, and whose message ended it.
@@ -18,14 +20,43 @@ pub type Fate = delivered | lost | receiver_down
 // The end of one message's journey.
 pub data Passage { time: Duration, message: Message, fate: Fate }
 
+// Once a session is over, the report only needs what it observed.
+type Application = running(Session) | over(List<Observation>, ProofOnly<Session>)
+
 // The machine that a client runs on.
 pub type Host {
-  pub readonly session: Session,
+  application: Application,
   pub readonly resolutions: List<Resolution> = [],  // Of this client's transaction, in order.
   pub readonly crashed_at: Duration? = none,
   awaited: Request? = none,
   attempts: Int = 0,  // How often `awaited` has been sent.
   timer: Int = 0,     // Only the latest retry timer counts.
+}
+  claim if @application is :over(observations, session) { observations == session.observations }
+
+// The session as it is, or as it was when it ended.
+spec fn Host.session(self) -> Session {
+  match @application {
+    :running(session) => session
+    :over(_, session) => session
+  }
+}
+
+pub fn Host.observations(self) -> [Observation] {
+  claim result == @session().observations
+
+  match @application {
+    :running(session) => session.observations
+    :over(observations, _) => observations
+  }
+}
+
+fn Host.end_session(edit self) {
+  claim identical(@session(), (old self).session())
+
+  if @application is :running(session) {
+    @application = :over(session.observations, proof_only(session))
+  }
 }
 
 type Event = start(ClientId) | arrive(MessageId) | retry(ClientId, timer: Int)
@@ -48,14 +79,14 @@ pub type Simulation {
   // What the application sees is what its client has read.
   claim @hosts.size == @cluster.clients.size
   claim every id, host in @hosts {
-    host.session.client == id and host.session.is_read_from(@cluster.clients[id].reads)
+    host.session().client == id and host.session().is_read_from(@cluster.clients[id].reads)
   }
-  claim every id, host in @hosts { host.session.is_scanned_from(@cluster.clients[id].scans) }
+  claim every id, host in @hosts { host.session().is_scanned_from(@cluster.clients[id].scans) }
   // A client commits what its script's steps have changed.
   claim @hosts.size <= @scenario.scripts.size
-  claim every id, host in @hosts { host.session.script == @scenario.scripts[id].steps }
+  claim every id, host in @hosts { host.session().script == @scenario.scripts[id].steps }
   claim every id, client in @cluster.clients {
-    client.writes.is_empty() or @hosts[id].session.is_written_by(client.writes)
+    client.writes.is_empty() or @hosts[id].session().is_written_by(client.writes)
   }
 
 // If no `put` or `delete` names a document or its entry, whoever reads both finds the entry just
@@ -103,7 +134,7 @@ proof fn clients_keep_the_index(simulation: Simulation, listing: Listing) {
     listing.is_kept_by(client.reads, client.writes)
   } by {
     if not client.writes.is_empty() {
-      commits_keep_the_index(simulation.hosts[id].session, client.reads, client.writes)
+      commits_keep_the_index(simulation.hosts[id].session(), client.reads, client.writes)
     }
   }
 }
@@ -111,9 +142,9 @@ proof fn clients_keep_the_index(simulation: Simulation, listing: Listing) {
 // Unless it's the client's own write, what a step saw is one of the reads that guarantees.stet is
 // about.
 pub proof fn steps_see_what_was_read(simulation: Simulation, id: ClientId, sighting: Sighting) {
-  require id < simulation.hosts.size, simulation.hosts[id].session.observations.has(:read(sighting))
+  require id < simulation.hosts.size, simulation.hosts[id].observations().has(:read(sighting))
   claim (any read in simulation.cluster.clients[id].reads { shows(sighting, read) })
-    or (sighting.writer == id and simulation.hosts[id].session.changes.has(sighting.row))
+    or (sighting.writer == id and simulation.hosts[id].session().changes.has(sighting.row))
 }
 
 // Likewise, apart from entries that the client has written, what a step found is what one of the
@@ -124,9 +155,9 @@ pub proof fn steps_find_what_was_scanned(
   finding: Finding,
   listing: Listing,
 ) {
-  require id < simulation.hosts.size, simulation.hosts[id].session.observations.has(:found(finding))
+  require id < simulation.hosts.size, simulation.hosts[id].observations().has(:found(finding))
   require listing.is_entry(), listing.tag == finding.tag
-  claim simulation.hosts[id].session.changes.has(listing.entry)
+  claim simulation.hosts[id].session().changes.has(listing.entry)
     or any scan in simulation.cluster.clients[id].scans {
       scan.tag == finding.tag
         and is_listed(listing.document, finding.documents)
@@ -145,7 +176,8 @@ pub fn run(scenario: Scenario, is_traced: Bool = false) -> Simulation {
     invariant simulation.hosts.size == id and identical(simulation.scenario, scenario)
 
     client = simulation.cluster.add_client(scenario.lease)
-    simulation.hosts.push(Host { session: Session.new(client, script.steps, script.is_hurried) })
+    session = Session.new(client, script.steps, script.is_hurried)
+    simulation.hosts.push(Host { application: :running(session) })
     if script.start is :at(time) { simulation.schedule(time, :start(client)) }
   }
 
@@ -225,15 +257,18 @@ fn Simulation.note_resolution(edit self, by: ClientId, request: Request) {
 
 fn Simulation.run_application(edit self, client: ClientId) {
   if @cluster.clients[client].phase is not :open(_) { return }
-  edit session = @hosts[client].session
+  :running(session) = edit @hosts[client].application else return
   if @cluster.clients[client].reads.last() is some(read) { session.learn(read) }
   if @cluster.clients[client].scans.last() is some(scan) { session.learn_scan(scan) }
   match session.advance() {
     :read(row) => @cluster.read(client, row)
     :read_in_a_hurry(row) => @cluster.read(client, row, is_hurried: true)
     :scan(tag) => @cluster.scan(client, tag)
-    :commit(writes) => @cluster.commit(client, writes)
-    :stop => {}
+    :commit(writes) => {
+      @hosts[client].end_session()
+      @cluster.commit(client, writes)
+    }
+    :stop => @hosts[client].end_session()
   }
 }
 
@@ -247,6 +282,7 @@ fn Simulation.send(edit self, client: ClientId) {
   effects = effects_on(request else return, @scenario.scripts[client].faults)
   if effects.has(:crash_before) or effects.has(:crash_after) {
     host.crashed_at = @now
+    host.end_session()
   } else {
     // Each wait is longer than the last by a round trip, so a long outage takes few messages.
     patience = @scenario.network.round_trip() * host.attempts

@@ -19,7 +19,7 @@ fn Simulation.outcome(self, client: ClientId) -> Outcome? {
 }
 
 fn Simulation.seen_by(self, client: ClientId) -> Text {
-  model.sightings(@hosts[client].session).map(sighting => copy sighting.value else "-").join(" ")
+  model.sightings(@hosts[client]).map(sighting => copy sighting.value else "-").join(" ")
 }
 
 fn Simulation.resolvers(self, client: ClientId) -> Text {
@@ -341,7 +341,7 @@ test "a hurried get is never idle, and never asks twice, whatever the writers do
   (reader, began) = (scenario.scripts.size, Duration.from_ms(3 * Int(start)))
   scenario.scripts.push(Script { name: "cy", start: :at(began), steps, is_hurried: true })
   simulation = run(scenario, is_traced: true)
-  expect model.sightings(simulation.hosts[reader].session).size == steps.size
+  expect model.sightings(simulation.hosts[reader]).size == steps.size
 
   own = simulation.trace.filter(
     passage => passage.message is :request(client, _) | :reply(client, _) and client == reader
@@ -448,14 +448,15 @@ test "a client only gives up for the reason that it gives" (seed: Int) {
   }
 }
 
-test "each client that doesn't crash reaches its end" (seed: Int) {
+test "each client that doesn't crash reaches its end, and no session is kept" (seed: Int) {
   simulation = samples.run(seed)
   for id, script in simulation.scenario.scripts {
+    expect simulation.hosts[id].application is :over(_, _)
     if simulation.hosts[id].crashed_at is not none { continue }
     phase = simulation.cluster.clients[id].phase
 
     // Whether some steps write depends on what they read. report.tests checks that they do.
-    has_written = not simulation.hosts[id].session.changes.is_empty()
+    has_written = not simulation.cluster.clients[id].writes.is_empty()
     if script.steps.any(step => step is :put(_, _) | :delete(_) | :tag(_, _)) { expect has_written }
     if script.steps.all(step => step is :get(_) | :find(_)) { expect not has_written }
     if not has_written {

@@ -9,7 +9,7 @@ fn run_workload(workload: Workload, more: Str) -> Simulation {
 // In a snapshot, a document is listed under its own tag and no other.
 fn expect_index_agrees(run: Simulation) {
   for host in run.hosts {
-    seen = Map.of(model.sightings(host.session), sighting => (sighting.row, sighting.value))
+    seen = Map.of(model.sightings(host), sighting => (sighting.row, sighting.value))
     for row, value in seen {
       for tag in tags {
         if seen.get(index_entry(tag, row)) is some(entry) {
