@@ -36,7 +36,13 @@ fn held_bytes(run: Simulation) -> Int {
   sim.bytes_allocated(() => copies.push(run))
 }
 
-test "whatever clients do with a long list, a run holds at most 15 bytes for each that it prints" (
+// A line may stand for a new row and three writes, but a document in a list is only a reference.
+fn allowed_bytes(run: Simulation) -> Int {
+  text = report.describe(run)
+  700 * text.count("\n") + 32 * text.count(", docs/")
+}
+
+test "whatever clients do with a long list, a run holds no more than its report accounts for" (
   visitors: Visitors,
 ) {
   documents = List.filled_by(200, index => "docs/{index}")
@@ -49,6 +55,5 @@ test "whatever clients do with a long list, a run holds at most 15 bytes for eac
   }
 
   after = simulation.run(parse(text))
-  printed = report.describe(after).size - report.describe(before).size
-  expect held_bytes(after) - held_bytes(before) <= 15 * printed
+  expect held_bytes(after) - held_bytes(before) <= allowed_bytes(after) - allowed_bytes(before)
 }

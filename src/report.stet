@@ -51,10 +51,7 @@ fn headline(run: Simulation, client: ClientId) -> Text {
   }
 
   // It's complete once it has been decided and its last provisional write is gone.
-  last = run.hosts[client].resolutions.last_where(
-    entry => entry.had_write or entry.row == transaction.deciding_row
-  )
-  if last is some(entry) {
+  if run.hosts[client].resolutions.last() is some(entry) {
     "{label}, completed by {name(run, entry.by)}"
   } else {
     "{label}, with nothing written"
@@ -111,7 +108,7 @@ fn resolution_lines(run: Simulation, transaction: Transaction) -> List<Text> {
       credit = "by {name(run, entry.by)} at {entry.time.ms()}ms"
       if entry.row == transaction.deciding_row {
         lines.push("{entry.row} decided {credit}: {outcome_text(outcome)}")
-      } else if entry.had_write {
+      } else {
         lines.push("{entry.row} finished {credit}")
       }
     }

@@ -11,6 +11,9 @@ pub type Refusal = newer_commit | already_rolled_back
 
 pub type Row {
   records: Map<Transaction, Record> = Map(),
+  // Those that were rolled back before they wrote here. A wide transaction that gives up leaves one
+  // on each row that it didn't reach, so they're kept in less room than a record takes.
+  barred: Set<Transaction> = Set(),
   pub readonly lock: Lock? = none,
   pub readonly versions: List<Version> = [],  // The oldest comes first.
 }
@@ -78,7 +81,10 @@ pub spec fn resolved(record: Record?, proposal: Outcome) -> Record {
 
 pub fn Row.new() -> Row { Row {} }
 
-pub fn Row.record(self, transaction: Transaction) -> Record? { @records.get(transaction) }
+pub fn Row.record(self, transaction: Transaction) -> Record? {
+  if @records.get(transaction) is some(record) { return record }
+  if @barred.has(transaction) { :rolled_back } else { none }
+}
 
 // Finds the last version that was committed before `at`. A provisional write that began earlier
 // blocks the read, since it may have a commit timestamp that this row hasn't heard of yet. The
@@ -167,9 +173,9 @@ pub fn Row.resolve(edit self, transaction: Transaction, proposal: Outcome) -> Ou
 
       proposal
     }
-    // There's nothing to commit. The record turns the write away if it's still on its way here.
+    // There's nothing to commit. This turns the write away if it's still on its way here.
     none => {
-      @records[transaction] = :rolled_back
+      @barred.add(transaction)
       :rolled_back
     }
   }

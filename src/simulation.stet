@@ -12,8 +12,9 @@ import ./session {
 }
 import ./terms { ClientId, Read, RowId, Transaction }
 
-// The moment that a transaction ended on one row, and whose message ended it.
-pub data Resolution { row: RowId, by: ClientId, time: Duration, had_write: Bool }
+// The moment that a transaction ended on its deciding row or on one that had its write, and whose
+// message ended it.
+pub data Resolution { row: RowId, by: ClientId, time: Duration }
 
 pub type Fate = delivered | lost | receiver_down
 
@@ -250,8 +251,8 @@ fn Simulation.note_resolution(edit self, by: ClientId, request: Request) {
   if request is :row(row, :decide(transaction, _) | :finish(transaction, _)) {
     record = @cluster.record(row, transaction)
     if outcome_of(record) is not none { return }
-    resolution = Resolution { row, by, time: @now, had_write: record is not none }
-    @hosts[transaction.client].resolutions.push(resolution)
+    if record is none and row != transaction.deciding_row { return }
+    @hosts[transaction.client].resolutions.push(Resolution { row, by, time: @now })
   }
 }
 
