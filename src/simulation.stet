@@ -10,7 +10,7 @@ import ./scenario { Scenario }
 import ./session {
   Finding, Observation, Session, Sighting, commits_keep_the_index, is_left_to_tag, shows,
 }
-import ./terms { ClientId, Read, RowId, Transaction }
+import ./terms { ClientId, Read, RowId, Transaction, Write }
 
 // The moment that a transaction ended on its deciding row or on one that had its write, and whose
 // message ended it.
@@ -75,6 +75,7 @@ pub type Simulation {
   now: Duration = 0ms,
   agenda: Heap<Scheduled> = Heap(),
   scheduled_count: Int = 0,
+  written_rows: Set<RowId> = Set(),
 }
   claim every method { identical(@scenario, old @scenario) }
   // What the application sees is what its client has read.
@@ -267,10 +268,26 @@ fn Simulation.run_application(edit self, client: ClientId) {
     :scan(tag) => @cluster.scan(client, tag)
     :commit(writes) => {
       @hosts[client].end_session()
-      @cluster.commit(client, writes)
+      @cluster.commit(client, sharing_names(writes, edit @written_rows))
     }
     :stop => @hosts[client].end_session()
   }
+}
+
+// Each session spells out its own index entries, and a client's writes last as long as the run. So
+// all the writes to a row get the name that the first one had.
+fn sharing_names(take writes: List<Write>, edit known: Set<RowId>) -> List<Write> {
+  claim result == old writes
+
+  for edit write in writes {
+    if known.position(write.row) is some(at) {
+      write.row = known.key_at(at)
+    } else {
+      known.add(write.row)
+    }
+  }
+
+  writes
 }
 
 // Sends the client's request, if it has one, and sets a timer to send it again.
