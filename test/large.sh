@@ -50,6 +50,19 @@ grep -q '^  found red: nothing$' out
 seq -f 'd/%.0f' 0 49999 | LC_ALL=C sort > expected
 grep '^  found blue: ' out | cut -d: -f2 | tr -d ' ' | tr , '\n' | diff expected -
 
+# Nor does Bob go through Cy's later writes each time, though they come first in the list.
+awk 'BEGIN {
+  printf "lease 10000000\nclient ann at 0: tag m/0 red"
+  for (i = 1; i < 75000; i++) printf "; tag m/%d red", i
+  printf "\nclient bob at 2000000: find red\nclient cy at 2000100: tag d/0 red"
+  for (i = 1; i < 75000; i++) printf "; tag d/%d red", i
+  print "\ncrash ann before commit\ncrash cy before commit"
+}' > later
+timeout 60 "$PROGRAM" run later > out
+test "$(grep -c '^  index/red/m/[0-9]* finished by bob ' out)" = 75000
+test "$(grep -c '^  index/red/d/[0-9]*: empty, under a leftover from cy$' out)" = 75000
+grep -q '^  found red: nothing$' out
+
 # Nor do a client's own writes under other tags slow its finds.
 awk 'BEGIN {
   printf "client ann at 0: find t0"
