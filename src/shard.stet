@@ -1,8 +1,8 @@
 // A node that holds some of the rows. It never talks to another shard.
-import sorted { SortedMap }
 import ./index {
   Document, Listing, can_be_tagged, entry_named, in_order, index_shard, is_listed, names,
 }
+import ./locks { Locks }
 import ./messages { Reply, RowRequest, ScanAnswer }
 import ./row { ReadAnswer, Record, Row, outcome_of }
 import ./terms { Lock, Outcome, RowId, Segment, Timestamp, Transaction }
@@ -10,9 +10,7 @@ import ./terms { Lock, Outcome, RowId, Segment, Timestamp, Transaction }
 // One tag's entries, by the names of their rows.
 data Entries {
   written: Map<Text, Document> = Map(),  // Each that has ever had a provisional write.
-  // Those that have one now. A client scans again after each leftover that it clears, so a scan
-  // has to find the next without going through the whole list.
-  locked: SortedMap<Text, ()> = SortedMap.new(),
+  locked: Locks = Locks.new(),           // Those that have one now.
 }
 
 pub type Shard {
@@ -23,18 +21,21 @@ pub type Shard {
 }
   claim is_tidy(@tags)
   claim every listing: Listing {
-    if listing.is_entry() and @rows.get(listing.entry.name()) is some(row) {
-      (row.lock is none or is_noted_as_locked(@tags, listing))
-        and ((row.lock is none and row.versions.is_empty()) or is_noted(@tags, listing))
+    if listing.is_entry() {
+      match @rows.get(listing.entry.name()) {
+        some(row) => noted_start(@tags, listing) == row.lock?.holder.start
+          and ((row.lock is none and row.versions.is_empty()) or is_noted(@tags, listing))
+        none => noted_start(@tags, listing) is none
+      }
     }
   }
 
 // Each entry is under its own tag.
 spec fn is_tidy(tags: Map<Segment, Entries>) -> Bool {
   every tag, entries in tags {
-    entries.locked.is_valid()
-      and (every name, document in entries.written { names(name, tag, document) })
-      and every locked in entries.locked.entries() { entries.written.has(locked.key) }
+    (every name, document in entries.written { names(name, tag, document) }) and every name: Text {
+      entries.locked.start_of(name) is none or entries.written.has(name)
+    }
   }
 }
 
@@ -42,8 +43,9 @@ spec fn is_noted(tags: Map<Segment, Entries>, listing: Listing) -> Bool {
   tags.get(listing.tag) is some(entries) and entries.written.has(listing.entry.name())
 }
 
-spec fn is_noted_as_locked(tags: Map<Segment, Entries>, listing: Listing) -> Bool {
-  tags.get(listing.tag) is some(entries) and entries.locked.has(listing.entry.name())
+spec fn noted_start(tags: Map<Segment, Entries>, listing: Listing) -> Timestamp? {
+  entries = tags.get(listing.tag) else return none
+  entries.locked.start_of(listing.entry.name())
 }
 
 pub fn Shard.new() -> Shard { Shard {} }
@@ -59,7 +61,7 @@ pub fn Shard.answer(edit self, id: RowId, request: RowRequest, now: Duration) ->
   }
 
   edit row = @rows.get_or_insert(id.name(), Row.new())
-  was_locked = row.lock is not none
+  start_before = row.lock?.holder.start
   reply: Reply = match request {
     :read(at) => :read(id, at, row.read(at))
     :read_past(holder, at) => :read(id, at, row.read(at, past: holder))
@@ -82,8 +84,8 @@ pub fn Shard.answer(edit self, id: RowId, request: RowRequest, now: Duration) ->
     }
   }
 
-  is_locked = row.lock is not none
-  if is_locked != was_locked { note_lock(edit @tags, id.name(), is_locked) }
+  start = row.lock?.holder.start
+  if start != start_before { note_lock(edit @tags, id.name(), start) }
   reply
 }
 
@@ -97,30 +99,25 @@ pub fn postponed(proposal: Outcome, promise: Timestamp?) -> Outcome {
   }
 }
 
-fn note_lock(edit tags: Map<Segment, Entries>, name: Str, is_locked: Bool) {
+// `start` is that of the row's new holder, or none if it has none now.
+fn note_lock(edit tags: Map<Segment, Entries>, name: Text, start: Timestamp?) {
   proved require is_tidy(tags)
   claim is_tidy(tags)
   claim every listing: Listing {
     if listing.is_entry() {
-      if listing.entry.name() == name and is_locked {
-        is_noted(tags, listing) and is_noted_as_locked(tags, listing)
-      } else {
-        (if is_noted(old tags, listing) { is_noted(tags, listing) })
-          and if listing.entry.name() != name and is_noted_as_locked(old tags, listing) {
-            is_noted_as_locked(tags, listing)
-          }
-      }
+      (if is_noted(old tags, listing) { is_noted(tags, listing) })
+        and if listing.entry.name() == name {
+          noted_start(tags, listing) == start and (start is none or is_noted(tags, listing))
+        } else {
+          noted_start(tags, listing) == noted_start(old tags, listing)
+        }
     }
   }
 
   entry = entry_named(name) else return
   edit entries = tags.get_or_insert(entry.tag, Entries {})
-  if is_locked {
-    entries.written[name] = entry.document
-    _ = entries.locked.put(name, ())
-  } else {
-    _ = entries.locked.remove(name)
-  }
+  if start is not none { entries.written[name] = entry.document }
+  entries.locked.set(name, start)
 }
 
 // What a `read` request would be told.
@@ -167,13 +164,9 @@ fn Shard.first_blocked(self, tag: Segment, at: Timestamp) -> (RowId, Lock)? {
   }
 
   entries = try @tags.get(tag)
-  for locked in entries.locked.iter() {
-    if @rows[locked.key].read(at) is :blocked(lock) {
-      return (RowId(index_shard, locked.key), lock)
-    }
-  }
-
-  none
+  name = try entries.locked.first_before(at)
+  lock = @rows[name].lock else panic("the entry has no provisional write")
+  (RowId(index_shard, name), lock)
 }
 
 fn Shard.listed_at(self, tag: Segment, at: Timestamp) -> List<Document> {
