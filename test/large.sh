@@ -72,6 +72,26 @@ awk 'BEGIN {
 timeout 60 "$PROGRAM" run own > out
 test "$(grep -c '^  found t\([0-9]*\): d/\1$' out)" = 50000
 
+# Nor do the documents that it has moved on, whether it had tagged them itself or scanned them.
+awk 'BEGIN {
+  printf "client ann at 0: find new"
+  for (i = 0; i < 75000; i++) printf "; tag d/%d new; retag new done", i
+  print ""
+}' > reused
+timeout 60 "$PROGRAM" run reused > out
+test "$(grep -c '^  found new: d/[0-9]*$' out)" = 75000
+test "$(grep -c '^  d/[0-9]* = done$' out)" = 75000
+
+awk 'BEGIN {
+  printf "client ann at 0: tag d/0 red"
+  for (i = 1; i < 50000; i++) printf "; tag d/%d red", i
+  printf "\nclient bob afterward: retag red blue"
+  for (i = 0; i < 50000; i++) printf "; find red"
+  print ""
+}' > moved
+timeout 60 "$PROGRAM" run moved > out
+test "$(grep -c '^  found red: nothing$' out)" = 50000
+
 # Ann's commit of 50,000 rows is held up within a long lease. One hurried client reads past them all,
 # and 50,000 more past one each. They don't hold her up, and she commits at the last one's timestamp.
 awk 'BEGIN {
