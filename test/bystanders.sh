@@ -47,3 +47,32 @@ for earlier in 1 20000; do
 
   expect_bob_clears $earlier after 1 d never
 done
+
+# Bob takes 20,000 documents off a list, which he or Ann had put there, and runs as many finds,
+# either as he goes or afterward. A last document stays on the list.
+moved_on() {
+  awk -v tagger="$1" -v step="$2" -v when="$3" -v tag="$4" 'BEGIN {
+    sub("TAG", tag, step)
+    printf "client ann at 0: tag d/last red"
+    if (tagger == "ann") for (i = 0; i < 20000; i++) printf "; tag d/%d %s", i, tag
+    printf "\nclient bob afterward: get d/last"
+    for (i = 0; i < 20000; i++) {
+      if (tagger == "bob") printf "; tag d/%d %s", i, tag
+      printf "; " step, i
+      if (when == "meanwhile") printf "; find red"
+    }
+    if (when == "afterward") for (i = 0; i < 20000; i++) printf "; find red"
+    print ""
+  }'
+}
+
+expect_bob_finds_one() {
+  expect_no_slower moved_on "$@"
+  test "$(grep -c '^  found red: d/last$' out)" = 20000
+}
+
+for step in 'tag d/%d blue' 'remove d/%d' 'delete index/TAG/d/%d'; do
+  expect_bob_finds_one ann "$step" afterward
+  expect_bob_finds_one bob "$step" afterward
+  expect_bob_finds_one bob "$step" meanwhile
+done
