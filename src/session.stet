@@ -36,15 +36,21 @@ pub type Observation = read(Sighting) | found(Finding)
 
 pub type Action = read(RowId) | read_in_a_hurry(RowId) | scan(Segment) | commit(List<Write>) | stop
 
+// What a scan listed. A `find` drops each document whose entry the client has written, so that no
+// later one has to look at it.
+data ScannedList { whole: ProofOnly<List<Document>>, remaining: List<Document> }
+
+// For each tag, the entries whose last change is a put.
+type OwnEntries = Map<Segment, Map<RowId, Document>>
+
 pub type Session {
   pub readonly client: ClientId,
   is_hurried: Bool,
   tasks: Deque<Task>,
-  snapshot: Map<RowId, Sighting> = Map(),       // The rows that have been read so far.
-  lists: Map<Segment, List<Document>> = Map(),  // The tags that have been scanned so far.
+  snapshot: Map<RowId, Sighting> = Map(),    // The rows that have been read so far.
+  lists: Map<Segment, ScannedList> = Map(),  // The tags that have been scanned so far.
   pub readonly changes: Map<RowId, Change> = Map(),
-  own_entries: Map<Segment, Map<RowId, Document>> = Map(),  // The entries among `changes`, by tag.
-  grouped_count: Size = 0,  // How many of `changes` that covers. Only `find` catches up.
+  own_entries: OwnEntries = Map(),
   pub readonly observations: List<Observation> = [],
   pub readonly script: ProofOnly<List<Step>>,  // All of its steps, including those that have run.
 }
@@ -64,18 +70,8 @@ pub type Session {
     if observation is :found(finding) { follows_the_scan(finding, @lists, @changes) }
   }
   claim every row, sighting in @snapshot { sighting.row == row }
-  // `own_entries` only groups the first changes.
-  claim @grouped_count <= @changes.size
-  claim every tag, own in @own_entries {
-    every row, document in own {
-      @changes.has(row) and row.shard() == "index" and names(row.name(), tag, document)
-    }
-  }
-  claim every listing: Listing {
-    if listing.is_entry() and @changes.position(listing.entry) is some(at) and at < @grouped_count {
-      @own_entries.get(listing.tag) is some(own) and own.has(listing.entry)
-    }
-  }
+  claim every tag, list in @lists { has_only_lost_changes(tag, list, @changes) }
+  claim is_grouped(@changes, @own_entries)
   claim every method { @client == old @client and @script == old @script }
 
 // True if the entry is the document's, and no `put` or `delete` among these steps names either.
@@ -107,15 +103,43 @@ spec fn is_in_step(
   }
 }
 
+spec fn has_only_lost_changes(
+  tag: Segment,
+  list: ScannedList,
+  changes: Map<RowId, Change>,
+) -> Bool {
+  (every document in list.remaining { is_listed(document, list.whole) })
+    and every listing: Listing {
+      if listing.is_entry() and listing.tag == tag and not changes.has(listing.entry) {
+        is_listed(listing.document, list.remaining) == is_listed(listing.document, list.whole)
+      }
+    }
+}
+
+spec fn is_grouped(changes: Map<RowId, Change>, own_entries: OwnEntries) -> Bool {
+  (every tag, own in own_entries {
+    every row, document in own {
+      changes.get(row) is some(:put(_))
+        and row.shard() == "index"
+        and names(row.name(), tag, document)
+    }
+  })
+    and every listing: Listing {
+      if listing.is_entry() and changes.get(listing.entry) is some(:put(_)) {
+        own_entries.get(listing.tag) is some(own) and own.has(listing.entry)
+      }
+    }
+}
+
 // True if the finding only differs from the tag's scan in entries that have been changed.
 spec fn follows_the_scan(
   finding: Finding,
-  lists: Map<Segment, List<Document>>,
+  lists: Map<Segment, ScannedList>,
   changes: Map<RowId, Change>,
 ) -> Bool {
   lists.get(finding.tag) is some(scanned) and every listing: Listing {
     if listing.is_entry() and listing.tag == finding.tag and not changes.has(listing.entry) {
-      is_listed(listing.document, finding.documents) == is_listed(listing.document, scanned)
+      is_listed(listing.document, finding.documents) == is_listed(listing.document, scanned.whole)
     }
   }
 }
@@ -135,8 +159,8 @@ pub spec fn Session.is_read_from(self, reads: [Read]) -> Bool {
 
 // True if all of the session's lists come from these scans.
 pub spec fn Session.is_scanned_from(self, scans: [Scan]) -> Bool {
-  every tag, documents in @lists {
-    any scan in scans { scan.tag == tag and scan.documents == documents }
+  every tag, list in @lists {
+    any scan in scans { scan.tag == tag and scan.documents == list.whole }
   }
 }
 
@@ -177,7 +201,8 @@ pub fn Session.new(client: ClientId, steps: [Step], is_hurried: Bool = false) ->
 
 // Runs steps until one needs a row or a list that it doesn't have, or there are none left.
 pub fn Session.advance(edit self) -> Action {
-  claim identical(@snapshot, old @snapshot) and identical(@lists, old @lists)
+  claim identical(@snapshot, old @snapshot)
+  claim every tag: Segment { @lists.get(tag)?.whole == (old @lists).get(tag)?.whole }
   claim match result {
     :read(row) | :read_in_a_hurry(row) => not @knows(row)
     :scan(tag) => not @lists.has(tag)
@@ -222,11 +247,12 @@ pub fn Session.learn(edit self, read: Read) {
 // Takes in the answer to a `scan` action.
 pub fn Session.learn_scan(edit self, scan: Scan) {
   claim @lists.has(scan.tag)
-  claim every tag, documents in @lists {
-    (old @lists).get(tag) == documents or (tag == scan.tag and documents == scan.documents)
+  claim every tag, list in @lists {
+    (old @lists).get(tag)?.whole == list.whole or (tag == scan.tag and list.whole == scan.documents)
   }
 
-  if not @lists.has(scan.tag) { @lists[scan.tag] = scan.documents }
+  if @lists.has(scan.tag) { return }
+  @lists[scan.tag] = ScannedList { whole: proof_only(scan.documents), remaining: scan.documents }
 }
 
 // What the client has to ask for before the task can run.
@@ -264,42 +290,21 @@ fn Session.find(edit self, tag: Segment) -> Finding {
     if listing.is_entry() and listing.tag == tag {
       is_listed(listing.document, result.documents) == match @changes.get(listing.entry) {
         some(change) => change is :put(_)
-        none => is_listed(listing.document, @lists[tag])
+        none => is_listed(listing.document, @lists[tag].whole)
       }
     }
   }
 
   claim every document in result.documents {
-    is_listed(document, @lists[tag]) or can_be_tagged(document)
+    is_listed(document, @lists[tag].whole) or can_be_tagged(document)
   }
 
-  @group_own_entries()
-  Finding { tag, documents: in_order(@still_listed(tag) + @newly_listed(tag)) }
-}
-
-// The scanned documents whose entries the client hasn't written.
-fn Session.still_listed(self, tag: Segment) -> List<Document> {
-  claim @lists.has(tag) and every document in result { is_listed(document, @lists[tag]) }
-  claim every listing: Listing {
-    if listing.is_entry() and listing.tag == tag {
-      is_listed(listing.document, result)
-        == (is_listed(listing.document, @lists[tag]) and not @changes.has(listing.entry))
-    }
-  }
-
-  var documents = List<Document>()
-  for document in @lists[tag] {
-    invariant every kept in documents { is_listed(kept, @lists[tag]) }
-
-    if not @changes.has(index_entry(tag, document)) { documents.push(document) }
-  }
-
-  documents
+  @lists[tag].remaining.retain(document => not @changes.has(index_entry(tag, document)))
+  Finding { tag, documents: in_order(@lists[tag].remaining + @newly_listed(tag)) }
 }
 
 // The documents whose entries the client has put.
 fn Session.newly_listed(self, tag: Segment) -> List<Document> {
-  proved require @grouped_count == @changes.size
   claim every document in result { can_be_tagged(document) }
   claim every listing: Listing {
     if listing.is_entry() and listing.tag == tag {
@@ -309,29 +314,12 @@ fn Session.newly_listed(self, tag: Segment) -> List<Document> {
 
   own = @own_entries.get(tag) else return []
   prove every listing: Listing {
-    if listing.is_entry() and listing.tag == tag and @changes.has(listing.entry) {
+    if listing.is_entry() and listing.tag == tag and @changes.get(listing.entry) is some(:put(_)) {
       own.get(listing.entry) is some(document) and document == listing.document
     }
   }
 
-  own.filter_map((row, document) => if @changes.get(row) is some(:put(_)) {
-    document
-  } else {
-    none
-  })
-}
-
-fn Session.group_own_entries(edit self) {
-  claim @grouped_count == @changes.size
-
-  while @grouped_count < @changes.size {
-    row = @changes.key_at(@grouped_count)
-    if entry_at(row) is some(entry) {
-      @own_entries.get_or_insert(entry.tag, Map())[row] = entry.document
-    }
-
-    @grouped_count += 1
-  }
+  own.values()
 }
 
 fn Session.run(edit self, step: Step) {
@@ -339,8 +327,8 @@ fn Session.run(edit self, step: Step) {
 
   match step {
     :get(row) => @observations.push(:read(@look(row)))
-    :put(row, value) => @changes[row] = :put(value)
-    :delete(row) => @changes[row] = :delete
+    :put(row, value) => write(edit @changes, edit @own_entries, row, :put(value))
+    :delete(row) => write(edit @changes, edit @own_entries, row, :delete)
     :tag(document, tag) => {
       before = @look(document)
       @set_tag(document, tag)
@@ -377,8 +365,31 @@ fn Session.set_tag(edit self, document: Document, tag: Segment?) {
 
   // `put` can leave a value that isn't a tag, and so has no entry.
   if before.value is some(value) and Segment.of(value) is some(old_tag) {
-    @changes[index_entry(old_tag, document)] = :delete
+    write(edit @changes, edit @own_entries, index_entry(old_tag, document), :delete)
   }
 
-  if tag is some(new_tag) { @changes[index_entry(new_tag, document)] = :put("listed") }
+  if tag is some(new_tag) {
+    write(edit @changes, edit @own_entries, index_entry(new_tag, document), :put("listed"))
+  }
+}
+
+// Changes a row that may be an index entry.
+fn write(
+  edit changes: Map<RowId, Change>,
+  edit own_entries: OwnEntries,
+  row: RowId,
+  take change: Change,
+) {
+  proved require is_grouped(changes, own_entries)
+  claim is_grouped(changes, own_entries)
+  claim every other: RowId {
+    changes.get(other) == if other == row { old change } else { (old changes).get(other) }
+  }
+
+  if entry_at(row) is some(entry) {
+    edit own = own_entries.get_or_insert(entry.tag, Map())
+    if change is :put(_) { own[row] = entry.document } else { own.swap_remove(row) }
+  }
+
+  changes[row] = change
 }
