@@ -542,6 +542,167 @@ test "with a retag, a mishap may name the document of an entry that was put" wit
     """)
 }
 
+test "a retag that crashes leaves the list, and a later find sees its own remove" with scenarios {
+  scenario = """
+    client ann at 0: tag d/1 red; tag d/2 red
+    client bob at 30: retag red blue
+    crash bob before read d/2
+    client cy at 40: find red; remove d/1; find red
+    repeat cy scan after 100
+    client dee at 70: find red
+    """
+  expect_report(scenario, """
+    ann: committed, completed by ann
+      began at t1
+      read d/1: empty
+      read d/2: empty
+      d/1 decided by ann at 17ms: committed at t2
+      index/red/d/1 finished by ann at 19ms
+      d/2 finished by ann at 21ms
+      index/red/d/2 finished by ann at 23ms
+    bob: crashed early
+      began at t3
+      found red: d/1, d/2
+      read d/1 = red, from ann
+      crashed at 36ms
+    cy: committed, completed by cy
+      began at t4
+      found red: d/1, d/2
+      read d/1 = red, from ann
+      found red: d/2
+      d/1 decided by cy at 53ms: committed at t5
+      index/red/d/1 finished by cy at 55ms
+    dee: read only
+      began at t6
+      found red: d/2
+
+    Rows at the end:
+      d/2 = red
+      index/red/d/2 = listed
+
+    2 committed, 0 rolled back, 0 undecided, 1 crashed early, 1 read only
+    """)
+}
+
+test "a find clears an earlier writer's leftovers, and passes a later one's" with scenarios {
+  scenario = """
+    client ann at 0: tag m/1 red; tag m/2 red
+    crash ann after commit
+    client bob at 30: find red
+    client cy at 31: tag d/1 red
+    crash cy before commit
+    client dee at 200: find red
+    """
+  expect_report(scenario, """
+    ann: committed, with 1 leftover
+      began at t1
+      read m/1: empty
+      read m/2: empty
+      crashed at 16ms
+      m/1 decided by ann at 17ms: committed at t2
+      index/red/m/1 finished by bob at 37ms
+      index/red/m/2 finished by bob at 43ms
+      m/2 still has its provisional write
+    bob: read only
+      began at t3
+      found red: m/1, m/2
+    cy: rolled back, completed by dee
+      began at t4
+      read d/1: empty
+      crashed at 41ms
+      d/1 decided by dee at 205ms: rolled back
+      index/red/d/1 finished by dee at 207ms
+    dee: read only
+      began at t6
+      found red: m/1, m/2
+
+    Rows at the end:
+      index/red/m/1 = listed
+      index/red/m/2 = listed
+      m/1 = red
+      m/2 = red, in a committed leftover from ann
+
+    1 committed, 1 rolled back, 0 undecided, 0 crashed early, 2 read only
+    """)
+}
+
+test "a find clears leftovers in the list's order, and not in their holders'" with scenarios {
+  scenario = """
+    client ann at 0: tag m/1 red
+    crash ann after commit
+    client zoe at 20: tag d/1 red
+    crash zoe after commit
+    client bob at 50: find red
+    """
+  expect_report(scenario, """
+    ann: committed, completed by bob
+      began at t1
+      read m/1: empty
+      crashed at 10ms
+      m/1 decided by ann at 11ms: committed at t2
+      index/red/m/1 finished by bob at 63ms
+    zoe: committed, completed by bob
+      began at t3
+      read d/1: empty
+      crashed at 30ms
+      d/1 decided by zoe at 31ms: committed at t4
+      index/red/d/1 finished by bob at 57ms
+    bob: read only
+      began at t5
+      found red: d/1, m/1
+
+    Rows at the end:
+      d/1 = red
+      index/red/d/1 = listed
+      index/red/m/1 = listed
+      m/1 = red
+
+    2 committed, 0 rolled back, 0 undecided, 0 crashed early, 1 read only
+    """)
+}
+
+test "a client can empty a list and fill it again" with scenarios {
+  rest = "find new; retag new done; find new; find done"
+  scenario = """
+    client zoe at 0: tag d/1 new
+    client ann at 20: retag new done; find new; tag d/2 new; tag d/1 new; {rest}
+    """
+  expect_report(scenario, """
+    zoe: committed, completed by zoe
+      began at t1
+      read d/1: empty
+      d/1 decided by zoe at 11ms: committed at t2
+      index/new/d/1 finished by zoe at 13ms
+    ann: committed, completed by ann
+      began at t3
+      found new: d/1
+      read d/1 = new, from zoe
+      found new: nothing
+      read d/2: empty
+      read d/1 = done, from ann
+      found new: d/1, d/2
+      found new: d/1, d/2
+      read d/1 = new, from ann
+      read d/2 = new, from ann
+      found new: nothing
+      found done: d/1, d/2
+      d/1 decided by ann at 45ms: committed at t4
+      index/new/d/1 finished by ann at 47ms
+      index/done/d/1 finished by ann at 49ms
+      d/2 finished by ann at 51ms
+      index/new/d/2 finished by ann at 53ms
+      index/done/d/2 finished by ann at 55ms
+
+    Rows at the end:
+      d/1 = done
+      d/2 = done
+      index/done/d/1 = listed
+      index/done/d/2 = listed
+
+    2 committed, 0 rolled back, 0 undecided, 0 crashed early, 0 read only
+    """)
+}
+
 test "a fault on a tag that no step scans is refused" with scenarios {
   scenario = """
     client ann at 0: retag red blue
