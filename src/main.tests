@@ -170,6 +170,28 @@ test "a # inside a word is part of it" with scenarios {
     """)
 }
 
+test "a comment can't hold a carriage return that has no line feed after it" with scenarios {
+  (scenario, line) = each(
+    ("# note\rclient ann at 0: put a/1 x\r", 1),
+    ("latency 1 to 1\r\nclient ann at 0: put a/1 x # note\rclient bob at 0: get a/1\n", 2),
+  )
+  expect_refusal(scenario, "line {line}: the line has a control character")
+}
+
+test "a comment can hold any other control character, and end with CR LF" with scenarios {
+  scenario = "# note \u{7}\r\nlatency 1 to 1 # quick\r\nclient ann at 0: put a/1 x # last\r\n"
+  expect_report(scenario, """
+    ann: committed, completed by ann
+      began at t1
+      a/1 decided by ann at 7ms: committed at t2
+
+    Rows at the end:
+      a/1 = x
+
+    1 committed, 0 rolled back, 0 undecided, 0 crashed early, 0 read only
+    """)
+}
+
 test "an outage of a shard that no step names is refused" with scenarios {
   scenario = """
     down shard docs from 0 to 50
