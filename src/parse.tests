@@ -111,6 +111,35 @@ test "every word is read whole, and a comment changes nothing" (marks: List<Mark
   }
 }
 
+type Content = blank | note | client | client_and_note
+
+table LineEnd | text: Str {
+  lf          | "\n"
+  cr_lf       | "\r\n"
+  cr          | "\r"
+  cr_cr_lf    | "\r\r\n"
+}
+
+test "however lines end, each client is read, or else the first lone carriage return is refused" (
+  lines: List<(Content, LineEnd)>,
+) {
+  var text = "", names = List<Text>()
+  for index, (content, end) in lines {
+    if content is :client | :client_and_note {
+      names.push("c{index}")
+      text.add("client c{index} at 0: get a/1")
+    }
+
+    text.add(if content is :note | :client_and_note { " # note{end.text}" } else { " {end.text}" })
+  }
+
+  if lines.find_where(((_, end)) => end is :cr | :cr_cr_lf) is some(index) {
+    expect parse(text) fails BadLine { number, problem: :unprintable } and number == index + 1
+  } else {
+    expect parse(text).scripts.map(script => copy script.name) == names
+  }
+}
+
 expect parse("") == Scenario {}
 
 test problem_in {
