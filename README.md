@@ -40,7 +40,8 @@ option or a file that can't be read, and 3 if output was lost.
 
 Each client runs one transaction. A row is `SHARD/NAME`, a value is one word, and a time is in
 milliseconds. A `#` starts a comment at the start of a line, or after a space or a tab. Anywhere
-else it's an ordinary character.
+else it's an ordinary character. A line ends with LF or CR LF. Any other carriage return is refused,
+even in a comment.
 
 | Line | Meaning |
 |-|-|

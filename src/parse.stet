@@ -60,9 +60,7 @@ pub fn parse(text: Str) -> Scenario {
   var parser = Parser {}
   for line in text.lines() {
     parser.line_number += 1
-    parser.add_line(without_comment(line)) catch problem {
-      fail BadLine { number: parser.line_number, problem }
-    }
+    parser.add_line(line) catch problem { fail BadLine { number: parser.line_number, problem } }
   }
 
   parser.check_targets()
@@ -78,8 +76,12 @@ fn without_comment(line: Str) -> Str {
   line
 }
 
-fn Parser.add_line(edit self, line: Str) {
+fn Parser.add_line(edit self, whole: Str) {
+  // An editor may show this as the end of a line, so a comment mustn't hide what follows it.
+  if whole.has('\r') { fail Problem.unprintable }
+
   // Names and values end up in the report.
+  line = without_comment(whole)
   if line.chars.any(c => c != '\t' and c.is_unsafe_to_print()) { fail Problem.unprintable }
 
   words = line.words().list()

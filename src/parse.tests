@@ -93,7 +93,7 @@ test "every word is read whole, and a comment changes nothing" (marks: List<Mark
   rest = marks.map(mark => mark.text).join("")
   (word, gap) = ("w{rest}", each(" ", "\t"))
   row = RowId(word, "{rest}#")
-  comment = "#{note.replace("\n", "")}"
+  comment = "#{note.replace("\n", "").replace("\r", "")}"
   ending = each("", "{gap}{comment}")
   text = """
     {comment}
