@@ -943,6 +943,12 @@ test "a hurried client's remove still waits" with scenarios {
     """)
 }
 
+test "a mistyped hurry is told that there's such a line" with scenarios {
+  kinds =
+    "client, crash, delay, repeat, hurry, seed, lease, latency, lose, duplicate, stall or down"
+  expect_refusal("client cy at 0: get a/1\nhury cy\n", "line 2: expected {kinds}")
+}
+
 test "hurry has to come after its client's line" with scenarios {
   scenario = """
     client ann at 0: get a/1
