@@ -210,6 +210,30 @@ test problem_in {
   "latency 3"                          => :bad_latency
 }
 
+const parser_source: [u8] = embed "parse.stet"
+
+fn words_in(text: Str) -> Set<Text> {
+  Set.of(text.split_in(ascii_set_where(c => c is not 'a'..='z')).map(word => "{word}"))
+}
+
+// Any word that the parser knows is in its source, or else is a request's name.
+fn known_words(is_known: fn(Str) -> Bool) -> List<Text> {
+  words = words_in(parser_source.utf8_lossy()).keys() + Kind.all.map(kind => "{kind.name}")
+  Set.of(words).keys().filter(word => not word.is_empty() and is_known(word))
+}
+
+test "a message that lists the kinds of line, step or request leaves none out" {
+  (start, problem) = each(
+    ("", Problem.unknown_line),
+    ("client bob at 0: ", Problem.bad_step),
+    ("crash ann before ", Problem.bad_request),
+  )
+  endings = ["", " a/1", " a/1 x"]
+  known = known_words(word => endings.any(ending => problem_in("{start}{word}{ending}") != problem))
+  expect known.size >= 7
+  expect known.filter(word => not words_in(problem.message).has(word)) == []
+}
+
 // Names that are easily mistaken for each other.
 type ShardName = doc | docs | index
 data Place { shard: ShardName, is_long: Bool }
