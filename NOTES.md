@@ -72,8 +72,6 @@
 - Clients that start `afterward` run one at a time, in the order of their lines. Each waits for
   every retry timer to run out, even one whose request has been answered.
 - A random run ends with a client named sweeper, which reads every row that the others could write.
-- The message for an unknown line doesn't list `hurry`, so that a scenario without one prints just
-  what it did.
 - A fault has to come after its client's line. Two delays of one request add up. If a setting is
   given twice, the later line wins.
 - `lose 100%` is refused, since the run would never end. A time is at most 4,294,967,295 ms, and a

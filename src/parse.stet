@@ -7,7 +7,7 @@ import ./session { Step }
 import ./terms { ClientId, RowId, Segment }
 
 pub table Problem | message: Str {
-  unknown_line    | "expected client, crash, delay, repeat, seed, lease, latency, lose, duplicate, stall or down"
+  unknown_line    | "expected client, crash, delay, repeat, hurry, seed, lease, latency, lose, duplicate, stall or down"
   bad_client      | "expected `client NAME at TIME: STEPS` or `client NAME afterward: STEPS`"
   repeated_client | "there's already a client with this name"
   bad_step        | "expected `get ROW`, `put ROW VALUE`, `delete ROW`, `tag ROW TAG`, `remove ROW`, `find TAG` or `retag OLD NEW`"
