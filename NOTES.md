@@ -1,10 +1,7 @@
 # Notes
 
 ## Open questions about the spec
-- May a commit share a timestamp with a hurried reader? The ticket for `hurry` doesn't say what
-  becomes of a writer that's read past after it has taken an earlier commit timestamp, and keeping
-  that timestamp would break rule 1. For now, the commit moves up to the reader's. The writer could
-  take a new one instead, but then a stream of hurried readers could hold it up past its lease.
+None.
 
 ## Rules that must always hold
 1. Every read sees exactly the transactions that committed before its timestamp.
@@ -31,6 +28,10 @@
 13. A hurried `get` only waits for its own messages, never for a writer that's slow or has crashed.
     The rules above hold for it too, so a write that it reads past never commits before its
     timestamp.
+14. A later client's provisional writes under the same tag don't slow the clearing of a leftover
+    that blocks a `find`.
+15. A client's repeated `find` takes time for what it lists, and not for what that client has
+    already moved or removed.
 
 ## Other rules
 - A transaction is abandoned once the provisional write that someone meets is a lease old. The lease
@@ -45,7 +46,8 @@
   other writes can both commit.
 - A transaction commits at the timestamp that it took, unless its deciding row has told a hurried
   `get` with a later one that it's undecided. Then it commits at the latest such reader's timestamp,
-  whether or not the answer reached that reader.
+  whether or not the answer reached that reader, and even where that costs a third client its
+  commit.
 - A writer clears leftovers as a reader does. If the holder is undecided and within its lease, a
   writer gives up when the holder began earlier, and otherwise waits. An "undecided" doesn't count
   if it reaches the writer after the lease, or after word of the holder's outcome, or if it answers
@@ -76,7 +78,14 @@
   given twice, the later line wins.
 - `lose 100%` is refused, since the run would never end. A time is at most 4,294,967,295 ms, and a
   run that passes about 36,000 simulated years stops with exit code 1.
-- A run stays in memory until its report is printed. A random one takes about 6 KB for each client.
+- A run stays in memory until its report is printed, so memory depends on how much its clients read,
+  list and write, and not just on how many there are. With short names, allow for the report itself,
+  and then about 2 KB for each client and for each `tag` step, and 1 KB for each `get` or `put`.
+  Add up to 1.5 KB each time that a `retag` moves a document, even if it's rolled back, and up to 25
+  bytes each time that a `find` or a `retag` lists one. `--trace` adds 250 bytes for each message.
+- So a random run takes up to about 7 KB for each client, but only without `--queries`. With it,
+  memory grows with the clients times the length of the lists, and is about ten times the report.
+  At `--queries 40`, 8,000 clients and documents take 0.6 GB, and 15,000 take 1.9 GB.
 - A scan that isn't blocked visits every entry that its tag has ever had, deleted ones too, since an
   old snapshot may need them. For 50,000 of those it takes about 3 ms.
 - Each request is checked against every `down` line and each of its client's faults. So 20,000 such

@@ -107,7 +107,8 @@ client's line. Giving it twice is the same as once, and `random` never makes one
 **A hurried `get` still sees exactly what committed before its timestamp.** Ann may already have
 taken `t2` to commit with when Cy, at `t3`, is told that she's undecided. Her deciding row remembers
 that, and commits her at `t3`, which Cy doesn't see. So a report can show one timestamp as both a
-reader's start and a writer's commit. It costs Ann no time and no extra message.
+reader's start and a writer's commit. It costs Ann no time and no extra message. But a third client
+that began between `t2` and `t3` now overlaps her, so it's rolled back if it writes one of her rows.
 
 ## Choosing a lease
 
@@ -187,7 +188,8 @@ run that panics or never ends.
   and so that a hurried `get` never waits for a writer.
 
 The claims are in guarantees.stet, scans.stet, cluster.stet, progress.stet, simulation.stet,
-session.stet, shard.stet and row.stet, in src/. history.stet and agreement.stet say why they hold.
+session.stet, shard.stet, locks.stet and row.stet, in src/. history.stet and agreement.stet say why
+they hold.
 
 ## What's only tested
 
@@ -197,7 +199,9 @@ of the steps and a replay of the messages.
 - The report: its reads, timestamps, outcomes, rows and totals, and who gets the credit.
 - That each step runs once and in order, and looks at and changes the rows that it should. That
   includes a client seeing its own writes, and which documents `remove` and `retag` change.
-- That a client scans each tag once, and that other tags' entries don't slow a `find`.
+- That a client scans each tag once, and that a `find` isn't slowed by other tags' entries, by later
+  clients' writes while it clears leftovers, or by documents that its own client has moved on.
+- How much memory a run takes. slow/memory.sh measures two large runs, and is run by hand.
 - That only a hurried client's `get` steps hurry, and that they don't hold a writer up.
 - That a client only gives up for a true reason.
 - The rest of progress: that transactions do commit, that lost messages are sent again, and that
@@ -218,7 +222,7 @@ would on an overflow or an index that's out of range.
 
 | In src/ | |
 |-|-|
-| terms, messages, row, shard, oracle, client | The rules that each node follows |
+| terms, messages, row, shard, locks, oracle, client | The rules that each node follows |
 | cluster | The nodes together |
 | guarantees, scans, progress, history, agreement | What's proved of them, and why |
 | session, index | The application's steps, and its index |

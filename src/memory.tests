@@ -1,5 +1,5 @@
-// Checks that what a finished run holds is in proportion to its report. slow/memory.sh measures the
-// built program.
+// Checks that what a finished run holds is in proportion to its report. slow/memory.sh measures
+// the built program.
 import sim
 import ./parse { parse }
 import ./report

@@ -103,6 +103,7 @@ spec fn is_in_step(
   }
 }
 
+// True if what remains of the list only lacks documents whose entries have been changed.
 spec fn has_only_lost_changes(
   tag: Segment,
   list: ScannedList,
@@ -116,6 +117,7 @@ spec fn has_only_lost_changes(
     }
 }
 
+// True if `own_entries` has just the entries that the changes put, each under its tag.
 spec fn is_grouped(changes: Map<RowId, Change>, own_entries: OwnEntries) -> Bool {
   (every tag, own in own_entries {
     every row, document in own {
