@@ -315,12 +315,6 @@ fn Session.newly_listed(self, tag: Segment) -> List<Document> {
   }
 
   own = @own_entries.get(tag) else return []
-  prove every listing: Listing {
-    if listing.is_entry() and listing.tag == tag and @changes.get(listing.entry) is some(:put(_)) {
-      own.get(listing.entry) is some(document) and document == listing.document
-    }
-  }
-
   own.values()
 }
 
