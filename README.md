@@ -108,7 +108,8 @@ client's line. Giving it twice is the same as once, and `random` never makes one
 taken `t2` to commit with when Cy, at `t3`, is told that she's undecided. Her deciding row remembers
 that, and commits her at `t3`, which Cy doesn't see. So a report can show one timestamp as both a
 reader's start and a writer's commit. It costs Ann no time and no extra message. But a third client
-that began between `t2` and `t3` now overlaps her, so it's rolled back if it writes one of her rows.
+that began after she took her timestamp, and before the reader began, now overlaps her. So it's
+rolled back if it writes one of her rows.
 
 ## Choosing a lease
 
