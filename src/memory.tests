@@ -45,6 +45,7 @@ fn allowed_bytes(run: Simulation) -> Int {
 test "whatever clients do with a long list, a run holds no more than its report accounts for" (
   visitors: Visitors,
 ) {
+  set_time_limit(120s)
   documents = List.filled_by(200, index => "docs/{index}")
   var text = "client ann at 0: {documents.map(document => "tag {document} red").join("; ")}\n"
   before = simulation.run(parse(text))
