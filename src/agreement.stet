@@ -4,52 +4,52 @@
 // therefore starts from what the one before it left.
 part of cluster
 
-pub spec fn Cluster.keeps(self, listing: Listing) -> Bool {
-  every client in @clients { listing.is_kept_by(client.reads, client.writes) }
+pub spec fn Cluster.keeps(self, link: Link) -> Bool {
+  every client in @clients { link.is_kept_by(client.reads, client.writes) }
 }
 
 pub proof fn reads_agree_with_the_index(
   cluster: Cluster,
-  listing: Listing,
+  link: Link,
   reader: Client,
   document: Read,
   entry: Read,
 ) {
-  require cluster.keeps(listing), cluster.clients.has(reader)
-  require reader.reads.has(document), document.row == listing.document
-  require reader.reads.has(entry), entry.row == listing.entry
-  claim listing.agrees(document.found?.change, entry.found?.change)
+  require cluster.keeps(link), cluster.clients.has(reader)
+  require reader.reads.has(document), document.row == link.document
+  require reader.reads.has(entry), entry.row == link.entry
+  claim link.agrees(document.found?.change, entry.found?.change)
 
-  snapshots_agree(cluster, listing, document, entry)
+  snapshots_agree(cluster, link, document, entry)
 }
 
 pub proof fn scans_agree_with_documents(
   cluster: Cluster,
-  listing: Listing,
+  link: Link,
   reader: Client,
   document: Read,
   scan: Scan,
 ) {
-  require cluster.keeps(listing), listing.is_entry(), cluster.clients.has(reader)
-  require reader.reads.has(document), document.row == listing.document
-  require reader.scans.has(scan), scan.tag == listing.tag
-  claim is_listed(listing.document, scan.documents) == (document.found?.change == :put(listing.tag))
+  require cluster.keeps(link), link.is_findable(), cluster.clients.has(reader)
+  require reader.reads.has(document), document.row == link.document
+  require reader.scans.has(scan), scan.tag == link.tag
+  claim is_listed(link.document, scan.documents) == (document.found?.change == :put(link.tag))
 
   prove every found: Version? {
-    if cluster.history.is_final(Read { row: listing.entry, at: scan.at, found }) {
-      listing.agrees(document.found?.change, found?.change)
+    if cluster.history.is_final(Read { row: link.entry, at: scan.at, found }) {
+      link.agrees(document.found?.change, found?.change)
     }
   } by {
-    snapshots_agree(cluster, listing, document, Read { row: listing.entry, at: scan.at, found })
+    snapshots_agree(cluster, link, document, Read { row: link.entry, at: scan.at, found })
   }
 }
 
 // These needn't be reads that anyone made.
-proof fn snapshots_agree(cluster: Cluster, listing: Listing, document: Read, entry: Read) {
-  require cluster.keeps(listing), document.at == entry.at
-  require document.row == listing.document, cluster.history.is_final(document)
-  require entry.row == listing.entry, cluster.history.is_final(entry)
-  claim listing.agrees(document.found?.change, entry.found?.change)
+proof fn snapshots_agree(cluster: Cluster, link: Link, document: Read, entry: Read) {
+  require cluster.keeps(link), document.at == entry.at
+  require document.row == link.document, cluster.history.is_final(document)
+  require entry.row == link.entry, cluster.history.is_final(entry)
+  claim link.agrees(document.found?.change, entry.found?.change)
   decreases document.at - Int.min_value()
 
   // The document was last written no earlier than the entry.
@@ -66,23 +66,23 @@ proof fn snapshots_agree(cluster: Cluster, listing: Listing, document: Read, ent
         cluster,
         tagger,
         cluster.clients[listed.writer.client],
-        listing.document,
+        link.document,
       )
 
       // Both wrote the document, so the tagger began after the entry was committed.
       prove listed.committed_at < tagged.writer.start
     }
 
-    if writes_to(tagger, listing.entry) {
+    if writes_to(tagger, link.entry) {
       // The entry's last write is the tagger's too, and its two writes agree.
       final_read_misses_nothing(cluster, entry, tagger)
     } else {
       // The entry is as the tagger found it, when the document didn't have the tag either.
       spec earlier = tagger.reads.first_where(
-        read => read.row == listing.document and read.found?.change != :put(listing.tag)
+        read => read.row == link.document and read.found?.change != :put(link.tag)
       )
       if earlier is some(read) {
-        snapshots_agree(cluster, listing, read, Read { ..entry, at: read.at })
+        snapshots_agree(cluster, link, read, Read { ..entry, at: read.at })
       }
     }
   }

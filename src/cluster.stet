@@ -6,7 +6,7 @@ part agreement, guarantees, progress, scans
 
 import ./client { Client, Obstacle }
 import ./history { History, messages_stay_backed }
-import ./index { Listing, Scan, can_be_tagged, index_shard, is_listed }
+import ./index { Link, Scan, can_be_tagged, index_shard, is_listed }
 import ./messages { Message, Reply, Request, RowRequest, ScanAnswer }
 import ./oracle { Oracle }
 import ./row { ReadAnswer, Record, Row, is_over_by, outcome_of, resolved }
@@ -302,12 +302,12 @@ fn Cluster.scan_index(self, tag: Segment, at: Timestamp) -> ScanAnswer {
     :listed([])
   }
 
-  prove every listing: Listing {
-    if listing.is_entry() and listing.tag == tag and answer is :listed(documents) {
-      @history.is_final_presence(listing.entry, at, is_listed(listing.document, documents))
+  prove every link: Link {
+    if link.is_findable() and link.tag == tag and answer is :listed(documents) {
+      @history.is_final_presence(link.entry, at, is_listed(link.document, documents))
     }
   } by {
-    answered_reads_are_final(self, listing.entry, at)
+    answered_reads_are_final(self, link.entry, at)
   }
 
   answer

@@ -3,7 +3,7 @@
 // A History holds all that has happened so far. It *backs* a message if what the message says or
 // assumes is true, and each such fact stays true for good. That's why a message does no harm by
 // being late or repeated.
-import ./index { Document, Listing, can_be_tagged, is_listed }
+import ./index { Document, Link, can_be_tagged, is_listed }
 import ./messages { Message, Reply, Request }
 import ./row { Record, is_covered, is_over_by, outcome_of, resolved }
 import ./shard { postponed }
@@ -122,9 +122,9 @@ pub spec fn History.is_final_scan(
   at: Timestamp,
   documents: [Document],
 ) -> Bool {
-  (every document in documents { can_be_tagged(document) }) and every listing: Listing {
-    if listing.is_entry() and listing.tag == tag {
-      @is_final_presence(listing.entry, at, is_listed(listing.document, documents))
+  (every document in documents { can_be_tagged(document) }) and every link: Link {
+    if link.is_findable() and link.tag == tag {
+      @is_final_presence(link.entry, at, is_listed(link.document, documents))
     }
   }
 }

@@ -1,43 +1,45 @@
-// The index, which lists each document under its tag.
+// The index, which lists each document under its tag. An *entry* is the row that does so, and is
+// named index/TAG/SHARD/NAME.
 import ./terms { Change, Read, RowId, Segment, Timestamp, Write }
 
 pub const index_shard = "index"
 
-// A row that can be tagged. One on the index shard could also be another document's entry.
+// Any row that's not on the index shard, where it could also be another document's entry.
 pub type Document = RowId where it.shard() != index_shard
 
 pub fn index_entry(tag: Segment, document: RowId) -> RowId {
-  claim every listing: Listing {
-    if listing.names_entry() {
-      (result == listing.entry) == (tag == listing.tag and document == listing.document)
+  claim every link: Link {
+    if link.is_spelled_right() {
+      (result == link.entry) == (tag == link.tag and document == link.document)
     }
   }
 
-  claim Listing { document, tag, entry: result }.names_entry()
+  claim Link { document, tag, entry: result }.is_spelled_right()
 
   RowId(index_shard, "{tag}/{document.shard()}/{document.name()}")
 }
 
-// What a row on the index shard stands for, if it's an entry.
-pub data Entry { tag: Segment, document: Document }
+// The tag and the document that an entry's name spells out.
+pub data EntryParts { tag: Segment, document: Document }
 
-pub fn entry_at(row: RowId) -> Entry? {
-  if row.shard() == index_shard { entry_named(row.name()) } else { none }
+// Returns none unless the row is an entry.
+pub fn parse_entry(row: RowId) -> EntryParts? {
+  if row.shard() == index_shard { parse_entry_name(row.name()) } else { none }
 }
 
 // Returns none unless the name is a tag and then a row that could be tagged.
-pub fn entry_named(name: Str) -> Entry? {
-  claim if result is some(entry) { names(name, entry.tag, entry.document) }
-  claim every listing: Listing {
-    if listing.is_entry() and listing.entry.name() == name {
-      result is some(entry) and entry.tag == listing.tag and entry.document == listing.document
+pub fn parse_entry_name(name: Str) -> EntryParts? {
+  claim if result is some(parts) { is_findable_name(name, parts.tag, parts.document) }
+  claim every link: Link {
+    if link.is_findable() and link.entry.name() == name {
+      result is some(parts) and parts.tag == link.tag and parts.document == link.document
     }
   }
 
   (tag, some(rest)) = name.cut('/') else return none
   (shard, some(ending)) = rest.cut('/') else return none
   if tag.is_empty() or shard.is_empty() or ending.is_empty() { return none }
-  Entry { tag, document: try Document.of(RowId(shard, ending)) }
+  EntryParts { tag, document: try Document.of(RowId(shard, ending)) }
 }
 
 // The documents whose entries under a tag hold a value in the snapshot at `at`.
@@ -56,20 +58,30 @@ pub proof fn entries_are_never_shared(tag: Segment, a: RowId, other_tag: Segment
   claim if index_entry(tag, a) == index_entry(other_tag, b) { tag == other_tag and a == b }
 }
 
-// A document, a tag that it may have, and the row that's there if it does.
-pub data Listing { document: RowId, tag: Segment, entry: RowId }
+// ## Terms for claims
 
-pub spec fn Listing.names_entry(self) -> Bool {
+// A document, a tag that it may have, and the entry that's there if it does. A claim about the
+// index is made of every Link, which saves it from building or parsing a name.
+pub data Link { document: RowId, tag: Segment, entry: RowId }
+
+// True if `entry` is the row that the tag and the document spell out.
+pub spec fn Link.is_spelled_right(self) -> Bool {
   @entry.shard() == "index"
     and @entry.name().bytes
       == @tag.bytes + ['/'] + @document.shard().bytes + ['/'] + @document.name().bytes
 }
 
 // True if `find` looks at this entry, since a step could have tagged the document.
-pub spec fn Listing.is_entry(self) -> Bool {
-  @names_entry() and @tag.size > 0 and can_be_tagged(@document)
+pub spec fn Link.is_findable(self) -> Bool {
+  @is_spelled_right() and @tag.size > 0 and can_be_tagged(@document)
 }
 
+// True if this is the name, on the index shard, of a findable link's entry.
+pub spec fn is_findable_name(name: Text, tag: Segment, document: RowId) -> Bool {
+  Link { document, tag, entry: RowId("index", name) }.is_findable()
+}
+
+// True of a Document that has no empty part. The parser refuses any other in a `tag` step.
 pub spec fn can_be_tagged(row: RowId) -> Bool {
   row.shard() != "index" and row.shard().size > 0 and row.name().size > 0
 }
@@ -78,18 +90,13 @@ pub spec fn is_listed(document: RowId, documents: [Document]) -> Bool {
   any other in documents { other == document }
 }
 
-// True if this is the name of the document's entry under the tag.
-pub spec fn names(name: Text, tag: Segment, document: RowId) -> Bool {
-  Listing { document, tag, entry: RowId("index", name) }.is_entry()
-}
-
 // True if the entry is there just when the document has the tag.
-pub spec fn Listing.agrees(self, in_document: Change?, in_entry: Change?) -> Bool {
+pub spec fn Link.agrees(self, in_document: Change?, in_entry: Change?) -> Bool {
   (in_entry is some(:put(_))) == (in_document == :put(@tag))
 }
 
 // True if a transaction with these reads and writes leaves the two rows in agreement.
-pub spec fn Listing.is_kept_by(self, reads: [Read], writes: [Write]) -> Bool {
+pub spec fn Link.is_kept_by(self, reads: [Read], writes: [Write]) -> Bool {
   if has_row(writes, @entry) {
     has_row(writes, @document) and every a in writes {
       every b in writes {

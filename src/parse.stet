@@ -1,6 +1,6 @@
 // Reads a scenario from its text. README.md describes the format.
 import ./faults { Effect, Fault, Kind }
-import ./index { Document, entry_at, index_shard }
+import ./index { Document, index_shard, parse_entry }
 import ./network { Latency, Loss, Outage, Percent, Server }
 import ./scenario { Scenario, Script, Start }
 import ./session { Step }
@@ -185,8 +185,8 @@ fn named_by(scripts: [Script]) -> Named {
       }
 
       // A `retag` reads each document that's listed, even by hand.
-      if has_retag and step is :put(row, _) and entry_at(row) is some(entry) {
-        named.add_row(entry.document)
+      if has_retag and step is :put(row, _) and parse_entry(row) is some(parts) {
+        named.add_row(parts.document)
       }
     }
   }

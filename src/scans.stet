@@ -8,23 +8,23 @@ pub proof fn scans_list_just_the_snapshot(
   cluster: Cluster,
   reader: Client,
   scan: Scan,
-  listing: Listing,
+  link: Link,
 ) {
   require cluster.clients.has(reader), reader.scans.has(scan)
-  require listing.is_entry(), listing.tag == scan.tag
+  require link.is_findable(), link.tag == scan.tag
   claim scan.at == reader.start()
   claim every document in scan.documents { can_be_tagged(document) }
   claim any found: Version? {
-    cluster.is_last_commit(Read { row: listing.entry, at: scan.at, found })
-      and is_listed(listing.document, scan.documents) == (found?.change is some(:put(_)))
+    cluster.is_last_commit(Read { row: link.entry, at: scan.at, found })
+      and is_listed(link.document, scan.documents) == (found?.change is some(:put(_)))
   }
 
   prove every found: Version? {
-    if cluster.history.is_final(Read { row: listing.entry, at: scan.at, found }) {
-      cluster.is_last_commit(Read { row: listing.entry, at: scan.at, found })
+    if cluster.history.is_final(Read { row: link.entry, at: scan.at, found }) {
+      cluster.is_last_commit(Read { row: link.entry, at: scan.at, found })
     }
   } by {
-    final_reads_find_the_last_commit(cluster, Read { row: listing.entry, at: scan.at, found })
+    final_reads_find_the_last_commit(cluster, Read { row: link.entry, at: scan.at, found })
   }
 }
 
@@ -33,12 +33,12 @@ pub proof fn scans_agree_with_reads(
   cluster: Cluster,
   reader: Client,
   scan: Scan,
-  listing: Listing,
+  link: Link,
   read: Read,
 ) {
   require cluster.clients.has(reader), reader.scans.has(scan), reader.reads.has(read)
-  require listing.is_entry(), listing.tag == scan.tag, read.row == listing.entry
-  claim is_listed(listing.document, scan.documents) == (read.found?.change is some(:put(_)))
+  require link.is_findable(), link.tag == scan.tag, read.row == link.entry
+  claim is_listed(link.document, scan.documents) == (read.found?.change is some(:put(_)))
 
   prove every found: Version? {
     if cluster.history.is_final(Read { ..read, found }) { found == read.found }

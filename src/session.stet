@@ -1,7 +1,8 @@
 // The application's side of a transaction. It runs a client's steps, and holds back their writes
 // until the commit.
 import ./index {
-  Document, Listing, Scan, can_be_tagged, entry_at, in_order, index_entry, is_listed, names,
+  Document, Link, Scan, can_be_tagged, in_order, index_entry, is_findable_name, is_listed,
+  parse_entry,
 }
 import ./terms { Change, ClientId, Read, RowId, Segment, Write }
 
@@ -57,8 +58,8 @@ pub type Session {
   claim every task in @tasks {
     if task is :step(step) { @script.has(step) }
   }
-  claim every listing: Listing {
-    if is_left_to_tag(listing, @script) { is_in_step(listing, @snapshot, @changes) }
+  claim every link: Link {
+    if is_left_to_tag(link, @script) { is_in_step(link, @snapshot, @changes) }
   }
   claim every observation in @observations {
     if observation is :read(sighting) {
@@ -75,31 +76,31 @@ pub type Session {
   claim every method { @client == old @client and @script == old @script }
 
 // True if the entry is the document's, and no `put` or `delete` among these steps names either.
-pub spec fn is_left_to_tag(listing: Listing, steps: [Step]) -> Bool {
-  listing.names_entry()
-    and listing.document.shard() != "index"
-    and every step in steps { spares(step, listing) }
+pub spec fn is_left_to_tag(link: Link, steps: [Step]) -> Bool {
+  link.is_spelled_right()
+    and link.document.shard() != "index"
+    and every step in steps { spares(step, link) }
 }
 
-spec fn spares(step: Step, listing: Listing) -> Bool {
+spec fn spares(step: Step, link: Link) -> Bool {
   match step {
     :get(_) | :tag(_, _) | :remove(_) | :find(_) | :retag(_, _) => true
-    :put(row, _) | :delete(row) => row != listing.document and row != listing.entry
+    :put(row, _) | :delete(row) => row != link.document and row != link.entry
   }
 }
 
 // The changes so far move the entry along with the document, or else had no need to.
 spec fn is_in_step(
-  listing: Listing,
+  link: Link,
   snapshot: Map<RowId, Sighting>,
   changes: Map<RowId, Change>,
 ) -> Bool {
-  match (changes.get(listing.document), changes.get(listing.entry)) {
+  match (changes.get(link.document), changes.get(link.entry)) {
     (none, entry) => entry is none
-    (some(document), some(entry)) => listing.agrees(document, entry)
-    (some(document), none) => document != :put(listing.tag)
-      and snapshot.get(listing.document) is some(seen)
-      and seen.value != listing.tag
+    (some(document), some(entry)) => link.agrees(document, entry)
+    (some(document), none) => document != :put(link.tag)
+      and snapshot.get(link.document) is some(seen)
+      and seen.value != link.tag
   }
 }
 
@@ -109,12 +110,11 @@ spec fn has_only_lost_changes(
   list: ScannedList,
   changes: Map<RowId, Change>,
 ) -> Bool {
-  (every document in list.remaining { is_listed(document, list.whole) })
-    and every listing: Listing {
-      if listing.is_entry() and listing.tag == tag and not changes.has(listing.entry) {
-        is_listed(listing.document, list.remaining) == is_listed(listing.document, list.whole)
-      }
+  (every document in list.remaining { is_listed(document, list.whole) }) and every link: Link {
+    if link.is_findable() and link.tag == tag and not changes.has(link.entry) {
+      is_listed(link.document, list.remaining) == is_listed(link.document, list.whole)
     }
+  }
 }
 
 // True if `own_entries` has just the entries that the changes put, each under its tag.
@@ -123,12 +123,12 @@ spec fn is_grouped(changes: Map<RowId, Change>, own_entries: OwnEntries) -> Bool
     every row, document in own {
       changes.get(row) is some(:put(_))
         and row.shard() == "index"
-        and names(row.name(), tag, document)
+        and is_findable_name(row.name(), tag, document)
     }
   })
-    and every listing: Listing {
-      if listing.is_entry() and changes.get(listing.entry) is some(:put(_)) {
-        own_entries.get(listing.tag) is some(own) and own.has(listing.entry)
+    and every link: Link {
+      if link.is_findable() and changes.get(link.entry) is some(:put(_)) {
+        own_entries.get(link.tag) is some(own) and own.has(link.entry)
       }
     }
 }
@@ -139,9 +139,9 @@ spec fn follows_the_scan(
   lists: Map<Segment, ScannedList>,
   changes: Map<RowId, Change>,
 ) -> Bool {
-  lists.get(finding.tag) is some(scanned) and every listing: Listing {
-    if listing.is_entry() and listing.tag == finding.tag and not changes.has(listing.entry) {
-      is_listed(listing.document, finding.documents) == is_listed(listing.document, scanned.whole)
+  lists.get(finding.tag) is some(scanned) and every link: Link {
+    if link.is_findable() and link.tag == finding.tag and not changes.has(link.entry) {
+      is_listed(link.document, finding.documents) == is_listed(link.document, scanned.whole)
     }
   }
 }
@@ -168,8 +168,8 @@ pub spec fn Session.is_scanned_from(self, scans: [Scan]) -> Bool {
 
 pub proof fn commits_keep_the_index(session: Session, reads: [Read], writes: [Write]) {
   require session.is_read_from(reads), session.is_written_by(writes)
-  claim every listing: Listing {
-    if is_left_to_tag(listing, session.script) { listing.is_kept_by(reads, writes) }
+  claim every link: Link {
+    if is_left_to_tag(link, session.script) { link.is_kept_by(reads, writes) }
   }
 }
 
@@ -288,11 +288,11 @@ fn Session.look(self, row: RowId) -> Sighting {
 // As with a row, the client's own write to an entry comes before its snapshot.
 fn Session.find(edit self, tag: Segment) -> Finding {
   claim result.tag == tag and @lists.has(tag)
-  claim every listing: Listing {
-    if listing.is_entry() and listing.tag == tag {
-      is_listed(listing.document, result.documents) == match @changes.get(listing.entry) {
+  claim every link: Link {
+    if link.is_findable() and link.tag == tag {
+      is_listed(link.document, result.documents) == match @changes.get(link.entry) {
         some(change) => change is :put(_)
-        none => is_listed(listing.document, @lists[tag].whole)
+        none => is_listed(link.document, @lists[tag].whole)
       }
     }
   }
@@ -308,9 +308,9 @@ fn Session.find(edit self, tag: Segment) -> Finding {
 // The documents whose entries the client has put.
 fn Session.newly_listed(self, tag: Segment) -> List<Document> {
   claim every document in result { can_be_tagged(document) }
-  claim every listing: Listing {
-    if listing.is_entry() and listing.tag == tag {
-      is_listed(listing.document, result) == (@changes.get(listing.entry) is some(:put(_)))
+  claim every link: Link {
+    if link.is_findable() and link.tag == tag {
+      is_listed(link.document, result) == (@changes.get(link.entry) is some(:put(_)))
     }
   }
 
@@ -382,9 +382,9 @@ fn write(
     changes.get(other) == if other == row { old change } else { (old changes).get(other) }
   }
 
-  if entry_at(row) is some(entry) {
-    edit own = own_entries.get_or_insert(entry.tag, Map())
-    if change is :put(_) { own[row] = entry.document } else { own.swap_remove(row) }
+  if parse_entry(row) is some(parts) {
+    edit own = own_entries.get_or_insert(parts.tag, Map())
+    if change is :put(_) { own[row] = parts.document } else { own.swap_remove(row) }
   }
 
   changes[row] = change

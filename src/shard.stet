@@ -1,6 +1,7 @@
 // A node that holds some of the rows. It never talks to another shard.
 import ./index {
-  Document, Listing, can_be_tagged, entry_named, in_order, index_shard, is_listed, names,
+  Document, Link, can_be_tagged, in_order, index_shard, is_findable_name, is_listed,
+  parse_entry_name,
 }
 import ./locks { Locks }
 import ./messages { Reply, RowRequest, ScanAnswer }
@@ -20,12 +21,12 @@ pub type Shard {
   pub readonly promises: Map<Transaction, Timestamp> = Map(),
 }
   claim is_tidy(@tags)
-  claim every listing: Listing {
-    if listing.is_entry() {
-      match @rows.get(listing.entry.name()) {
-        some(row) => noted_start(@tags, listing) == row.lock?.holder.start
-          and ((row.lock is none and row.versions.is_empty()) or is_noted(@tags, listing))
-        none => noted_start(@tags, listing) is none
+  claim every link: Link {
+    if link.is_findable() {
+      match @rows.get(link.entry.name()) {
+        some(row) => noted_start(@tags, link) == row.lock?.holder.start
+          and ((row.lock is none and row.versions.is_empty()) or is_noted(@tags, link))
+        none => noted_start(@tags, link) is none
       }
     }
   }
@@ -33,19 +34,20 @@ pub type Shard {
 // Each entry is under its own tag.
 spec fn is_tidy(tags: Map<Segment, Entries>) -> Bool {
   every tag, entries in tags {
-    (every name, document in entries.written { names(name, tag, document) }) and every name: Text {
-      entries.locked.start_of(name) is none or entries.written.has(name)
-    }
+    (every name, document in entries.written { is_findable_name(name, tag, document) })
+      and every name: Text {
+        entries.locked.start_of(name) is none or entries.written.has(name)
+      }
   }
 }
 
-spec fn is_noted(tags: Map<Segment, Entries>, listing: Listing) -> Bool {
-  tags.get(listing.tag) is some(entries) and entries.written.has(listing.entry.name())
+spec fn is_noted(tags: Map<Segment, Entries>, link: Link) -> Bool {
+  tags.get(link.tag) is some(entries) and entries.written.has(link.entry.name())
 }
 
-spec fn noted_start(tags: Map<Segment, Entries>, listing: Listing) -> Timestamp? {
-  entries = tags.get(listing.tag) else return none
-  entries.locked.start_of(listing.entry.name())
+spec fn noted_start(tags: Map<Segment, Entries>, link: Link) -> Timestamp? {
+  entries = tags.get(link.tag) else return none
+  entries.locked.start_of(link.entry.name())
 }
 
 pub fn Shard.new() -> Shard { Shard {} }
@@ -103,20 +105,20 @@ pub fn postponed(proposal: Outcome, promise: Timestamp?) -> Outcome {
 fn note_lock(edit tags: Map<Segment, Entries>, name: Text, start: Timestamp?) {
   proved require is_tidy(tags)
   claim is_tidy(tags)
-  claim every listing: Listing {
-    if listing.is_entry() {
-      (if is_noted(old tags, listing) { is_noted(tags, listing) })
-        and if listing.entry.name() == name {
-          noted_start(tags, listing) == start and (start is none or is_noted(tags, listing))
+  claim every link: Link {
+    if link.is_findable() {
+      (if is_noted(old tags, link) { is_noted(tags, link) })
+        and if link.entry.name() == name {
+          noted_start(tags, link) == start and (start is none or is_noted(tags, link))
         } else {
-          noted_start(tags, listing) == noted_start(old tags, listing)
+          noted_start(tags, link) == noted_start(old tags, link)
         }
     }
   }
 
-  entry = entry_named(name) else return
-  edit entries = tags.get_or_insert(entry.tag, Entries {})
-  if start is not none { entries.written[name] = entry.document }
+  parts = parse_entry_name(name) else return
+  edit entries = tags.get_or_insert(parts.tag, Entries {})
+  if start is not none { entries.written[name] = parts.document }
   entries.locked.set(name, start)
 }
 
@@ -131,14 +133,14 @@ pub fn Shard.scan(self, tag: Segment, at: Timestamp) -> ScanAnswer {
   claim if result is :blocked(id, lock) {
     id.shard() == "index"
       and @would_read(id.name(), at) == :blocked(lock)
-      and any document: RowId { names(id.name(), tag, document) }
+      and any document: RowId { is_findable_name(id.name(), tag, document) }
   }
 
   claim if result is :listed(listed) {
-    every listing: Listing {
-      if listing.is_entry() and listing.tag == tag {
-        @would_read(listing.entry.name(), at) is :found(found)
-          and is_listed(listing.document, listed) == (found?.change is some(:put(_)))
+    every link: Link {
+      if link.is_findable() and link.tag == tag {
+        @would_read(link.entry.name(), at) is :found(found)
+          and is_listed(link.document, listed) == (found?.change is some(:put(_)))
       }
     }
   }
@@ -155,11 +157,9 @@ fn Shard.first_blocked(self, tag: Segment, at: Timestamp) -> (RowId, Lock)? {
   claim match result {
     some((id, lock)) => id.shard() == "index"
       and @would_read(id.name(), at) == :blocked(lock)
-      and any document: RowId { names(id.name(), tag, document) }
-    none => every listing: Listing {
-      if listing.is_entry() and listing.tag == tag {
-        @would_read(listing.entry.name(), at) is :found(_)
-      }
+      and any document: RowId { is_findable_name(id.name(), tag, document) }
+    none => every link: Link {
+      if link.is_findable() and link.tag == tag { @would_read(link.entry.name(), at) is :found(_) }
     }
   }
 
@@ -171,16 +171,16 @@ fn Shard.first_blocked(self, tag: Segment, at: Timestamp) -> (RowId, Lock)? {
 
 fn Shard.listed_at(self, tag: Segment, at: Timestamp) -> List<Document> {
   claim every document in result { can_be_tagged(document) }
-  claim every listing: Listing {
-    if listing.is_entry() and listing.tag == tag {
-      is_listed(listing.document, result) == @has_value(listing.entry.name(), at)
+  claim every link: Link {
+    if link.is_findable() and link.tag == tag {
+      is_listed(link.document, result) == @has_value(link.entry.name(), at)
     }
   }
 
   entries = @tags.get(tag) else return []
-  prove every listing: Listing {
-    if listing.is_entry() and listing.tag == tag and @has_value(listing.entry.name(), at) {
-      entries.written.get(listing.entry.name()) is some(document) and document == listing.document
+  prove every link: Link {
+    if link.is_findable() and link.tag == tag and @has_value(link.entry.name(), at) {
+      entries.written.get(link.entry.name()) is some(document) and document == link.document
     }
   }
 

@@ -3,7 +3,7 @@ import random
 import ./client { Client }
 import ./cluster { Cluster, MessageId, reads_agree_with_the_index, scans_agree_with_documents }
 import ./faults { Effect, effects_on }
-import ./index { Listing, Scan, is_listed }
+import ./index { Link, Scan, is_listed }
 import ./messages { Message, Request }
 import ./row { outcome_of }
 import ./scenario { Scenario }
@@ -95,45 +95,45 @@ pub type Simulation {
 // when the document has that tag.
 pub proof fn documents_agree_with_the_index(
   simulation: Simulation,
-  listing: Listing,
+  link: Link,
   reader: Client,
   document: Read,
   entry: Read,
 ) {
-  require every script in simulation.scenario.scripts { is_left_to_tag(listing, script.steps) }
+  require every script in simulation.scenario.scripts { is_left_to_tag(link, script.steps) }
   require simulation.cluster.clients.has(reader)
-  require reader.reads.has(document), document.row == listing.document
-  require reader.reads.has(entry), entry.row == listing.entry
-  claim listing.agrees(document.found?.change, entry.found?.change)
+  require reader.reads.has(document), document.row == link.document
+  require reader.reads.has(entry), entry.row == link.entry
+  claim link.agrees(document.found?.change, entry.found?.change)
 
-  clients_keep_the_index(simulation, listing)
-  reads_agree_with_the_index(simulation.cluster, listing, reader, document, entry)
+  clients_keep_the_index(simulation, link)
+  reads_agree_with_the_index(simulation.cluster, link, reader, document, entry)
 }
 
 // And whoever scans the tag finds the document listed just then, so never once it's removed.
 pub proof fn documents_are_listed_under_their_tag(
   simulation: Simulation,
-  listing: Listing,
+  link: Link,
   reader: Client,
   document: Read,
   scan: Scan,
 ) {
-  require every script in simulation.scenario.scripts { is_left_to_tag(listing, script.steps) }
-  require simulation.cluster.clients.has(reader), listing.is_entry()
-  require reader.reads.has(document), document.row == listing.document
-  require reader.scans.has(scan), scan.tag == listing.tag
-  claim is_listed(listing.document, scan.documents) == (document.found?.change == :put(listing.tag))
+  require every script in simulation.scenario.scripts { is_left_to_tag(link, script.steps) }
+  require simulation.cluster.clients.has(reader), link.is_findable()
+  require reader.reads.has(document), document.row == link.document
+  require reader.scans.has(scan), scan.tag == link.tag
+  claim is_listed(link.document, scan.documents) == (document.found?.change == :put(link.tag))
 
-  clients_keep_the_index(simulation, listing)
-  scans_agree_with_documents(simulation.cluster, listing, reader, document, scan)
+  clients_keep_the_index(simulation, link)
+  scans_agree_with_documents(simulation.cluster, link, reader, document, scan)
 }
 
-proof fn clients_keep_the_index(simulation: Simulation, listing: Listing) {
-  require every script in simulation.scenario.scripts { is_left_to_tag(listing, script.steps) }
-  claim simulation.cluster.keeps(listing)
+proof fn clients_keep_the_index(simulation: Simulation, link: Link) {
+  require every script in simulation.scenario.scripts { is_left_to_tag(link, script.steps) }
+  claim simulation.cluster.keeps(link)
 
   prove every id, client in simulation.cluster.clients {
-    listing.is_kept_by(client.reads, client.writes)
+    link.is_kept_by(client.reads, client.writes)
   } by {
     if not client.writes.is_empty() {
       commits_keep_the_index(simulation.hosts[id].session(), client.reads, client.writes)
@@ -155,15 +155,14 @@ pub proof fn steps_find_what_was_scanned(
   simulation: Simulation,
   id: ClientId,
   finding: Finding,
-  listing: Listing,
+  link: Link,
 ) {
   require id < simulation.hosts.size, simulation.hosts[id].observations().has(:found(finding))
-  require listing.is_entry(), listing.tag == finding.tag
-  claim simulation.hosts[id].session().changes.has(listing.entry)
+  require link.is_findable(), link.tag == finding.tag
+  claim simulation.hosts[id].session().changes.has(link.entry)
     or any scan in simulation.cluster.clients[id].scans {
       scan.tag == finding.tag
-        and is_listed(listing.document, finding.documents)
-          == is_listed(listing.document, scan.documents)
+        and is_listed(link.document, finding.documents) == is_listed(link.document, scan.documents)
     }
 }
 
