@@ -228,7 +228,7 @@ pub fn Client.receive(edit self, reply: Reply, now: Duration) {
   // A hurried read may have moved on by the time that this comes.
   if reply is :verdict(about, some(_)) and about.client != @id { @decided.add(about) }
 
-  if @obstacle is some(obstacle) { return @clear_obstacle(obstacle, reply, now) }
+  if @obstacle is some(obstacle) { return @deal_with_obstacle(obstacle, reply, now) }
   match copy @phase {
     :starting => if reply is :began(start) { @phase = :open(start) }
     :open(_) => {}
@@ -290,8 +290,9 @@ fn Client.continue_commit(edit self, mine: Transaction, stage: Stage, reply: Rep
   }
 }
 
-// Once the obstacle is gone, `request` goes back to the read, scan or write that met it.
-fn Client.clear_obstacle(edit self, obstacle: Obstacle, reply: Reply, now: Duration) {
+// The client clears the obstacle, reads past it, gives way to it or goes on waiting. Once it's
+// cleared or passed, `request` goes back to the read, scan or write that met it.
+fn Client.deal_with_obstacle(edit self, obstacle: Obstacle, reply: Reply, now: Duration) {
   proved require @obstacle == obstacle
 
   holder = obstacle.lock.holder

@@ -20,19 +20,20 @@ pub type Shard {
   // For a transaction that's decided here, the latest reader that has been let past it.
   pub readonly promises: Map<Transaction, Timestamp> = Map(),
 }
-  claim is_tidy(@tags)
+  claim has_entries_under_own_tags(@tags)
+  // `tags` agrees with the rows about which entries are locked, and lacks none that has a version.
   claim every link: Link {
     if link.is_findable() {
       match @rows.get(link.entry.name()) {
-        some(row) => noted_start(@tags, link) == row.lock?.holder.start
-          and ((row.lock is none and row.versions.is_empty()) or is_noted(@tags, link))
-        none => noted_start(@tags, link) is none
+        some(row) => start_among_locked(@tags, link) == row.lock?.holder.start
+          and ((row.lock is none and row.versions.is_empty()) or is_among_written(@tags, link))
+        none => start_among_locked(@tags, link) is none
       }
     }
   }
 
-// Each entry is under its own tag.
-spec fn is_tidy(tags: Map<Segment, Entries>) -> Bool {
+// True if each written entry is under its own tag, and each locked one is among the written.
+spec fn has_entries_under_own_tags(tags: Map<Segment, Entries>) -> Bool {
   every tag, entries in tags {
     (every name, document in entries.written { is_findable_name(name, tag, document) })
       and every name: Text {
@@ -41,11 +42,13 @@ spec fn is_tidy(tags: Map<Segment, Entries>) -> Bool {
   }
 }
 
-spec fn is_noted(tags: Map<Segment, Entries>, link: Link) -> Bool {
+// True if the link's entry is in its tag's `written`.
+spec fn is_among_written(tags: Map<Segment, Entries>, link: Link) -> Bool {
   tags.get(link.tag) is some(entries) and entries.written.has(link.entry.name())
 }
 
-spec fn noted_start(tags: Map<Segment, Entries>, link: Link) -> Timestamp? {
+// When the holder of the link's entry began, according to its tag's `locked`.
+spec fn start_among_locked(tags: Map<Segment, Entries>, link: Link) -> Timestamp? {
   entries = tags.get(link.tag) else return none
   entries.locked.start_of(link.entry.name())
 }
@@ -87,7 +90,7 @@ pub fn Shard.answer(edit self, id: RowId, request: RowRequest, now: Duration) ->
   }
 
   start = row.lock?.holder.start
-  if start != start_before { note_lock(edit @tags, id.name(), start) }
+  if start != start_before { update_entry_lock(edit @tags, id.name(), start) }
   reply
 }
 
@@ -101,17 +104,19 @@ pub fn postponed(proposal: Outcome, promise: Timestamp?) -> Outcome {
   }
 }
 
-// `start` is that of the row's new holder, or none if it has none now.
-fn note_lock(edit tags: Map<Segment, Entries>, name: Text, start: Timestamp?) {
-  proved require is_tidy(tags)
-  claim is_tidy(tags)
+// Keeps `tags` up to date if the row is an entry. `start` is that of the row's new holder, or none
+// if it has none now.
+fn update_entry_lock(edit tags: Map<Segment, Entries>, name: Text, start: Timestamp?) {
+  proved require has_entries_under_own_tags(tags)
+  claim has_entries_under_own_tags(tags)
   claim every link: Link {
     if link.is_findable() {
-      (if is_noted(old tags, link) { is_noted(tags, link) })
+      (if is_among_written(old tags, link) { is_among_written(tags, link) })
         and if link.entry.name() == name {
-          noted_start(tags, link) == start and (start is none or is_noted(tags, link))
+          start_among_locked(tags, link) == start
+            and (start is none or is_among_written(tags, link))
         } else {
-          noted_start(tags, link) == noted_start(old tags, link)
+          start_among_locked(tags, link) == start_among_locked(old tags, link)
         }
     }
   }
