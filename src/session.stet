@@ -1,9 +1,7 @@
 // The application's side of a transaction. It runs a client's steps, and holds back their writes
 // until the commit.
-import ./index {
-  Document, Link, Scan, can_be_tagged, in_order, index_entry, is_findable_name, is_listed,
-  parse_entry,
-}
+import ./changes { Changes }
+import ./index { Document, Link, Scan, can_be_tagged, in_order, index_entry, is_listed }
 import ./terms { Change, ClientId, Read, RowId, Segment, Write }
 
 pub type Step =
@@ -41,17 +39,13 @@ pub type Action = read(RowId) | read_in_a_hurry(RowId) | scan(Segment) | commit(
 // later one has to look at it.
 data ScannedList { whole: ProofOnly<List<Document>>, remaining: List<Document> }
 
-// For each tag, the entries whose last change is a put.
-type OwnEntries = Map<Segment, Map<RowId, Document>>
-
 pub type Session {
   pub readonly client: ClientId,
   is_hurried: Bool,
   tasks: Deque<Task>,
   snapshot: Map<RowId, Sighting> = Map(),    // The rows that have been read so far.
   lists: Map<Segment, ScannedList> = Map(),  // The tags that have been scanned so far.
-  pub readonly changes: Map<RowId, Change> = Map(),
-  own_entries: OwnEntries = Map(),
+  pub readonly changes: Changes = Changes.new(),
   pub readonly observations: List<Observation> = [],
   pub readonly script: ProofOnly<List<Step>>,  // All of its steps, including those that have run.
 }
@@ -72,7 +66,6 @@ pub type Session {
   }
   claim every row, sighting in @snapshot { sighting.row == row }
   claim every tag, list in @lists { has_only_lost_changes(tag, list, @changes) }
-  claim is_grouped(@changes, @own_entries)
   claim every method { @client == old @client and @script == old @script }
 
 // True if the entry is the document's, and no `put` or `delete` among these steps names either.
@@ -90,11 +83,7 @@ spec fn spares(step: Step, link: Link) -> Bool {
 }
 
 // The changes so far move the entry along with the document, or else had no need to.
-spec fn is_in_step(
-  link: Link,
-  snapshot: Map<RowId, Sighting>,
-  changes: Map<RowId, Change>,
-) -> Bool {
+spec fn is_in_step(link: Link, snapshot: Map<RowId, Sighting>, changes: Changes) -> Bool {
   match (changes.get(link.document), changes.get(link.entry)) {
     (none, entry) => entry is none
     (some(document), some(entry)) => link.agrees(document, entry)
@@ -105,11 +94,7 @@ spec fn is_in_step(
 }
 
 // True if what remains of the list only lacks documents whose entries have been changed.
-spec fn has_only_lost_changes(
-  tag: Segment,
-  list: ScannedList,
-  changes: Map<RowId, Change>,
-) -> Bool {
+spec fn has_only_lost_changes(tag: Segment, list: ScannedList, changes: Changes) -> Bool {
   (every document in list.remaining { is_listed(document, list.whole) }) and every link: Link {
     if link.is_findable() and link.tag == tag and not changes.has(link.entry) {
       is_listed(link.document, list.remaining) == is_listed(link.document, list.whole)
@@ -117,27 +102,11 @@ spec fn has_only_lost_changes(
   }
 }
 
-// True if `own_entries` has just the entries that the changes put, each under its tag.
-spec fn is_grouped(changes: Map<RowId, Change>, own_entries: OwnEntries) -> Bool {
-  (every tag, own in own_entries {
-    every row, document in own {
-      changes.get(row) is some(:put(_))
-        and row.shard() == "index"
-        and is_findable_name(row.name(), tag, document)
-    }
-  })
-    and every link: Link {
-      if link.is_findable() and changes.get(link.entry) is some(:put(_)) {
-        own_entries.get(link.tag) is some(own) and own.has(link.entry)
-      }
-    }
-}
-
 // True if the finding only differs from the tag's scan in entries that have been changed.
 spec fn follows_the_scan(
   finding: Finding,
   lists: Map<Segment, ScannedList>,
-  changes: Map<RowId, Change>,
+  changes: Changes,
 ) -> Bool {
   lists.get(finding.tag) is some(scanned) and every link: Link {
     if link.is_findable() and link.tag == finding.tag and not changes.has(link.entry) {
@@ -149,7 +118,7 @@ spec fn follows_the_scan(
 // True if the writes are just the session's changes.
 pub spec fn Session.is_written_by(self, writes: [Write]) -> Bool {
   (every write in writes { @changes.get(write.row) == write.change })
-    and every row, change in @changes { writes.has(Write { row, change }) }
+    and every row, change in @changes.by_row { writes.has(Write { row, change }) }
 }
 
 // True if all of the session's snapshot comes from these reads.
@@ -225,7 +194,7 @@ pub fn Session.advance(edit self) -> Action {
   }
 
   if @changes.is_empty() { return :stop }
-  :commit(@changes.map((row, change) => Write { row, change }))
+  :commit(@changes.writes())
 }
 
 // Takes in the answer to either kind of read.
@@ -302,20 +271,7 @@ fn Session.find(edit self, tag: Segment) -> Finding {
   }
 
   @lists[tag].remaining.retain(document => not @changes.has(index_entry(tag, document)))
-  Finding { tag, documents: in_order(@lists[tag].remaining + @newly_listed(tag)) }
-}
-
-// The documents whose entries the client has put.
-fn Session.newly_listed(self, tag: Segment) -> List<Document> {
-  claim every document in result { can_be_tagged(document) }
-  claim every link: Link {
-    if link.is_findable() and link.tag == tag {
-      is_listed(link.document, result) == (@changes.get(link.entry) is some(:put(_)))
-    }
-  }
-
-  own = @own_entries.get(tag) else return []
-  own.values()
+  Finding { tag, documents: in_order(@lists[tag].remaining + @changes.newly_listed(tag)) }
 }
 
 fn Session.run(edit self, step: Step) {
@@ -323,8 +279,8 @@ fn Session.run(edit self, step: Step) {
 
   match step {
     :get(row) => @observations.push(:read(@look(row)))
-    :put(row, value) => write(edit @changes, edit @own_entries, row, :put(value))
-    :delete(row) => write(edit @changes, edit @own_entries, row, :delete)
+    :put(row, value) => @changes.set(row, :put(value))
+    :delete(row) => @changes.set(row, :delete)
     :tag(document, tag) => {
       before = @look(document)
       @set_tag(document, tag)
@@ -357,35 +313,12 @@ fn Session.move(edit self, document: Document, from: Segment, to: Segment) {
 // Writes a document and moves its entry to match. With no tag, it deletes both.
 fn Session.set_tag(edit self, document: Document, tag: Segment?) {
   before = @look(document)
-  @changes[document] = if tag is some(value) { :put(value) } else { :delete }
+  @changes.set(document, if tag is some(value) { :put(value) } else { :delete })
 
   // `put` can leave a value that isn't a tag, and so has no entry.
   if before.value is some(value) and Segment.of(value) is some(old_tag) {
-    write(edit @changes, edit @own_entries, index_entry(old_tag, document), :delete)
+    @changes.set(index_entry(old_tag, document), :delete)
   }
 
-  if tag is some(new_tag) {
-    write(edit @changes, edit @own_entries, index_entry(new_tag, document), :put("listed"))
-  }
-}
-
-// Changes a row that may be an index entry.
-fn write(
-  edit changes: Map<RowId, Change>,
-  edit own_entries: OwnEntries,
-  row: RowId,
-  take change: Change,
-) {
-  proved require is_grouped(changes, own_entries)
-  claim is_grouped(changes, own_entries)
-  claim every other: RowId {
-    changes.get(other) == if other == row { old change } else { (old changes).get(other) }
-  }
-
-  if parse_entry(row) is some(parts) {
-    edit own = own_entries.get_or_insert(parts.tag, Map())
-    if change is :put(_) { own[row] = parts.document } else { own.swap_remove(row) }
-  }
-
-  changes[row] = change
+  if tag is some(new_tag) { @changes.set(index_entry(new_tag, document), :put("listed")) }
 }
