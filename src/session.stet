@@ -1,7 +1,8 @@
 // The application's side of a transaction. It runs a client's steps, and holds back their writes
 // until the commit.
 import ./changes { Changes }
-import ./index { Document, Link, Scan, can_be_tagged, in_order, index_entry, is_listed }
+import ./index { Document, Link, Scan, index_entry }
+import ./lists { Finding, Lists }
 import ./terms { Change, ClientId, Read, RowId, Segment, Write }
 
 pub type Step =
@@ -28,23 +29,16 @@ pub fn Step.row(self) -> read RowId? {
 // What a step saw in a row, and who had put or deleted it.
 pub data Sighting { row: RowId, value: Text? = none, writer: ClientId? = none }
 
-// The documents that a step found under a tag, in order.
-pub data Finding { tag: Segment, documents: List<Document> }
-
 pub type Observation = read(Sighting) | found(Finding)
 
 pub type Action = read(RowId) | read_in_a_hurry(RowId) | scan(Segment) | commit(List<Write>) | stop
-
-// What a scan listed. A `find` drops each document whose entry the client has written, so that no
-// later one has to look at it.
-data ScannedList { whole: ProofOnly<List<Document>>, remaining: List<Document> }
 
 pub type Session {
   pub readonly client: ClientId,
   is_hurried: Bool,
   tasks: Deque<Task>,
-  snapshot: Map<RowId, Sighting> = Map(),    // The rows that have been read so far.
-  lists: Map<Segment, ScannedList> = Map(),  // The tags that have been scanned so far.
+  snapshot: Map<RowId, Sighting> = Map(),  // The rows that have been read so far.
+  lists: Lists = Lists.new(),              // The tags that have been scanned so far.
   pub readonly changes: Changes = Changes.new(),
   pub readonly observations: List<Observation> = [],
   pub readonly script: ProofOnly<List<Step>>,  // All of its steps, including those that have run.
@@ -62,10 +56,10 @@ pub type Session {
     }
   }
   claim every observation in @observations {
-    if observation is :found(finding) { follows_the_scan(finding, @lists, @changes) }
+    if observation is :found(finding) { @lists.account_for(finding, @changes) }
   }
   claim every row, sighting in @snapshot { sighting.row == row }
-  claim every tag, list in @lists { has_only_lost_changes(tag, list, @changes) }
+  claim @lists.lack_only(@changes)
   claim every method { @client == old @client and @script == old @script }
 
 // True if the entry is the document's, and no `put` or `delete` among these steps names either.
@@ -93,28 +87,6 @@ spec fn is_in_step(link: Link, snapshot: Map<RowId, Sighting>, changes: Changes)
   }
 }
 
-// True if what remains of the list only lacks documents whose entries have been changed.
-spec fn has_only_lost_changes(tag: Segment, list: ScannedList, changes: Changes) -> Bool {
-  (every document in list.remaining { is_listed(document, list.whole) }) and every link: Link {
-    if link.is_findable() and link.tag == tag and not changes.has(link.entry) {
-      is_listed(link.document, list.remaining) == is_listed(link.document, list.whole)
-    }
-  }
-}
-
-// True if the finding only differs from the tag's scan in entries that have been changed.
-spec fn follows_the_scan(
-  finding: Finding,
-  lists: Map<Segment, ScannedList>,
-  changes: Changes,
-) -> Bool {
-  lists.get(finding.tag) is some(scanned) and every link: Link {
-    if link.is_findable() and link.tag == finding.tag and not changes.has(link.entry) {
-      is_listed(link.document, finding.documents) == is_listed(link.document, scanned.whole)
-    }
-  }
-}
-
 // True if the writes are just the session's changes.
 pub spec fn Session.is_written_by(self, writes: [Write]) -> Bool {
   (every write in writes { @changes.get(write.row) == write.change })
@@ -129,11 +101,7 @@ pub spec fn Session.is_read_from(self, reads: [Read]) -> Bool {
 }
 
 // True if all of the session's lists come from these scans.
-pub spec fn Session.is_scanned_from(self, scans: [Scan]) -> Bool {
-  every tag, list in @lists {
-    any scan in scans { scan.tag == tag and scan.documents == list.whole }
-  }
-}
+pub spec fn Session.is_scanned_from(self, scans: [Scan]) -> Bool { @lists.come_from(scans) }
 
 pub proof fn commits_keep_the_index(session: Session, reads: [Read], writes: [Write]) {
   require session.is_read_from(reads), session.is_written_by(writes)
@@ -173,7 +141,7 @@ pub fn Session.new(client: ClientId, steps: [Step], is_hurried: Bool = false) ->
 // Runs steps until one needs a row or a list that it doesn't have, or there are none left.
 pub fn Session.advance(edit self) -> Action {
   claim identical(@snapshot, old @snapshot)
-  claim every tag: Segment { @lists.get(tag)?.whole == (old @lists).get(tag)?.whole }
+  claim @lists.have_the_scans_of(old @lists)
   claim match result {
     :read(row) | :read_in_a_hurry(row) => not @knows(row)
     :scan(tag) => not @lists.has(tag)
@@ -216,15 +184,7 @@ pub fn Session.learn(edit self, read: Read) {
 }
 
 // Takes in the answer to a `scan` action.
-pub fn Session.learn_scan(edit self, scan: Scan) {
-  claim @lists.has(scan.tag)
-  claim every tag, list in @lists {
-    (old @lists).get(tag)?.whole == list.whole or (tag == scan.tag and list.whole == scan.documents)
-  }
-
-  if @lists.has(scan.tag) { return }
-  @lists[scan.tag] = ScannedList { whole: proof_only(scan.documents), remaining: scan.documents }
-}
+pub fn Session.learn_scan(edit self, scan: Scan) { @lists.add(scan) }
 
 // What the client has to ask for before the task can run.
 fn Session.needed_by(self, task: Task) -> Action? {
@@ -254,26 +214,6 @@ fn Session.look(self, row: RowId) -> Sighting {
   Sighting { row, value: value_after(change), writer: @client }
 }
 
-// As with a row, the client's own write to an entry comes before its snapshot.
-fn Session.find(edit self, tag: Segment) -> Finding {
-  claim result.tag == tag and @lists.has(tag)
-  claim every link: Link {
-    if link.is_findable() and link.tag == tag {
-      is_listed(link.document, result.documents) == match @changes.get(link.entry) {
-        some(change) => change is :put(_)
-        none => is_listed(link.document, @lists[tag].whole)
-      }
-    }
-  }
-
-  claim every document in result.documents {
-    is_listed(document, @lists[tag].whole) or can_be_tagged(document)
-  }
-
-  @lists[tag].remaining.retain(document => not @changes.has(index_entry(tag, document)))
-  Finding { tag, documents: in_order(@lists[tag].remaining + @changes.newly_listed(tag)) }
-}
-
 fn Session.run(edit self, step: Step) {
   proved require @script.has(step)
 
@@ -291,12 +231,9 @@ fn Session.run(edit self, step: Step) {
       if before.value is not none { @set_tag(document, none) }
       @observations.push(:read(before))
     }
-    :find(tag) => {
-      finding = @find(tag)
-      @observations.push(:found(finding))
-    }
+    :find(tag) => @observations.push(:found(@lists.find(tag, @changes)))
     :retag(from, to) => {
-      finding = @find(from)
+      finding = @lists.find(from, @changes)
       for document in reverse finding.documents { @tasks.push_front(:move(document, from, to)) }
       @observations.push(:found(finding))
     }

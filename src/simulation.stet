@@ -4,12 +4,11 @@ import ./client { Client }
 import ./cluster { Cluster, MessageId, reads_agree_with_the_index, scans_agree_with_documents }
 import ./faults { Effect, effects_on }
 import ./index { Link, Scan, is_listed }
+import ./lists { Finding }
 import ./messages { Message, Request }
 import ./row { outcome_of }
 import ./scenario { Scenario }
-import ./session {
-  Finding, Observation, Session, Sighting, commits_keep_the_index, is_left_to_tag, shows,
-}
+import ./session { Observation, Session, Sighting, commits_keep_the_index, is_left_to_tag, shows }
 import ./terms { ClientId, Read, RowId, Transaction, Write }
 
 // The moment that a transaction ended on its deciding row or on one that had its write, and whose
@@ -150,7 +149,7 @@ pub proof fn steps_see_what_was_read(simulation: Simulation, id: ClientId, sight
 }
 
 // Likewise, apart from entries that the client has written, what a step found is what one of the
-// scans in scans.stet listed. `Session.find` claims the rest.
+// scans in scans.stet listed. `Lists.find` claims the rest.
 pub proof fn steps_find_what_was_scanned(
   simulation: Simulation,
   id: ClientId,
