@@ -46,9 +46,11 @@ pub type Session {
   claim every task in @tasks {
     if task is :step(step) { @script.has(step) }
   }
+  // Its steps keep the index, except where they write it by hand.
   claim every link: Link {
     if is_left_to_tag(link, @script) { is_in_step(link, @snapshot, @changes) }
   }
+  // All that a step saw or found came from the snapshot or from the session's own changes.
   claim every observation in @observations {
     if observation is :read(sighting) {
       @snapshot.get(sighting.row) == sighting
@@ -61,73 +63,6 @@ pub type Session {
   claim every row, sighting in @snapshot { sighting.row == row }
   claim @lists.lack_only(@changes)
   claim every method { @client == old @client and @script == old @script }
-
-// True if the entry is the document's, and no `put` or `delete` among these steps names either.
-pub spec fn is_left_to_tag(link: Link, steps: [Step]) -> Bool {
-  link.is_spelled_right()
-    and link.document.shard() != "index"
-    and every step in steps { spares(step, link) }
-}
-
-spec fn spares(step: Step, link: Link) -> Bool {
-  match step {
-    :get(_) | :tag(_, _) | :remove(_) | :find(_) | :retag(_, _) => true
-    :put(row, _) | :delete(row) => row != link.document and row != link.entry
-  }
-}
-
-// The changes so far move the entry along with the document, or else had no need to.
-spec fn is_in_step(link: Link, snapshot: Map<RowId, Sighting>, changes: Changes) -> Bool {
-  match (changes.get(link.document), changes.get(link.entry)) {
-    (none, entry) => entry is none
-    (some(document), some(entry)) => link.agrees(document, entry)
-    (some(document), none) => document != :put(link.tag)
-      and snapshot.get(link.document) is some(seen)
-      and seen.value != link.tag
-  }
-}
-
-// True if the writes are just the session's changes.
-pub spec fn Session.is_written_by(self, writes: [Write]) -> Bool {
-  (every write in writes { @changes.get(write.row) == write.change })
-    and every row, change in @changes.by_row { writes.has(Write { row, change }) }
-}
-
-// True if all of the session's snapshot comes from these reads.
-pub spec fn Session.is_read_from(self, reads: [Read]) -> Bool {
-  every _, sighting in @snapshot {
-    any read in reads { shows(sighting, read) }
-  }
-}
-
-// True if all of the session's lists come from these scans.
-pub spec fn Session.is_scanned_from(self, scans: [Scan]) -> Bool { @lists.come_from(scans) }
-
-pub proof fn commits_keep_the_index(session: Session, reads: [Read], writes: [Write]) {
-  require session.is_read_from(reads), session.is_written_by(writes)
-  claim every link: Link {
-    if is_left_to_tag(link, session.script) { link.is_kept_by(reads, writes) }
-  }
-}
-
-// True if the sighting says just what the read found.
-pub spec fn shows(sighting: Sighting, read: Read) -> Bool {
-  sighting.row == read.row and match read.found {
-    some(version) => sighting.writer == version.writer.client and holds(sighting, version.change)
-    none => sighting.writer is none and sighting.value is none
-  }
-}
-
-spec fn holds(sighting: Sighting, change: Change) -> Bool {
-  match change {
-    :put(value) => sighting.value == value
-    :delete => sighting.value is none
-  }
-}
-
-pub fn value_after(change: Change) -> Text? {
-  if change is :put(value) { value } else { none }
-}
 
 pub fn Session.new(client: ClientId, steps: [Step], is_hurried: Bool = false) -> Session {
   Session {
@@ -157,7 +92,8 @@ pub fn Session.advance(edit self) -> Action {
 
     match task {
       :step(step) => @run(step)
-      :move(document, from, to) => @move(document, from, to)
+      // An entry may be out of date, since `put` and `delete` don't keep the index.
+      :move(document, from, to) => @set_tag(document, to, :if_tagged(from))
     }
   }
 
@@ -221,16 +157,8 @@ fn Session.run(edit self, step: Step) {
     :get(row) => @observations.push(:read(@look(row)))
     :put(row, value) => @changes.set(row, :put(value))
     :delete(row) => @changes.set(row, :delete)
-    :tag(document, tag) => {
-      before = @look(document)
-      @set_tag(document, tag)
-      @observations.push(:read(before))
-    }
-    :remove(document) => {
-      before = @look(document)
-      if before.value is not none { @set_tag(document, none) }
-      @observations.push(:read(before))
-    }
+    :tag(document, tag) => @set_tag(document, tag, :always)
+    :remove(document) => @set_tag(document, none, :unless_empty)
     :find(tag) => @observations.push(:found(@lists.find(tag, @changes)))
     :retag(from, to) => {
       finding = @lists.find(from, @changes)
@@ -240,22 +168,102 @@ fn Session.run(edit self, step: Step) {
   }
 }
 
-// An entry may be out of date, since `put` and `delete` don't keep the index.
-fn Session.move(edit self, document: Document, from: Segment, to: Segment) {
+// When a step changes the document that it has read.
+type Condition = always | unless_empty | if_tagged(Str)
+
+fn Condition.is_met_by(self, sighting: Sighting) -> Bool {
+  match self {
+    :always => true
+    :unless_empty => sighting.value is not none
+    :if_tagged(tag) => sighting.value == tag
+  }
+}
+
+// Reads a document. If it meets the condition, this writes it and moves its entry to match, or with
+// no tag deletes both.
+fn Session.set_tag(edit self, document: Document, tag: Segment?, condition: Condition) {
   before = @look(document)
-  if before.value == from { @set_tag(document, to) }
+  if condition.is_met_by(before) {
+    @changes.set(document, if tag is some(value) { :put(value) } else { :delete })
+
+    // `put` can leave a value that isn't a tag, and so has no entry.
+    if before.value is some(value) and Segment.of(value) is some(old_tag) {
+      @changes.set(index_entry(old_tag, document), :delete)
+    }
+
+    if tag is some(new_tag) { @changes.set(index_entry(new_tag, document), :put("listed")) }
+  }
+
   @observations.push(:read(before))
 }
 
-// Writes a document and moves its entry to match. With no tag, it deletes both.
-fn Session.set_tag(edit self, document: Document, tag: Segment?) {
-  before = @look(document)
-  @changes.set(document, if tag is some(value) { :put(value) } else { :delete })
+pub fn value_after(change: Change) -> Text? {
+  if change is :put(value) { value } else { none }
+}
 
-  // `put` can leave a value that isn't a tag, and so has no entry.
-  if before.value is some(value) and Segment.of(value) is some(old_tag) {
-    @changes.set(index_entry(old_tag, document), :delete)
+// ## Terms for claims
+
+// True if the entry is the document's, and no `put` or `delete` among these steps names either.
+pub spec fn is_left_to_tag(link: Link, steps: [Step]) -> Bool {
+  link.is_spelled_right()
+    and link.document.shard() != "index"
+    and every step in steps { spares(step, link) }
+}
+
+spec fn spares(step: Step, link: Link) -> Bool {
+  match step {
+    :get(_) | :tag(_, _) | :remove(_) | :find(_) | :retag(_, _) => true
+    :put(row, _) | :delete(row) => row != link.document and row != link.entry
   }
+}
 
-  if tag is some(new_tag) { @changes.set(index_entry(new_tag, document), :put("listed")) }
+// The changes so far move the entry along with the document, or else had no need to.
+spec fn is_in_step(link: Link, snapshot: Map<RowId, Sighting>, changes: Changes) -> Bool {
+  match (changes.get(link.document), changes.get(link.entry)) {
+    (none, entry) => entry is none
+    (some(document), some(entry)) => link.agrees(document, entry)
+    (some(document), none) => document != :put(link.tag)
+      and snapshot.get(link.document) is some(seen)
+      and seen.value != link.tag
+  }
+}
+
+// True if the writes are just the session's changes.
+pub spec fn Session.is_written_by(self, writes: [Write]) -> Bool {
+  (every write in writes { @changes.get(write.row) == write.change })
+    and every row, change in @changes.by_row { writes.has(Write { row, change }) }
+}
+
+// True if all of the session's snapshot comes from these reads.
+pub spec fn Session.is_read_from(self, reads: [Read]) -> Bool {
+  every _, sighting in @snapshot {
+    any read in reads { shows(sighting, read) }
+  }
+}
+
+// True if all of the session's lists come from these scans.
+pub spec fn Session.is_scanned_from(self, scans: [Scan]) -> Bool { @lists.come_from(scans) }
+
+// True if the sighting says just what the read found.
+pub spec fn shows(sighting: Sighting, read: Read) -> Bool {
+  sighting.row == read.row and match read.found {
+    some(version) => sighting.writer == version.writer.client and holds(sighting, version.change)
+    none => sighting.writer is none and sighting.value is none
+  }
+}
+
+spec fn holds(sighting: Sighting, change: Change) -> Bool {
+  match change {
+    :put(value) => sighting.value == value
+    :delete => sighting.value is none
+  }
+}
+
+// ## A lemma for the promises about the index
+
+pub proof fn commits_keep_the_index(session: Session, reads: [Read], writes: [Write]) {
+  require session.is_read_from(reads), session.is_written_by(writes)
+  claim every link: Link {
+    if is_left_to_tag(link, session.script) { link.is_kept_by(reads, writes) }
+  }
 }
