@@ -18,6 +18,7 @@ pub fn Lists.has(self, tag: Segment) -> Bool { @by_tag.has(tag) }
 
 // Only a tag's first scan counts.
 pub fn Lists.add(edit self, scan: Scan) {
+  claim if (old self).has(scan.tag) { identical(self, old self) }
   claim @has(scan.tag)
   claim every tag, list in @by_tag {
     (old @by_tag).get(tag)?.whole == list.whole

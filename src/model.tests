@@ -1,8 +1,8 @@
 // The spec's rules, checked in the slow and obvious way. This looks only at what the clients asked
 // for and were told, and at each row's records.
 import ./cluster { Cluster }
+import ./host { Host }
 import ./session { Sighting }
-import ./simulation { Host }
 import ./terms { Outcome, RowId, Timestamp, Transaction, Version, Write }
 
 pub data Commit { writer: Transaction, at: Timestamp, writes: List<Write> }

@@ -101,8 +101,9 @@ pub fn Session.advance(edit self) -> Action {
   :commit(@changes.writes())
 }
 
-// Takes in the answer to either kind of read.
+// Takes in the answer to either kind of read. Only a row's first read counts.
 pub fn Session.learn(edit self, read: Read) {
+  claim if (old @snapshot).has(read.row) { identical(self, old self) }
   claim @snapshot.has(read.row)
   claim every row, sighting in @snapshot {
     (old @snapshot).get(row) == sighting or shows(sighting, read)
@@ -119,7 +120,7 @@ pub fn Session.learn(edit self, read: Read) {
   }
 }
 
-// Takes in the answer to a `scan` action.
+// Takes in the answer to a `scan` action. Only a tag's first scan counts.
 pub fn Session.learn_scan(edit self, scan: Scan) { @lists.add(scan) }
 
 // What the client has to ask for before the task can run.

@@ -3,61 +3,19 @@ import random
 import ./client { Client }
 import ./cluster { Cluster, MessageId, reads_agree_with_the_index, scans_agree_with_documents }
 import ./faults { Effect, effects_on }
+import ./host { Host, Resolution }
 import ./index { Link, Scan, is_listed }
 import ./lists { Finding }
 import ./messages { Message, Request }
 import ./row { outcome_of }
 import ./scenario { Scenario }
-import ./session { Observation, Session, Sighting, commits_keep_the_index, is_left_to_tag, shows }
+import ./session { Session, Sighting, commits_keep_the_index, is_left_to_tag, shows }
 import ./terms { ClientId, Read, RowId, Transaction, Write }
-
-// The moment that a transaction ended on its deciding row or on one that had its write, and whose
-// message ended it.
-pub data Resolution { row: RowId, by: ClientId, time: Duration }
 
 pub type Fate = delivered | lost | receiver_down
 
 // The end of one message's journey.
 pub data Passage { time: Duration, message: Message, fate: Fate }
-
-// Once a session is over, the report only needs what it observed.
-type Application = running(Session) | over(List<Observation>, ProofOnly<Session>)
-
-// The machine that a client runs on.
-pub type Host {
-  application: Application,
-  pub readonly resolutions: List<Resolution> = [],  // Of this client's transaction, in order.
-  pub readonly crashed_at: Duration? = none,
-  awaited: Request? = none,
-  attempts: Int = 0,  // How often `awaited` has been sent.
-  timer: Int = 0,     // Only the latest retry timer counts.
-}
-  claim if @application is :over(observations, session) { observations == session.observations }
-
-// The session as it is, or as it was when it ended.
-spec fn Host.session(self) -> Session {
-  match @application {
-    :running(session) => session
-    :over(_, session) => session
-  }
-}
-
-pub fn Host.observations(self) -> [Observation] {
-  claim result == @session().observations
-
-  match @application {
-    :running(session) => session.observations
-    :over(observations, _) => observations
-  }
-}
-
-fn Host.end_session(edit self) {
-  claim identical(@session(), (old self).session())
-
-  if @application is :running(session) {
-    @application = :over(session.observations, proof_only(session))
-  }
-}
 
 type Event = start(ClientId) | arrive(MessageId) | retry(ClientId, timer: Int)
 
@@ -177,7 +135,7 @@ pub fn run(scenario: Scenario, is_traced: Bool = false) -> Simulation {
 
     client = simulation.cluster.add_client(scenario.lease)
     session = Session.new(client, script.steps, script.is_hurried)
-    simulation.hosts.push(Host { application: :running(session) })
+    simulation.hosts.push(Host.new(session))
     if script.start is :at(time) { simulation.schedule(time, :start(client)) }
   }
 
@@ -251,24 +209,19 @@ fn Simulation.note_resolution(edit self, by: ClientId, request: Request) {
     record = @cluster.record(row, transaction)
     if outcome_of(record) is not none { return }
     if record is none and row != transaction.deciding_row { return }
-    @hosts[transaction.client].resolutions.push(Resolution { row, by, time: @now })
+    @hosts[transaction.client].add_resolution(Resolution { row, by, time: @now })
   }
 }
 
 fn Simulation.run_application(edit self, client: ClientId) {
   if @cluster.clients[client].phase is not :open(_) { return }
-  :running(session) = edit @hosts[client].application else return
-  if @cluster.clients[client].reads.last() is some(read) { session.learn(read) }
-  if @cluster.clients[client].scans.last() is some(scan) { session.learn_scan(scan) }
-  match session.advance() {
+  action = @hosts[client].advance(@cluster.clients[client]) else return
+  match take action {
     :read(row) => @cluster.read(client, row)
     :read_in_a_hurry(row) => @cluster.read(client, row, is_hurried: true)
     :scan(tag) => @cluster.scan(client, tag)
-    :commit(writes) => {
-      @hosts[client].end_session()
-      @cluster.commit(client, sharing_names(writes, edit @written_rows))
-    }
-    :stop => @hosts[client].end_session()
+    :commit(writes) => @cluster.commit(client, sharing_names(writes, edit @written_rows))
+    :stop => {}
   }
 }
 
@@ -288,26 +241,22 @@ fn sharing_names(take writes: List<Write>, edit known: Set<RowId>) -> List<Write
   writes
 }
 
-// Sends the client's request, if it has one, and sets a timer to send it again.
+// Sends the client's request, if it has one, unless a fault has it crash first.
 fn Simulation.send(edit self, client: ClientId) {
-  request = @cluster.clients[client].request(@now)
-  edit host = @hosts[client]
-  host.attempts = if request == host.awaited { host.attempts + 1 } else { 1 }
-  host.awaited = request
-  host.timer += 1
-  effects = effects_on(request else return, @scenario.scripts[client].faults)
-  if effects.has(:crash_before) or effects.has(:crash_after) {
-    host.crashed_at = @now
-    host.end_session()
-  } else {
-    // Each wait is longer than the last by a round trip, so a long outage takes few messages.
-    patience = @scenario.network.round_trip() * host.attempts
-    timer = host.timer
-    @schedule(patience, :retry(client, timer))
-  }
+  next = @cluster.clients[client].request(@now)
+  @hosts[client].wait_for(next)
+  request = next else return
 
-  if effects.has(:crash_before) { return }
+  effects = effects_on(request, @scenario.scripts[client].faults)
+  if effects.has(:crash_before) { return @hosts[client].crash(@now) }
+  if effects.has(:crash_after) { @hosts[client].crash(@now) } else { @set_retry_timer(client) }
   if @cluster.send(client, @now) is some(message) { @transmit(message, effects) }
+}
+
+// Each wait is longer than the last by a round trip, so a long outage takes few messages.
+fn Simulation.set_retry_timer(edit self, client: ClientId) {
+  patience = @scenario.network.round_trip() * @hosts[client].attempts
+  @schedule(patience, :retry(client, @hosts[client].timer))
 }
 
 fn Simulation.transmit(edit self, message: MessageId, effects: [Effect]) {
