@@ -7,7 +7,6 @@ import ./host { Host, Resolution }
 import ./index { Link, Scan, is_listed }
 import ./lists { Finding }
 import ./messages { Message, Request }
-import ./row { outcome_of }
 import ./scenario { Scenario }
 import ./session { Session, Sighting, commits_keep_the_index, is_left_to_tag, shows }
 import ./terms { ClientId, Read, RowId, Transaction, Write }
@@ -173,10 +172,7 @@ fn Simulation.arrive(edit self, message: MessageId) {
   if @is_receiver_down(@cluster.in_flight[message]) { return @lose(message, :receiver_down) }
   @note_passage(message, :delivered)
   match copy @cluster.in_flight[message] {
-    :request(client, request) => {
-      @note_resolution(client, request)
-      if @cluster.deliver(message, @now) is some(reply) { @transmit(reply, []) }
-    }
+    :request(client, request) => @serve(message, client, request)
     :reply(client, _) => {
       _ = @cluster.deliver(message, @now)
       @run_application(client)
@@ -203,13 +199,24 @@ fn Simulation.note_passage(edit self, message: MessageId, fate: Fate) {
   }
 }
 
-// Gives the credit to a request that's about to end a transaction on its row.
-fn Simulation.note_resolution(edit self, by: ClientId, request: Request) {
-  if request is :row(row, :decide(transaction, _) | :finish(transaction, _)) {
-    record = @cluster.record(row, transaction)
-    if outcome_of(record) is not none { return }
-    if record is none and row != transaction.deciding_row { return }
-    @hosts[transaction.client].add_resolution(Resolution { row, by, time: @now })
+// Delivers a request and sends its reply. If it ends a transaction on its row, its sender gets the
+// credit. Only the row as it was shows that, since a repeat leaves the same record.
+fn Simulation.serve(edit self, message: MessageId, by: ClientId, request: Request) {
+  if request is :row(row, :decide(about, _) | :finish(about, _)) and @is_unresolved(row, about) {
+    @hosts[about.client].add_resolution(Resolution { row, by, time: @now })
+  }
+
+  if @cluster.deliver(message, @now) is some(reply) { @transmit(reply, []) }
+}
+
+// True if the transaction has yet to be decided or finished on this row.
+fn Simulation.is_unresolved(self, row: RowId, transaction: Transaction) -> Bool {
+  match @cluster.record(row, transaction) {
+    some(:provisional(_)) => true
+    some(:committed(_, _) | :rolled_back) => false
+    // A client that gives up rolls back rows that its writes never reached. That still decides its
+    // transaction on the deciding row, but any other has nothing to finish.
+    none => row == transaction.deciding_row
   }
 }
 
