@@ -1,4 +1,6 @@
 // Runs a scenario on a cluster, in simulated time, until nothing more can happen.
+part step_guarantees
+
 import random
 import ./client { Client }
 import ./cluster { Cluster, MessageId, reads_agree_with_the_index, scans_agree_with_documents }
@@ -7,9 +9,10 @@ import ./host { Host, Resolution }
 import ./index { Link, Scan, is_listed }
 import ./lists { Finding }
 import ./messages { Message, Request }
+import ./row_names { RowNames }
 import ./scenario { Scenario }
 import ./session { Session, Sighting, commits_keep_the_index, is_left_to_tag, shows }
-import ./terms { ClientId, Read, RowId, Transaction, Write }
+import ./terms { ClientId, Read, RowId, Transaction }
 
 pub type Fate = delivered | lost | receiver_down
 
@@ -31,7 +34,7 @@ pub type Simulation {
   now: Duration = 0ms,
   agenda: Heap<Scheduled> = Heap(),
   scheduled_count: Int = 0,
-  written_rows: Set<RowId> = Set(),
+  row_names: RowNames = RowNames.new(),
 }
   claim every method { identical(@scenario, old @scenario) }
   // What the application sees is what its client has read.
@@ -46,81 +49,6 @@ pub type Simulation {
   claim every id, client in @cluster.clients {
     client.writes.is_empty() or @hosts[id].session().is_written_by(client.writes)
   }
-
-// If no `put` or `delete` names a document or its entry, whoever reads both finds the entry just
-// when the document has that tag.
-pub proof fn documents_agree_with_the_index(
-  simulation: Simulation,
-  link: Link,
-  reader: Client,
-  document: Read,
-  entry: Read,
-) {
-  require every script in simulation.scenario.scripts { is_left_to_tag(link, script.steps) }
-  require simulation.cluster.clients.has(reader)
-  require reader.reads.has(document), document.row == link.document
-  require reader.reads.has(entry), entry.row == link.entry
-  claim link.agrees(document.found?.change, entry.found?.change)
-
-  clients_keep_the_index(simulation, link)
-  reads_agree_with_the_index(simulation.cluster, link, reader, document, entry)
-}
-
-// And whoever scans the tag finds the document listed just then, so never once it's removed.
-pub proof fn documents_are_listed_under_their_tag(
-  simulation: Simulation,
-  link: Link,
-  reader: Client,
-  document: Read,
-  scan: Scan,
-) {
-  require every script in simulation.scenario.scripts { is_left_to_tag(link, script.steps) }
-  require simulation.cluster.clients.has(reader), link.is_findable()
-  require reader.reads.has(document), document.row == link.document
-  require reader.scans.has(scan), scan.tag == link.tag
-  claim is_listed(link.document, scan.documents) == (document.found?.change == :put(link.tag))
-
-  clients_keep_the_index(simulation, link)
-  scans_agree_with_documents(simulation.cluster, link, reader, document, scan)
-}
-
-proof fn clients_keep_the_index(simulation: Simulation, link: Link) {
-  require every script in simulation.scenario.scripts { is_left_to_tag(link, script.steps) }
-  claim simulation.cluster.keeps(link)
-
-  prove every id, client in simulation.cluster.clients {
-    link.is_kept_by(client.reads, client.writes)
-  } by {
-    if not client.writes.is_empty() {
-      commits_keep_the_index(simulation.hosts[id].session(), client.reads, client.writes)
-    }
-  }
-}
-
-// Unless it's the client's own write, what a step saw is one of the reads that guarantees.stet is
-// about.
-pub proof fn steps_see_what_was_read(simulation: Simulation, id: ClientId, sighting: Sighting) {
-  require id < simulation.hosts.size, simulation.hosts[id].observations().has(:read(sighting))
-  claim (any read in simulation.cluster.clients[id].reads { shows(sighting, read) })
-    or (sighting.writer == id and simulation.hosts[id].session().changes.has(sighting.row))
-}
-
-// Likewise, apart from entries that the client has written, what a step found is what one of the
-// scans in scans.stet listed. `Lists.find` claims the rest.
-pub proof fn steps_find_what_was_scanned(
-  simulation: Simulation,
-  id: ClientId,
-  finding: Finding,
-  link: Link,
-) {
-  require id < simulation.hosts.size, simulation.hosts[id].observations().has(:found(finding))
-  require link.is_findable(), link.tag == finding.tag
-  claim simulation.hosts[id].session().changes.has(link.entry)
-    or any scan in simulation.cluster.clients[id].scans {
-      scan.tag == finding.tag
-        and is_listed(link.document, finding.documents) == is_listed(link.document, scan.documents)
-    }
-}
 
 // A Duration stops growing at about 36,000 years, and from then on no lease would run out.
 const end_of_time = Duration.from_ms(Int.max_value())
@@ -200,7 +128,7 @@ fn Simulation.note_passage(edit self, message: MessageId, fate: Fate) {
 }
 
 // Delivers a request and sends its reply. If it ends a transaction on its row, its sender gets the
-// credit. Only the row as it was shows that, since a repeat leaves the same record.
+// credit. That has to be checked first, since afterward the row looks the same whoever ended it.
 fn Simulation.serve(edit self, message: MessageId, by: ClientId, request: Request) {
   if request is :row(row, :decide(about, _) | :finish(about, _)) and @is_unresolved(row, about) {
     @hosts[about.client].add_resolution(Resolution { row, by, time: @now })
@@ -227,25 +155,9 @@ fn Simulation.run_application(edit self, client: ClientId) {
     :read(row) => @cluster.read(client, row)
     :read_in_a_hurry(row) => @cluster.read(client, row, is_hurried: true)
     :scan(tag) => @cluster.scan(client, tag)
-    :commit(writes) => @cluster.commit(client, sharing_names(writes, edit @written_rows))
+    :commit(writes) => @cluster.commit(client, @row_names.share(writes))
     :stop => {}
   }
-}
-
-// Each session spells out its own index entries, and a client's writes last as long as the run. So
-// all the writes to a row get the name that the first one had.
-fn sharing_names(take writes: List<Write>, edit known: Set<RowId>) -> List<Write> {
-  claim result == old writes
-
-  for edit write in writes {
-    if known.position(write.row) is some(at) {
-      write.row = known.key_at(at)
-    } else {
-      known.add(write.row)
-    }
-  }
-
-  writes
 }
 
 // Sends the client's request, if it has one, unless a fault has it crash first.
