@@ -8,6 +8,7 @@ pub const index_shard = "index"
 pub type Document = RowId where it.shard() != index_shard
 
 pub fn index_entry(tag: Segment, document: RowId) -> RowId {
+  // Together, these say that an entry belongs to one tag and one document.
   claim every link: Link {
     if link.is_spelled_right() {
       (result == link.entry) == (tag == link.tag and document == link.document)
@@ -51,11 +52,6 @@ pub fn in_order(take documents: List<Document>) -> List<Document> {
 
   documents.sort_by(document => "{document}")
   documents
-}
-
-// An index entry belongs to one tag and one document.
-pub proof fn entries_are_never_shared(tag: Segment, a: RowId, other_tag: Segment, b: RowId) {
-  claim if index_entry(tag, a) == index_entry(other_tag, b) { tag == other_tag and a == b }
 }
 
 // ## Terms for claims

@@ -58,29 +58,3 @@ fn round_trip(edit cluster: Cluster, client: ClientId, met: Obstacle, now: Durat
   reply = cluster.deliver(request, now) else return
   _ = cluster.deliver(reply, now)
 }
-
-// True if a request to end a transaction on a row has ended it there, and the reply says so. A
-// hurried reader is let past whatever is undecided.
-spec fn Cluster.has_obeyed(self, request: Request, reply: Reply) -> Bool {
-  match request {
-    :row(_, :decide(about, _)) =>
-      @outcome(about) is some(outcome) and reply == :verdict(about, outcome)
-    :row(row, :finish(about, _)) =>
-      outcome_of(@record(row, about)) is not none and reply == :finished(row, about)
-    :row(_, :consult_to_pass(about, at)) => match @outcome(about) {
-      some(outcome) => reply == :verdict(about, outcome)
-      none => reply == :may_pass(about, at)
-    }
-    else => true
-  }
-}
-
-// True if the client hasn't given up or lost ground, and has only left its obstacle if that's gone.
-spec fn Cluster.has_persisted(self, client: Client, before: Client, met: Obstacle) -> Bool {
-  client.phase == before.phase and match client.obstacle {
-    some(rest) => rest.row == met.row
-      and rest.lock == met.lock
-      and (met.outcome is none or rest.outcome is not none)
-    none => outcome_of(@record(met.row, met.lock.holder)) is not none
-  }
-}
