@@ -52,11 +52,10 @@ proof fn snapshots_agree(cluster: Cluster, link: Link, document: Read, entry: Re
   claim link.agrees(document.found?.change, entry.found?.change)
   decreases document.at - Int.min_value()
 
-  // The document was last written no earlier than the entry.
-  if entry.found is some(listed) {
-    author_is_known(cluster, entry, listed)
-    final_read_misses_nothing(cluster, document, cluster.clients[listed.writer.client])
-  }
+  // Neither read misses a commit, so the document was last written no earlier than the entry.
+  final_reads_find_the_last_commit(cluster, document)
+  final_reads_find_the_last_commit(cluster, entry)
+  if entry.found is some(listed) { author_is_known(cluster, entry, listed) }
 
   if document.found is some(tagged) {
     author_is_known(cluster, document, tagged)
@@ -73,11 +72,9 @@ proof fn snapshots_agree(cluster: Cluster, link: Link, document: Read, entry: Re
       prove listed.committed_at < tagged.writer.start
     }
 
-    if writes_to(tagger, link.entry) {
-      // The entry's last write is the tagger's too, and its two writes agree.
-      final_read_misses_nothing(cluster, entry, tagger)
-    } else {
-      // The entry is as the tagger found it, when the document didn't have the tag either.
+    // If the tagger wrote the entry too, that's its last write, and the two agree. If not, the
+    // entry is as the tagger found it, when the document didn't have the tag either.
+    if not writes_to(tagger, link.entry) {
       spec earlier = tagger.reads.first_where(
         read => read.row == link.document and read.found?.change != :put(link.tag)
       )
@@ -88,18 +85,10 @@ proof fn snapshots_agree(cluster: Cluster, link: Link, document: Read, entry: Re
   }
 }
 
+// The version's writer is its client's one transaction, which began before it committed.
 proof fn author_is_known(cluster: Cluster, read: Read, version: Version) {
   require cluster.history.is_final(read), read.found == version
   claim cluster.clients.get(version.writer.client) is some(writer)
     and writer.transaction() == version.writer
-    and writer.writes.has(Write { row: read.row, change: version.change })
-    and cluster.commit_time(writer) == version.committed_at
-    and version.writer.start < version.committed_at < read.at
-}
-
-proof fn final_read_misses_nothing(cluster: Cluster, read: Read, writer: Client) {
-  require cluster.history.is_final(read), cluster.clients.has(writer), writes_to(writer, read.row)
-  claim if cluster.commit_time(writer) is some(at) and at < read.at {
-    read.found is some(version) and at <= version.committed_at
-  }
+    and version.writer.start < version.committed_at
 }

@@ -15,27 +15,51 @@ spec fn writes_to(client: Client, row: RowId) -> Bool {
   any write in client.writes { write.row == row }
 }
 
+// True if a client wrote this version to the row, and committed it at that timestamp.
+spec fn Cluster.is_real_commit(self, row: RowId, version: Version) -> Bool {
+  @clients.get(version.writer.client) is some(writer)
+    and writer.writes.has(Write { row, change: version.change })
+    and @commit_time(writer) == version.committed_at
+}
+
+// True if what was found is the commit at that timestamp, or a later one.
+spec fn is_as_new_as(found: Version?, at: Timestamp) -> Bool {
+  found is some(version) and at <= version.committed_at
+}
+
+// True if whatever the read found is a real commit to its row, from before its timestamp.
+spec fn Cluster.found_only_an_earlier_commit(self, read: Read) -> Bool {
+  if read.found is some(version) {
+    @is_real_commit(read.row, version) and version.committed_at < read.at
+  }
+}
+
+// True if the read found each commit to its row from before its timestamp, or else a later one.
+spec fn Cluster.missed_no_commit(self, read: Read) -> Bool {
+  every writer in @clients {
+    if writes_to(writer, read.row) and @commit_time(writer) is some(at) and at < read.at {
+      is_as_new_as(read.found, at)
+    }
+  }
+}
+
+spec fn Cluster.found_the_last_commit(self, read: Read) -> Bool {
+  @found_only_an_earlier_commit(read) and @missed_no_commit(read)
+}
+
 // A read is made at its client's start timestamp. What it found was written to that row by a
 // transaction that committed before then.
 pub proof fn reads_see_only_earlier_commits(cluster: Cluster, reader: Client, read: Read) {
   require cluster.clients.has(reader), reader.reads.has(read)
   claim read.at == reader.start()
-  claim if read.found is some(version) {
-    cluster.clients.get(version.writer.client) is some(writer)
-      and writer.writes.has(Write { row: read.row, change: version.change })
-      and cluster.commit_time(writer) == version.committed_at
-      and version.committed_at < read.at
-  }
+  claim cluster.found_only_an_earlier_commit(read)
 }
 
 // A read found each commit to its row from before its timestamp, or else a later one. That includes
 // a commit that was only decided after the read had been answered.
-pub proof fn reads_miss_no_commit(cluster: Cluster, reader: Client, read: Read, writer: Client) {
+pub proof fn reads_miss_no_commit(cluster: Cluster, reader: Client, read: Read) {
   require cluster.clients.has(reader), reader.reads.has(read)
-  require cluster.clients.has(writer), writes_to(writer, read.row)
-  claim if cluster.commit_time(writer) is some(at) and at < read.at {
-    read.found is some(version) and at <= version.committed_at
-  }
+  claim cluster.missed_no_commit(read)
 }
 
 spec fn Cluster.start_of(self, id: ClientId) -> Timestamp? {
@@ -77,11 +101,9 @@ pub proof fn later_clients_see_a_decided_commit(
     every start: Timestamp { not earlier.was_given(reader.id, start) }
   require later.clients.has(reader), reader.reads.has(read)
   require later.clients.has(writer), writes_to(writer, read.row)
-  claim if earlier.commit_time(writer) is some(at) {
-    read.found is some(version) and at <= version.committed_at
-  }
+  claim if earlier.commit_time(writer) is some(at) { is_as_new_as(read.found, at) }
 
-  reads_miss_no_commit(later, reader, read, writer)
+  reads_miss_no_commit(later, reader, read)
   prove later.was_given(reader.id, read.at)
 }
 
@@ -131,14 +153,9 @@ pub proof fn clients_are_told_the_real_outcome(cluster: Cluster, client: Client)
 // `last_commit` finds a real commit to the row, and misses no later one.
 pub proof fn rows_hold_the_last_commit(cluster: Cluster, id: RowId, client: Client) {
   require cluster.clients.has(client)
-  claim if cluster.last_commit(id) is some(last) {
-    cluster.clients.get(last.writer.client) is some(writer)
-      and writer.writes.has(Write { row: id, change: last.change })
-      and cluster.commit_time(writer) == last.committed_at
-  }
-
+  claim if cluster.last_commit(id) is some(last) { cluster.is_real_commit(id, last) }
   claim if writes_to(client, id) and cluster.commit_time(client) is some(at) {
-    cluster.last_commit(id) is some(last) and at <= last.committed_at
+    is_as_new_as(cluster.last_commit(id), at)
   }
 
   rows_follow_the_deciding_row(cluster, client, id)

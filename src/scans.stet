@@ -15,13 +15,13 @@ pub proof fn scans_list_just_the_snapshot(
   claim scan.at == reader.start()
   claim every document in scan.documents { can_be_tagged(document) }
   claim any found: Version? {
-    cluster.is_last_commit(Read { row: link.entry, at: scan.at, found })
+    cluster.found_the_last_commit(Read { row: link.entry, at: scan.at, found })
       and is_listed(link.document, scan.documents) == (found?.change is some(:put(_)))
   }
 
   prove every found: Version? {
     if cluster.history.is_final(Read { row: link.entry, at: scan.at, found }) {
-      cluster.is_last_commit(Read { row: link.entry, at: scan.at, found })
+      cluster.found_the_last_commit(Read { row: link.entry, at: scan.at, found })
     }
   } by {
     final_reads_find_the_last_commit(cluster, Read { row: link.entry, at: scan.at, found })
@@ -52,26 +52,9 @@ proof fn final_reads_agree(history: History, a: Read, b: Read) {
   claim a.found == b.found
 }
 
-// True if the read found a real commit to its row from before its timestamp, and missed none later.
-spec fn Cluster.is_last_commit(self, read: Read) -> Bool {
-  (if read.found is some(version) {
-    @clients.get(version.writer.client) is some(writer)
-      and writer.writes.has(Write { row: read.row, change: version.change })
-      and @commit_time(writer) == version.committed_at
-      and version.committed_at < read.at
-  })
-    and every writer in @clients {
-      if writes_to(writer, read.row) and @commit_time(writer) is some(at) and at < read.at {
-        read.found is some(version) and at <= version.committed_at
-      }
-    }
-}
-
 proof fn final_reads_find_the_last_commit(cluster: Cluster, read: Read) {
   require cluster.history.is_final(read)
-  claim cluster.is_last_commit(read)
-
-  if read.found is some(version) { author_is_known(cluster, read, version) }
+  claim cluster.found_the_last_commit(read)
 }
 
 spec fn Cluster.would_read(self, id: RowId, at: Timestamp) -> ReadAnswer {
