@@ -1,7 +1,8 @@
 // Why a document and its index agree in every snapshot, if each transaction leaves them agreeing.
 //
 // Whoever writes an entry writes its document too, so those transactions never overlap. Each one
-// therefore starts from what the one before it left.
+// therefore starts from what the one before it left. These are lemmas for the promises in
+// step_guarantees.stet.
 part of cluster
 
 pub spec fn Cluster.keeps(self, link: Link) -> Bool {
@@ -83,12 +84,4 @@ proof fn snapshots_agree(cluster: Cluster, link: Link, document: Read, entry: Re
       }
     }
   }
-}
-
-// The version's writer is its client's one transaction, which began before it committed.
-proof fn author_is_known(cluster: Cluster, read: Read, version: Version) {
-  require cluster.history.is_final(read), read.found == version
-  claim cluster.clients.get(version.writer.client) is some(writer)
-    and writer.transaction() == version.writer
-    and version.writer.start < version.committed_at
 }

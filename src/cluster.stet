@@ -2,7 +2,7 @@
 //
 // The caller plays the network. It can deliver, lose or repeat any message, in any order, and say
 // that it's any time. A node has crashed if the caller stops calling on it.
-part agreement, guarantees, progress, scans
+part agreement, definitions, guarantees, lemmas, progress
 
 import ./client { Client, Obstacle }
 import ./history { History, messages_stay_backed }

@@ -1,51 +1,8 @@
-// The spec's rules. Each holds for every Cluster, and so after any sequence of calls to its
-// methods.
+// What's promised of the nodes. Each promise holds for every Cluster, and so after any sequence of
+// calls to its methods. Their terms are in definitions.stet, and their helpers in lemmas.stet.
 part of cluster
 
-// Returns none unless the client's deciding row says that it committed.
-spec fn Cluster.commit_time(self, client: Client) -> Timestamp? {
-  if @outcome_for(client) is some(:committed(at)) { at } else { none }
-}
-
-spec fn Cluster.outcome_for(self, client: Client) -> Outcome? {
-  if client.transaction() is some(transaction) { @outcome(transaction) } else { none }
-}
-
-spec fn writes_to(client: Client, row: RowId) -> Bool {
-  any write in client.writes { write.row == row }
-}
-
-// True if a client wrote this version to the row, and committed it at that timestamp.
-spec fn Cluster.is_real_commit(self, row: RowId, version: Version) -> Bool {
-  @clients.get(version.writer.client) is some(writer)
-    and writer.writes.has(Write { row, change: version.change })
-    and @commit_time(writer) == version.committed_at
-}
-
-// True if what was found is the commit at that timestamp, or a later one.
-spec fn is_as_new_as(found: Version?, at: Timestamp) -> Bool {
-  found is some(version) and at <= version.committed_at
-}
-
-// True if whatever the read found is a real commit to its row, from before its timestamp.
-spec fn Cluster.found_only_an_earlier_commit(self, read: Read) -> Bool {
-  if read.found is some(version) {
-    @is_real_commit(read.row, version) and version.committed_at < read.at
-  }
-}
-
-// True if the read found each commit to its row from before its timestamp, or else a later one.
-spec fn Cluster.missed_no_commit(self, read: Read) -> Bool {
-  every writer in @clients {
-    if writes_to(writer, read.row) and @commit_time(writer) is some(at) and at < read.at {
-      is_as_new_as(read.found, at)
-    }
-  }
-}
-
-spec fn Cluster.found_the_last_commit(self, read: Read) -> Bool {
-  @found_only_an_earlier_commit(read) and @missed_no_commit(read)
-}
+// ## Reads
 
 // A read is made at its client's start timestamp. What it found was written to that row by a
 // transaction that committed before then.
@@ -60,32 +17,6 @@ pub proof fn reads_see_only_earlier_commits(cluster: Cluster, reader: Client, re
 pub proof fn reads_miss_no_commit(cluster: Cluster, reader: Client, read: Read) {
   require cluster.clients.has(reader), reader.reads.has(read)
   claim cluster.missed_no_commit(read)
-}
-
-spec fn Cluster.start_of(self, id: ClientId) -> Timestamp? {
-  if @clients.get(id) is some(client) { client.start() } else { none }
-}
-
-// True if the client has this start timestamp, or it's on its way there.
-spec fn Cluster.was_given(self, id: ClientId, start: Timestamp) -> Bool {
-  @start_of(id) == start or is_among(@in_flight, :reply(id, :began(start)))
-}
-
-// Each method leads from the cluster as it was to the cluster as it is.
-spec fn Cluster.leads_to(self, later: Cluster) -> Bool {
-  @oracle.latest <= later.oracle.latest
-    and (every transaction: Transaction {
-      if @outcome(transaction) is some(outcome) { later.outcome(transaction) == outcome }
-    })
-    and every id: ClientId, start: Timestamp {
-      if later.was_given(id, start) { @was_given(id, start) or start > @oracle.latest }
-    }
-}
-
-// And so does any sequence of them.
-pub proof fn steps_add_up(first: Cluster, second: Cluster, third: Cluster) {
-  require first.leads_to(second), second.leads_to(third)
-  claim first.leads_to(third)
 }
 
 // If a commit was decided before a client was given a start timestamp, each of that client's reads
@@ -106,6 +37,65 @@ pub proof fn later_clients_see_a_decided_commit(
   reads_miss_no_commit(later, reader, read)
   prove later.was_given(reader.id, read.at)
 }
+
+// Each method leads from one cluster to a later one, and so does any sequence of them. So the
+// promise above covers any two moments of a run.
+pub proof fn steps_add_up(first: Cluster, second: Cluster, third: Cluster) {
+  require first.leads_to(second), second.leads_to(third)
+  claim first.leads_to(third)
+}
+
+// ## Lists
+//
+// A scan is as good as a read of every entry that its tag could have. That includes an entry that
+// has no row yet, since whoever writes it after the scan gets a later commit timestamp.
+
+// A scan is made at its client's start timestamp, and lists an entry just when the last commit to
+// it from before then put a value. That includes a commit that was only decided after the scan.
+pub proof fn scans_list_just_the_snapshot(
+  cluster: Cluster,
+  reader: Client,
+  scan: Scan,
+  link: Link,
+) {
+  require cluster.clients.has(reader), reader.scans.has(scan)
+  require link.is_findable(), link.tag == scan.tag
+  claim scan.at == reader.start()
+  claim every document in scan.documents { can_be_tagged(document) }
+  claim any found: Version? {
+    cluster.found_the_last_commit(Read { row: link.entry, at: scan.at, found })
+      and is_listed(link.document, scan.documents) == (found?.change is some(:put(_)))
+  }
+
+  prove every found: Version? {
+    if cluster.history.is_final(Read { row: link.entry, at: scan.at, found }) {
+      cluster.found_the_last_commit(Read { row: link.entry, at: scan.at, found })
+    }
+  } by {
+    final_reads_find_the_last_commit(cluster, Read { row: link.entry, at: scan.at, found })
+  }
+}
+
+// If a client scans a tag and reads one of its entries, in either order, the two agree.
+pub proof fn scans_agree_with_reads(
+  cluster: Cluster,
+  reader: Client,
+  scan: Scan,
+  link: Link,
+  read: Read,
+) {
+  require cluster.clients.has(reader), reader.scans.has(scan), reader.reads.has(read)
+  require link.is_findable(), link.tag == scan.tag, read.row == link.entry
+  claim is_listed(link.document, scan.documents) == (read.found?.change is some(:put(_)))
+
+  prove every found: Version? {
+    if cluster.history.is_final(Read { ..read, found }) { found == read.found }
+  } by {
+    final_reads_agree(cluster.history, read, Read { ..read, found })
+  }
+}
+
+// ## Commits
 
 // If two transactions write the same row and both commit, one committed before the other began.
 pub proof fn overlapping_writers_never_both_commit(

@@ -260,7 +260,7 @@ spec fn holds(sighting: Sighting, change: Change) -> Bool {
   }
 }
 
-// ## A lemma for the promises about the index
+// ## A lemma for step_guarantees.stet
 
 pub proof fn commits_keep_the_index(session: Session, reads: [Read], writes: [Write]) {
   require session.is_read_from(reads), session.is_written_by(writes)

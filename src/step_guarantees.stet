@@ -50,7 +50,7 @@ pub proof fn steps_see_what_was_read(simulation: Simulation, id: ClientId, sight
 }
 
 // Likewise, apart from entries that the client has written, what a step found is what one of the
-// scans in scans.stet listed. `Lists.find` claims the rest.
+// scans in guarantees.stet listed. `Lists.find` claims the rest.
 pub proof fn steps_find_what_was_scanned(
   simulation: Simulation,
   id: ClientId,
