@@ -20,6 +20,16 @@ fn expect_refusal(scenario: Str, message: Str) {
   })
 }
 
+// Every message takes 1 ms. Checks the whole trace, and that the usual report follows it.
+fn expect_trace(scenario: Str, expected: Str) {
+  input = "latency 1 to 1\n{scenario}"
+  with_tool(() => {
+    (messages, rest) = run_command("run --trace", input: input).stdout.cut_text("\n\n")
+    expect messages.lines().map(line => line.trim()) == expected.lines()
+    expect rest == run_command("run", input: input).stdout
+  })
+}
+
 test "the report of a commit, a conflict and a read" with scenarios {
   scenario = """
     client ann at 0: tag docs/1 red
@@ -736,12 +746,33 @@ test "a fault on a tag that no step scans is refused" with scenarios {
 
 test "the trace of a scan that meets a leftover" with scenarios {
   scenario = """
-    latency 1 to 1
     client ann at 0: tag d/1 red; tag d/2 red
     client cy at 50: find red; find blue; find red
     crash ann before finish index/red/d/2
     """
-  expected = """
+  expect_trace(scenario, """
+    1ms  ann -> oracle: begin
+    2ms  ann <- oracle: t1
+    3ms  ann -> d/1: read at t1
+    4ms  ann <- d/1: empty
+    5ms  ann -> d/2: read at t1
+    6ms  ann <- d/2: empty
+    7ms  ann -> d/1: write red
+    8ms  ann <- d/1: written
+    9ms  ann -> index/red/d/1: write listed
+    10ms  ann <- index/red/d/1: written
+    11ms  ann -> d/2: write red
+    12ms  ann <- d/2: written
+    13ms  ann -> index/red/d/2: write listed
+    14ms  ann <- index/red/d/2: written
+    15ms  ann -> oracle: stamp
+    16ms  ann <- oracle: t2
+    17ms  ann -> d/1: commit ann at t2
+    18ms  ann <- d/1: ann is committed at t2
+    19ms  ann -> index/red/d/1: finish ann as committed at t2
+    20ms  ann <- index/red/d/1: ann is finished
+    21ms  ann -> d/2: finish ann as committed at t2
+    22ms  ann <- d/2: ann is finished
     51ms  cy -> oracle: begin
     52ms  cy <- oracle: t3
     53ms  cy -> index/red: scan at t3
@@ -754,11 +785,7 @@ test "the trace of a scan that meets a leftover" with scenarios {
     60ms  cy <- index/red: d/1, d/2
     61ms  cy -> index/blue: scan at t3
     62ms  cy <- index/blue: nothing
-    """
-  with_tool(() => {
-    lines = run_command("run --trace", input: scenario).stdout.lines().map(line => "{line.trim()}")
-    expect lines.filter(line => line.contains("ms  cy ")).join("\n") == expected
-  })
+    """)
 }
 
 test "a hurried get reads past a crashed writer, and leaves its writes" with scenarios {
@@ -961,14 +988,20 @@ test "hurry has to come after its client's line" with scenarios {
 
 test "the trace of a hurried get that passes a commit on its way, and so moves it" with scenarios {
   scenario = """
-    latency 1 to 1
     client ann at 0: put a/1 x; put b/1 y
     client cy at 10: get b/1
     delay ann commit by 20
     crash ann after commit
     hurry cy
     """
-  expected = """
+  expect_trace(scenario, """
+    1ms  ann -> oracle: begin
+    2ms  ann <- oracle: t1
+    3ms  ann -> a/1: write x
+    4ms  ann <- a/1: written
+    5ms  ann -> b/1: write y
+    6ms  ann <- b/1: written
+    7ms  ann -> oracle: stamp
     8ms  ann <- oracle: t2
     11ms  cy -> oracle: begin
     12ms  cy <- oracle: t3
@@ -980,22 +1013,29 @@ test "the trace of a hurried get that passes a commit on its way, and so moves i
     18ms  cy <- b/1: empty
     29ms  ann -> a/1: commit ann at t2
     30ms  ann <- a/1: ann is committed at t3 (the receiver is down)
-    """
+    """)
+}
+
+test "a scenario is read from the file that's named" with scenarios {
   with_tool(() => {
-    (messages, _) = run_command("run --trace", input: scenario).stdout.cut_text("\n\n")
-    expect messages.lines()[7..].map(line => line.trim()) == expected.lines()
+    expect run_command("run quiet").stdout.starts_with("ann: read only\n")
   })
 }
 
-test "files, and each kind of bad input" with scenarios {
+test "a file that's missing is named in the message" with scenarios {
+  name = each("x", "missing.txt")
   with_tool(() => {
-    expect run_command("run quiet").stdout.starts_with("ann: read only\n")
-    expect run_command("run x")
-      == CommandResult { exit_code: 2, stderr: "txsim: \"x\": no such file or folder\n" }
-    expect run_command("run", input: "\nseed")
-      == CommandResult { exit_code: 1, stderr: "txsim: line 2: expected `seed NUMBER`\n" }
-    expect run_command("--help").stdout.contains("usage")
+    expect run_command("run {name}")
+      == CommandResult { exit_code: 2, stderr: "txsim: \"{name}\": no such file or folder\n" }
   })
+}
+
+test "--help prints the usage" with scenarios {
+  with_tool(() => { expect run_command("--help").stdout.contains("usage") })
+}
+
+test "a bad line is refused by its number, which counts blank lines" with scenarios {
+  expect_refusal("\nseed", "line 2: expected `seed NUMBER`")
 }
 
 test "a random run is the same as running the scenario that it prints" with scenarios {
@@ -1047,22 +1087,18 @@ test "a run that would outlast the simulated clock is stopped" with scenarios {
     client bob afterward: get b/1
     crash ann before commit
     """
-  message = "txsim: the simulated clock ran out after 36,000 years\n"
-  with_tool(() => {
-    expect run_command("run", input: scenario) == CommandResult { exit_code: 1, stderr: message }
-  })
+  expect_refusal(scenario, "the simulated clock ran out after 36,000 years")
 }
 
 test "the trace of a commit that comes too late" with scenarios {
   scenario = """
-    latency 1 to 1
     lease 10
     client ann at 0: put a/1 x; delete b/1
     client bob at 20: get b/1
     delay ann commit by 50
     crash ann after commit
     """
-  expected = """
+  expect_trace(scenario, """
     1ms  ann -> oracle: begin
     2ms  ann <- oracle: t1
     3ms  ann -> a/1: write x
@@ -1083,12 +1119,7 @@ test "the trace of a commit that comes too late" with scenarios {
     30ms  bob <- b/1: empty
     59ms  ann -> a/1: commit ann at t2
     60ms  ann <- a/1: ann is rolled back (the receiver is down)
-    """
-  with_tool(() => {
-    (messages, rest) = run_command("run --trace", input: scenario).stdout.cut_text("\n\n")
-    expect messages.lines().map(line => line.trim()) == expected.lines()
-    expect rest == run_command("run", input: scenario).stdout
-  })
+    """)
 }
 
 const abandoned: [u8] = embed "../scenarios/abandoned.txt"
