@@ -1,7 +1,7 @@
 // These tests run the real main on a simulated machine.
 import server/scenarios { CommandResult, run_command }
 
-fn with_tool(scene: fn()) {
+pub fn with_tool(scene: fn()) {
   scenarios.run(main, autostart: false, files: [("quiet", "client ann at 0: get a/1\n")], scene)
 }
 
@@ -10,23 +10,6 @@ fn expect_report(scenario: Str, expected: Str) {
   with_tool(() => {
     expect run_command("run", input: "latency 1 to 1\n{scenario}")
       == CommandResult { stdout: "{expected}\n" }
-  })
-}
-
-fn expect_refusal(scenario: Str, message: Str) {
-  with_tool(() => {
-    expect run_command("run", input: scenario)
-      == CommandResult { exit_code: 1, stderr: "txsim: {message}\n" }
-  })
-}
-
-// Every message takes 1 ms. Checks the whole trace, and that the usual report follows it.
-fn expect_trace(scenario: Str, expected: Str) {
-  input = "latency 1 to 1\n{scenario}"
-  with_tool(() => {
-    (messages, rest) = run_command("run --trace", input: input).stdout.cut_text("\n\n")
-    expect messages.lines().map(line => line.trim()) == expected.lines()
-    expect rest == run_command("run", input: input).stdout
   })
 }
 
@@ -180,14 +163,6 @@ test "a # inside a word is part of it" with scenarios {
     """)
 }
 
-test "a comment can't hold a carriage return that has no line feed after it" with scenarios {
-  (scenario, line) = each(
-    ("# note\rclient ann at 0: put a/1 x\r", 1),
-    ("latency 1 to 1\r\nclient ann at 0: put a/1 x # note\rclient bob at 0: get a/1\n", 2),
-  )
-  expect_refusal(scenario, "line {line}: the line has a control character")
-}
-
 test "a comment can hold any other control character, and end with CR LF" with scenarios {
   scenario = "# note \u{7}\r\nlatency 1 to 1 # quick\r\nclient ann at 0: put a/1 x # last\r\n"
   expect_report(scenario, """
@@ -200,26 +175,6 @@ test "a comment can hold any other control character, and end with CR LF" with s
 
     1 committed, 0 rolled back, 0 undecided, 0 crashed early, 0 read only
     """)
-}
-
-test "an outage of a shard that no step names is refused" with scenarios {
-  scenario = """
-    down shard docs from 0 to 50
-    down shard doc from 0 to 50
-    client ann at 0: put docs/1 x
-    down shard index from 0 to 50
-    """
-  expect_refusal(scenario, "line 2: no step names a row on this shard")
-}
-
-test "a fault on a row that no step names is refused" with scenarios {
-  scenario = """
-    client ann at 0: tag docs/1 red
-    delay ann write docs/1 by 5
-    crash ann before write docs/11
-    down shard doc from 0 to 50
-    """
-  expect_refusal(scenario, "line 3: no step names this row")
 }
 
 test "a fault may name a row of a later client, or any index entry if there's a tag"
@@ -250,15 +205,6 @@ test "a fault may name a row of a later client, or any index entry if there's a 
 
     2 committed, 0 rolled back, 0 undecided, 0 crashed early, 0 read only
     """)
-}
-
-test "a tag of a row on the index shard is refused" with scenarios {
-  scenario = """
-    down shard doc from 0 to 50
-    client bob at 0: tag d/1 red
-    client ann at 0: get d/1; tag index/red/d/1 blue
-    """
-  expect_refusal(scenario, "line 3: a row on the index shard can't be tagged")
 }
 
 test "a crash at one row doesn't happen at another of its shard" with scenarios {
@@ -735,59 +681,6 @@ test "a client can empty a list and fill it again" with scenarios {
     """)
 }
 
-test "a fault on a tag that no step scans is refused" with scenarios {
-  scenario = """
-    client ann at 0: retag red blue
-    delay ann scan red by 5
-    delay ann scan blue by 5
-    """
-  expect_refusal(scenario, "line 3: no step scans this tag")
-}
-
-test "the trace of a scan that meets a leftover" with scenarios {
-  scenario = """
-    client ann at 0: tag d/1 red; tag d/2 red
-    client cy at 50: find red; find blue; find red
-    crash ann before finish index/red/d/2
-    """
-  expect_trace(scenario, """
-    1ms  ann -> oracle: begin
-    2ms  ann <- oracle: t1
-    3ms  ann -> d/1: read at t1
-    4ms  ann <- d/1: empty
-    5ms  ann -> d/2: read at t1
-    6ms  ann <- d/2: empty
-    7ms  ann -> d/1: write red
-    8ms  ann <- d/1: written
-    9ms  ann -> index/red/d/1: write listed
-    10ms  ann <- index/red/d/1: written
-    11ms  ann -> d/2: write red
-    12ms  ann <- d/2: written
-    13ms  ann -> index/red/d/2: write listed
-    14ms  ann <- index/red/d/2: written
-    15ms  ann -> oracle: stamp
-    16ms  ann <- oracle: t2
-    17ms  ann -> d/1: commit ann at t2
-    18ms  ann <- d/1: ann is committed at t2
-    19ms  ann -> index/red/d/1: finish ann as committed at t2
-    20ms  ann <- index/red/d/1: ann is finished
-    21ms  ann -> d/2: finish ann as committed at t2
-    22ms  ann <- d/2: ann is finished
-    51ms  cy -> oracle: begin
-    52ms  cy <- oracle: t3
-    53ms  cy -> index/red: scan at t3
-    54ms  cy <- index/red: index/red/d/2 is locked by ann
-    55ms  cy -> d/1: consult about ann
-    56ms  cy <- d/1: ann is committed at t2
-    57ms  cy -> index/red/d/2: finish ann as committed at t2
-    58ms  cy <- index/red/d/2: ann is finished
-    59ms  cy -> index/red: scan at t3
-    60ms  cy <- index/red: d/1, d/2
-    61ms  cy -> index/blue: scan at t3
-    62ms  cy <- index/blue: nothing
-    """)
-}
-
 test "a hurried get reads past a crashed writer, and leaves its writes" with scenarios {
   scenario = """
     client zoe at 0: put a/1 p
@@ -970,52 +863,6 @@ test "a hurried client's remove still waits" with scenarios {
     """)
 }
 
-test "a mistyped hurry is told that there's such a line" with scenarios {
-  kinds =
-    "client, crash, delay, repeat, hurry, seed, lease, latency, lose, duplicate, stall or down"
-  expect_refusal("client cy at 0: get a/1\nhury cy\n", "line 2: expected {kinds}")
-}
-
-test "hurry has to come after its client's line" with scenarios {
-  scenario = """
-    client ann at 0: get a/1
-    hurry ann
-    hurry cy
-    client cy at 0: get a/1
-    """
-  expect_refusal(scenario, "line 3: no earlier line has a client with this name")
-}
-
-test "the trace of a hurried get that passes a commit on its way, and so moves it" with scenarios {
-  scenario = """
-    client ann at 0: put a/1 x; put b/1 y
-    client cy at 10: get b/1
-    delay ann commit by 20
-    crash ann after commit
-    hurry cy
-    """
-  expect_trace(scenario, """
-    1ms  ann -> oracle: begin
-    2ms  ann <- oracle: t1
-    3ms  ann -> a/1: write x
-    4ms  ann <- a/1: written
-    5ms  ann -> b/1: write y
-    6ms  ann <- b/1: written
-    7ms  ann -> oracle: stamp
-    8ms  ann <- oracle: t2
-    11ms  cy -> oracle: begin
-    12ms  cy <- oracle: t3
-    13ms  cy -> b/1: read at t3
-    14ms  cy <- b/1: locked by ann
-    15ms  cy -> a/1: consult about ann
-    16ms  cy <- a/1: ann is undecided
-    17ms  cy -> b/1: read at t3, past ann
-    18ms  cy <- b/1: empty
-    29ms  ann -> a/1: commit ann at t2
-    30ms  ann <- a/1: ann is committed at t3 (the receiver is down)
-    """)
-}
-
 test "a scenario is read from the file that's named" with scenarios {
   with_tool(() => {
     expect run_command("run quiet").stdout.starts_with("ann: read only\n")
@@ -1032,10 +879,6 @@ test "a file that's missing is named in the message" with scenarios {
 
 test "--help prints the usage" with scenarios {
   with_tool(() => { expect run_command("--help").stdout.contains("usage") })
-}
-
-test "a bad line is refused by its number, which counts blank lines" with scenarios {
-  expect_refusal("\nseed", "line 2: expected `seed NUMBER`")
 }
 
 test "a random run is the same as running the scenario that it prints" with scenarios {
@@ -1079,52 +922,9 @@ test "a random run's options are checked" with scenarios {
   })
 }
 
-test "a run that would outlast the simulated clock is stopped" with scenarios {
-  scenario = """
-    latency 4294967295 to 4294967295
-    lose 99%
-    client ann at 0: put a/1 x; put b/1 y
-    client bob afterward: get b/1
-    crash ann before commit
-    """
-  expect_refusal(scenario, "the simulated clock ran out after 36,000 years")
-}
-
-test "the trace of a commit that comes too late" with scenarios {
-  scenario = """
-    lease 10
-    client ann at 0: put a/1 x; delete b/1
-    client bob at 20: get b/1
-    delay ann commit by 50
-    crash ann after commit
-    """
-  expect_trace(scenario, """
-    1ms  ann -> oracle: begin
-    2ms  ann <- oracle: t1
-    3ms  ann -> a/1: write x
-    4ms  ann <- a/1: written
-    5ms  ann -> b/1: write a deletion
-    6ms  ann <- b/1: written
-    7ms  ann -> oracle: stamp
-    8ms  ann <- oracle: t2
-    21ms  bob -> oracle: begin
-    22ms  bob <- oracle: t3
-    23ms  bob -> b/1: read at t3
-    24ms  bob <- b/1: locked by ann
-    25ms  bob -> a/1: rollback ann
-    26ms  bob <- a/1: ann is rolled back
-    27ms  bob -> b/1: finish ann as rolled back
-    28ms  bob <- b/1: ann is finished
-    29ms  bob -> b/1: read at t3
-    30ms  bob <- b/1: empty
-    59ms  ann -> a/1: commit ann at t2
-    60ms  ann <- a/1: ann is rolled back (the receiver is down)
-    """)
-}
-
 const abandoned: [u8] = embed "../scenarios/abandoned.txt"
-const late_commit: [u8] = embed "../scenarios/late-commit.txt"
-const conflict: [u8] = embed "../scenarios/conflict.txt"
+pub const late_commit: [u8] = embed "../scenarios/late-commit.txt"
+pub const conflict: [u8] = embed "../scenarios/conflict.txt"
 
 // Returns the first line about each of the first two clients.
 fn headlines(scenario: [u8]) -> List<Text> {
@@ -1146,21 +946,5 @@ test "a client that dies before any of its writes lands leaves nothing to decide
   with_tool(() => {
     expect headlines("client ann at 0: put a/1 x\ncrash ann before write")
       == ["ann: undecided, with nothing written"]
-  })
-}
-
-test "the trace shows waiting, refusals, committed values and lost messages" with scenarios {
-  with_tool(() => {
-    late = run_command("run --trace", input: late_commit).stdout
-    expect late.contains("20ms  bob -> docs/1: consult about ann\n")
-    expect late.contains("21ms  bob <- docs/1: ann is undecided\n")
-    expect late.contains("206ms  ann <- docs/1: refused, since it was rolled back\n")
-
-    refused = run_command("run --trace", input: conflict).stdout
-    expect refused.contains("ann <- docs/1: refused, since it has a newer commit\n")
-    expect refused.contains("cy <- docs/1: blue, committed at t3\n")
-
-    lossy = run_command("run --trace", input: "lose 90%\nclient ann at 0: get a/1").stdout
-    expect lossy.contains("ann -> oracle: begin (lost)\n")
   })
 }
