@@ -8,6 +8,8 @@ fn mine() -> Transaction {
 fn older() -> Transaction { Transaction { client: 1, start: 3, deciding_row: entry() } }
 fn newer() -> Transaction { Transaction { client: 2, start: 7, deciding_row: entry() } }
 
+fn older_lock() -> Lock { Lock { holder: older(), since: 20ms } }
+
 fn open_client() -> Client {
   var client = Client.new(0, 100ms)
   client.exchange(:oracle(:begin), :began(5))
@@ -77,7 +79,7 @@ test "a timestamp that was asked for earlier isn't used to commit" {
 fn reader_blocked_on(row: RowId, is_hurried: Bool = false) -> Client {
   var client = open_client()
   client.read(row, is_hurried)
-  client.receive(:read(row, 5, :blocked(Lock { holder: older(), since: 20ms })), 0ms)
+  client.receive(:read(row, 5, :blocked(older_lock())), 0ms)
   client
 }
 
@@ -102,7 +104,7 @@ test "a client finishes a leftover that blocks its scan, and then scans again" {
   var client = open_client()
   row = RowId("index", "red/docs/1")
   client.scan("red")
-  client.receive(:scanned("red", 5, :blocked(row, Lock { holder: older(), since: 20ms })), 0ms)
+  client.receive(:scanned("red", 5, :blocked(row, older_lock())), 0ms)
   verdict = each(Outcome.committed(4), :rolled_back)
   client.exchange(:row(entry(), :consult(older())), :verdict(older(), verdict))
   client.exchange(:row(row, :finish(older(), verdict)), :finished(row, older()))
@@ -138,7 +140,7 @@ test "a writer gives way to an older writer, and waits for a newer one" {
 
 test "a writer gives way until the very end of the lease, and no longer" {
   var client = committing_client()
-  client.receive(:wrote(document(), mine(), :blocked(Lock { holder: older(), since: 20ms })), 30ms)
+  client.receive(:wrote(document(), mine(), :blocked(older_lock())), 30ms)
   (now, loser) = each((119ms, mine()), (120ms, older()))
   client.receive(:verdict(older(), none), now)
   expect client.request(now) == :row(loser.deciding_row, :decide(loser, :rolled_back))
@@ -149,13 +151,13 @@ test "a late \"undecided\" doesn't make a writer give way to one that it has rol
   client.receive(:verdict(older(), :rolled_back), 0ms)
   client.receive(:read(entry(), 5, :found(none)), 0ms)
   client.commit([Write { row: document(), change: :delete }])
-  client.receive(:wrote(document(), mine(), :blocked(Lock { holder: older(), since: 20ms })), 0ms)
+  client.receive(:wrote(document(), mine(), :blocked(older_lock())), 0ms)
 
   client.receive(:verdict(older(), none), 0ms)  // This answers what it asked as a reader.
   expect client.setback is none
 }
 
-test "nor do late copies of the replies about a leftover that it has cleared" {
+test "late copies of the replies about a cleared leftover don't make a writer give way" {
   var client = committing_client()
   blocked = Reply.wrote(document(), mine(), :blocked(Lock { holder: older(), since: 0ms }))
   client.receive(blocked, 0ms)
@@ -166,8 +168,6 @@ test "nor do late copies of the replies about a leftover that it has cleared" {
   client.receive(:verdict(older(), none), 0ms)
   expect client.setback is none
 }
-
-fn older_lock() -> Lock { Lock { holder: older(), since: 20ms } }
 
 fn reader_past_older() -> Client {
   var client = reader_blocked_on(document(), is_hurried: true)

@@ -73,7 +73,7 @@ test "the rules hold in any order of delivery, when most reads are hurried" (see
   model.expect_rules_hold(run_at_random(seed, hurries: true))
 }
 
-test "those reads pass writers that already have an earlier commit timestamp" {
+test "in random runs, hurried reads pass writers that already have an earlier commit timestamp" {
   expect List
     .filled_by(40, seed => run_at_random(seed, hurries: true))
     .any(
@@ -86,7 +86,7 @@ test "a scan lists just the entries in its snapshot, in any order of delivery" (
   model.expect_rules_hold(run_at_random(seed, scans: true))
 }
 
-test "those scans meet leftovers, and find lists of every size" {
+test "in random runs, scans meet leftovers, and find lists of every size" {
   clients = [1, 2, 3, 4, 5, 6, 7, 8].flat_map(seed => run_at_random(seed, scans: true).clients)
   expect clients.any(client => client.phase is :scanning(_, _) and client.obstacle is not none)
   for size in 0..=2 {
@@ -94,7 +94,7 @@ test "those scans meet leftovers, and find lists of every size" {
   }
 }
 
-test "those random runs reach commits, rollbacks by others and reads of committed rows" {
+test "random runs reach commits, rollbacks by others and reads of committed rows" {
   clients = [1, 2, 3, 4, 5, 6, 7, 8].flat_map(seed => run_at_random(seed).clients)
   expect clients.any(client => client.phase is :committing(_, :done(:committed(_))))
   expect clients.any(client => client.setback is some(:refused(_, :newer_commit)))
@@ -106,7 +106,7 @@ test "those random runs reach commits, rollbacks by others and reads of committe
 }
 
 // Its claims are only about calls that return.
-test "clear_leftover returns, from wherever those random runs stop" {
+test "clear_leftover returns, from wherever a random run stops" {
   var cleared = 0
   for seed in 1..=8 {
     var cluster = run_at_random(seed)
@@ -122,7 +122,7 @@ test "clear_leftover returns, from wherever those random runs stop" {
   expect cleared >= 8
 }
 
-test "so does get_by, both by clearing a write and by passing it" {
+test "get_by returns from wherever a random run stops, both by clearing a write and by passing it" {
   var cleared = 0, passed = 0
   for seed in 1..=120 {
     var cluster = run_at_random(seed, hurries: true)

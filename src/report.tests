@@ -268,7 +268,7 @@ test "the reason that's printed for giving up is the client's" (seed: Int) {
   }
 }
 
-test "those scenarios reach each kind of line" {
+test "the made-up scenarios reach each kind of line in a report" {
   reports = List.filled_by(60, seed => describe(samples.run(seed))).join("")
   expect reports.contains(
     each(

@@ -204,7 +204,7 @@ test "a lease of more than a round trip for each row, and one more, is long enou
     is some(:committed(_))
 }
 
-test "a lease isn't renewed, so with a round trip less, a reader can roll the writer back" {
+test "a lease isn't renewed, so with just a round trip for each row, a writer can be rolled back" {
   rows = each(1, 30)
   expect outcome_among_readers(rows, 10 * rows + 1, "latency 5 to 5") == :rolled_back
 }
@@ -220,7 +220,7 @@ test "a slow commit is waited for within its lease, and can't revive the transac
   expect simulation.seen_by(1) == seen
 }
 
-test "late copies of its writes can't revive a transaction, or lock its rows again" {
+test "late copies of a transaction's writes can't revive it, or lock its rows again" {
   simulation = run_text("""
     client ann at 0: put a/1 x; put b/1 y
     client bob at 20: get b/1
@@ -468,7 +468,7 @@ test "each client that doesn't crash reaches its end, and no session is kept" (s
   }
 }
 
-test "in those scenarios, others decide and finish transactions, and clients give up" {
+test "in the made-up scenarios, others decide and finish transactions, and clients give up" {
   var decided = 0, finished = 0, setbacks = 0
   for seed in 0..20 {
     simulation = samples.run(seed)
