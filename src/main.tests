@@ -70,6 +70,26 @@ test "a seed gives the scenario that it always has, unless there are queries" wi
   })
 }
 
+test "with --queries 100, each client's steps start with a query" with scenarios {
+  expected = """
+    seed 5
+    lease 100
+    lose 5%
+    duplicate 5%
+    stall 3% up to 400
+
+    client c1 at 0: remove west/doc2; tag west/doc2 blue
+    client c2 at 76: find blue; get east/doc1; get index/red/east/doc1; get index/green/east/doc1; get index/blue/east/doc1
+    client c3 at 240: remove west/doc2; tag west/doc2 green
+    client c4 at 264: remove west/doc2; tag west/doc2 blue
+    client sweeper afterward: get west/doc2; get index/red/west/doc2; get index/green/west/doc2; get index/blue/west/doc2; get east/doc1; get index/red/east/doc1; get index/green/east/doc1; get index/blue/east/doc1
+    """
+  with_tool(() => {
+    expect run_command("random --seed 5 --clients 4 --documents 2 --queries 100 --print-scenario")
+      == CommandResult { stdout: "{expected}\n" }
+  })
+}
+
 test "a random run's options are checked" with scenarios {
   with_tool(() => {
     expect run_command("random {each("--clients 0", "--documents 0", "--crashes 101")}").exit_code

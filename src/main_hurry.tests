@@ -187,3 +187,59 @@ test "a later step reuses what a hurried get found, and its write still gives wa
     0 committed, 1 rolled back, 1 undecided, 0 crashed early, 0 read only
     """)
 }
+
+test "a client that isn't hurried waits out a crashed writer, and then commits" with scenarios {
+  scenario = """
+    client ann at 0: put d/1 x
+    crash ann before stamp
+    client cy at 20: get d/1; tag d/1 blue
+    """
+  expect_report(scenario, """
+    ann: rolled back, completed by cy
+      began at t1
+      crashed at 4ms
+      d/1 decided by cy at 109ms: rolled back
+    cy: committed, completed by cy
+      began at t2
+      read d/1: empty
+      read d/1: empty
+      d/1 decided by cy at 119ms: committed at t3
+      index/blue/d/1 finished by cy at 121ms
+
+    Rows at the end:
+      d/1 = blue
+      index/blue/d/1 = listed
+
+    1 committed, 1 rolled back, 0 undecided, 0 crashed early, 0 read only
+    """)
+}
+
+// ## Other clients
+
+test "a hurried get that moves a commit can cost a third client its own" with scenarios {
+  scenario = """
+    client ann at 0: put a/1 x
+    delay ann commit by 20
+    client bob at 10: tag a/1 red
+    client cy at 12: get a/1
+    hurry cy
+    """
+  expect_report(scenario, """
+    ann: committed, completed by ann
+      began at t1
+      a/1 decided by ann at 27ms: committed at t4
+    bob: rolled back, completed by bob
+      began at t3
+      read a/1: empty
+      gave up: an overlapping transaction had committed a/1
+      a/1 decided by bob at 39ms: rolled back
+    cy: read only
+      began at t4
+      read a/1: empty
+
+    Rows at the end:
+      a/1 = x
+
+    1 committed, 1 rolled back, 0 undecided, 0 crashed early, 1 read only
+    """)
+}

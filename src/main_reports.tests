@@ -41,6 +41,52 @@ test "the report of a commit, a conflict and a read" with scenarios {
     """)
 }
 
+test "two clients that each read a row that the other writes both commit" with scenarios {
+  scenario = """
+    client ann at 0: get b/1; put a/1 x
+    client bob at 0: get a/1; put b/1 y
+    """
+  expect_report(scenario, """
+    ann: committed, completed by ann
+      began at t1
+      read b/1: empty
+      a/1 decided by ann at 9ms: committed at t3
+    bob: committed, completed by bob
+      began at t2
+      read a/1: empty
+      b/1 decided by bob at 9ms: committed at t4
+
+    Rows at the end:
+      a/1 = x
+      b/1 = y
+
+    2 committed, 0 rolled back, 0 undecided, 0 crashed early, 0 read only
+    """)
+}
+
+test "of two writers that block each other, the one that began later gives way" with scenarios {
+  scenario = """
+    client ann at 0: put a/1 x; put b/1 x
+    client bob at 0: put b/1 y; put a/1 y
+    """
+  expect_report(scenario, """
+    ann: committed, completed by ann
+      began at t1
+      a/1 decided by ann at 16ms: committed at t3
+      b/1 finished by ann at 18ms
+    bob: rolled back, completed by bob
+      began at t2
+      gave up: ann began earlier and was writing a/1
+      b/1 decided by bob at 9ms: rolled back
+
+    Rows at the end:
+      a/1 = x
+      b/1 = x
+
+    1 committed, 1 rolled back, 0 undecided, 0 crashed early, 0 read only
+    """)
+}
+
 // ## Crashes and leftovers
 
 test "the report of crashes, with leftovers that are finished and others that nobody meets"
@@ -149,6 +195,56 @@ test "a client that dies before any of its writes lands leaves nothing to decide
   )
 }
 
+// ## Waiting
+
+test "a reader counts the lease from the write that it met" with scenarios {
+  // Ann's writes land at 3 ms and 20 ms, so Bob waits until 40 ms and not 23 ms.
+  scenario = """
+    lease 20
+    client ann at 0: put a/1 x; put b/1 y
+    delay ann write b/1 by 15
+    crash ann after write b/1
+    client bob at 22: get b/1
+    """
+  expect_report(scenario, """
+    ann: rolled back, completed by bob
+      began at t1
+      crashed at 4ms
+      a/1 decided by bob at 45ms: rolled back
+      b/1 finished by bob at 47ms
+    bob: read only
+      began at t2
+      read b/1: empty
+
+    0 committed, 1 rolled back, 0 undecided, 0 crashed early, 1 read only
+    """)
+}
+
+test "a waiting reader asks less and less often, so it's late to hear of a commit" with scenarios {
+  // Bob's own commit shows when he got his answer.
+  scenario = """
+    lease 2000
+    client ann at 0: put a/1 x
+    delay ann commit by 1700
+    client bob at 10: get a/1; put b/1 y
+    """
+  expect_report(scenario, """
+    ann: committed, completed by ann
+      began at t1
+      a/1 decided by ann at 1707ms: committed at t2
+    bob: committed, completed by bob
+      began at t3
+      read a/1 = x, from ann
+      b/1 decided by bob at 1808ms: committed at t4
+
+    Rows at the end:
+      a/1 = x
+      b/1 = y
+
+    2 committed, 0 rolled back, 0 undecided, 0 crashed early, 0 read only
+    """)
+}
+
 // ## Faults and outages
 
 test "a fault may name a row of a later client, or any index entry if there's a tag"
@@ -209,6 +305,23 @@ test "a delay holds up duplicates and retries too" with scenarios {
     ann: committed, completed by ann
       began at t1
       a/1 decided by ann at 47ms: committed at t3
+
+    Rows at the end:
+      a/1 = x
+
+    1 committed, 0 rolled back, 0 undecided, 0 crashed early, 0 read only
+    """)
+}
+
+test "a commit waits for the oracle to come back" with scenarios {
+  scenario = """
+    client ann at 0: put a/1 x
+    down oracle from 3 to 20
+    """
+  expect_report(scenario, """
+    ann: committed, completed by ann
+      began at t1
+      a/1 decided by ann at 25ms: committed at t2
 
     Rows at the end:
       a/1 = x

@@ -1,5 +1,5 @@
 // What the command prints with --trace.
-import server/scenarios { run_command }
+import server/scenarios { CommandResult, run_command, write_file }
 import ./main { conflict, late_commit, with_tool }
 
 // Every message takes 1 ms. Checks the whole trace, and that the usual report follows it.
@@ -42,6 +42,49 @@ test "the trace of a commit that comes too late" with scenarios {
     59ms  ann -> a/1: commit ann at t2
     60ms  ann <- a/1: ann is rolled back (the receiver is down)
     """)
+}
+
+test "a file's trace has its times lined up, and then a blank line and the report" with scenarios {
+  scenario = """
+    latency 1 to 1
+    lease 10
+    client ann at 0: put a/1 x
+    delay ann commit by 30
+    crash ann after commit
+    client bob at 20: get a/1
+    """
+  expected = """
+        1ms  ann -> oracle: begin
+        2ms  ann <- oracle: t1
+        3ms  ann -> a/1: write x
+        4ms  ann <- a/1: written
+        5ms  ann -> oracle: stamp
+        6ms  ann <- oracle: t2
+       21ms  bob -> oracle: begin
+       22ms  bob <- oracle: t3
+       23ms  bob -> a/1: read at t3
+       24ms  bob <- a/1: locked by ann
+       25ms  bob -> a/1: rollback ann
+       26ms  bob <- a/1: ann is rolled back
+       27ms  bob -> a/1: read at t3
+       28ms  bob <- a/1: empty
+       37ms  ann -> a/1: commit ann at t2
+       38ms  ann <- a/1: ann is rolled back (the receiver is down)
+
+    ann: rolled back, completed by bob
+      began at t1
+      crashed at 6ms
+      a/1 decided by bob at 25ms: rolled back
+    bob: read only
+      began at t3
+      read a/1: empty
+
+    0 committed, 1 rolled back, 0 undecided, 0 crashed early, 1 read only
+    """
+  with_tool(() => {
+    write_file("late.txt", scenario)
+    expect run_command("run --trace late.txt") == CommandResult { stdout: "{expected}\n" }
+  })
 }
 
 test "the trace of a scan that meets a leftover" with scenarios {
