@@ -41,3 +41,16 @@ expect_lines() {
   matched=$(grep -c -- "$2" out) || true
   [ "$matched" = "$1" ] || fail "expected $1 lines to match '$2', but $matched did"
 }
+
+milliseconds() { echo $(($(date +%s%N) / 1000000)); }
+
+# Times a scenario against a twin, in which the entries that mustn't slow its `find red` are under
+# another tag. It takes a command that prints either, given those entries' tag as one more argument.
+expect_no_slower_than_twin() {
+  "$@" other > scenario
+  start=$(milliseconds)
+  run_scenario
+  limit=$((($(milliseconds) - start) * 5 / 1000 + 3))
+  "$@" red > scenario
+  run_scenario "$limit"
+}

@@ -1,5 +1,6 @@
 #!/bin/sh
 # Runs many clients, very wide transactions, long lists and many faults through the built program.
+# later_writers.sh and moved_on.sh have the lists that could slow a find under its own tag.
 set -eu
 . "$(dirname "$0")/helpers.sh"
 
@@ -64,40 +65,9 @@ own_writes_under_other_tags_dont_slow_a_find() {
   expect_lines 50000 '^  found t\([0-9]*\): d/\1$'
 }
 
-# Bob clears Ann's leftovers, while Cy's later writes come first in the list.
-many_later_writes_dont_slow_a_find() {
-  cat > scenario <<END
-lease 10000000
-client ann at 0: $(repeat_steps 75000 'tag m/%d red')
-client bob at 2000000: find red
-client cy at 2000100: $(repeat_steps 75000 'tag d/%d red')
-crash ann before commit
-crash cy before commit
-END
-  run_scenario
-  expect_lines 75000 '^  index/red/m/[0-9]* finished by bob '
-  expect_lines 75000 '^  index/red/d/[0-9]*: empty, under a leftover from cy$'
-  expect_lines 1 '^  found red: nothing$'
-}
-
-a_client_keeps_filling_and_emptying_a_list() {
-  echo "client ann at 0: find new; $(repeat_steps 75000 'tag d/%d new; retag new done')" > scenario
-  run_scenario
-  expect_lines 75000 '^  found new: d/[0-9]*$'
-  expect_lines 75000 '^  d/[0-9]* = done$'
-}
-
-a_client_retags_a_long_list_and_keeps_finding_it_empty() {
-  cat > scenario <<END
-client ann at 0: $(repeat_steps 50000 'tag d/%d red')
-client bob afterward: retag red blue; $(repeat_steps 50000 'find red')
-END
-  run_scenario
-  expect_lines 50000 '^  found red: nothing$'
-}
-
-# Ann's commit of 50,000 rows is held up within a long lease. One hurried client reads past them all,
-# and 50,000 more past one each. They don't hold her up, and she commits at the last one's timestamp.
+# Ann's commit of 50,000 rows is held up within a long lease. One hurried client reads past them
+# all, and 50,000 more past one each. They don't hold her up, and she commits at the last one's
+# timestamp.
 hurried_readers_pass_a_wide_commit() {
   cat > scenario <<END
 latency 1 to 1
@@ -108,7 +78,9 @@ client bob at 110000: $(repeat_steps 50000 'get a/%d')
 hurry bob
 END
   awk 'BEGIN {
-    for (i = 0; i < 50000; i++) printf "client c%d at %d: get a/%d\nhurry c%d\n", i, 120000 + i, i, i
+    for (i = 0; i < 50000; i++) {
+      printf "client c%d at %d: get a/%d\nhurry c%d\n", i, 120000 + i, i, i
+    }
   }' >> scenario
   run_scenario
   expect_lines 100000 '^  read a/[0-9]*: empty$'
@@ -147,9 +119,6 @@ check many_random_clients_with_queries
 check a_reader_finishes_a_wide_transaction
 check scans_pass_or_clear_many_leftovers
 check own_writes_under_other_tags_dont_slow_a_find
-check many_later_writes_dont_slow_a_find
-check a_client_keeps_filling_and_emptying_a_list
-check a_client_retags_a_long_list_and_keeps_finding_it_empty
 check hurried_readers_pass_a_wide_commit
 check many_faults_each_hit_their_own_row
 check a_bad_fault_after_many_good_ones_is_refused
