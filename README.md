@@ -1,37 +1,80 @@
 # Transactions Anyone Can Finish
 
-`txsim` simulates transactions across shards that have no coordinator. It interleaves clients,
-crashes and late messages, and then lists each outcome and who completed it.
+`txsim` is for a team that wants to update documents and their indexes on different shards, with no
+transaction coordinator. You write a scenario of clients, crashes and late messages. It simulates
+them, and then reports how each transaction ended and who completed it.
 
 A client takes a timestamp, leaves a provisional write on each of its rows, and takes a second
 timestamp. Then it commits its first row, the *deciding row*, and that one step decides them all.
 Anyone who meets a provisional write asks its deciding row what happened, and finishes it that way.
-If it's still undecided when its lease runs out, they roll it back through that same row.
+If it's still undecided when its lease runs out, they roll it back through that same row. A
+provisional write that its client has left behind is a *leftover*.
 
 ## Running it
 
-    stet build
-    tmp/main run scenarios/abandoned.txt
-    tmp/main run --trace scenarios/late-commit.txt     # lists every message too
-    tmp/main random --seed 7 --clients 20              # makes up a scenario
-    tmp/main random --seed 7 --queries 40              # about 40% also find, remove or retag
-    tmp/main random --seed 7 --print-scenario | tmp/main run
+Here is the scenario in scenarios/abandoned.txt.
 
-The first run's report begins like this. `t3` is a timestamp, and `11ms` is simulated time.
+```
+# Two clients die in the middle of tagging a document. Ann had committed her deciding row, and Bob
+# hadn't. Cy only wants to read the index, and ends up completing both.
+latency 1 to 1
+client ann at 0: tag docs/1 red
+client bob at 0: tag docs/2 red
+client cy at 50: get index/red/docs/1; get index/red/docs/2
+crash ann after commit
+crash bob before commit
+```
 
-    ann: committed, completed by cy
-      began at t1
-      read docs/1: empty
-      crashed at 10ms
-      docs/1 decided by ann at 11ms: committed at t3
-      index/red/docs/1 finished by cy at 57ms
-    bob: rolled back, completed by cy
+These commands build the program and run that scenario.
+
+```
+stet build
+tmp/main run scenarios/abandoned.txt
+```
+
+This is its whole report. `t3` is a timestamp, and `11ms` is simulated time.
+
+```
+ann: committed, completed by cy
+  began at t1
+  read docs/1: empty
+  crashed at 10ms
+  docs/1 decided by ann at 11ms: committed at t3
+  index/red/docs/1 finished by cy at 57ms
+bob: rolled back, completed by cy
+  began at t2
+  read docs/2: empty
+  crashed at 10ms
+  docs/2 decided by cy at 108ms: rolled back
+  index/red/docs/2 finished by cy at 110ms
+cy: read only
+  began at t5
+  read index/red/docs/1 = listed, from ann
+  read index/red/docs/2: empty
+
+Rows at the end:
+  docs/1 = red
+  index/red/docs/1 = listed
+
+1 committed, 1 rolled back, 0 undecided, 0 crashed early, 1 read only
+```
+
+Cy finishes Ann's transaction at once, since she had committed. Bob's is undecided, so Cy waits for
+its lease to run out and then rolls it back.
 
 The report ends with the values that one more reader would find, though printing them finishes
 nothing. A row that still has a provisional write says so:
 
     b/1 = y, in a committed leftover from ann      # Ann committed y, and nobody has finished it
     b/3 = r, under a leftover from bob             # Bob is undecided or rolled back, so r stands
+
+With no file, `run` reads its scenario from standard input. You can also list a run's messages, or
+have a scenario made up for you.
+
+    tmp/main run --trace scenarios/late-commit.txt     # lists every message too
+    tmp/main random --seed 7 --clients 20              # makes up a scenario
+    tmp/main random --seed 7 --queries 40              # about 40% also find, remove or retag
+    tmp/main random --seed 7 --print-scenario | tmp/main run
 
 The same scenario always gives the same report. The exit code is 1 for a bad scenario, 2 for a bad
 option or a file that can't be read, and 3 if output was lost.

@@ -119,3 +119,12 @@ test "the sample scenarios end as their comments say" with scenarios {
       == ["ann: rolled back, completed by ann", "bob: committed, completed by bob"]
   })
 }
+
+const readme: [u8] = embed "../README.md"
+
+test "README.md shows a sample scenario and its whole report" with scenarios {
+  with_tool(() => {
+    expect readme.contains("```\n{abandoned.utf8_lossy()}```")
+    expect readme.contains("```\n{run_command("run", input: abandoned).stdout}```")
+  })
+}
