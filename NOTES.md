@@ -32,12 +32,10 @@ None.
     takes time for what it lists, and not for what its client has already moved or removed.
 
 ## Other rules
-- A transaction is abandoned once the provisional write that someone meets is a lease old.
 - Nobody cleans up if nobody reads. A leftover stays until a client's read, scan or write meets it,
   or longer if that's a hurried `get` that reads past it.
 - A transaction lasts from its start timestamp to its commit timestamp, and two overlap if those
-  spans do, even just at their ends. Only writes conflict, so two that each read a row that the
-  other writes can both commit.
+  spans do, even just at their ends.
 - If several hurried readers move a commit, it takes the latest of their timestamps. A reader counts
   once the deciding row has answered it, whether or not that answer arrives.
 - A writer clears leftovers as a reader does. If the holder is undecided and within its lease, a
@@ -66,8 +64,8 @@ None.
 - Clients that start `afterward` run one at a time, in the order of their lines. Each waits for
   every retry timer to run out, even one whose request has been answered.
 - In a random run, a client that `--queries` picks has one more step before its usual ones. A reader
-  gets a `find`, and a writer gets a `remove` or a `retag`. Every random run ends with a client named
-  sweeper, which reads every row that the others could write.
+  gets a `find`, and a writer gets a `remove` or a `retag`. Every random run ends with a client
+  named sweeper, which reads every row that the others could write.
 - Two delays of one request add up. If a setting is given twice, the later line wins.
 - `lose 100%` is refused, since the run would never end. A time is at most 4,294,967,295 ms, and a
   run that passes about 36,000 simulated years stops with exit code 1.

@@ -119,6 +119,10 @@ would block a read, the client deals with the first as `get` would, and scans ag
 another client tags a document `red` and commits after that snapshot, both can commit, and the
 document stays `red`. To catch those, run `retag` again in a later client.
 
+**Only writes conflict.** Two clients that each read a row that the other writes can both commit.
+So if Ann runs `get b/1; put a/1 x` while Bob runs `get a/1; put b/1 y`, both can commit, and
+neither sees what the other wrote.
+
 A REQUEST is `begin` or `stamp`, which ask for the two timestamps, or else `read`, `write`,
 `consult`, `commit`, `rollback` or `finish`. Those six can name a row, as in `write docs/1`. It
 can also be `scan`, which can name a tag, as in `delay cy scan red by 40`. A fault on `read` doesn't
@@ -154,6 +158,11 @@ reader's start and a writer's commit. It costs Ann no time and no extra message.
 that began after she took her timestamp, and before the reader began, now overlaps her. So it's
 rolled back if it writes one of her rows.
 
+**A hurried client that writes what it read can lose to a crashed writer.** Say that Ann writes
+`a/1` and crashes, and then Cy runs `get a/1; put a/1 y` within her lease. Without `hurry`, Cy waits
+out the lease, rolls her back and commits. With it, Cy reads past her write, but then has to give
+way to it, and is rolled back.
+
 ## Choosing a lease
 
 A lease runs from a transaction's first provisional write, and isn't renewed. So a healthy client
@@ -167,9 +176,17 @@ Allow more for messages that are lost, stalled or delayed, for outages, and for 
 provisional writes that it has to wait for or clear.
 
 Readers pay for a long lease. One that meets an undecided write waits for the writer to decide, or
-for the rest of the lease if it has crashed. Give a client that can't wait a `hurry` line, and its
-`get` steps only wait for their own messages. Its `find` steps still wait, and writers don't need a
-longer lease because of it.
+for the lease to run out if it has crashed. That can take longer than you'd expect, for two reasons.
+
+- **A reader counts the lease from the write that it met,** which may be later than the writer's
+  first. With `lease 20`, if Ann's writes land at 3 ms and 20 ms, a reader that meets the second
+  waits until at least 40 ms.
+- **A waiting reader asks less and less often,** even though it's answered each time. So it can be
+  late to hear of a commit. After a wait of 1,700 ms it can be about 90 ms late, even if a round
+  trip takes 2 ms.
+
+Give a client that can't wait a `hurry` line, and its `get` steps only wait for their own messages.
+Its `find` steps still wait, and writers don't need a longer lease because of it.
 
 ## What's proved
 
