@@ -188,89 +188,118 @@ for the lease to run out if it has crashed. That can take longer than you'd expe
 Give a client that can't wait a `hurry` line, and its `get` steps only wait for their own messages.
 Its `find` steps still wait, and writers don't need a longer lease because of it.
 
-## What's proved
+## What's proved, and what's only tested
 
-These are proved of the code that's run by the clients, the shards and the oracle, which hands out
+In short, it's proved that reads see just the earlier commits, that overlapping writers of a row
+never both commit, and that an outcome never changes. Reading a scenario, simulating the network and
+printing the report are only tested. Each topic below lists the two sides apart.
+
+The proofs are about the code that's run by the clients, the shards and the oracle, which hands out
 timestamps. They hold for any number of clients and rows, whatever the clocks say, however messages
 are lost, repeated or reordered, and wherever a client stops. They assume that a shard or the oracle
 takes each step atomically and forgets nothing, and that no message is forged. They say nothing of a
 run that panics or never ends.
 
-**Reads**, whether or not they're hurried
+Most of the testing is done on made-up scenarios with every kind of step and fault, against a plain
+model of the steps and a replay of the messages.
+
+### Reads
+
+**Proved,** whether or not the read is hurried:
 - A read from a shard finds the last write to that row that committed before the reader's
   timestamp, or nothing if there's none. No commit that's decided later can make that untrue.
-- A client's timestamp is the first that reaches it from the oracle. If a commit was decided before
-  the oracle first answered that client, its read of a row that the commit wrote finds that commit
-  or a later one.
-- What a step sees in a row is what one of those reads found, unless the client has written that row
-  itself. Printing it is only tested.
+- A client's timestamp is the first that reaches it from the oracle.
+- If a commit was decided before the oracle first answered a client, that client's read of a row
+  that the commit wrote finds that commit or a later one.
+- What a step sees in a row is what one of its client's reads found, unless the client has written
+  that row itself.
 
-**Lists**
-- A scan lists an entry just when the last commit to it before the client's timestamp put a value,
-  so it agrees with any read of that entry by the same client. No commit that's decided later can
-  make that untrue, even of a brand-new entry. It lists nothing that couldn't be tagged.
-- `find` lists what the client's scan did, except that the client's own last write to an entry
-  decides for that entry. The order, that nothing is listed twice, and printing are only tested.
-- A scan is only blocked by one of its own tag's entries, and only where a read would be. That it's
-  the first in the list's order is only tested.
+**Only tested:**
+- Each step runs once and in order, and looks at and changes the rows that it should.
+- A client sees its own writes.
 
-**Commits**
+### Commits
+
+**Proved:**
 - If two transactions write the same row and both commit, one committed before the other began.
 - Once a transaction is rolled back or committed, that never changes.
-- A transaction's writes are just the changes that its steps have made. No row ends it differently
-  from its deciding row, and once that has committed, each of its rows holds its write, finished or
-  not.
-- A transaction commits at the timestamp that it asks for, unless a reader with a later one has
-  asked to read past it. Then it commits at such a reader's timestamp. That only hurried reads ask
-  to do so is only tested.
+- A transaction's writes are just the changes that its steps have made.
+- No row ends a transaction differently from its deciding row. Once that has committed, each of the
+  transaction's rows holds its write, finished or not.
 - The outcome that a client learns is the one on its deciding row.
-- The value that's looked up for "Rows at the end" is that of the last commit to the row, even if
-  that's still a leftover there. Listing the rows and printing them is only tested.
+- A row only turns a write away if it has someone else's provisional write, it has a commit that the
+  writer's snapshot lacks, or the writer was rolled back there.
 
-**The index**
-- Whoever reads a document and one of its index entries from the shards finds the entry just when
-  the document has that tag. That's for a document that's not on the `index` shard, in a scenario
-  where no `put` or `delete` names either row. Nothing that's done to other rows can disturb it.
+**Only tested:**
+- A client only gives up for a true reason.
+- Transactions do commit, lost messages are sent again, and each living client reaches its end.
+
+### Lists and the index
+
+**Proved:**
+- A scan lists an entry just when the last commit to it before the client's timestamp put a value,
+  so it agrees with any read of that entry by the same client. No commit that's decided later can
+  make that untrue, even of a brand-new entry.
+- A scan lists nothing that couldn't be tagged.
+- A scan is only blocked by one of its own tag's entries, and only where a read would be.
+- `find` lists the documents that the client's scan did, except that the client's own last write to
+  an entry decides for that entry.
+- Take a document that's not on the `index` shard and one of its entries, in a scenario where no
+  `put` or `delete` names either row. Whoever reads both from the shards finds the entry just when
+  the document has that tag. Nothing that's done to other rows can disturb that.
 - On the same terms, whoever reads the document and scans a tag finds it listed just when it has
   that tag, and so under none once it's removed.
 
-**Leases and leftovers**
+**Only tested:**
+- A list is in order, and has nothing twice.
+- The entry that blocks a scan is the first such entry in the list's order.
+- A client scans each tag once.
+- `remove` and `retag` change the documents that they should.
+
+### Leases and leftovers
+
+**Proved:**
 - A transaction is only rolled back by a request to its deciding row. A client only sends one if the
   transaction is its own and it has given up, or if the transaction made a provisional write at
-  least a lease ago. That the simulation gives the nodes the right time and lease is only tested.
-- A row only turns a write away if it has someone else's provisional write, it has a commit that the
-  writer's snapshot lacks, or the writer was rolled back there.
+  least a lease ago.
 - Once a leftover is a lease old, a client that has met it removes it in two round trips, with no
   help from its holder, if those messages arrive. No other message that comes meanwhile makes it
   give up, start over, or move on before the leftover is gone.
+
+**Only tested:**
+- The simulation gives the nodes the right time and lease.
+- The lease that's given under "Choosing a lease" is long enough.
+
+### Hurried reads
+
+**Proved:**
 - However new a write is, a hurried read that has met it clears it or gets permission to read past
   it, with no help from its holder. That takes at most two round trips, if those messages arrive and
-  the lease doesn't run out meanwhile. It's only tested that the next read does get past the write,
-  and so that a hurried `get` never waits for a writer.
+  the lease doesn't run out meanwhile.
+- A transaction commits at the timestamp that it asks for, unless a reader with a later one has
+  asked to read past it. Then it commits at such a reader's timestamp.
 
-The claims are in guarantees.stet, scans.stet, cluster.stet, progress.stet, simulation.stet,
-session.stet, shard.stet, locks.stet and row.stet, in src/. history.stet and agreement.stet say why
-they hold.
+**Only tested:**
+- The next read does get past the write, so a hurried `get` never waits for a writer.
+- Only a hurried client's `get` steps hurry, and no other read asks to pass a write.
+- Hurried reads don't hold a writer up.
 
-## What's only tested
+### The command
 
-Most of this is tested on made-up scenarios with every kind of step and fault, against a plain model
-of the steps and a replay of the messages.
+**Proved:**
+- The value that's looked up for "Rows at the end" is that of the last commit to the row, even if
+  that's still a leftover there.
 
-- The report: its reads, timestamps, outcomes, rows and totals, and who gets the credit.
-- That each step runs once and in order, and looks at and changes the rows that it should. That
-  includes a client seeing its own writes, and which documents `remove` and `retag` change.
-- That a client scans each tag once, and that a `find` isn't slowed by other tags' entries, by later
-  clients' writes while it clears leftovers, or by documents that its own client has moved on.
-- How much memory a run takes. slow/memory.sh measures two large runs, and is run by hand.
-- That only a hurried client's `get` steps hurry, and that they don't hold a writer up.
-- That a client only gives up for a true reason.
-- The rest of progress: that transactions do commit, that lost messages are sent again, and that
-  each living client reaches its end.
-- That the lease given under "Choosing a lease" is long enough.
-- Reading scenarios, and which are refused. That includes never refusing a fault or an outage that
-  could have taken effect.
-- The simulated network and the trace.
+**Only tested:**
+- The report lists the right rows, and prints the right reads, lists, timestamps, outcomes, values,
+  totals and credit.
+- Scenarios are read correctly, and the right ones are refused. A fault or an outage that could have
+  taken effect is never refused.
+- The simulated network does what the scenario says, and the trace shows what it did.
+- A `find` isn't slowed by other tags' entries, by later clients' writes while it clears leftovers,
+  or by documents that its own client has moved on.
+- What a run holds in memory is in proportion to its report. slow/memory.sh measures the peak of two
+  large runs, and is run by hand.
 
 ## What's checked at run time
 
@@ -281,12 +310,22 @@ would on an overflow or an index that's out of range.
 
 ## The code
 
-| In src/ | |
+| In src/ | What's there |
 |-|-|
 | terms, messages, row, shard, locks, oracle, client | The rules that each node follows |
 | cluster | The nodes together |
-| guarantees, scans, progress, history, agreement | What's proved of them, and why |
-| session, index | The application's steps, and its index |
+| session, changes, lists, index | The application's steps, and its index |
 | scenario, parse, workload | Scenarios, written or made up |
-| simulation, network, faults | Time, and what goes wrong |
+| simulation, host, network, faults | Time, the clients' machines, and what goes wrong |
+| row_names | A way to save memory |
 | main, report, trace | The command |
+| guarantees, step_guarantees, progress | The main promises that are proved |
+| definitions | The terms that those promises use |
+| history, lemmas, agreement | Why they hold |
+
+The other claims are beside the code that they're about, mostly in cluster, client, row, shard,
+locks, session, lists and simulation. `stet prove` proves them all.
+
+A module's tests are in the .tests file of the same name, and those of the whole command are in
+main.tests and main_*.tests. The scripts in test/ run the built program, mostly on large scenarios.
+`stet test --scripts` runs both kinds.
