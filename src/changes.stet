@@ -23,9 +23,24 @@ pub type Changes {
 
 pub fn Changes.new() -> Changes { Changes {} }
 
-pub fn Changes.is_empty(self) -> Bool { @by_row.is_empty() }
-pub fn Changes.has(self, row: RowId) -> Bool { @by_row.has(row) }
-pub fn Changes.get(self, row: RowId) -> read Change? { @by_row.get(row) }
+// The session's claims call these three as its code does, so each has a claim of its own.
+pub fn Changes.is_empty(self) -> Bool {
+  claim result == (@by_row.size == 0)
+
+  @by_row.is_empty()
+}
+
+pub fn Changes.has(self, row: RowId) -> Bool {
+  claim result == (@by_row.get(row) is not none)
+
+  @by_row.has(row)
+}
+
+pub fn Changes.get(self, row: RowId) -> read Change? {
+  claim result == @by_row.get(row)
+
+  @by_row.get(row)
+}
 
 // Replaces any earlier change to the row, which may be an index entry.
 pub fn Changes.set(edit self, row: RowId, take change: Change) {

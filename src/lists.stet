@@ -14,7 +14,11 @@ pub type Lists { by_tag: Map<Segment, ScannedList> = Map() }
 
 pub fn Lists.new() -> Lists { Lists {} }
 
-pub fn Lists.has(self, tag: Segment) -> Bool { @by_tag.has(tag) }
+pub fn Lists.has(self, tag: Segment) -> Bool {
+  claim result == (@by_tag.get(tag) is not none)
+
+  @by_tag.has(tag)
+}
 
 // Only a tag's first scan counts.
 pub fn Lists.add(edit self, scan: Scan) {

@@ -121,7 +121,11 @@ pub fn Session.learn(edit self, read: Read) {
 }
 
 // Takes in the answer to a `scan` action. Only a tag's first scan counts.
-pub fn Session.learn_scan(edit self, scan: Scan) { @lists.add(scan) }
+pub fn Session.learn_scan(edit self, scan: Scan) {
+  claim @lists.has(scan.tag)
+
+  @lists.add(scan)
+}
 
 // What the client has to ask for before the task can run.
 fn Session.needed_by(self, task: Task) -> Action? {
