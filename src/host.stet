@@ -44,6 +44,10 @@ pub fn Host.observations(self) -> [Observation] {
 // Gives the session what its client has been told, and returns what it wants next. Returns none if
 // the session is over.
 pub fn Host.advance(edit self, client: Client) -> Action? {
+  claim if (old self).session().is_scanned_from(client.scans) {
+    @session().is_scanned_from(client.scans)
+  }
+
   :running(session) = edit @application else return none
 
   // At most one of these is new. The session ignores a read or a scan that it already has.
