@@ -56,7 +56,6 @@ proof fn snapshots_agree(cluster: Cluster, link: Link, document: Read, entry: Re
   // Neither read misses a commit, so the document was last written no earlier than the entry.
   final_reads_find_the_last_commit(cluster, document)
   final_reads_find_the_last_commit(cluster, entry)
-  if entry.found is some(listed) { author_is_known(cluster, entry, listed) }
 
   if document.found is some(tagged) {
     author_is_known(cluster, document, tagged)
